@@ -18,6 +18,7 @@
 .account { height: auto; padding-block: 0.25rem; text-align: start; line-height: 1.2 }
 .account small { display: block; color: var(--muted-foreground); font-weight: 400 }
 
+.tight { --gap: 0.375rem }
 .form { max-width: 36rem }
 
 .doorstep { max-width: 30rem; padding-top: 12vh }

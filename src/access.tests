@@ -4,6 +4,7 @@ import server/two_worlds
 import ./account { signed_in }
 import ./main { play }
 import ./people { invited }
+import ./site_setup { SiteForm }
 
 // This finds each export by itself, and fails if a manager can see or change what belongs to
 // another's site, or if anyone can use what isn't for their role.
@@ -27,18 +28,26 @@ test "only an admin can tell what someone's email address is" with scenarios {
   })
 }
 
+const for_admins = "/_calls/people/* /_calls/site_setup/*"
+
 // This is called for each of two sites, on one server.
 fn set_up_site(name: Str) -> Customer {
-  (admin, (manager, _), (signed_out, _)) =
-    (signed_in("admin"), invited(name), invited("old-{name}"))
-  expect signed_out.post("/_calls/sign_out", "").status() == 204
+  (admin, (manager, manager_id)) = (signed_in("admin"), invited(name))
   (inspector, _) = invited("inspector-{name}", :inspector)
   (leaver, leaver_id) = invited("left-{name}", :inspector)
+  (signed_out, _) = invited("old-{name}")
+  expect signed_out.post("/_calls/sign_out", "").status() == 204
+
+  _ = admin.send(Server.site_setup.add(SiteForm {
+    name: "{name} works",
+    manager_ids: [manager_id],
+  }))
+
   Customer {
     people: [manager],
     staff: [copy admin, copy inspector],
-    staff_only: ["/_calls/people/*"],
-    refused: [(signed_out, "/_calls/account/me"), (inspector, "/_calls/people/*")],
+    staff_only: [for_admins],
+    refused: [(signed_out, "/_calls/account/me"), (inspector, for_admins)],
     leavers: [(leaver, admin.new_call(Server.people.set_disabled(leaver_id, true)))],
   }
 }

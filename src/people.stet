@@ -10,6 +10,7 @@ import ./account
 import ./account_mail
 import ../share/roles
 import ../share/roles { Role }
+import ./site_setup
 import ./state { database, Name, State }
 
 // If the role went to whoever joined first, a stranger could take over a new server. If no admin
@@ -68,10 +69,12 @@ Invitation is backend.Change {
 export mutation withdraw(staff: Staff, edit db: State, edit tx: Tx, id: Text) {
   members.withdraw_invitation(edit tx, id, members.as_staff(staff), database)
   db.names.remove(id)
+  site_setup.remove_manager(edit db, id)
 }
 
-export mutation set_role(staff: Staff, edit _db: State, edit tx: Tx, id: Text, role: Role) {
+export mutation set_role(staff: Staff, edit db: State, edit tx: Tx, id: Text, role: Role) {
   members.set_role(edit tx, id, role.rank, members.as_staff(staff), database)
+  if role is not :manager { site_setup.remove_manager(edit db, id) }
 }
 
 // For someone who has left. They're signed out and can't sign in, and their rows stay.

@@ -1,10 +1,11 @@
 // The page. Each screen is a view with an address, in one of the files that's imported here.
 import calls { CallError }
-import ./layout { Doorstep }
 import ./account_screen
+import ./layout { Doorstep }
 import ./people_screen
 import ./reset_screens
 import ./sign_in { SignInForm }
+import ./site_form
 import ./sites_screen
 
 // This takes a screen's place if there's no such address, or if a query that the screen awaits is

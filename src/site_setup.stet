@@ -1,0 +1,63 @@
+// How admins add sites, change them and say who manages them.
+import calls { Edit }
+import unicode
+import server/backend { Staff, Tx }
+import ../share/roles { Role }
+import ./state { Address, Days, Name, Site, State }
+
+pub data SiteForm {
+  name: Name,
+  address: Address = "",
+  days_between_visits: Days = 30,
+  manager_ids: List<Text> = [],
+  is_archived: Bool = false,
+}
+
+export query saved_form(_: Staff, db: State, id: Text) -> SiteForm { form_of(db, id) }
+
+// Returns the new site's id.
+export mutation add(_: Staff, edit db: State, edit tx: Tx, details: SiteForm) -> Text {
+  id = tx.new_id()
+  save(edit db, tx, id, details)
+  id
+}
+
+export mutation update(
+  _: Staff,
+  edit db: State,
+  edit tx: Tx,
+  id: Text,
+  change: Edit<SiteForm>,
+) -> SiteForm {
+  details = change.over(form_of(db, id))
+  save(edit db, tx, id, details)
+  details
+}
+
+fn form_of(db: State, id: Str) -> SiteForm {
+  site = db.sites.get(id) else fail calls.not_found("There's no such site.")
+  Site { name, address, days_between_visits, manager_ids, is_archived } = site
+  SiteForm { name, address, days_between_visits, manager_ids, is_archived }
+}
+
+fn save(edit db: State, tx: Tx, id: Str, details: SiteForm) {
+  SiteForm { name, address, days_between_visits, manager_ids, is_archived } = details
+  for other in db.sites.all() {
+    if other.key() != id and unicode.name_key(other.value().name) == unicode.name_key(name) {
+      fail calls.invalid("Another site has that name.", field: "name")
+    }
+  }
+
+  if manager_ids.any(manager_id => tx.members.get(manager_id)?.role != Role.manager.rank) {
+    fail calls.invalid("Only a site manager can be put in charge of a site.")
+  }
+
+  db.sites.put(id, Site { name, address, days_between_visits, manager_ids, is_archived })
+}
+
+// Takes someone off all their sites, for when they stop being a manager.
+pub fn remove_manager(edit db: State, manager_id: Str) {
+  for id in db.sites.all().keys() {
+    _ = db.sites.update(id, site => site.manager_ids.retain(other => other != manager_id))
+  }
+}

@@ -1,0 +1,66 @@
+import test_tabs { css }
+import server/scenarios { TestClient }
+import ./company { Company }
+import ./main { play }
+import ./people { invited }
+import ./sites
+
+with scenarios
+
+fn site_names(user: TestClient) -> List<Text> {
+  user.send(Server.sites.list()).map(site => copy site.name)
+}
+
+test "an admin adds a site and gives it a manager, who then sees it" with test_tabs {
+  play(() => {
+    firm = Company()
+    tab = firm.admin.open_tab("/")
+    tab.click("Add a site")
+    tab.type("Name", " depot")
+    tab.type("Managers", "mo")
+    tab.click("mo (mo@example.com)")
+    tab.click("Add site")
+    expect tab.is_visible("Another site has that name.")
+    tab.type("Name", "Wharf")
+    tab.click("Add site")
+    expect site_names(firm.mo) == ["Depot", "Wharf"]
+    expect site_names(firm.ivy) == ["Depot", "Mill", "Wharf"]
+  })
+}
+
+test "an admin changes a site's settings, and is told of a mistake" with test_tabs {
+  play(() => {
+    firm = Company()
+    tab = firm.admin.open_tab("/sites/{firm.depot}/settings")
+    tab.type("Days between visits", "0")
+    tab.click("Save")
+    expect tab.is_visible("Enter a number of days from 1 to 730.")
+    tab.type("Days between visits", "7")
+    tab.click(css(".chip-remove"))
+    tab.click("Save")
+    expect firm.admin.send(Server.site_setup.saved_form(firm.depot)).days_between_visits == 7
+    expect site_names(firm.mo).is_empty()
+  })
+}
+
+test "a form that's out of date doesn't undo another admin's change" {
+  play(() => {
+    firm = Company()
+    seen = firm.admin.send(Server.site_setup.saved_form(firm.depot))
+    firm.change_site(firm.depot, site => site.manager_ids.clear())
+    late = Server.site_setup.update(firm.depot, Edit.of(seen, SiteForm { ..seen, name: "Yard" }))
+    expect firm.admin.send(late) fails e and e.code == "changed_elsewhere"
+  })
+}
+
+test "only a manager is in charge of a site, and they lose it with their role" {
+  play(() => {
+    firm = Company()
+    (_, ian_id) = invited("ian", :inspector)
+    expect firm.change_site(firm.mill, site => site.manager_ids.push(ian_id)) fails e
+      and e.message == "Only a site manager can be put in charge of a site."
+
+    firm.admin.send(Server.people.set_role(firm.mo_id, :inspector))
+    expect firm.admin.send(Server.site_setup.saved_form(firm.depot)).manager_ids.is_empty()
+  })
+}
