@@ -5,12 +5,15 @@ import ./account { signed_in }
 import ./main { play }
 import ./people { invited }
 import ./site_setup { SiteForm }
+import ./checklist
 
 // This finds each export by itself, and fails if a manager can see or change what belongs to
 // another's site, or if anyone can use what isn't for their role.
 test "each route keeps sites and roles apart" with scenarios {
   set_time_limit(10m)
-  access_test.run(play, set_up_site, [:shared("/_calls/reset/*")])
+  access_test.run(play, set_up_site, [
+    :shared("/_calls/reset/*"), :shared("/_calls/checklist/list"),
+  ])
 }
 
 // This plays a scene twice, changing only a secret, and fails if any route then sends an outsider
@@ -28,7 +31,10 @@ test "only an admin can tell what someone's email address is" with scenarios {
   })
 }
 
-const for_admins = "/_calls/people/* /_calls/site_setup/*"
+const for_admins = """
+  /_calls/people/* /_calls/site_setup/* /_calls/standard_checklist/* /_calls/checklist/*
+  except /_calls/checklist/list
+  """
 
 // This is called for each of two sites, on one server.
 fn set_up_site(name: Str) -> Customer {
@@ -43,6 +49,8 @@ fn set_up_site(name: Str) -> Customer {
     manager_ids: [manager_id],
   }))
 
+  area_id = admin.send(Server.checklist.add_area("{name} hall"))
+  _ = admin.send(Server.checklist.add_item(area_id, "Fire door"))
   Customer {
     people: [manager],
     staff: [copy admin, copy inspector],

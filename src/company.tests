@@ -2,10 +2,12 @@
 import calls { Edit }
 import server/scenarios { TestClient }
 import ./account { signed_in }
+import ./checklist
 import ./people { invited }
 import ./site_setup { SiteForm }
 
-// Ivy is an inspector. Mo manages the depot, and nobody manages the mill. Sites are given by id.
+// Ivy is an inspector. Mo manages the depot, and nobody manages the mill. The checklist has a
+// fire door and an alarm in the hall, and a fridge in the kitchen. Each of those is given by id.
 pub data Company {
   admin: TestClient,
   ivy: TestClient,
@@ -13,13 +15,23 @@ pub data Company {
   mo_id: Text,
   depot: Text,
   mill: Text,
+  hall: Text,
+  kitchen: Text,
+  door: Text,
+  alarm: Text,
+  fridge: Text,
 }
 
 pub fn Company.new() -> Company {
   (admin, (ivy, _), (mo, mo_id)) = (signed_in("admin"), invited("ivy", :inspector), invited("mo"))
   depot = admin.send(Server.site_setup.add(SiteForm { name: "Depot", manager_ids: [mo_id] }))
   mill = admin.send(Server.site_setup.add(SiteForm { name: "Mill" }))
-  Company { admin, ivy, mo, mo_id, depot, mill }
+  hall = admin.send(Server.checklist.add_area("Hall"))
+  kitchen = admin.send(Server.checklist.add_area("Kitchen"))
+  door = admin.send(Server.checklist.add_item(hall, "Fire door"))
+  alarm = admin.send(Server.checklist.add_item(hall, "Alarm"))
+  fridge = admin.send(Server.checklist.add_item(kitchen, "Fridge"))
+  Company { admin, ivy, mo, mo_id, depot, mill, hall, kitchen, door, alarm, fridge }
 }
 
 pub fn Company.change_site(self, site_id: Str, change: fn(edit SiteForm)) {

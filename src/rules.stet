@@ -8,7 +8,8 @@ pub State is saved_state.Stored {
   staff_role = Role.admin.rank  // An export that takes `Staff` is only for admins.
 
   fn rules(before: State, after: State, edit tx: saved_state.Tx) {
-    State { names, sites } = after  // A new table won't compile until it's listed here.
+    // A new table won't compile until it's listed here.
+    State { names, sites, areas, items } = after
 
     is_admin = tx.role >= Role.admin.rank
 
@@ -16,10 +17,14 @@ pub State is saved_state.Stored {
     tx.guard_rule("only an admin sets someone else's name", is_admin or only_own_name)
 
     leaves_setup = sites.all_changes(before.sites, (_, _, _) => false)
+      and areas.all_changes(before.areas, (_, _, _) => false)
+      and items.all_changes(before.items, (_, _, _) => false)
     kept_setup = tx.keeps_rule("only an admin changes the setup", is_admin or leaves_setup)
     proved require kept_setup
 
     deletes_nothing = sites.all_changes(before.sites, (_, _, site) => site is not none)
+      and areas.all_changes(before.areas, (_, _, area) => area is not none)
+      and items.all_changes(before.items, (_, _, item) => item is not none)
     kept_rows = tx.keeps_rule("nothing that a visit refers to is deleted", deletes_nothing)
     proved require kept_rows
   }

@@ -11,6 +11,10 @@ import ../share/roles { Role }
 pub type Name = Text
   where not it.is_blank() and it.char_count() <= 100, "Enter a name of up to 100 characters."
 
+pub type Title = Text
+  where not it.is_blank() and it.char_count() <= 120, "Say what to check, in up to 120 characters."
+
+pub type Note = Text where it.char_count() <= 1_000, "Keep it to 1,000 characters."
 pub type Address = Text where it.char_count() <= 200, "Keep the address to 200 characters."
 pub type Days = Int where 1 <= it <= 730, "Enter a number of days from 1 to 730."
 
@@ -22,10 +26,28 @@ pub data Site {
   is_archived: Bool = false,
 }
 
+pub data Area { name: Name, position: Int }
+
+pub data Item {
+  area_id: Text,
+  title: Title,
+  guidance: Note = "",
+  position: Int,
+  is_retired: Bool = false,
+}
+
+pub data ItemIndexes { area: store.Index<Text> }
+
+pub ItemIndexes is store.Indexes<Text, Item> {
+  fn add_keys(edit self, _id: Text, item: Item) { @area.add(item.area_id) }
+}
+
 pub type State {
   // By user id. Show these to others, and not email addresses.
   pub names: store.Table<Text, Name> = store.Table(),
   pub sites: store.Table<Text, Site> = store.Table(),
+  pub areas: store.Table<Text, Area> = store.Table(),
+  pub items: store.Table<Text, Item, store.InMemory, ItemIndexes> = store.Table(),
 }
 
 pub State is store.Tables

@@ -2,11 +2,14 @@
 // rule were weakened or removed.
 
 const depot = Site { name: "Depot", address: "", days_between_visits: 30, manager_ids: ["mo"] }
+const door = Item { area_id: "hall", title: "Fire door", position: 0 }
 
 // Mo manages the depot.
 fn sample_state() -> State {
   var sample = State {}
   sample.sites.insert("depot", depot)
+  sample.areas.insert("hall", Area { name: "Hall", position: 0 })
+  sample.items.insert("door", door)
   sample
 }
 
@@ -38,4 +41,14 @@ test "only an admin changes a site, and nobody deletes one" {
     == "only an admin changes the setup"
   expect broken_rule("ada", db => db.sites.remove("depot"))
     == "nothing that a visit refers to is deleted"
+}
+
+test "only an admin changes the checklist, and nobody deletes from it" {
+  retired = Item { ..door, is_retired: true }
+  expect broken_rule("ada", db => db.items.put("door", retired)) == ""
+  expect broken_rule("mo", db => db.items.put("door", retired)).contains("only an admin")
+  expect broken_rule("ivy", db => db.areas.put("yard", Area { name: "Yard", position: 1 }))
+    .contains("only an admin")
+  expect broken_rule("ada", db => db.items.remove("door")).contains("is deleted")
+  expect broken_rule("ada", db => db.areas.remove("hall")).contains("is deleted")
 }
