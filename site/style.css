@@ -28,3 +28,18 @@
 .sign-in-again[open] { display: grid; gap: 1rem }
 .sign-in-again > .row { order: -1 }
 .sign-in-again::backdrop { background: var(--background) }
+
+/* Layouts that the look doesn't have. */
+.grow { flex: 1; min-width: 0 }
+.unbroken { flex-wrap: nowrap }
+.titled { display: grid; gap: 0.125rem; overflow-wrap: anywhere }
+.titled strong { font-weight: 550 }
+.titled small { color: var(--muted-foreground) }
+.cards { display: grid; grid-template-columns: repeat(auto-fill, minmax(min(21rem, 100%), 1fr)); gap: 1rem }
+.cards > * { align-content: start }
+.choices { grid-template-columns: repeat(auto-fill, minmax(9rem, 1fr)) }
+.with-aside { display: grid; gap: 1.5rem; align-items: start; grid-template-columns: minmax(0, 1fr) }
+@media (min-width: 60rem) {
+  .with-aside { grid-template-columns: minmax(0, 1fr) 19rem }
+  .with-aside > aside { position: sticky; top: 5rem }
+}

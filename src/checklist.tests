@@ -1,3 +1,4 @@
+import test_tabs { css }
 import server/scenarios
 import ./account { signed_in }
 import ./company { Company }
@@ -34,11 +35,35 @@ test "an item can't be added twice, which would split its history" {
   })
 }
 
-test "the standard checklist is only loaded into an empty one" {
+test "the standard checklist is only loaded into an empty one" with test_tabs {
   play(() => {
     admin = signed_in("admin")
-    admin.send(Server.standard_checklist.load())
+    admin.open_tab("/checklist").click("Use the standard checklist")
     expect admin.send(Server.standard_checklist.load()) fails e and e.message.contains("already")
     expect admin.send(Server.checklist.list()).sum(area => area.items.size) == 16
+  })
+}
+
+test "an admin edits the checklist, and a manager reads the result" with test_tabs {
+  play(() => {
+    firm = Company()
+    tab = firm.admin.open_tab("/checklist")
+    tab.type("New area", "Yard")
+    tab.click("Add area")
+    tab.type("New item in Yard", "Gate")
+    tab.click("Add item to Yard")
+    tab.click("Rename Hall")
+    tab.type("Name", "Lobby")
+    tab.click("Save")
+    tab.click("Reword Alarm")
+    tab.type("Guidance for inspectors", "Press the button.")
+    tab.click("Save")
+    tab.click("Retire Fridge")
+    tab.click("Retire Fire door")
+    tab.click("Restore Fire door")
+
+    reader = firm.mo.open_tab("/checklist")
+    expect reader.texts(css("article")) == ["Lobby Fire door Alarm Press the button.", "Yard Gate"]
+    expect reader.count(css("main button")) == 0
   })
 }

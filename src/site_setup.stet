@@ -10,6 +10,7 @@ pub data SiteForm {
   address: Address = "",
   days_between_visits: Days = 30,
   manager_ids: List<Text> = [],
+  skipped_area_ids: List<Text> = [],
   is_archived: Bool = false,
 }
 
@@ -36,12 +37,13 @@ export mutation update(
 
 fn form_of(db: State, id: Str) -> SiteForm {
   site = db.sites.get(id) else fail calls.not_found("There's no such site.")
-  Site { name, address, days_between_visits, manager_ids, is_archived } = site
-  SiteForm { name, address, days_between_visits, manager_ids, is_archived }
+  Site { name, address, days_between_visits, manager_ids, skipped_area_ids, is_archived } = site
+  SiteForm { name, address, days_between_visits, manager_ids, skipped_area_ids, is_archived }
 }
 
 fn save(edit db: State, tx: Tx, id: Str, details: SiteForm) {
-  SiteForm { name, address, days_between_visits, manager_ids, is_archived } = details
+  SiteForm { name, address, days_between_visits, manager_ids, skipped_area_ids, is_archived } =
+    details
   for other in db.sites.all() {
     if other.key() != id and unicode.name_key(other.value().name) == unicode.name_key(name) {
       fail calls.invalid("Another site has that name.", field: "name")
@@ -52,7 +54,14 @@ fn save(edit db: State, tx: Tx, id: Str, details: SiteForm) {
     fail calls.invalid("Only a site manager can be put in charge of a site.")
   }
 
-  db.sites.put(id, Site { name, address, days_between_visits, manager_ids, is_archived })
+  db.sites.put(id, Site {
+    name,
+    address,
+    days_between_visits,
+    manager_ids,
+    skipped_area_ids,
+    is_archived,
+  })
 }
 
 // Takes someone off all their sites, for when they stop being a manager.

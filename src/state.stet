@@ -23,6 +23,7 @@ pub data Site {
   address: Address,
   days_between_visits: Days,
   manager_ids: List<Text>,
+  skipped_area_ids: List<Text> = [],  // the areas that this building doesn't have
   is_archived: Bool = false,
 }
 

@@ -49,18 +49,24 @@ pub view Brand() {
 }
 
 view Navigation(me: Me) {
-  live section = router.segments().first() else "sites"
-
   <nav>
-    <a href="/" aria-current={if @section == "sites" { "page" }}>
-      <Icon name={icons.building_2}/>"Sites"
-    </a>
+    <NavLink section="sites" href="/"><Icon name={icons.building_2}/>"Sites"</NavLink>
+    <NavLink section="checklist" href="/checklist">
+      <Icon name={icons.list_checks}/>"Checklist"
+    </NavLink>
     if me.powers.has(:set_up) {
-      <a href="/people" aria-current={if @section == "people" { "page" }}>
-        <Icon name={icons.users}/>"People"
-      </a>
+      <NavLink section="people" href="/people"><Icon name={icons.users}/>"People"</NavLink>
     }
   </nav>
+}
+
+// The link is current while the address begins with `section`.
+view NavLink(section: Str, children: view(), ...a) {
+  live is_current = (router.segments().first() else "sites") == section
+
+  <a aria-current={if @is_current { "page" }} ...>
+    children()
+  </a>
 }
 
 view AccountMenu(me: Me) {
@@ -77,3 +83,10 @@ view AccountMenu(me: Me) {
 // An input and its label. If what's typed is refused, Stet puts the reason after the label, inside
 // the div.
 pub view Field(label: Str, ...input) {<div><label>{label} <input .../></label></div>}
+
+pub view FormButtons(submit: Str, on.cancel) {
+  <footer>
+    <button type="button" on.click={on.cancel()}>"Cancel"</button>
+    <button class="primary">{submit}</button>
+  </footer>
+}

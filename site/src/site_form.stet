@@ -3,12 +3,14 @@ import editing { Draft }
 import router
 import text_search
 import widgets/combobox { MultiSelect, Option }
+import ../../src/checklist { ListedArea }
 import ../../src/people { Person }
 import ../../src/site_setup { SiteForm }
-import ./layout { Field, Shell }
+import ./layout { Field, FormButtons, Shell }
 
 view NewSiteScreen() at "/sites/new" in Shell {
   live everyone = await Server.people.list()
+  live areas = await Server.checklist.list()
   var draft = Draft<SiteForm>.blank()
 
   <title>"Add a site"</title>
@@ -23,17 +25,15 @@ view NewSiteScreen() at "/sites/new" in Shell {
       router.push("/")
     }
   >
-    <SiteFields draft={edit @draft} everyone={@everyone}/>
-    <footer>
-      <button type="button" on.click={router.push("/")}>"Cancel"</button>
-      <button class="primary">"Add site"</button>
-    </footer>
+    <SiteFields draft={edit @draft} everyone={@everyone} areas={@areas}/>
+    <FormButtons submit="Add site" on.cancel={router.push("/")}/>
   </form>
 }
 
 view SiteSettingsScreen(id: Text) at "/sites/{id}/settings" in Shell {
   live saved = await Server.site_setup.saved_form(id)
   live everyone = await Server.people.list()
+  live areas = await Server.checklist.list()
   var draft = Draft.of(@saved)
 
   <title>"Settings for {@saved.name}"</title>
@@ -47,7 +47,7 @@ view SiteSettingsScreen(id: Text) at "/sites/{id}/settings" in Shell {
       router.push("/")
     }
   >
-    <SiteFields draft={edit @draft} everyone={@everyone}/>
+    <SiteFields draft={edit @draft} everyone={@everyone} areas={@areas}/>
     <label>
       <input type="checkbox" role="switch" checked={edit @draft.is_archived}/>
       "Archived"
@@ -55,14 +55,11 @@ view SiteSettingsScreen(id: Text) at "/sites/{id}/settings" in Shell {
     <small class="muted">
       "An archived site keeps its history, takes no visits or fixes, and is left out of the totals."
     </small>
-    <footer>
-      <button type="button" on.click={router.push("/")}>"Cancel"</button>
-      <button class="primary">"Save"</button>
-    </footer>
+    <FormButtons submit="Save" on.cancel={router.push("/")}/>
   </form>
 }
 
-view SiteFields(edit draft: Draft<SiteForm>, everyone: List<Person>) {
+view SiteFields(edit draft: Draft<SiteForm>, everyone: List<Person>, areas: List<ListedArea>) {
   <Field label="Name" value={edit @draft.name} required/>
   <Field label="Address" value={edit @draft.address}/>
   <Field
@@ -76,6 +73,16 @@ view SiteFields(edit draft: Draft<SiteForm>, everyone: List<Person>) {
     chosen_ids={@draft.manager_ids.value() else []}
     on.change={@draft.manager_ids.set(value)}
   />
+  if not areas.is_empty() {
+    <fieldset class="choices">
+      <legend>"Areas that this site doesn't have"</legend>
+      for area in areas {
+        <label>
+          <input type="checkbox" value={area.id} checked={edit @draft.skipped_area_ids}/>{area.name}
+        </label>
+      }
+    </fieldset>
+  }
 }
 
 view ManagerPicker(everyone: List<Person>, chosen_ids: List<Text>, on.change: List<Text>) {
