@@ -74,6 +74,23 @@ pub fn replay(looks: [Look]) -> Standing {
   standing
 }
 
+// The standing after each look.
+pub fn replay_each(looks: [Look]) -> List<Standing> {
+  claim result.size == looks.size
+  claim every at in 0..looks.size { describes(result[at], looks, at + 1) }
+
+  var standing = Standing {}, standings = List<Standing>()
+  for done, look in looks {
+    invariant describes(standing, looks, done) and standings.size == done
+    invariant every at in 0..done { describes(standings[at], looks, at + 1) }
+
+    standing = standing.after(look)
+    standings.push(standing)
+  }
+
+  standings
+}
+
 // ## The brief's rules, as statements about the whole sequence
 
 // Whether `standing` is right after the first `count` looks.

@@ -9,7 +9,7 @@ pub State is saved_state.Stored {
 
   fn rules(before: State, after: State, edit tx: saved_state.Tx) {
     // A new table won't compile until it's listed here.
-    State { names, sites, areas, items } = after
+    State { names, sites, areas, items, walks, visits, fixes } = after
 
     is_admin = tx.role >= Role.admin.rank
 
@@ -27,5 +27,87 @@ pub State is saved_state.Stored {
       and items.all_changes(before.items, (_, _, item) => item is not none)
     kept_rows = tx.keeps_rule("nothing that a visit refers to is deleted", deletes_nothing)
     proved require kept_rows
+
+    leaves_visits = walks.all_changes(before.walks, (_, _, _) => false)
+      and visits.all_changes(before.visits, (_, _, _) => false)
+    kept_inspectors = tx.keeps_rule(
+      "only an inspector makes a visit",
+      tx.role == Role.inspector.rank or leaves_visits,
+    )
+    proved require kept_inspectors
+
+    kept_visits = tx.keeps_rule(
+      "a finished visit never changes",
+      visits.all_old_rows(before.visits, _ => false),
+    )
+    proved require kept_visits
+
+    by_own_manager = fixes.all_changes(before.fixes, ((site_id, _), _, fix) => {
+      fix is none or before.is_manager(tx, site_id)
+    })
+
+    kept_managers = tx.keeps_rule("only a site's manager claims a fix", by_own_manager)
+    proved require kept_managers
+
+    tx.guard_rule(
+      "a visit is signed, and comes last",
+      visits_are_signed_in_order(before, after, tx),
+    )
+    tx.guard_rule("a visit lists every open fault", visits_carry_faults(before, after))
+    tx.guard_rule(
+      "a fix is signed, and is for an open fault",
+      fixes_are_for_faults(before, after, tx),
+    )
+    tx.guard_rule("a claimed fix is never lost", no_fix_is_lost(before, after, tx))
   }
+}
+
+fn State.is_manager(self, tx: saved_state.Tx, site_id: Str) -> Bool {
+  tx.role == Role.manager.rank
+    and @sites.get(site_id) is some(site)
+    and site.manager_ids.has(tx.user_id)
+}
+
+fn visits_are_signed_in_order(before: State, after: State, tx: saved_state.Tx) -> Bool {
+  after.visits.all_changes(before.visits, ((site_id, number), _, visit) => {
+    opened(visit, site_id)?.inspector_id == tx.user_id
+      and number == before.visits.count_under(site_id) + 1
+  })
+}
+
+fn visits_carry_faults(before: State, after: State) -> Bool {
+  after.visits.all_changes(before.visits, ((site_id, _), _, stored) => {
+    visit = opened(stored, site_id) else return false
+    earlier = before.visits_to(site_id)
+    before.items.all().keys().all(item_id => {
+      visit.findings.has(item_id) or not history.standing_of(earlier, item_id).is_open()
+    })
+  })
+}
+
+fn fixes_are_for_faults(before: State, after: State, tx: saved_state.Tx) -> Bool {
+  after.fixes.all_changes(before.fixes, ((site_id, item_id), _, fix) => {
+    if fix is none { return true }
+    opened(fix, site_id)?.manager_id == tx.user_id
+      and history.standing_of(after.visits_to(site_id), item_id).is_open()
+  })
+}
+
+// A fix stops waiting only if a manager of the site withdraws it, or the latest visit records it.
+fn no_fix_is_lost(before: State, after: State, tx: saved_state.Tx) -> Bool {
+  after.fixes.all_changes(before.fixes, ((site_id, item_id), old_fix, _) => {
+    if old_fix is none or before.is_manager(tx, site_id) { return true }
+    visits = after.visits_to(site_id)
+    visits.last() is some(latest) and latest.findings.get(item_id)?.fix == opened(old_fix, site_id)
+  })
+}
+
+fn State.visits_to(self, site_id: Str) -> List<Frozen<Visit>> {
+  @visits.all().under(site_id).values().filter_map(visit => opened(some(visit), site_id))
+}
+
+// Returns none for a row that was saved under the wrong site, so such a row breaks its rule.
+fn opened<T: Copy + Owned>(stored: Private<T>?, site_id: Str) -> T? {
+  row = try stored
+  row.read(private_rows.read_as(site_id))
 }

@@ -3,9 +3,12 @@
 part rules
 
 import server/members
+import server/private_rows { Private }
 import server/saved_state
 import server/store
 import ../share/roles { Role }
+import ../share/standing { Mark }
+import ./history
 
 // A form shows the message that follows each `where`.
 pub type Name = Text
@@ -15,6 +18,11 @@ pub type Title = Text
   where not it.is_blank() and it.char_count() <= 120, "Say what to check, in up to 120 characters."
 
 pub type Note = Text where it.char_count() <= 1_000, "Keep it to 1,000 characters."
+
+pub type FixNote = Text
+  where not it.is_blank() and it.char_count() <= 1_000,
+    "Say what was done, in up to 1,000 characters."
+
 pub type Address = Text where it.char_count() <= 200, "Keep the address to 200 characters."
 pub type Days = Int where 1 <= it <= 730, "Enter a number of days from 1 to 730."
 
@@ -43,12 +51,39 @@ pub ItemIndexes is store.Indexes<Text, Item> {
   fn add_keys(edit self, _id: Text, item: Item) { @area.add(item.area_id) }
 }
 
+// A manager's claim to have mended a fault.
+pub data Fix { id: Text, manager_id: Text, claimed: Moment, note: FixNote }
+
+// What an inspector made of one item. It has the item's wording, so that a report reads the same
+// after the checklist changes. `fix` is the claim that this mark settled.
+pub data Finding { title: Text, area: Text, mark: Mark, note: Note = "", fix: Fix? = none }
+  where mark is not :not_seen or fix is none
+
+// A visit that's under way. Its findings are by item id.
+pub data Walk {
+  id: Text,
+  inspector_id: Text,
+  started: Moment,
+  findings: Map<Text, Finding> = Map(),
+}
+
+// A visit that's finished. It has a finding for every item that it listed.
+pub data Visit { inspector_id: Text, finished: Moment, findings: Map<Text, Finding> }
+
+// No table says whether a fault is open. history.stet works that out from the visits alone.
 pub type State {
   // By user id. Show these to others, and not email addresses.
   pub names: store.Table<Text, Name> = store.Table(),
   pub sites: store.Table<Text, Site> = store.Table(),
   pub areas: store.Table<Text, Area> = store.Table(),
   pub items: store.Table<Text, Item, store.InMemory, ItemIndexes> = store.Table(),
+
+  // These rows belong to their site, and access.stet says who may look inside them.
+  pub walks: store.Table<Text, Private<Walk>> = store.Table(),  // by site
+  // By site and number, which counts from 1. They're frozen so that reading one doesn't copy it.
+  pub visits: store.Table<(Text, Int), Private<Frozen<Visit>>> = store.Table(),
+  // The claims that are waiting for an inspector, by site and item.
+  pub fixes: store.Table<(Text, Text), Private<Fix>> = store.Table(),
 }
 
 pub State is store.Tables

@@ -4,13 +4,33 @@
 const depot = Site { name: "Depot", address: "", days_between_visits: 30, manager_ids: ["mo"] }
 const door = Item { area_id: "hall", title: "Fire door", position: 0 }
 
-// Mo manages the depot.
+// Mo manages the depot. Its door has failed once, and Mo has claimed a fix.
 fn sample_state() -> State {
   var sample = State {}
   sample.sites.insert("depot", depot)
   sample.areas.insert("hall", Area { name: "Hall", position: 0 })
   sample.items.insert("door", door)
+  put_visit(edit sample, 1, "ivy", door_finding(:failed))
+  put_fix(edit sample, "door", mos_fix())
   sample
+}
+
+fn mos_fix() -> Fix {
+  Fix { id: "1", manager_id: "mo", claimed: Moment.epoch(), note: "Oiled it" }
+}
+
+fn door_finding(mark: Mark, fix: Fix? = none) -> Finding {
+  Finding { title: "Fire door", area: "Hall", mark, fix }
+}
+
+fn put_visit(edit db: State, number: Int, inspector_id: Str, finding: Finding?) {
+  var visit = Visit { inspector_id, finished: Moment.epoch(), findings: Map() }
+  if finding is some(found) { visit.findings["door"] = found }
+  db.visits.put(("depot", number), Private("depot", Frozen.of(visit)))
+}
+
+fn put_fix(edit db: State, item_id: Str, fix: Fix) {
+  db.fixes.put(("depot", item_id), Private("depot", fix))
 }
 
 table role_of(user_id: Str) -> Role {
@@ -51,4 +71,49 @@ test "only an admin changes the checklist, and nobody deletes from it" {
     .contains("only an admin")
   expect broken_rule("ada", db => db.items.remove("door")).contains("is deleted")
   expect broken_rule("ada", db => db.areas.remove("hall")).contains("is deleted")
+}
+
+test "only an inspector makes a visit, in their own name and after the others" {
+  pass = door_finding(:passed)
+  expect broken_rule("ivy", db => put_visit(edit db, 2, "ivy", pass)) == ""
+  expect broken_rule("ivy", db => put_visit(edit db, 2, "ian", pass)).contains("is signed")
+  expect broken_rule("ivy", db => put_visit(edit db, each(0, 3), "ivy", pass))
+    .contains("comes last")
+
+  other = each("mo", "ada")
+  walk = Private("depot", Walk { id: "1", inspector_id: other, started: Moment.epoch() })
+  expect broken_rule(other, db => put_visit(edit db, 2, other, pass)).contains("only an inspector")
+  expect broken_rule(other, db => db.walks.put("depot", walk)).contains("only an inspector")
+}
+
+test "a finished visit never changes" {
+  expect broken_rule("ivy", db => put_visit(edit db, 1, "ivy", door_finding(:passed)))
+    .contains("never changes")
+  expect broken_rule("ivy", db => db.visits.remove(("depot", 1))).contains("never changes")
+}
+
+test "a visit lists every open fault" {
+  expect broken_rule("ivy", db => put_visit(edit db, 2, "ivy", door_finding(:not_seen))) == ""
+  expect broken_rule("ivy", db => put_visit(edit db, 2, "ivy", none)).contains("every open fault")
+}
+
+test "only a site's manager claims a fix, in their own name and for an open fault" {
+  second = Fix { ..mos_fix(), id: "2" }
+  expect broken_rule("mo", db => put_fix(edit db, "door", second)) == ""
+  expect broken_rule("mo", db => put_fix(edit db, "alarm", second)).contains("for an open fault")
+
+  theirs = Fix { ..second, manager_id: each("max", "ivy", "ada") }
+  expect broken_rule("mo", db => put_fix(edit db, "door", theirs)).contains("is signed")
+  expect broken_rule(theirs.manager_id, db => put_fix(edit db, "door", theirs))
+    .contains("only a site's manager")
+}
+
+test "a claimed fix is never lost" {
+  expect broken_rule("mo", db => db.fixes.remove(("depot", "door"))) == ""
+  expect broken_rule(each("ivy", "ada", "max"), db => db.fixes.remove(("depot", "door")))
+    .contains("never lost")
+  expect "" == broken_rule("ivy", db => {
+    put_visit(edit db, 2, "ivy", door_finding(:passed, mos_fix()))
+    db.fixes.remove(("depot", "door"))
+  })
 }
