@@ -1,8 +1,11 @@
 // Who may see and do what. Queries and mutations get a site's rows from these functions, and don't
 // test the user themselves.
+import calls
 import server/backend { User }
+import server/private_rows { Reader }
 import ../share/roles { Role }
-import ./state { Site, State }
+import ./account
+import ./state { Fix, Site, State, Visit, Walk }
 
 pub type Power = see_every_site | inspect | record_fixes | set_up
 
@@ -22,16 +25,71 @@ pub fn may(user: User, power: Power) -> Bool { has_power(roles.with_rank(user.ro
 
 pub fn powers(user: User) -> List<Power> { Power.all.filter(power => may(user, power)) }
 
-// A site that the user may see. Only this module can make one, so a query can't skip the check.
-pub check SiteAccess { pub readonly id: Text, pub readonly details: Site }
+table refusal(power: Power) -> Str {
+  :inspect      => "Only an inspector can do that."
+  :record_fixes => "Only the site's manager can do that."
+  else          => "You aren't allowed to do that."
+}
 
-fn find_site(db: State, user: User, id: Str) -> SiteAccess? {
+pub fn permit(user: User, power: Power) {
+  if not may(user, power) { fail calls.forbidden(refusal(power)) }
+}
+
+// ## Sites
+
+// A site that the user may see. Only this module can make one, so a query can't skip the check.
+pub check SiteAccess { pub readonly id: Text, pub readonly details: Site, reader: Reader }
+
+pub fn find_site(db: State, user: User, id: Str) -> SiteAccess? {
+  // Inspectors and admins can open every site. Anyone else can only open one that they manage.
+  claim (result is not none)
+    == (db.sites.row(id) is some(saved)
+      and (user.role == Role.inspector.rank
+        or user.role == Role.admin.rank
+        or saved.manager_ids.has(user.id)))
+  claim if result is some(found) { found.id == id and found.reader.owner == id }
+
   details = try db.sites.get(id)
   if not may(user, :see_every_site) and not details.manager_ids.has(user.id) { return none }
-  SiteAccess { id, details }
+  SiteAccess { id, details, reader: private_rows.read_as(id) }
+}
+
+// Someone else's site gets the same answer as one that doesn't exist.
+pub fn site(db: State, user: User, id: Str) -> SiteAccess {
+  find_site(db, user, id)
+    else fail calls.not_found("That site doesn't exist, or isn't one of yours.")
 }
 
 // Every site that the user may see, including archived ones.
 pub fn sites(db: State, user: User) -> List<SiteAccess> {
   db.sites.all().keys().filter_map(id => find_site(db, user, id))
+}
+
+// A site at which the user is about to use a power.
+pub fn site_to_work_at(db: State, user: User, id: Str, power: Power) -> SiteAccess {
+  permit(user, power)
+  found = site(db, user, id)
+  if found.details.is_archived { fail calls.invalid("This site has been archived.") }
+  found
+}
+
+// ## A site's private rows
+
+// The finished visits, with the oldest first.
+pub fn SiteAccess.visits(self, db: State) -> List<Frozen<Visit>> {
+  db.visits.all().under(@id).values().filter_map(visit => visit.read(@reader))
+}
+
+pub fn SiteAccess.walk(self, db: State) -> Walk? { (try db.walks.get(@id)).read(@reader) }
+
+pub fn SiteAccess.waiting_fix(self, db: State, item_id: Str) -> Fix? {
+  (try db.fixes.get((@id, item_id))).read(@reader)
+}
+
+pub fn check_own_walk(db: State, user: User, walk: Walk) {
+  if walk.inspector_id != user.id {
+    fail calls.forbidden(
+      "{account.name_of(db, walk.inspector_id)} has this visit. Take it over to carry on."
+    )
+  }
 }

@@ -1,7 +1,8 @@
 import server/access_test { Customer }
-import server/scenarios { anonymous }
+import server/scenarios { TestClient, anonymous }
 import server/two_worlds
 import ./account { signed_in }
+import ./inspection { WalkId, add_note, seen_marks }
 import ./main { play }
 import ./people { invited }
 import ./site_setup { SiteForm }
@@ -11,7 +12,7 @@ import ./checklist
 // another's site, or if anyone can use what isn't for their role.
 test "each route keeps sites and roles apart" with scenarios {
   set_time_limit(10m)
-  access_test.run(play, set_up_site, [
+  access_test.run(play_with_checklist, set_up_site, [
     :shared("/_calls/reset/*"), :shared("/_calls/checklist/list"),
   ])
 }
@@ -31,10 +32,21 @@ test "only an admin can tell what someone's email address is" with scenarios {
   })
 }
 
+fn play_with_checklist(scene: fn()) {
+  play(() => {
+    admin = signed_in("admin")
+    hall = admin.send(Server.checklist.add_area("Hall"))
+    _ = admin.send(Server.checklist.add_item(hall, "Fire door"))
+    scene()
+  })
+}
+
 const for_admins = """
   /_calls/people/* /_calls/site_setup/* /_calls/standard_checklist/* /_calls/checklist/*
   except /_calls/checklist/list
   """
+
+const for_inspectors = "/_calls/inspection/*"
 
 // This is called for each of two sites, on one server.
 fn set_up_site(name: Str) -> Customer {
@@ -44,18 +56,32 @@ fn set_up_site(name: Str) -> Customer {
   (signed_out, _) = invited("old-{name}")
   expect signed_out.post("/_calls/sign_out", "").status() == 204
 
-  _ = admin.send(Server.site_setup.add(SiteForm {
-    name: "{name} works",
-    manager_ids: [manager_id],
-  }))
+  site_id =
+    admin.send(Server.site_setup.add(SiteForm { name: "{name} works", manager_ids: [manager_id] }))
 
-  area_id = admin.send(Server.checklist.add_area("{name} hall"))
-  _ = admin.send(Server.checklist.add_item(area_id, "Fire door"))
+  door = copy admin.send(Server.checklist.list())[0].items[0].id
+
+  // The site has one finished visit, and another that's under way.
+  first = fail_item(inspector, site_id, door, "{name} door sticks")
+  _ = inspector.send(Server.inspection.finish(first, seen_marks(inspector, site_id)))
+  _ = fail_item(inspector, site_id, door, "{name} door still sticks")
+
   Customer {
     people: [manager],
     staff: [copy admin, copy inspector],
-    staff_only: [for_admins],
-    refused: [(signed_out, "/_calls/account/me"), (inspector, for_admins)],
+    staff_only: [for_admins, for_inspectors],
+    refused: [
+      (signed_out, "/_calls/account/me"),
+      (inspector, for_admins),
+      (copy admin, for_inspectors),
+    ],
     leavers: [(leaver, admin.new_call(Server.people.set_disabled(leaver_id, true)))],
   }
+}
+
+fn fail_item(inspector: TestClient, site_id: Str, item_id: Str, note: Str) -> WalkId {
+  walk = inspector.send(Server.inspection.start(site_id))
+  inspector.send(Server.inspection.set_mark(item_id, walk, :failed))
+  add_note(inspector, walk, item_id, note)
+  walk
 }

@@ -1,8 +1,10 @@
 // The small company that most scenes start from.
 import calls { Edit }
 import server/scenarios { TestClient }
+import ../share/standing { Mark }
 import ./account { signed_in }
 import ./checklist
+import ./inspection { WalkId, seen_marks }
 import ./people { invited }
 import ./site_setup { SiteForm }
 
@@ -39,4 +41,19 @@ pub fn Company.change_site(self, site_id: Str, change: fn(edit SiteForm)) {
   var changed = copy saved
   change(edit changed)
   _ = @admin.send(Server.site_setup.update(site_id, Edit.of(saved, changed)))
+}
+
+// Has Ivy start a visit and make these marks, which are given with their items' ids.
+pub fn Company.begin_visit(self, site_id: Str, marks: [(Text, Mark)]) -> WalkId {
+  walk = @ivy.send(Server.inspection.start(site_id))
+  for (item_id, mark) in marks { @ivy.send(Server.inspection.set_mark(item_id, walk, mark)) }
+  walk
+}
+
+pub fn Company.finish_visit(self, walk: WalkId) {
+  _ = @ivy.send(Server.inspection.finish(walk, seen_marks(@ivy, walk.site_id)))
+}
+
+pub fn Company.visit(self, site_id: Str, marks: [(Text, Mark)]) {
+  @finish_visit(@begin_visit(site_id, marks))
 }

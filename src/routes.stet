@@ -4,6 +4,7 @@ import server/http
 import ./account
 import ./account_mail
 import ./checklist
+import ./inspection
 import ./people
 import ./reset
 import ./site_setup
@@ -22,6 +23,7 @@ pub fn config() -> http.Config {
 pub fn add(edit router: backend.Router) {
   account.add_routes(edit router)
   checklist.add_routes(edit router)
+  inspection.add_routes(edit router)
   people.add_routes(edit router)
   reset.add_routes(edit router)
   site_setup.add_routes(edit router)

@@ -2,6 +2,7 @@
 // the reply is sent. rules.stet has the rules that every change has to follow.
 part rules
 
+import calls { SavedText }
 import server/members
 import server/private_rows { Private }
 import server/saved_state
@@ -59,12 +60,14 @@ pub data Fix { id: Text, manager_id: Text, claimed: Moment, note: FixNote }
 pub data Finding { title: Text, area: Text, mark: Mark, note: Note = "", fix: Fix? = none }
   where mark is not :not_seen or fix is none
 
-// A visit that's under way. Its findings are by item id.
+// A visit that's under way. Its findings and notes are by item id. The notes are saved as they're
+// typed, and go into the findings when it's finished.
 pub data Walk {
   id: Text,
   inspector_id: Text,
   started: Moment,
   findings: Map<Text, Finding> = Map(),
+  notes: Map<Text, SavedText> = Map(),
 }
 
 // A visit that's finished. It has a finding for every item that it listed.

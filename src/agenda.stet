@@ -1,0 +1,47 @@
+// Which items a visit lists, and in what order.
+import ./access { SiteAccess }
+import ./checklist
+import ./history
+import ./state { State }
+
+// An item that a visit might stop at.
+pub data Stop {
+  item_id: Text,
+  title: Text,
+  guidance: Text,
+  area: Text,
+  is_routine: Bool,  // It isn't retired, and the site has its area.
+  is_open: Bool,
+  has_fix: Bool,
+  is_marked: Bool,
+}
+
+pub fn for_site(db: State, site: SiteAccess) -> List<Stop> {
+  (visits, walk) = (site.visits(db), site.walk(db))
+  arrange(checklist.in_order(db).flat_map(area => area.items.map(item => Stop {
+    item_id: item.id,
+    title: item.wording.title,
+    guidance: item.wording.guidance,
+    area: area.name,
+    is_routine: not item.is_retired and not site.details.skipped_area_ids.has(area.id),
+    is_open: history.standing_of(visits, item.id).is_open(),
+    has_fix: site.waiting_fix(db, item.id) is not none,
+    is_marked: walk is some(current) and current.findings.has(item.id),
+  })))
+}
+
+// Puts claimed fixes first, then the other open faults, and then the rest in walking order.
+fn arrange(stops: [Stop]) -> List<Stop> {
+  // Taking an item off the checklist never hides its fault, or drops a mark that has been made.
+  claim every stop in stops {
+    if stop.is_routine or stop.is_open or stop.is_marked { result.has(stop) }
+  }
+
+  claim every at in 1..result.size {
+    if result[at].has_fix { result[at - 1].has_fix }
+  }
+
+  var listed = stops.filter(stop => stop.is_routine or stop.is_open or stop.is_marked)
+  listed.sort_by(stop => if stop.has_fix { 0 } else if stop.is_open { 1 } else { 2 })
+  listed
+}

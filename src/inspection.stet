@@ -1,0 +1,152 @@
+// A visit that's under way, from its start until it's finished or discarded.
+import calls { SavedText, Seen, TextEdit }
+import server/backend { Tx, User }
+import server/private_rows { Private }
+import ../share/standing { Mark }
+import ./access { SiteAccess }
+import ./account
+import ./agenda { Stop }
+import ./checklist
+import ./state { Finding, Note, State, Visit, Walk }
+
+// Each call names the visit that its screen shows, so a late one can't land in the next visit.
+pub data WalkId { site_id: Text, id: Text }
+
+pub data Line { stop: Stop, mark: Mark?, note: SavedText }
+
+// What the inspector works through. `number` is what the visit will be called once it's finished.
+pub data Sheet {
+  walk: WalkId,
+  site: Text,
+  number: Int,
+  inspector: Text,
+  is_mine: Bool,
+  lines: List<Line>,
+}
+
+// The marks as the inspector saw them when they chose to finish, each with its item's id.
+pub type Marks = List<(Text, Mark?)>
+
+const is_over = "This visit has been finished or discarded."
+
+export query sheet(user: User, db: State, site_id: Text) -> Sheet {
+  site = access.site_to_work_at(db, user, site_id, :inspect)
+  walk = site.walk(db) else fail calls.not_found(is_over)
+  Sheet {
+    walk: WalkId { site_id, id: walk.id },
+    site: site.details.name,
+    number: site.visits(db).size + 1,
+    inspector: account.name_of(db, walk.inspector_id),
+    is_mine: walk.inspector_id == user.id,
+    lines: agenda.for_site(db, site).map(stop => Line {
+      stop,
+      mark: walk.findings.get(stop.item_id)?.mark,
+      note: walk.notes.get(stop.item_id) else SavedText {},
+    }),
+  }
+}
+
+// If a visit is already under way at the site, this returns that one.
+export mutation start(user: User, edit db: State, edit tx: Tx, site_id: Text) -> WalkId {
+  site = access.site_to_work_at(db, user, site_id, :inspect)
+  if site.walk(db) is some(walk) { return WalkId { site_id, id: walk.id } }
+  if agenda.for_site(db, site).is_empty() {
+    fail calls.invalid("There's nothing to check here yet. Ask an admin to write the checklist.")
+  }
+
+  id = tx.new_id()
+  save(edit db, site, Walk { id, inspector_id: user.id, started: tx.now })
+  WalkId { site_id, id }
+}
+
+// The marks stay, and the report will be in the new inspector's name.
+export mutation take_over(user: User, edit db: State, walk_id: WalkId) {
+  (site, walk) = open_walk(db, user, walk_id)
+  save(edit db, site, Walk { ..walk, inspector_id: user.id })
+}
+
+export mutation set_mark(user: User, edit db: State, item_id: Text, walk_id: WalkId, mark: Mark) {
+  var (site, walk) = own_walk(db, user, walk_id)
+  stops = agenda.for_site(db, site)
+  stop = stops.first_where(it => it.item_id == item_id)
+    else fail calls.invalid("That item has been taken off this visit.")
+  edit finding = walk.findings.get_or_insert(item_id, unseen(stop))
+  finding = Finding { ..finding, mark, fix: none }
+  save(edit db, site, walk)
+}
+
+// The page calls this as the inspector types.
+export mutation write_note(
+  user: User,
+  edit db: State,
+  item_id: Text,
+  walk_id: WalkId,
+  typed: TextEdit,
+) {
+  run in background
+
+  var (site, walk) = own_walk(db, user, walk_id)
+  _ = checklist.saved_item(db, item_id)
+  _ = as_note(typed.text)
+  walk.notes.get_or_insert(item_id, SavedText {}).apply(typed)
+  save(edit db, site, walk)
+}
+
+fn as_note(text: Str) -> Note {
+  Note.of(text) else fail calls.invalid("Keep the note to 1,000 characters.")
+}
+
+// Returns the visit's number. Any item without a mark is recorded as not seen.
+export mutation finish(
+  user: User,
+  edit db: State,
+  edit tx: Tx,
+  walk_id: WalkId,
+  seen: Seen<Marks>,
+) -> Int {
+  (site, walk) = own_walk(db, user, walk_id)
+  stops = agenda.for_site(db, site)
+  marks: Marks = stops.map(stop => (copy stop.item_id, walk.findings.get(stop.item_id)?.mark))
+  seen.check_unchanged(marks, message: "This visit has changed. Look it over, and finish again.")
+  if walk.findings.all((_, finding) => finding.mark is :not_seen) {
+    fail calls.invalid("Pass or fail at least one item, or else discard this visit.")
+  }
+
+  var visit = Visit { inspector_id: user.id, finished: tx.now, findings: Map() }
+  for stop in stops {
+    var finding = walk.findings.get(stop.item_id) else unseen(stop)
+    if walk.notes.get(stop.item_id) is some(note) { finding.note = as_note(note.text.trim()) }
+    visit.findings[stop.item_id] = finding
+  }
+
+  number = db.visits.count_under(site.id) + 1
+  db.visits.insert((site.id, number), Private(site.id, Frozen.of(visit)))
+  db.walks.remove(site.id)
+  number
+}
+
+export mutation discard(user: User, edit db: State, walk_id: WalkId) {
+  (site, _) = own_walk(db, user, walk_id)
+  db.walks.remove(site.id)
+}
+
+fn unseen(stop: Stop) -> Finding {
+  Finding { title: stop.title, area: stop.area, mark: :not_seen }
+}
+
+fn open_walk(db: State, user: User, walk_id: WalkId) -> (SiteAccess, Walk) {
+  site = access.site_to_work_at(db, user, walk_id.site_id, :inspect)
+  walk = site.walk(db) else fail calls.invalid(is_over)
+  if walk.id != walk_id.id { fail calls.invalid(is_over) }
+  (site, walk)
+}
+
+fn own_walk(db: State, user: User, walk_id: WalkId) -> (SiteAccess, Walk) {
+  (site, walk) = open_walk(db, user, walk_id)
+  access.check_own_walk(db, user, walk)
+  (site, walk)
+}
+
+fn save(edit db: State, site: SiteAccess, take walk: Walk) {
+  db.walks.put(site.id, Private(site.id, walk))
+}

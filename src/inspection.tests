@@ -1,0 +1,124 @@
+import tasks
+import server/scenarios { TestClient }
+import ./company { Company }
+import ./main { play }
+import ./people { invited }
+import ./checklist
+
+with scenarios
+
+pub fn seen_marks(inspector: TestClient, site_id: Str) -> Seen<Marks> {
+  lines = inspector.send(Server.inspection.sheet(site_id)).lines
+  Seen.of(lines.map(line => (copy line.stop.item_id, line.mark)))
+}
+
+pub fn add_note(inspector: TestClient, walk: WalkId, item_id: Str, text: Str) {
+  typed = TextEdit { text, id: calls.TextEditId { run_id: "test", number: 1 }, revision: 0 }
+  inspector.send(Server.inspection.write_note(item_id, walk, typed))
+}
+
+fn titles_on_next_visit(firm: Company) -> List<Text> {
+  _ = firm.begin_visit(firm.depot, [])
+  firm.ivy.send(Server.inspection.sheet(firm.depot)).lines.map(line => copy line.stop.title)
+}
+
+test "a failure is carried to the top of the next visit to that site alone" {
+  play(() => {
+    firm = Company()
+    firm.visit(firm.mill, [(firm.alarm, :failed)])
+    firm.visit(firm.depot, [(firm.door, :passed), (firm.fridge, :failed)])
+    expect titles_on_next_visit(firm) == ["Fridge", "Fire door", "Alarm"]
+  })
+}
+
+test "an item that's off the checklist stays on the visits until it passes" {
+  play(() => {
+    firm = Company()
+    firm.visit(firm.depot, [(firm.fridge, :failed)])
+    if each(true, false) {
+      firm.admin.send(Server.checklist.set_retired(firm.fridge, true))
+    } else {
+      firm.change_site(firm.depot, site => site.skipped_area_ids.push(firm.kitchen))
+    }
+
+    firm.visit(firm.depot, [(firm.door, :passed)])
+    expect titles_on_next_visit(firm) == ["Fridge", "Fire door", "Alarm"]
+    firm.visit(firm.depot, [(firm.fridge, :passed)])
+    expect titles_on_next_visit(firm) == ["Fire door", "Alarm"]
+  })
+}
+
+test "a failure is kept if its item is retired during the visit" {
+  play(() => {
+    firm = Company()
+    walk = firm.begin_visit(firm.depot, [(firm.fridge, :failed)])
+    firm.admin.send(Server.checklist.set_retired(firm.fridge, true))
+    firm.finish_visit(walk)
+    expect titles_on_next_visit(firm) == ["Fridge", "Fire door", "Alarm"]
+  })
+}
+
+test "a discarded visit counts for nothing, and its late marks stay out of the next" {
+  play(() => {
+    firm = Company()
+    walk = firm.begin_visit(firm.depot, [(firm.fridge, :failed)])
+    firm.ivy.send(Server.inspection.discard(walk))
+    expect titles_on_next_visit(firm) == ["Fire door", "Alarm", "Fridge"]
+    expect firm.ivy.send(Server.inspection.set_mark(firm.door, walk, :passed)) fails e
+      and e.message == "This visit has been finished or discarded."
+  })
+}
+
+test "a visit isn't finished if nothing was seen, or from a screen that's out of date" {
+  play(() => {
+    firm = Company()
+    walk = firm.begin_visit(firm.depot, [(firm.door, :not_seen)])
+    expect firm.finish_visit(walk) fails e and e.message.contains("at least one item")
+
+    seen = seen_marks(firm.ivy, firm.depot)
+    firm.ivy.send(Server.inspection.set_mark(firm.door, walk, :passed))
+    expect firm.ivy.send(Server.inspection.finish(walk, seen)) fails e
+      and e.code == "changed_elsewhere"
+  })
+}
+
+test "a visit is one inspector's until a colleague takes it over" {
+  play(() => {
+    (firm, (ian, _)) = (Company(), invited("ian", :inspector))
+    walk = firm.begin_visit(firm.depot, [(firm.door, :failed)])
+    expect ian.send(Server.inspection.set_mark(firm.door, walk, :passed)) fails e
+      and e.message == "ivy has this visit. Take it over to carry on."
+    expect ian.send(Server.inspection.discard(walk)) fails e and e.kind is :forbidden
+
+    ian.send(Server.inspection.take_over(walk))
+    expect ian.send(Server.inspection.sheet(firm.depot)).lines[0].mark == :failed
+    expect firm.finish_visit(walk) fails e and e.kind is :forbidden
+  })
+}
+
+test "two inspectors who start at once get the same visit, and one of them has it" {
+  play(() => {
+    simulate(only: [], () => {
+      firm = Company()
+      inspectors = [copy firm.ivy, invited("ian", :inspector).0]
+      walks = tasks.map_index(2, i => inspectors[i].send(Server.inspection.start(firm.depot)))
+      expect walks[0] == walks[1]
+      expect inspectors.count(it => it.send(Server.inspection.sheet(firm.depot)).is_mine) == 1
+    })
+  })
+}
+
+test "nobody but an inspector can inspect, and nobody can at an archived site" {
+  play(() => {
+    firm = Company()
+    walk = firm.begin_visit(firm.depot, [])
+    for other in [copy firm.mo, copy firm.admin] {
+      expect other.send(Server.inspection.start(firm.depot)) fails e
+        and e.message == "Only an inspector can do that."
+      expect other.send(Server.inspection.take_over(walk)) fails e and e.kind is :forbidden
+    }
+
+    firm.change_site(firm.mill, site => { site.is_archived = true })
+    expect firm.begin_visit(firm.mill, []) fails e and e.message == "This site has been archived."
+  })
+}
