@@ -43,3 +43,23 @@
   .with-aside { grid-template-columns: minmax(0, 1fr) 19rem }
   .with-aside > aside { position: sticky; top: 5rem }
 }
+.spread { justify-content: space-between }
+.roomy { grid-template-columns: repeat(auto-fill, minmax(min(28rem, 100%), 1fr)) }
+.note { white-space: pre-wrap; overflow-wrap: anywhere }
+h1, h2, h3 { overflow-wrap: anywhere }
+
+/* Each outcome has one color, which its badges, squares and cards share. */
+.passed { --ink: light-dark(#1d7044, #72d39c); --wash: light-dark(#e3f4ea, #15301f) }
+.new { --ink: light-dark(#1a56c4, #93baff); --wash: light-dark(#d9e7ff, #182c52) }
+.lingering { --ink: light-dark(#835000, #f7c65c); --wash: light-dark(#ffe8ad, #40300c) }
+.failed_repair, .failed { --ink: light-dark(#b3201a, #ff9d94); --wash: light-dark(#ffdcd8, #4c1b18) }
+.returned { --ink: light-dark(#8226b0, #dfa8fa); --wash: light-dark(#f1dcfc, #3b1d4b) }
+.not_seen, .unlisted, .claimed { --ink: var(--muted-foreground); --wash: var(--muted) }
+.tone { color: var(--ink); background: var(--wash) }
+.unlisted { background: none }
+.badges { display: inline-flex; flex-wrap: wrap; gap: 0.25rem }
+.square { display: inline-grid; place-items: center; flex: none; width: 1.375rem; height: 1.375rem; border-radius: 0.3rem }
+.square svg { width: 0.8rem; height: 0.8rem; stroke-width: 2.75; color: inherit }
+.trail { display: inline-flex; gap: 2px; vertical-align: middle }
+.totals dt { display: flex; align-items: center; gap: 0.5rem }
+.fault { --gap: 0.75rem; border-inline-start: 4px solid var(--ink) }

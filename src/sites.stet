@@ -1,14 +1,55 @@
 // The sites that a user may see, and how each is doing.
+import unicode
 import server/backend { User }
-import ./access
+import ./access { SiteAccess }
+import ./account
+import ./faults { Fault }
 import ./state { State }
 
-pub data SiteSummary { key id: Text, name: Text, address: Text }
+// How many of a site's open faults have each label. Failed repairs are among the lingering ones.
+pub data Counts { new: Int, lingering: Int, returned: Int, failed_repairs: Int }
+
+pub data SiteSummary {
+  key id: Text,
+  name: Text,
+  address: Text,
+  managers: List<Text>,
+  is_archived: Bool,
+  last_visit: Moment?,
+  due: Moment?,  // It's none until the first visit.
+  inspector_on_site: Text?,
+  counts: Counts,
+}
+
+pub data SiteDetail { summary: SiteSummary, faults: List<Fault> }
 
 export query list(user: User, db: State) -> List<SiteSummary> {
-  access.sites(db, user).map(site => SiteSummary {
+  summaries = access.sites(db, user).map(site => summarize(db, site, faults.open_at(db, site)))
+  summaries.sorted_by(summary => unicode.lower(summary.name))
+}
+
+export query detail(user: User, db: State, id: Text) -> SiteDetail {
+  site = access.site(db, user, id)
+  open = faults.open_at(db, site)
+  SiteDetail { summary: summarize(db, site, open), faults: open }
+}
+
+fn summarize(db: State, site: SiteAccess, open: [Fault]) -> SiteSummary {
+  last_visit = site.visits(db).last()?.finished
+  SiteSummary {
     id: site.id,
     name: site.details.name,
     address: site.details.address,
-  })
+    managers: site.details.manager_ids.map(id => account.name_of(db, id)),
+    is_archived: site.details.is_archived,
+    last_visit,
+    due: last_visit.map(at => at + 24h * site.details.days_between_visits),
+    inspector_on_site: site.walk(db).map(walk => account.name_of(db, walk.inspector_id)),
+    counts: Counts {
+      new: open.count(fault => fault.label is :new),
+      lingering: open.count(fault => fault.label is :lingering),
+      returned: open.count(fault => fault.label is :returned),
+      failed_repairs: open.count(fault => fault.is_failed_repair),
+    },
+  }
 }

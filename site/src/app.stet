@@ -7,6 +7,7 @@ import ./people_screen
 import ./reset_screens
 import ./sign_in { SignInForm }
 import ./site_form
+import ./site_screen
 import ./sites_screen
 
 // This takes a screen's place if there's no such address, or if a query that the screen awaits is

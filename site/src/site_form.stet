@@ -44,7 +44,7 @@ view SiteSettingsScreen(id: Text) at "/sites/{id}/settings" in Shell {
     key={id}
     on.submit={
       await Server.site_setup.update(id, form)
-      router.push("/")
+      router.push("/sites/{id}")
     }
   >
     <SiteFields draft={edit @draft} everyone={@everyone} areas={@areas}/>
@@ -55,7 +55,7 @@ view SiteSettingsScreen(id: Text) at "/sites/{id}/settings" in Shell {
     <small class="muted">
       "An archived site keeps its history, takes no visits or fixes, and is left out of the totals."
     </small>
-    <FormButtons submit="Save" on.cancel={router.push("/")}/>
+    <FormButtons submit="Save" on.cancel={router.push("/sites/{id}")}/>
   </form>
 }
 

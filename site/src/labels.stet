@@ -1,0 +1,68 @@
+// The badges and squares that show a fault's state. Each state has an icon as well as a color.
+import icons { Icon }
+import locale
+import ../../share/standing { Label }
+import ../../src/history { Step }
+
+// All that a visit can make of an item. Each name is also a class in style.css.
+pub table Outcome | title: Str {
+  passed          | "Passed"
+  new             | "New"
+  lingering       | "Lingering"
+  failed_repair   | "Failed repair"
+  returned        | "Returned"
+  not_seen        | "Not seen"
+  unlisted        | "Not listed"
+}
+
+pub table outcome_of_label(label: Label) -> Outcome {
+  :new       => :new
+  :lingering => :lingering
+  :returned  => :returned
+}
+
+pub fn outcome_of(step: Step) -> Outcome {
+  mark = step.mark else return :unlisted
+  if mark is :not_seen { return :not_seen }
+  label = step.standing.label else return :passed
+  if step.standing.is_failed_repair { :failed_repair } else { outcome_of_label(label) }
+}
+
+pub view OutcomeIcon(outcome: Outcome) {
+  match outcome {
+    :passed => <Icon name={icons.check}/>
+    :new => <Icon name={icons.asterisk}/>
+    :lingering => <Icon name={icons.hourglass}/>
+    :failed_repair => <Icon name={icons.wrench}/>
+    :returned => <Icon name={icons.rotate_ccw}/>
+    :not_seen => <Icon name={icons.eye_off}/>
+    :unlisted => <Icon name={icons.dot}/>
+  }
+}
+
+pub view Badge(outcome: Outcome) {
+  <span class="badge tone {outcome.name}"><OutcomeIcon outcome={outcome}/>{outcome.title}</span>
+}
+
+pub view FaultBadges(label: Label, is_failed_repair: Bool) {
+  <span class="badges">
+    <Badge outcome={outcome_of_label(label)}/>
+    if is_failed_repair { " " <Badge outcome={:failed_repair}/> }
+  </span>
+}
+
+pub view Square(step: Step) {
+  live outcome = outcome_of(step)
+  live words = "Visit {step.visit}, {locale.moment_date(step.at)}: {@outcome.title}"
+
+  <span class="square tone {@outcome.name}" role="img" aria-label={@words} data-tip={@words}>
+    <OutcomeIcon outcome={@outcome}/>
+  </span>
+}
+
+// An item's latest visits, with the oldest first.
+pub view Trail(steps: List<Step>) {
+  <span class="trail">
+    for step in steps { <Square step={step}/> }
+  </span>
+}

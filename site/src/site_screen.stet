@@ -1,0 +1,63 @@
+// One site, and the faults that are open there.
+import icons { Icon }
+import locale
+import ../../src/account { Me }
+import ../../src/faults { Fault }
+import ../../src/sites { SiteSummary }
+import ./fault_parts { FaultStory }
+import ./labels { FaultBadges }
+import ./layout { Shell }
+import ./site_parts { Totals, VisitStatus }
+
+view SiteScreen(id: Text) at "/sites/{id}" in Shell {
+  live me = await Server.account.me()
+  live detail = await Server.sites.detail(id)
+  live site = @detail.summary
+
+  <title>{@site.name}</title>
+  <SiteHeader site={@site} me={@me}/>
+  <Totals counts={[@site.counts]}/>
+  <OpenFaults site={@site} open={@detail.faults}/>
+}
+
+view SiteHeader(site: SiteSummary, me: Me) {
+  live managers = if site.managers.is_empty() {
+    "No manager yet"
+  } else {
+    "Managed by {locale.list(site.managers)}"
+  }
+
+  <header>
+    <hgroup>
+      <h1>{site.name}</h1>
+      <p>
+        if not site.address.is_blank() { "{site.address} · " } {@managers}
+      </p>
+    </hgroup>
+    <VisitStatus site={site}/>
+    if me.powers.has(:set_up) {
+      <a class="button" href="/sites/{site.id}/settings"><Icon name={icons.settings}/>"Settings"</a>
+    }
+  </header>
+}
+
+view OpenFaults(site: SiteSummary, open: List<Fault>) {
+  if site.last_visit is none {
+    <p class="empty">"Any faults will be listed here after the first visit."</p>
+  } else if open.is_empty() {
+    <p class="empty">"No faults are open here."</p>
+  }
+  <div class="cards roomy">
+    for fault in open { <FaultCard fault={fault}/> }
+  </div>
+}
+
+view FaultCard(fault: Fault) {
+  <article class="card stack fault {fault.label.name}">
+    <div class="row spread">
+      <div class="titled"><h3>{fault.title}</h3><small>{fault.area}</small></div>
+      <FaultBadges label={fault.label} is_failed_repair={fault.is_failed_repair}/>
+    </div>
+    <FaultStory fault={fault}/>
+  </article>
+}

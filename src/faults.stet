@@ -1,0 +1,44 @@
+// The open faults, as the screens show them.
+import ../share/standing { Label }
+import ./access { SiteAccess }
+import ./checklist
+import ./history { Step }
+import ./state { State }
+
+pub data Fault {
+  key item_id: Text,
+  title: Text,
+  area: Text,
+  label: Label,
+  is_failed_repair: Bool,
+  since: Moment,  // when the visit that opened it was finished
+  failures: Int,  // how many visits have failed it since then, counting that one
+  note: Text,     // the latest that any of those visits has
+  trail: List<Step>,
+}
+
+// A site's open faults, in walking order.
+pub fn open_at(db: State, site: SiteAccess) -> List<Fault> {
+  visits = site.visits(db)
+  var open = List<Fault>()
+  for area in checklist.in_order(db) {
+    for item in area.items {
+      standing = history.standing_of(visits, item.id)
+      label = standing.label else continue
+      failures = history.failures_since_pass(visits, item.id)
+      open.push(Fault {
+        item_id: item.id,
+        title: item.wording.title,
+        area: area.name,
+        label,
+        is_failed_repair: standing.is_failed_repair,
+        since: failures[0].at,
+        failures: failures.size,
+        note: failures.last_where(it => not it.finding.note.is_empty())?.finding.note else "",
+        trail: history.trail(visits, item.id),
+      })
+    }
+  }
+
+  open
+}

@@ -1,0 +1,84 @@
+import test_tabs { BrowserTab, css }
+import server/scenarios { wait }
+import ./company { Company }
+import ./inspection { add_note }
+import ./main { play }
+
+with scenarios
+
+pub fn badges(tab: BrowserTab) -> List<Text> {
+  wait(1s)  // The page follows other people's changes.
+  tab.texts(css(".badges"))
+}
+
+test "a manager watches a fault appear, linger, close and return" with test_tabs {
+  play(() => {
+    firm = Company()
+    tab = firm.mo.open_tab("/sites/{firm.depot}")
+    expect tab.is_visible("Any faults will be listed here after the first visit.")
+    firm.visit(firm.depot, [(firm.door, :failed)])
+    expect badges(tab) == ["New"]
+    firm.visit(firm.depot, [(firm.door, :not_seen), (firm.alarm, :passed)])
+    expect badges(tab) == ["New"]
+    firm.visit(firm.depot, [(firm.door, :failed)])
+    expect badges(tab) == ["Lingering"]
+
+    walk = firm.begin_visit(firm.depot, [(firm.door, :passed)])
+    expect badges(tab) == ["Lingering"]
+    firm.finish_visit(walk)
+    expect badges(tab).is_empty() and tab.is_visible("No faults are open here.")
+    firm.visit(firm.depot, [(firm.door, :failed), (firm.alarm, :failed)])
+    expect badges(tab) == ["Returned", "New"]
+  })
+}
+
+test "a failure at another site doesn't make this one's a return" with test_tabs {
+  play(() => {
+    firm = Company()
+    firm.visit(firm.mill, [(firm.door, :failed)])
+    firm.visit(firm.depot, [(firm.door, :passed)])
+    firm.visit(firm.depot, [(firm.door, :failed)])
+    expect badges(firm.mo.open_tab("/sites/{firm.depot}")) == ["New"]
+  })
+}
+
+test "a fault's age, failures and note come from the visits since its last pass" with test_tabs {
+  play(() => {
+    firm = Company()
+    for (mark, note) in [
+      (standing.Mark.failed, "Old news"),
+      (:passed, ""),
+      (:failed, "Sticks"),
+      (:failed, "Jammed"),
+      (:not_seen, "Locked out"),
+      (:failed, ""),
+    ] {
+      walk = firm.begin_visit(firm.depot, [(firm.door, mark), (firm.alarm, :passed)])
+      add_note(firm.ivy, walk, firm.door, note)
+      firm.finish_visit(walk)
+      wait(24h)
+    }
+
+    tab = firm.mo.open_tab("/sites/{firm.depot}")
+    expect tab.texts(css(".note")) == ["Jammed"]
+    expect tab.is_visible("Open since Mar 3, 2027 · failed at 3 visits")
+    for index, outcome in ["New", "Passed", "Returned", "Lingering", "Not seen", "Lingering"] {
+      day = index + 1
+      expect tab.name_of(css(".trail .square:nth-child({day})"))
+        == "Visit {day}, Mar {day}, 2027: {outcome}"
+    }
+  })
+}
+
+test "a fault is a return even if its first failure is too old to be drawn" with test_tabs {
+  play(() => {
+    firm = Company()
+    for number in 1..=14 {
+      firm.visit(firm.depot, [(firm.door, if number is 1 | 14 { :failed } else { :passed })])
+    }
+
+    tab = firm.mo.open_tab("/sites/{firm.depot}")
+    expect badges(tab) == ["Returned"]
+    expect tab.count(css(".trail .passed")) == 11 and tab.count(css(".trail .returned")) == 1
+  })
+}
