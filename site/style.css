@@ -63,3 +63,5 @@ h1, h2, h3 { overflow-wrap: anywhere }
 .trail { display: inline-flex; gap: 2px; vertical-align: middle }
 .totals dt { display: flex; align-items: center; gap: 0.5rem }
 .fault { --gap: 0.75rem; border-inline-start: 4px solid var(--ink) }
+.fix { display: grid; gap: 0.25rem; padding: 0.625rem 0.75rem; border-radius: var(--radius); background: var(--muted) }
+.fix small { display: flex; align-items: center; gap: 0.375rem; font-weight: 600 }

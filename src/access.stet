@@ -21,7 +21,11 @@ claim every role: Role {
   not (has_power(role, :record_fixes) and has_power(role, :inspect))
 }
 
-pub fn may(user: User, power: Power) -> Bool { has_power(roles.with_rank(user.role), power) }
+// A rank that no role has gives no powers.
+pub fn may(user: User, power: Power) -> Bool {
+  role = roles.with_rank(user.role)
+  role.rank == user.role and has_power(role, power)
+}
 
 pub fn powers(user: User) -> List<Power> { Power.all.filter(power => may(user, power)) }
 

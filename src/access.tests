@@ -1,3 +1,4 @@
+import calls { Seen }
 import server/access_test { Customer }
 import server/scenarios { TestClient, anonymous }
 import server/two_worlds
@@ -7,6 +8,7 @@ import ./main { play }
 import ./people { invited }
 import ./site_setup { SiteForm }
 import ./checklist
+import ./fixes
 
 // This finds each export by itself, and fails if a manager can see or change what belongs to
 // another's site, or if anyone can use what isn't for their role.
@@ -61,10 +63,11 @@ fn set_up_site(name: Str) -> Customer {
 
   door = copy admin.send(Server.checklist.list())[0].items[0].id
 
-  // The site has one finished visit, and another that's under way.
+  // The site has a finished visit, another that's under way, and a claimed fix.
   first = fail_item(inspector, site_id, door, "{name} door sticks")
   _ = inspector.send(Server.inspection.finish(first, seen_marks(inspector, site_id)))
   _ = fail_item(inspector, site_id, door, "{name} door still sticks")
+  manager.send(Server.fixes.record(site_id, door, Seen.of(1), "{name} hinge replaced"))
 
   Customer {
     people: [manager],
@@ -81,7 +84,7 @@ fn set_up_site(name: Str) -> Customer {
 
 fn fail_item(inspector: TestClient, site_id: Str, item_id: Str, note: Str) -> WalkId {
   walk = inspector.send(Server.inspection.start(site_id))
-  inspector.send(Server.inspection.set_mark(item_id, walk, :failed))
+  inspector.send(Server.inspection.set_mark(item_id, walk, :failed, none))
   add_note(inspector, walk, item_id, note)
   walk
 }

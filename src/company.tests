@@ -1,12 +1,15 @@
 // The small company that most scenes start from.
-import calls { Edit }
+import calls { Edit, Seen }
 import server/scenarios { TestClient }
 import ../share/standing { Mark }
 import ./account { signed_in }
 import ./checklist
+import ./faults { Fault }
+import ./fixes
 import ./inspection { WalkId, seen_marks }
 import ./people { invited }
 import ./site_setup { SiteForm }
+import ./sites
 
 // Ivy is an inspector. Mo manages the depot, and nobody manages the mill. The checklist has a
 // fire door and an alarm in the hall, and a fridge in the kitchen. Each of those is given by id.
@@ -46,7 +49,12 @@ pub fn Company.change_site(self, site_id: Str, change: fn(edit SiteForm)) {
 // Has Ivy start a visit and make these marks, which are given with their items' ids.
 pub fn Company.begin_visit(self, site_id: Str, marks: [(Text, Mark)]) -> WalkId {
   walk = @ivy.send(Server.inspection.start(site_id))
-  for (item_id, mark) in marks { @ivy.send(Server.inspection.set_mark(item_id, walk, mark)) }
+  open = @ivy.send(Server.sites.detail(site_id)).faults
+  for (item_id, mark) in marks {
+    shown_fix_id = open.first_where(fault => fault.item_id == item_id)?.fix?.id
+    @ivy.send(Server.inspection.set_mark(item_id, walk, mark, shown_fix_id))
+  }
+
   walk
 }
 
@@ -56,4 +64,15 @@ pub fn Company.finish_visit(self, walk: WalkId) {
 
 pub fn Company.visit(self, site_id: Str, marks: [(Text, Mark)]) {
   @finish_visit(@begin_visit(site_id, marks))
+}
+
+// An open fault at the depot.
+pub fn Company.fault(self, item_id: Str) -> Fault {
+  open = @mo.send(Server.sites.detail(@depot)).faults
+  open.first_where(fault => fault.item_id == item_id) else panic("it has no open fault")
+}
+
+// Has Mo claim a fix at the depot.
+pub fn Company.fix(self, item_id: Str, note: Str) {
+  @mo.send(Server.fixes.record(@depot, item_id, Seen.of(@fault(item_id).last_failed_in), note))
 }

@@ -43,15 +43,17 @@ pub fn trail(visits: [Frozen<Visit>], item_id: Str) -> List<Step> {
   all[max(0, all.size - trail_length)..]
 }
 
-pub data Failure { at: Moment, finding: Finding }
+pub data Failure { visit: Int, at: Moment, finding: Finding }
 
 // The failures that make up the item's open fault, with the oldest first.
 pub fn failures_since_pass(visits: [Frozen<Visit>], item_id: Str) -> List<Failure> {
   var failures = List<Failure>()
-  for visit in reverse visits {
+  for index, visit in reverse visits {
     finding = visit.findings.get(item_id) else continue
     if finding.mark is :passed { break }
-    if finding.mark is :failed { failures.push(Failure { at: visit.finished, finding }) }
+    if finding.mark is :failed {
+      failures.push(Failure { visit: index + 1, at: visit.finished, finding })
+    }
   }
 
   failures.reversed()

@@ -7,7 +7,7 @@ import ./access { SiteAccess }
 import ./account
 import ./agenda { Stop }
 import ./checklist
-import ./state { Finding, Note, State, Visit, Walk }
+import ./state { Finding, Fix, Note, State, Visit, Walk }
 
 // Each call names the visit that its screen shows, so a late one can't land in the next visit.
 pub data WalkId { site_id: Text, id: Text }
@@ -65,14 +65,33 @@ export mutation take_over(user: User, edit db: State, walk_id: WalkId) {
   save(edit db, site, Walk { ..walk, inspector_id: user.id })
 }
 
-export mutation set_mark(user: User, edit db: State, item_id: Text, walk_id: WalkId, mark: Mark) {
+// `shown_fix_id` names the claimed fix that was on the inspector's screen, if there was one.
+export mutation set_mark(
+  user: User,
+  edit db: State,
+  item_id: Text,
+  walk_id: WalkId,
+  mark: Mark,
+  shown_fix_id: Text?,
+) {
   var (site, walk) = own_walk(db, user, walk_id)
   stops = agenda.for_site(db, site)
   stop = stops.first_where(it => it.item_id == item_id)
     else fail calls.invalid("That item has been taken off this visit.")
-  edit finding = walk.findings.get_or_insert(item_id, unseen(stop))
-  finding = Finding { ..finding, mark, fix: none }
+  fix = checked_fix(site.waiting_fix(db, item_id), shown_fix_id, mark)
+  walk.findings[item_id] = Finding { ..unseen(stop), mark, fix }
   save(edit db, site, walk)
+}
+
+// The fix that a mark passes judgment on.
+fn checked_fix(take waiting: Fix?, shown_id: Text?, mark: Mark) -> Fix? {
+  // Nobody is blamed for a fix that the inspector wasn't shown, or didn't get to see.
+  claim if result is some(fix) { shown_id == fix.id and mark is not :not_seen }
+  claim if waiting is some(fix) and shown_id == fix.id and mark is not :not_seen {
+    result?.id == fix.id
+  }
+
+  if mark is :not_seen or waiting?.id != shown_id { none } else { waiting }
 }
 
 // The page calls this as the inspector types.
@@ -114,8 +133,8 @@ export mutation finish(
 
   var visit = Visit { inspector_id: user.id, finished: tx.now, findings: Map() }
   for stop in stops {
-    var finding = walk.findings.get(stop.item_id) else unseen(stop)
-    if walk.notes.get(stop.item_id) is some(note) { finding.note = as_note(note.text.trim()) }
+    finding = final_finding(walk, stop, site.waiting_fix(db, stop.item_id))
+    if finding.fix is not none { db.fixes.remove((site.id, stop.item_id)) }
     visit.findings[stop.item_id] = finding
   }
 
@@ -123,6 +142,16 @@ export mutation finish(
   db.visits.insert((site.id, number), Private(site.id, Frozen.of(visit)))
   db.walks.remove(site.id)
   number
+}
+
+fn final_finding(walk: Walk, stop: Stop, waiting_fix: Fix?) -> Finding {
+  var finding = walk.findings.get(stop.item_id) else unseen(stop)
+  if walk.notes.get(stop.item_id) is some(note) { finding.note = as_note(note.text.trim()) }
+
+  // A fix may have been claimed after the pass was marked. If it were left waiting, it would be
+  // blamed for the item's next fault.
+  if finding.mark is :passed { finding.fix = waiting_fix }
+  finding
 }
 
 export mutation discard(user: User, edit db: State, walk_id: WalkId) {

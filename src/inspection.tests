@@ -64,7 +64,7 @@ test "a discarded visit counts for nothing, and its late marks stay out of the n
     walk = firm.begin_visit(firm.depot, [(firm.fridge, :failed)])
     firm.ivy.send(Server.inspection.discard(walk))
     expect titles_on_next_visit(firm) == ["Fire door", "Alarm", "Fridge"]
-    expect firm.ivy.send(Server.inspection.set_mark(firm.door, walk, :passed)) fails e
+    expect firm.ivy.send(Server.inspection.set_mark(firm.door, walk, :passed, none)) fails e
       and e.message == "This visit has been finished or discarded."
   })
 }
@@ -76,7 +76,7 @@ test "a visit isn't finished if nothing was seen, or from a screen that's out of
     expect firm.finish_visit(walk) fails e and e.message.contains("at least one item")
 
     seen = seen_marks(firm.ivy, firm.depot)
-    firm.ivy.send(Server.inspection.set_mark(firm.door, walk, :passed))
+    firm.ivy.send(Server.inspection.set_mark(firm.door, walk, :passed, none))
     expect firm.ivy.send(Server.inspection.finish(walk, seen)) fails e
       and e.code == "changed_elsewhere"
   })
@@ -86,7 +86,7 @@ test "a visit is one inspector's until a colleague takes it over" {
   play(() => {
     (firm, (ian, _)) = (Company(), invited("ian", :inspector))
     walk = firm.begin_visit(firm.depot, [(firm.door, :failed)])
-    expect ian.send(Server.inspection.set_mark(firm.door, walk, :passed)) fails e
+    expect ian.send(Server.inspection.set_mark(firm.door, walk, :passed, none)) fails e
       and e.message == "ivy has this visit. Take it over to carry on."
     expect ian.send(Server.inspection.discard(walk)) fails e and e.kind is :forbidden
 

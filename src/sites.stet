@@ -7,7 +7,7 @@ import ./faults { Fault }
 import ./state { State }
 
 // How many of a site's open faults have each label. Failed repairs are among the lingering ones.
-pub data Counts { new: Int, lingering: Int, returned: Int, failed_repairs: Int }
+pub data Counts { new: Int, lingering: Int, returned: Int, failed_repairs: Int, claimed: Int }
 
 pub data SiteSummary {
   key id: Text,
@@ -50,6 +50,7 @@ fn summarize(db: State, site: SiteAccess, open: [Fault]) -> SiteSummary {
       lingering: open.count(fault => fault.label is :lingering),
       returned: open.count(fault => fault.label is :returned),
       failed_repairs: open.count(fault => fault.is_failed_repair),
+      claimed: open.count(fault => fault.fix is not none),
     },
   }
 }

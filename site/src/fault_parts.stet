@@ -1,6 +1,8 @@
 // How an open fault is described, wherever it's shown.
+import icons { Icon }
 import locale
 import ../../src/faults { Fault }
+import ../../src/fixes { ShownFix }
 import ./labels { Trail }
 
 pub view FaultStory(fault: Fault) {
@@ -10,5 +12,15 @@ pub view FaultStory(fault: Fault) {
       "Open since {locale.moment_date(fault.since)} · failed at {fault.failures.with_noun("visit", "visits")}"
     </small>
     <Trail steps={fault.trail}/>
+  </div>
+  if fault.fix is some(fix) { <ClaimedFix fix={fix}/> }
+}
+
+pub view ClaimedFix(fix: ShownFix) {
+  <div class="fix">
+    <small>
+      <Icon name={icons.wrench}/>"Fix claimed by {fix.manager} on {locale.moment_date(fix.claimed)}"
+    </small>
+    <p class="note">{fix.note}</p>
   </div>
 }

@@ -1,4 +1,5 @@
 // The figures and dates that are shown both for one site and for all of them.
+import icons { Icon }
 import locale
 import ../../src/sites { Counts, SiteSummary }
 import ./labels { Outcome, OutcomeIcon }
@@ -16,6 +17,11 @@ pub view Totals(counts: List<Counts>) {
       hint="With {@failed_repairs}"
     />
     <Total outcome={:returned} count={counts.sum(it => it.returned)} hint="Back after a pass"/>
+    <div>
+      <dt><span class="square tone claimed"><Icon name={icons.wrench}/></span>"Fixes claimed"</dt>
+      <dd>"{counts.sum(it => it.claimed)}"</dd>
+      <dd>"Open until passed"</dd>
+    </div>
   </dl>
 }
 

@@ -5,6 +5,7 @@ import ../../src/account { Me }
 import ../../src/faults { Fault }
 import ../../src/sites { SiteSummary }
 import ./fault_parts { FaultStory }
+import ./fix_forms { FixButtons }
 import ./labels { FaultBadges }
 import ./layout { Shell }
 import ./site_parts { Totals, VisitStatus }
@@ -17,7 +18,7 @@ view SiteScreen(id: Text) at "/sites/{id}" in Shell {
   <title>{@site.name}</title>
   <SiteHeader site={@site} me={@me}/>
   <Totals counts={[@site.counts]}/>
-  <OpenFaults site={@site} open={@detail.faults}/>
+  <OpenFaults site={@site} open={@detail.faults} me={@me}/>
 }
 
 view SiteHeader(site: SiteSummary, me: Me) {
@@ -41,23 +42,28 @@ view SiteHeader(site: SiteSummary, me: Me) {
   </header>
 }
 
-view OpenFaults(site: SiteSummary, open: List<Fault>) {
+view OpenFaults(site: SiteSummary, open: List<Fault>, me: Me) {
+  live may_fix = me.powers.has(:record_fixes) and not site.is_archived
+
   if site.last_visit is none {
     <p class="empty">"Any faults will be listed here after the first visit."</p>
   } else if open.is_empty() {
     <p class="empty">"No faults are open here."</p>
   }
   <div class="cards roomy">
-    for fault in open { <FaultCard fault={fault}/> }
+    for fault in open {
+      <FaultCard site_id={site.id} fault={fault} may_fix={@may_fix}/>
+    }
   </div>
 }
 
-view FaultCard(fault: Fault) {
+view FaultCard(site_id: Text, fault: Fault, may_fix: Bool) {
   <article class="card stack fault {fault.label.name}">
     <div class="row spread">
       <div class="titled"><h3>{fault.title}</h3><small>{fault.area}</small></div>
       <FaultBadges label={fault.label} is_failed_repair={fault.is_failed_repair}/>
     </div>
     <FaultStory fault={fault}/>
+    if may_fix { <FixButtons site_id={site_id} fault={fault}/> }
   </article>
 }
