@@ -65,3 +65,9 @@ h1, h2, h3 { overflow-wrap: anywhere }
 .fault { --gap: 0.75rem; border-inline-start: 4px solid var(--ink) }
 .fix { display: grid; gap: 0.25rem; padding: 0.625rem 0.75rem; border-radius: var(--radius); background: var(--muted) }
 .fix small { display: flex; align-items: center; gap: 0.375rem; font-weight: 600 }
+
+/* The list of sites. */
+.site { display: flex; flex-direction: column; color: inherit; text-decoration: none }
+.site:hover { border-color: var(--primary-text) }
+.site > .status { margin-top: auto }
+.first-steps { display: grid; gap: 0.5rem; text-align: start }

@@ -1,17 +1,88 @@
 // The first screen has a card for each site that the user may see.
-import ../../src/account
-import ../../src/sites
+import icons { Icon }
+import ../../src/account { Me }
+import ../../src/sites { Counts, SiteSummary }
+import ./labels { Outcome, OutcomeIcon }
 import ./layout { Shell }
+import ./site_parts { Totals, VisitStatus }
 
 view SitesScreen() at "/" in Shell {
   live me = await Server.account.me()
   live all_sites = await Server.sites.list()
+  live active =
+    @all_sites.filter(site => not site.is_archived).sorted_by(site => site.due else Moment.epoch())
+  live archived = @all_sites.filter(site => site.is_archived)
 
   <title>"Sites"</title>
   <header>
-    <h1>"Sites"</h1>
+    <hgroup>
+      <h1>
+        if @me.powers.has(:see_every_site) { "Sites" } else { "Your sites" }
+      </h1>
+      <p>"The faults that are open now. The site that's due soonest comes first."</p>
+    </hgroup>
     if @me.powers.has(:set_up) { <a class="button primary" href="/sites/new">"Add a site"</a> }
   </header>
-  if @all_sites.is_empty() { <p class="empty">"No sites yet"</p> }
-  for site in @all_sites { <h2>{site.name}</h2> }
+  if @active.is_empty() {
+    <NoSites me={@me}/>
+  } else {
+    <Totals counts={@active.map(site => site.counts)}/>
+    <div class="cards">
+      for site in @active { <SiteCard site={site}/> }
+    </div>
+  }
+  if not @archived.is_empty() {
+    <p class="row muted archived">
+      "Archived: "
+      for site in @archived { <a href="/sites/{site.id}">{site.name}</a> }
+    </p>
+  }
+}
+
+view NoSites(me: Me) {
+  <div class="empty">
+    <Icon name={icons.building_2}/>
+    <h2>"No sites yet"</h2>
+    if me.powers.has(:set_up) {
+      <ol class="first-steps">
+        <li><a href="/checklist">"Write the checklist"</a>", or start from the standard one."</li>
+        <li><a href="/people">"Invite people"</a>" as inspectors and site managers."</li>
+        <li><a href="/sites/new">"Add each building"</a>", and say who manages it."</li>
+      </ol>
+    } else {
+      <p>"They'll appear here once an admin has set them up for you."</p>
+    }
+  </div>
+}
+
+view SiteCard(site: SiteSummary) {
+  <a class="card stack site" href="/sites/{site.id}">
+    <div class="titled"><h2>{site.name}</h2><small>{site.address}</small></div>
+    if site.last_visit is not none { <CountBadges counts={site.counts}/> }
+    <VisitStatus site={site}/>
+  </a>
+}
+
+view CountBadges(counts: Counts) {
+  <div class="badges">
+    if counts.new + counts.lingering + counts.returned == 0 {
+      <span class="badge tone passed"><OutcomeIcon outcome={:passed}/>"No open faults"</span>
+    }
+    <CountBadge outcome={:returned} count={counts.returned}/>
+    <CountBadge outcome={:lingering} count={counts.lingering}/>
+    <CountBadge outcome={:new} count={counts.new}/>
+    if counts.claimed > 0 {
+      <span class="badge">
+        <Icon name={icons.wrench}/>"{counts.claimed.with_noun("fix", "fixes")} to check"
+      </span>
+    }
+  </div>
+}
+
+view CountBadge(outcome: Outcome, count: Int) {
+  if count > 0 {
+    <span class="badge tone {outcome.name}">
+      <OutcomeIcon outcome={outcome}/>"{count} {outcome.name}"
+    </span>
+  }
 }
