@@ -43,6 +43,8 @@
   .with-aside { grid-template-columns: minmax(0, 1fr) 19rem }
   .with-aside > aside { position: sticky; top: 5rem }
 }
+.reading { width: 100%; max-width: 50rem; margin-inline: auto }
+.back { display: inline-flex; align-items: center; gap: 0.25rem; text-decoration: none }
 .spread { justify-content: space-between }
 .roomy { grid-template-columns: repeat(auto-fill, minmax(min(28rem, 100%), 1fr)) }
 .note { white-space: pre-wrap; overflow-wrap: anywhere }
@@ -71,3 +73,15 @@ h1, h2, h3 { overflow-wrap: anywhere }
 .site:hover { border-color: var(--primary-text) }
 .site > .status { margin-top: auto }
 .first-steps { display: grid; gap: 0.5rem; text-align: start }
+
+/* A visit that's under way. The buttons are sized for a thumb. */
+.group { margin-top: 0.75rem; font-size: 0.8125rem; letter-spacing: 0.06em; text-transform: uppercase; color: var(--muted-foreground) }
+.line { --gap: 0.625rem; padding: 1rem }
+.line textarea { min-height: 2.75rem }
+.line-top { display: grid; gap: 0.75rem; align-items: center }
+@media (min-width: 44rem) { .line-top { grid-template-columns: 1fr auto } }
+.marks { display: grid; grid-template-columns: repeat(3, 1fr); gap: 0.375rem }
+.marks button { min-height: 2.75rem; padding-inline: 0.625rem; white-space: nowrap }
+.marks [aria-pressed=true] { background: var(--ink); border-color: var(--ink); color: var(--card) }
+.marks svg { color: inherit }
+.finish-bar { position: sticky; bottom: 1rem; padding: 0.75rem 1rem; box-shadow: 0 4px 24px #0003 }

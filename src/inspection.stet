@@ -7,12 +7,14 @@ import ./access { SiteAccess }
 import ./account
 import ./agenda { Stop }
 import ./checklist
+import ./faults { Fault }
 import ./state { Finding, Fix, Note, State, Visit, Walk }
 
 // Each call names the visit that its screen shows, so a late one can't land in the next visit.
 pub data WalkId { site_id: Text, id: Text }
 
-pub data Line { stop: Stop, mark: Mark?, note: SavedText }
+// `has_unchecked_fix` says that the item was failed before its fix was claimed.
+pub data Line { stop: Stop, fault: Fault?, mark: Mark?, note: SavedText, has_unchecked_fix: Bool }
 
 // What the inspector works through. `number` is what the visit will be called once it's finished.
 pub data Sheet {
@@ -32,17 +34,25 @@ const is_over = "This visit has been finished or discarded."
 export query sheet(user: User, db: State, site_id: Text) -> Sheet {
   site = access.site_to_work_at(db, user, site_id, :inspect)
   walk = site.walk(db) else fail calls.not_found(is_over)
+  open = faults.open_at(db, site)
   Sheet {
     walk: WalkId { site_id, id: walk.id },
     site: site.details.name,
     number: site.visits(db).size + 1,
     inspector: account.name_of(db, walk.inspector_id),
     is_mine: walk.inspector_id == user.id,
-    lines: agenda.for_site(db, site).map(stop => Line {
-      stop,
-      mark: walk.findings.get(stop.item_id)?.mark,
-      note: walk.notes.get(stop.item_id) else SavedText {},
-    }),
+    lines: agenda.for_site(db, site).map(stop => line_for(walk, stop, open)),
+  }
+}
+
+fn line_for(walk: Walk, stop: Stop, open: [Fault]) -> Line {
+  finding = walk.findings.get(stop.item_id)
+  Line {
+    stop,
+    fault: open.first_where(fault => fault.item_id == stop.item_id),
+    mark: finding?.mark,
+    note: walk.notes.get(stop.item_id) else SavedText {},
+    has_unchecked_fix: stop.has_fix and finding?.mark == :failed and finding?.fix is none,
   }
 }
 

@@ -90,3 +90,7 @@ pub view FormButtons(submit: Str, on.cancel) {
     <button class="primary">{submit}</button>
   </footer>
 }
+
+pub view BackLink(children: view(), ...a) {
+  <a class="back" ...><Icon name={icons.arrow_left}/>children()</a>
+}

@@ -1,8 +1,10 @@
 // One site, and the faults that are open there.
 import icons { Icon }
 import locale
+import router
 import ../../src/account { Me }
 import ../../src/faults { Fault }
+import ../../src/inspection
 import ../../src/sites { SiteSummary }
 import ./fault_parts { FaultStory }
 import ./fix_forms { FixButtons }
@@ -39,7 +41,22 @@ view SiteHeader(site: SiteSummary, me: Me) {
     if me.powers.has(:set_up) {
       <a class="button" href="/sites/{site.id}/settings"><Icon name={icons.settings}/>"Settings"</a>
     }
+    if me.powers.has(:inspect) and not site.is_archived { <InspectButton site={site}/> }
   </header>
+}
+
+view InspectButton(site: SiteSummary) {
+  action inspect() {
+    skip if running
+
+    if site.inspector_on_site is none { _ = await Server.inspection.start(site.id) }
+    router.push("/sites/{site.id}/inspect")
+  }
+
+  <button class="primary" on.click={inspect()}>
+    <Icon name={icons.clipboard_check}/>
+    if site.inspector_on_site is none { "Start a visit" } else { "Open the visit" }
+  </button>
 }
 
 view OpenFaults(site: SiteSummary, open: List<Fault>, me: Me) {

@@ -1,0 +1,92 @@
+// One item of a visit, with its buttons and its note.
+import calls { TextEdit }
+import icons { Icon }
+import typing
+import ../../share/standing { Mark }
+import ../../src/inspection { Line, WalkId }
+import ./fault_parts { FaultStory }
+import ./labels { FaultBadges }
+
+// A tap shows at once, and goes back if it can't be saved.
+pub fn current_mark(walk: WalkId, line: Line) -> Mark? {
+  if Server.inspection.set_mark.pending_for(line.stop.item_id) is some(call)
+      and call.walk_id == walk {
+    return call.mark
+  }
+
+  line.mark
+}
+
+pub view LineCard(walk: WalkId, line: Line, notes: typing.saver, is_mine: Bool) {
+  live stop = line.stop
+  live mark = current_mark(walk, line)
+  live field = note_prefix(walk) + @stop.item_id
+  live note = notes.get(@field, line.note)
+
+  <article class="card stack line">
+    <div class="line-top">
+      <div class="titled">
+        <h3>{@stop.title}</h3>
+        <small>
+          if @stop.is_open { "{@stop.area}. " } {@stop.guidance}
+        </small>
+      </div>
+      <MarkButtons walk={walk} line={line} chosen={@mark} is_mine={is_mine}/>
+    </div>
+    if line.fault is some(fault) {
+      <FaultBadges label={fault.label} is_failed_repair={fault.is_failed_repair}/>
+      <FaultStory fault={fault}/>
+      if not @stop.is_routine {
+        <small class="muted">
+          "This is off the site's checklist, and is listed until it passes."
+        </small>
+      }
+    }
+    if line.has_unchecked_fix {
+      <p class="alert warning">
+        "This fix came in after your mark. If you check it, mark the item again. Otherwise it waits for the next visit."
+      </p>
+    }
+    if @mark is some(:failed | :not_seen) or not @note.is_empty() {
+      <textarea
+        aria-label="Note on {@stop.title}"
+        placeholder={if @mark is some(:not_seen) { "Why not?" } else { "What's wrong, and where?" }}
+        maxlength="1000"
+        readonly={not is_mine}
+        value={@note}
+        on.input={notes.set(@field, line.note, value)}
+      ></textarea>
+      <typing.Problem texts={notes} field={@field} saved={line.note}/>
+    }
+  </article>
+}
+
+view MarkButtons(walk: WalkId, line: Line, chosen: Mark?, is_mine: Bool) {
+  <div class="marks">
+    for mark in Mark.all key mark {
+      <button
+        class="{mark.name}"
+        aria-label="{line.stop.title}: {mark.title}"
+        aria-pressed={chosen == mark}
+        disabled={not is_mine}
+        on.click={Server.inspection.set_mark(line.stop.item_id, walk, mark, line.fault?.fix?.id)}
+      >
+        match mark {
+          :passed => <Icon name={icons.check}/>
+          :failed => <Icon name={icons.x}/>
+          :not_seen => <Icon name={icons.eye_off}/>
+        }
+        {mark.title}
+      </button>
+    }
+  </div>
+}
+
+// A note that's typed with no signal may be sent much later, so its field's name has to say which
+// visit it's for. The name is this prefix and then the item's id.
+pub fn note_prefix(walk: WalkId) -> Text { "{walk.site_id}/{walk.id}/" }
+
+pub fn save_note(field: Text, typed: TextEdit) {
+  [site_id, id, item_id] = field.split('/').list() else fail calls.not_found()
+  await Server.inspection.write_note(item_id, WalkId { site_id, id }, typed)
+}

@@ -1,0 +1,122 @@
+// The checklist that an inspector fills in as they walk. Each mark and note is saved as it's made.
+import calls { Seen }
+import router
+import typing
+import widgets/dialog
+import ../../share/standing { Mark }
+import ../../src/inspection { Line, Marks, Sheet }
+import ./inspection_line { LineCard, current_mark, note_prefix, save_note }
+import ./layout { BackLink, Shell }
+
+view InspectionScreen(site_id: Text) at "/sites/{site_id}/inspect" in Shell {
+  live sheet = await Server.inspection.sheet(site_id)
+  live notes = typing.saver("notes")
+
+  task save_notes {
+    await @notes.keep_saving((field, typed) => await save_note(field, typed))
+  }
+
+  <title>"Inspecting {@sheet.site}"</title>
+  <div class="stack reading">
+    <hgroup>
+      <BackLink href="/sites/{site_id}">{@sheet.site}</BackLink>
+      <h1>"Visit {@sheet.number}"</h1>
+    </hgroup>
+    if not @sheet.is_mine { <TakeOver sheet={@sheet}/> }
+
+    // There's just one loop, so a line keeps its focus if a new fix moves it to the top.
+    for index, line in @sheet.lines key line.stop.item_id {
+      if @sheet.lines.get(index - 1).map(previous => heading(previous)) != heading(line) {
+        <h2 class="group">{heading(line)}</h2>
+      }
+      <LineCard walk={@sheet.walk} line={line} notes={@notes} is_mine={@sheet.is_mine}/>
+    }
+    if @sheet.is_mine { <FinishBar sheet={@sheet} notes={@notes}/> }
+  </div>
+}
+
+fn heading(line: Line) -> Text {
+  if line.stop.has_fix { return "Claimed fixes to check first" }
+  if line.stop.is_open { "Still open from earlier visits" } else { line.stop.area }
+}
+
+view TakeOver(sheet: Sheet) {
+  action take_over() {
+    skip if running
+
+    detail = "The marks so far will stay, and the report will be in your name."
+    if await dialog.confirm(
+      "Take over from {sheet.inspector}?",
+      detail: detail,
+      accept: "Take it over",
+    ) {
+      await Server.inspection.take_over(sheet.walk)
+    }
+  }
+
+  <div class="card row spread">
+    <p>"{sheet.inspector} is making this visit."</p>
+    <button on.click={take_over()}>"Take over"</button>
+  </div>
+}
+
+view FinishBar(sheet: Sheet, notes: typing.saver) {
+  live marks: Marks =
+    sheet.lines.map(line => (copy line.stop.item_id, current_mark(sheet.walk, line)))
+  live marked = @marks.count(((_, mark)) => mark is not none)
+
+  action finish() {
+    skip if running
+
+    (walk, seen) = (copy sheet.walk, copy @marks)
+    if not await dialog.confirm("Finish this visit?", detail: summary(seen), accept: "Finish") {
+      return
+    }
+
+    if not await notes.finish_saving(prefix: note_prefix(walk)) {
+      fail calls.invalid("A note hasn't been saved, so the visit wasn't finished.")
+    }
+
+    _ = await Server.inspection.finish(walk, Seen.of(seen))
+    router.replace("/sites/{walk.site_id}")
+  }
+
+  action discard() {
+    skip if running
+
+    walk = copy sheet.walk
+    detail = "Its marks and notes will be deleted."
+    if await dialog.confirm(
+      "Discard this visit?",
+      detail: detail,
+      accept: "Discard it",
+      is_destructive: true,
+    ) {
+      await Server.inspection.discard(walk)
+      router.replace("/sites/{walk.site_id}")
+    }
+  }
+
+  <div class="card row finish-bar">
+    <div class="grow titled">
+      <strong>"{@marked} of {@marks.size} marked"</strong>
+      <progress aria-label="Items marked" value={@marked} max={@marks.size}></progress>
+      <small><typing.Status texts={notes}/></small>
+    </div>
+    <button class="ghost" on.click={discard()}>"Discard"</button>
+    <button class="primary" on.click={finish()}>"Finish visit"</button>
+  </div>
+}
+
+fn summary(marks: Marks) -> Text {
+  counts =
+    Mark.all.map(kind => "{marks.count(((_, mark)) => mark == kind)} {kind.title.lower_ascii()}")
+  unmarked = marks.count(((_, mark)) => mark is none)
+  warning = if unmarked == 0 {
+    ""
+  } else {
+    " {unmarked.with_noun("item", "items")} with no mark will be recorded as not seen."
+  }
+
+  "{counts.join(", ")}.{warning} A finished visit can't be changed."
+}

@@ -1,0 +1,137 @@
+// A visit, as an inspector makes it on the page.
+import test_tabs { BrowserTab, css }
+import server/scenarios { becomes_true, kill, start, wait }
+import ./company { Company }
+import ./main { play }
+import ./people { invited }
+
+with scenarios, test_tabs
+
+fn start_visit(firm: Company) -> BrowserTab {
+  tab = firm.ivy.open_tab("/sites/{firm.depot}")
+  tab.click("Start a visit")
+  tab
+}
+
+fn finish(tab: BrowserTab) {
+  tab.click("Finish visit")
+  tab.click("Finish")
+}
+
+fn is_pressed(tab: BrowserTab, button: Str) -> Bool {
+  tab.attribute(button, "aria-pressed") == "true"
+}
+
+test "a visit opens with the claimed fixes, then the other faults, and then the rest" {
+  play(() => {
+    firm = Company()
+    firm.visit(firm.depot, [(firm.alarm, :failed), (firm.fridge, :failed)])
+    firm.fix(firm.fridge, "New seal")
+    tab = start_visit(firm)
+    expect tab.texts(css("main h2, main h3")) == [
+      "Claimed fixes to check first",
+      "Fridge",
+      "Still open from earlier visits",
+      "Alarm",
+      "Hall",
+      "Fire door",
+    ]
+    expect tab.has_text(css(".fix"), "New seal")
+
+    tab.click("Fridge: Failed")
+    tab.type("Note on Fridge", "Still warm")
+    tab.click("Fire door: Failed")
+    expect tab.is_visible("2 of 3 marked")
+    tab.click("Finish visit")
+    expect tab.has_text(
+      css("dialog"),
+      "0 passed, 2 failed, 0 not seen. 1 item with no mark will be",
+    )
+    tab.click("Finish")
+    expect tab.address() == "/sites/{firm.depot}"
+    expect firm.fault(firm.fridge).is_failed_repair and firm.fault(firm.fridge).note == "Still warm"
+    expect firm.fault(firm.alarm).label is :new
+  })
+}
+
+test "a fix that arrives after the mark only counts if the item is marked again" {
+  play(() => {
+    firm = Company()
+    firm.visit(firm.depot, [(firm.door, :failed)])
+    tab = start_visit(firm)
+    tab.click("Fire door: Failed")
+    firm.fix(firm.door, "Oiled it")
+    wait(2s)
+    expect tab.has_text(css(".alert"), "came in after your mark")
+
+    looks_again = each(true, false)
+    if looks_again { tab.click("Fire door: Failed") }
+    expect tab.is_visible(css(".alert")) != looks_again
+    finish(tab)
+    expect firm.fault(firm.door).is_failed_repair == looks_again
+  })
+}
+
+test "marks and notes outlast a restart and a reload" {
+  play(() => {
+    tab = start_visit(Company())
+    tab.click("Alarm: Failed")
+    tab.type("Note on Alarm", "Silent")
+    wait(3s)
+    kill()
+    start([])
+    tab.reload()
+    expect is_pressed(tab, "Alarm: Failed") and tab.value("Note on Alarm") == "Silent"
+  })
+}
+
+test "with no signal, a note waits to be sent, and a mark that can't be saved goes back" {
+  play(() => {
+    firm = Company()
+    tab = start_visit(firm)
+    tab.click("Alarm: Failed")
+    tab.set_network(:offline)
+    tab.type("Note on Alarm", "Silent")
+    tab.click("Fridge: Passed")
+    expect is_pressed(tab, "Fridge: Passed")
+    wait(1m)
+    expect not is_pressed(tab, "Fridge: Passed")
+    expect tab.has_text(css("body"), "The server can't be reached")
+
+    tab.set_network(:ok)
+    wait(1m)
+    finish(tab)
+    expect firm.fault(firm.alarm).note == "Silent"
+  })
+}
+
+test "a visit is finished once, even if the reply is lost" {
+  play(() => {
+    firm = Company()
+    tab = start_visit(firm)
+    tab.click("Alarm: Failed")
+    tab.set_network(each(:lost_reply(1), :repeat(5s)))
+    finish(tab)
+    wait(45s)
+    expect firm.fault(firm.alarm).trail.size == 1
+    expect tab.address() == "/sites/{firm.depot}"
+  })
+}
+
+test "a colleague takes a visit over and discards it" {
+  play(() => {
+    firm = Company()
+    ivy = start_visit(firm)
+    ian = invited("ian", :inspector).0.open_tab("/sites/{firm.depot}")
+    ian.click("Open the visit")
+    expect ian.is_disabled("Alarm: Passed")
+    ian.click("Take over")
+    ian.click("Take it over")
+    expect becomes_true(5s, () => ivy.is_visible("ian is making this visit."))
+
+    ian.click("Discard")
+    ian.click("Discard it")
+    expect ian.is_enabled("Start a visit")
+    expect not firm.mo.open_tab("/sites/{firm.depot}").is_visible("Start a visit")
+  })
+}
