@@ -1,7 +1,10 @@
 @import "stet/look";
 
 /* The frame is quiet, so that color is left for the state of a fault. */
-@palette { color: #27496d; gray: cool }
+@palette { color: #27496d; gray: neutral }
+
+:root { --font-size: 0.9375rem }
+main.flow > hgroup { margin-bottom: 1.75rem }
 
 .logo {
   display: inline-grid;
@@ -31,8 +34,10 @@
 
 /* Layouts that the look doesn't have. */
 .grow { flex: 1; min-width: 0 }
+.grow > input { width: 100% }
 .unbroken { flex-wrap: nowrap }
 .titled { display: grid; gap: 0.125rem; overflow-wrap: anywhere }
+.titled > * { margin: 0 }
 .titled strong { font-weight: 550 }
 .titled small { color: var(--muted-foreground) }
 .cards { display: grid; grid-template-columns: repeat(auto-fill, minmax(min(21rem, 100%), 1fr)); gap: 1rem }
@@ -43,7 +48,7 @@
   .with-aside { grid-template-columns: minmax(0, 1fr) 19rem }
   .with-aside > aside { position: sticky; top: 5rem }
 }
-.reading { width: 100%; max-width: 50rem; margin-inline: auto }
+.reading { --gap: 0.75rem; width: 100%; max-width: 50rem; margin-inline: auto }
 .back { display: inline-flex; align-items: center; gap: 0.25rem; text-decoration: none }
 .spread { justify-content: space-between }
 .roomy { grid-template-columns: repeat(auto-fill, minmax(min(28rem, 100%), 1fr)) }
@@ -63,8 +68,11 @@ h1, h2, h3 { overflow-wrap: anywhere }
 .square { display: inline-grid; place-items: center; flex: none; width: 1.375rem; height: 1.375rem; border-radius: 0.3rem }
 .square svg { width: 0.8rem; height: 0.8rem; stroke-width: 2.75; color: inherit }
 .trail { display: inline-flex; gap: 2px; vertical-align: middle }
+.totals { margin-bottom: 2rem }
 .totals dt { display: flex; align-items: center; gap: 0.5rem }
 .fault { --gap: 0.75rem; border-inline-start: 4px solid var(--ink) }
+.fault > *, .line > *, .fix > * { margin: 0 }
+.fault > :first-child { align-items: start }
 .fix { display: grid; gap: 0.25rem; padding: 0.625rem 0.75rem; border-radius: var(--radius); background: var(--muted) }
 .fix small { display: flex; align-items: center; gap: 0.375rem; font-weight: 600 }
 
@@ -75,7 +83,7 @@ h1, h2, h3 { overflow-wrap: anywhere }
 .first-steps { display: grid; gap: 0.5rem; text-align: start }
 
 /* A visit that's under way. The buttons are sized for a thumb. */
-.group { margin-top: 0.75rem; font-size: 0.8125rem; letter-spacing: 0.06em; text-transform: uppercase; color: var(--muted-foreground) }
+.group { margin: 0.75rem 0 0; font-size: 0.8125rem; letter-spacing: 0.06em; text-transform: uppercase; color: var(--muted-foreground) }
 .line { --gap: 0.625rem; padding: 1rem }
 .line textarea { min-height: 2.75rem }
 .line-top { display: grid; gap: 0.75rem; align-items: center }
@@ -85,3 +93,10 @@ h1, h2, h3 { overflow-wrap: anywhere }
 .marks [aria-pressed=true] { background: var(--ink); border-color: var(--ink); color: var(--card) }
 .marks svg { color: inherit }
 .finish-bar { position: sticky; bottom: 1rem; padding: 0.75rem 1rem; box-shadow: 0 4px 24px #0003 }
+html:has(.finish-bar) { scroll-padding-bottom: 8rem }
+
+/* On a phone the bar takes the navigation's place. */
+@media (max-width: 48rem) {
+  .shell:has(.finish-bar) > header nav { display: none }
+  .finish-bar { bottom: 0; margin-inline: -1rem; border-radius: 0 }
+}

@@ -135,3 +135,17 @@ test "a colleague takes a visit over and discards it" {
     expect not firm.mo.open_tab("/sites/{firm.depot}").is_visible("Start a visit")
   })
 }
+
+test "a visit can be made on a phone or a tablet" {
+  set_time_limit(2m)
+  play(() => {
+    firm = Company()
+    tab = start_visit(firm)
+    tab.click("Fire door: Failed")
+    for width in [360, 768, 769, 900] {
+      tab.resize(width, 420)
+      expect not tab.overflows_horizontally(css("html"))
+      tab.point_at("Finish visit", 20.0, 28.0)  // This fails if the navigation covers the button.
+    }
+  })
+}

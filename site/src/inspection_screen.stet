@@ -101,7 +101,13 @@ view FinishBar(sheet: Sheet, notes: typing.saver) {
     <div class="grow titled">
       <strong>"{@marked} of {@marks.size} marked"</strong>
       <progress aria-label="Items marked" value={@marked} max={@marks.size}></progress>
-      <small><typing.Status texts={notes}/></small>
+      <small>
+        if Server.inspection.set_mark.pending.is_empty() {
+          <typing.Status texts={notes}/>
+        } else {
+          "Saving…"
+        }
+      </small>
     </div>
     <button class="ghost" on.click={discard()}>"Discard"</button>
     <button class="primary" on.click={finish()}>"Finish visit"</button>

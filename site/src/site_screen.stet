@@ -20,7 +20,7 @@ view SiteScreen(id: Text) at "/sites/{id}" in Shell {
   <title>{@site.name}</title>
   <SiteHeader site={@site} me={@me}/>
   <Totals counts={[@site.counts]}/>
-  <OpenFaults site={@site} open={@detail.faults} me={@me}/>
+  <div class="stack"><OpenFaults site={@site} open={@detail.faults} me={@me}/></div>
 }
 
 view SiteHeader(site: SiteSummary, me: Me) {
@@ -67,11 +67,18 @@ view OpenFaults(site: SiteSummary, open: List<Fault>, me: Me) {
   } else if open.is_empty() {
     <p class="empty">"No faults are open here."</p>
   }
-  <div class="cards roomy">
-    for fault in open {
-      <FaultCard site_id={site.id} fault={fault} may_fix={@may_fix}/>
-    }
-  </div>
+  for is_claimed in [false, true] key is_claimed {
+    group = open.filter(fault => (fault.fix is not none) == is_claimed)
+    if group.is_empty() { continue }
+    <h2 class="group">
+      if is_claimed { "Waiting for an inspector" } else { "To fix" }
+    </h2>
+    <div class="cards roomy">
+      for fault in group {
+        <FaultCard site_id={site.id} fault={fault} may_fix={@may_fix}/>
+      }
+    </div>
+  }
 }
 
 view FaultCard(site_id: Text, fault: Fault, may_fix: Bool) {
