@@ -100,3 +100,10 @@ html:has(.finish-bar) { scroll-padding-bottom: 8rem }
   .shell:has(.finish-bar) > header nav { display: none }
   .finish-bar { bottom: 0; margin-inline: -1rem; border-radius: 0 }
 }
+
+/* The findings in a report. */
+.entries { display: grid; margin: 0; padding-block: 0.25rem; list-style: none }
+.entries > li { display: grid; grid-template-columns: auto minmax(0, 1fr); gap: 0.75rem; padding-block: 0.75rem; margin: 0; break-inside: avoid }
+.entries > li + li { border-top: 1px solid var(--border) }
+.entries .stack > * { margin: 0 }
+@media print { .screen-only { display: none } }

@@ -48,7 +48,7 @@ test "a visit opens with the claimed fixes, then the other faults, and then the 
       "0 passed, 2 failed, 0 not seen. 1 item with no mark will be",
     )
     tab.click("Finish")
-    expect tab.address() == "/sites/{firm.depot}"
+    expect tab.address() == "/sites/{firm.depot}/visits/2"
     expect firm.fault(firm.fridge).is_failed_repair and firm.fault(firm.fridge).note == "Still warm"
     expect firm.fault(firm.alarm).label is :new
   })
@@ -114,7 +114,7 @@ test "a visit is finished once, even if the reply is lost" {
     finish(tab)
     wait(45s)
     expect firm.fault(firm.alarm).trail.size == 1
-    expect tab.address() == "/sites/{firm.depot}"
+    expect tab.address() == "/sites/{firm.depot}/visits/1"
   })
 }
 

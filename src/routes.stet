@@ -7,6 +7,7 @@ import ./checklist
 import ./fixes
 import ./inspection
 import ./people
+import ./reports
 import ./reset
 import ./site_setup
 import ./sites
@@ -27,6 +28,7 @@ pub fn add(edit router: backend.Router) {
   fixes.add_routes(edit router)
   inspection.add_routes(edit router)
   people.add_routes(edit router)
+  reports.add_routes(edit router)
   reset.add_routes(edit router)
   site_setup.add_routes(edit router)
   sites.add_routes(edit router)

@@ -5,6 +5,7 @@ import ./checklist_screen
 import ./inspection_screen
 import ./layout { Doorstep }
 import ./people_screen
+import ./report_screen
 import ./reset_screens
 import ./sign_in { SignInForm }
 import ./site_form

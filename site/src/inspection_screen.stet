@@ -77,8 +77,8 @@ view FinishBar(sheet: Sheet, notes: typing.saver) {
       fail calls.invalid("A note hasn't been saved, so the visit wasn't finished.")
     }
 
-    _ = await Server.inspection.finish(walk, Seen.of(seen))
-    router.replace("/sites/{walk.site_id}")
+    number = await Server.inspection.finish(walk, Seen.of(seen))
+    router.replace("/sites/{walk.site_id}/visits/{number}")
   }
 
   action discard() {

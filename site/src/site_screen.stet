@@ -1,7 +1,8 @@
-// One site, and the faults that are open there.
+// One site, with its open faults and its past visits.
 import icons { Icon }
 import locale
 import router
+import widgets/tabs
 import ../../src/account { Me }
 import ../../src/faults { Fault }
 import ../../src/inspection
@@ -10,9 +11,15 @@ import ./fault_parts { FaultStory }
 import ./fix_forms { FixButtons }
 import ./labels { FaultBadges }
 import ./layout { Shell }
+import ./report_screen { VisitTable }
 import ./site_parts { Totals, VisitStatus }
 
-view SiteScreen(id: Text) at "/sites/{id}" in Shell {
+table Pane | title: Str {
+  faults   | "Open faults"
+  visits   | "Visits"
+}
+
+view SiteScreen(id: Text, edit show: Pane = :faults) at "/sites/{id}" in Shell {
   live me = await Server.account.me()
   live detail = await Server.sites.detail(id)
   live site = @detail.summary
@@ -20,7 +27,21 @@ view SiteScreen(id: Text) at "/sites/{id}" in Shell {
   <title>{@site.name}</title>
   <SiteHeader site={@site} me={@me}/>
   <Totals counts={[@site.counts]}/>
-  <div class="stack"><OpenFaults site={@site} open={@detail.faults} me={@me}/></div>
+  <tabs.Tabs
+    id="site"
+    aria-label="This site"
+    items={Pane.all}
+    selected={@show}
+    on.select={@show = value}
+  >
+    view label(pane) { {pane.title} }
+  </tabs.Tabs>
+  <tabs.Panel id="site" class="stack">
+    match @show {
+      :faults => <OpenFaults site={@site} open={@detail.faults} me={@me}/>
+      :visits => <VisitTable site_id={id}/>
+    }
+  </tabs.Panel>
 }
 
 view SiteHeader(site: SiteSummary, me: Me) {
