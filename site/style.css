@@ -67,6 +67,11 @@ h1, h2, h3 { overflow-wrap: anywhere }
 .badges { display: inline-flex; flex-wrap: wrap; gap: 0.25rem }
 .square { display: inline-grid; place-items: center; flex: none; width: 1.375rem; height: 1.375rem; border-radius: 0.3rem }
 .square svg { width: 0.8rem; height: 0.8rem; stroke-width: 2.75; color: inherit }
+.legend { --gap: 0.375rem }
+.history { max-height: 85vh }
+.history .square { vertical-align: middle }
+.history .wrap { min-width: 9rem }
+:is(h3, td, th) a { color: inherit; text-decoration-color: var(--border) }
 .trail { display: inline-flex; gap: 2px; vertical-align: middle }
 .totals { margin-bottom: 2rem }
 .totals dt { display: flex; align-items: center; gap: 0.5rem }

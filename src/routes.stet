@@ -13,6 +13,7 @@ import ./site_setup
 import ./sites
 import ./standard_checklist
 import ./state { database }
+import ./timelines
 
 // To keep one user from filling the server, add `calls_per_tenant` (`stet doc OVERLOAD`).
 pub fn config() -> http.Config {
@@ -33,6 +34,7 @@ pub fn add(edit router: backend.Router) {
   site_setup.add_routes(edit router)
   sites.add_routes(edit router)
   standard_checklist.add_routes(edit router)
+  timelines.add_routes(edit router)
   backend.add_sign_out(edit router, database)
   router.background(() => account_mail.send_links(database))
 }

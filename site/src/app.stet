@@ -11,6 +11,7 @@ import ./sign_in { SignInForm }
 import ./site_form
 import ./site_screen
 import ./sites_screen
+import ./timeline_screen
 
 // This takes a screen's place if there's no such address, or if a query that the screen awaits is
 // refused.

@@ -66,3 +66,9 @@ pub view Trail(steps: List<Step>) {
     for step in steps { <Square step={step}/> }
   </span>
 }
+
+pub view Legend() {
+  <div class="row legend">
+    for outcome in Outcome.all key outcome { <Badge outcome={outcome}/> }
+  </div>
+}

@@ -9,6 +9,7 @@ import ../../src/inspection
 import ../../src/sites { SiteSummary }
 import ./fault_parts { FaultStory }
 import ./fix_forms { FixButtons }
+import ./history_grid { HistoryGrid }
 import ./labels { FaultBadges }
 import ./layout { Shell }
 import ./report_screen { VisitTable }
@@ -16,6 +17,7 @@ import ./site_parts { Totals, VisitStatus }
 
 table Pane | title: Str {
   faults   | "Open faults"
+  history  | "History"
   visits   | "Visits"
 }
 
@@ -39,6 +41,7 @@ view SiteScreen(id: Text, edit show: Pane = :faults) at "/sites/{id}" in Shell {
   <tabs.Panel id="site" class="stack">
     match @show {
       :faults => <OpenFaults site={@site} open={@detail.faults} me={@me}/>
+      :history => <HistoryGrid site_id={id}/>
       :visits => <VisitTable site_id={id}/>
     }
   </tabs.Panel>
@@ -105,7 +108,10 @@ view OpenFaults(site: SiteSummary, open: List<Fault>, me: Me) {
 view FaultCard(site_id: Text, fault: Fault, may_fix: Bool) {
   <article class="card stack fault {fault.label.name}">
     <div class="row spread">
-      <div class="titled"><h3>{fault.title}</h3><small>{fault.area}</small></div>
+      <div class="titled">
+        <h3><a href="/sites/{site_id}/items/{fault.item_id}">{fault.title}</a></h3>
+        <small>{fault.area}</small>
+      </div>
       <FaultBadges label={fault.label} is_failed_repair={fault.is_failed_repair}/>
     </div>
     <FaultStory fault={fault}/>
