@@ -69,6 +69,10 @@ pub fn sites(db: State, user: User) -> List<SiteAccess> {
   db.sites.all().keys().filter_map(id => find_site(db, user, id))
 }
 
+pub fn active_sites(db: State, user: User) -> List<SiteAccess> {
+  sites(db, user).filter(found => not found.details.is_archived)
+}
+
 // A site at which the user is about to use a power.
 pub fn site_to_work_at(db: State, user: User, id: Str, power: Power) -> SiteAccess {
   permit(user, power)

@@ -1,4 +1,6 @@
 // The open faults, as the screens show them.
+import fields
+import server/backend { User }
 import ../share/standing { Label }
 import ./access { SiteAccess }
 import ./checklist
@@ -46,4 +48,21 @@ pub fn open_at(db: State, site: SiteAccess) -> List<Fault> {
   }
 
   open
+}
+
+// A row of the table of all faults. `stage` says who has to act next.
+pub data FaultRow { site_id: Text, site: Text, stage: Stage, fault: Fault }
+
+pub type Stage = to_fix | fix_claimed
+
+pub FaultRow is fields.Fields
+
+// The open faults at every site that the user may see, unless it's archived.
+export query list(user: User, db: State) -> List<FaultRow> {
+  access.active_sites(db, user).flat_map(site => open_at(db, site).map(fault => FaultRow {
+    site_id: site.id,
+    site: site.details.name,
+    stage: if fault.fix is none { :to_fix } else { :fix_claimed },
+    fault,
+  }))
 }

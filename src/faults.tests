@@ -82,3 +82,29 @@ test "a fault is a return even if its first failure is too old to be drawn" with
     expect tab.count(css(".trail .passed")) == 11 and tab.count(css(".trail .returned")) == 1
   })
 }
+
+test "the table has the faults that a person may see, oldest first, and downloads a search"
+    with test_tabs {
+  play(() => {
+    firm = Company()
+    firm.visit(firm.mill, [(firm.fridge, :failed)])
+    wait(24h)
+    firm.visit(firm.mill, [(firm.fridge, :failed)])
+    firm.visit(firm.depot, [(firm.door, :failed)])
+    firm.fix(firm.door, "=Oiled it")
+
+    at_depot: Text = "Fire door Depot New Fix claimed Mar 2, 2027"
+    expect firm.mo.open_tab("/faults").texts(css("tbody tr")) == [at_depot]
+    tab = firm.ivy.open_tab("/faults")
+    expect tab.texts(css("tbody tr")) == ["Fridge Mill Lingering To fix Mar 1, 2027", at_depot]
+
+    tab.type(css("input[type=search]"), "door")
+    wait(1s)
+    tab.click("Download CSV")
+    expect tab.downloads()[0].text().lines()[1..]
+      == [`"Depot","Hall","Fire door","New","No","2027-03-02","","'=Oiled it"`]
+
+    firm.change_site(firm.depot, site => { site.is_archived = true })
+    expect firm.mo.send(Server.faults.list()).is_empty()
+  })
+}

@@ -4,6 +4,7 @@ import server/http
 import ./account
 import ./account_mail
 import ./checklist
+import ./faults
 import ./fixes
 import ./inspection
 import ./people
@@ -26,6 +27,7 @@ pub fn config() -> http.Config {
 pub fn add(edit router: backend.Router) {
   account.add_routes(edit router)
   checklist.add_routes(edit router)
+  faults.add_routes(edit router)
   fixes.add_routes(edit router)
   inspection.add_routes(edit router)
   people.add_routes(edit router)

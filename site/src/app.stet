@@ -2,6 +2,7 @@
 import calls { CallError }
 import ./account_screen
 import ./checklist_screen
+import ./faults_screen
 import ./inspection_screen
 import ./layout { Doorstep }
 import ./people_screen
