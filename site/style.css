@@ -71,7 +71,7 @@ h1, h2, h3 { overflow-wrap: anywhere }
 .history { max-height: 85vh }
 .history .square { vertical-align: middle }
 .history .wrap { min-width: 9rem }
-:is(h3, td, th) a { color: inherit; text-decoration-color: var(--border) }
+:is(h2, h3, td, th) a { color: inherit; text-decoration-color: var(--border) }
 .trail { display: inline-flex; gap: 2px; vertical-align: middle }
 .totals { margin-bottom: 2rem }
 .totals dt { display: flex; align-items: center; gap: 0.5rem }
@@ -112,3 +112,15 @@ html:has(.finish-bar) { scroll-padding-bottom: 8rem }
 .entries > li + li { border-top: 1px solid var(--border) }
 .entries .stack > * { margin: 0 }
 @media print { .screen-only { display: none } }
+
+/* The sites that keep mending the same thing. */
+.repeats { display: grid; gap: 1rem 3rem; align-items: start }
+@media (min-width: 56rem) { .repeats { grid-template-columns: 18rem minmax(0, 1fr) } }
+.repeats .list { margin: 0; border: 0 }
+.repeats li { flex-wrap: wrap }
+.repeats li:first-child { padding-top: 0; border-top: 0 }
+.repeats li:last-child { padding-bottom: 0; border-bottom: 0 }
+.repeats li > .titled { flex: 1 1 16rem }
+.score b { font-size: 1.5rem; letter-spacing: -0.02em }
+.bar { display: flex; height: 0.625rem; margin-block: 0.25rem; border-radius: 1rem; background: var(--muted); overflow: hidden }
+.bar > * { background: var(--ink) }

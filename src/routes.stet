@@ -8,6 +8,7 @@ import ./faults
 import ./fixes
 import ./inspection
 import ./people
+import ./repeats
 import ./reports
 import ./reset
 import ./site_setup
@@ -31,6 +32,7 @@ pub fn add(edit router: backend.Router) {
   fixes.add_routes(edit router)
   inspection.add_routes(edit router)
   people.add_routes(edit router)
+  repeats.add_routes(edit router)
   reports.add_routes(edit router)
   reset.add_routes(edit router)
   site_setup.add_routes(edit router)

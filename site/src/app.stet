@@ -6,6 +6,7 @@ import ./faults_screen
 import ./inspection_screen
 import ./layout { Doorstep }
 import ./people_screen
+import ./repeats_screen
 import ./report_screen
 import ./reset_screens
 import ./sign_in { SignInForm }

@@ -72,3 +72,14 @@ pub view Legend() {
     for outcome in Outcome.all key outcome { <Badge outcome={outcome}/> }
   </div>
 }
+
+// Gives words such as "2 returns and 1 failed repair".
+pub fn setback_words(returns: Int, failed_repairs: Int) -> Text {
+  var parts = List<Text>()
+  if returns > 0 { parts.push(returns.with_noun("return", "returns")) }
+  if failed_repairs > 0 {
+    parts.push(failed_repairs.with_noun("failed repair", "failed repairs"))
+  }
+
+  if parts.is_empty() { "No returns or failed repairs" } else { parts.join(" and ") }
+}

@@ -52,6 +52,7 @@ view Navigation(me: Me) {
   <nav>
     <NavLink section="sites" href="/"><Icon name={icons.building_2}/>"Sites"</NavLink>
     <NavLink section="faults" href="/faults"><Icon name={icons.triangle_alert}/>"Faults"</NavLink>
+    <NavLink section="repeats" href="/repeats"><Icon name={icons.rotate_ccw}/>"Repeats"</NavLink>
     <NavLink section="checklist" href="/checklist">
       <Icon name={icons.list_checks}/>"Checklist"
     </NavLink>

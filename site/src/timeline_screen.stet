@@ -2,7 +2,7 @@
 import locale
 import ../../src/timelines { SignedEntry }
 import ./fault_parts { ClaimedFix }
-import ./labels { FaultBadges, Square, outcome_of }
+import ./labels { FaultBadges, Square, outcome_of, setback_words }
 import ./layout { BackLink, Shell }
 import ./report_screen { Evidence }
 
@@ -16,10 +16,7 @@ view TimelineScreen(site_id: Text, item_id: Text) at "/sites/{site_id}/items/{it
       <hgroup>
         <BackLink href="/sites/{site_id}">{@timeline.site}</BackLink>
         <h1>{@timeline.title}</h1>
-        <p>
-          "{@standing.returns.with_noun("return", "returns")} and "
-          "{@standing.failed_repairs.with_noun("failed repair", "failed repairs")} at this site"
-        </p>
+        <p>"{setback_words(@standing.returns, @standing.failed_repairs)} at this site"</p>
       </hgroup>
       if @standing.label is some(label) {
         <FaultBadges label={label} is_failed_repair={@standing.is_failed_repair}/>

@@ -1,0 +1,49 @@
+import test_tabs { css }
+import server/scenarios
+import ./company { Company }
+import ./main { play }
+
+with scenarios, test_tabs
+
+test "sites and their items are ranked by setbacks" {
+  play(() => {
+    firm = Company()
+    Company { depot, mill, door, alarm, fridge, .. } = firm
+
+    // The depot's door has a failed repair and then a return. Its alarm only lingers.
+    firm.visit(depot, [(door, :failed), (alarm, :failed)])
+    firm.fix(door, "Oiled it")
+    firm.visit(depot, [(door, :failed), (alarm, :failed)])
+    firm.visit(depot, [(door, :passed), (alarm, :failed)])
+    firm.visit(depot, [(door, :failed)])
+
+    // The mill's fridge returns twice, and its alarm once.
+    firm.visit(mill, [(fridge, :failed), (alarm, :failed)])
+    firm.visit(mill, [(fridge, :passed), (alarm, :passed)])
+    firm.visit(mill, [(fridge, :failed), (alarm, :failed)])
+    firm.visit(mill, [(fridge, :passed), (alarm, :passed)])
+    firm.visit(mill, [(fridge, :failed)])
+
+    tab = firm.admin.open_tab("/repeats")
+    expect tab.texts(css(".repeats > div, .repeats li")) == [
+      "Mill 3 setbacks in 5 visits 3 returns",
+      "Fridge 2 returns · open now",
+      "Alarm 1 return · closed for now",
+      "Depot 2 setbacks in 4 visits 1 return and 1 failed repair",
+      "Fire door 1 return and 1 failed repair · open now",
+    ]
+    depots_bar = css(".repeats + .repeats .bar .{each("returned", "failed_repair")}")
+    expect (tab.attribute(depots_bar, "style") else "").contains("33%")
+    expect firm.mo.open_tab("/repeats").texts(css(".repeats h2")) == ["Depot"]
+  })
+}
+
+test "a fix that holds isn't a setback" {
+  play(() => {
+    firm = Company()
+    firm.visit(firm.depot, [(firm.door, :failed)])
+    firm.fix(firm.door, "New hinge")
+    firm.visit(firm.depot, [(firm.door, :passed)])
+    expect firm.admin.open_tab("/repeats").is_visible("Nothing has come back so far.")
+  })
+}
