@@ -4,6 +4,7 @@
 @palette { color: #27496d; gray: neutral }
 
 :root { --font-size: 0.9375rem }
+.card { box-shadow: 0 1px 3px #0000000f }
 main.flow > hgroup { margin-bottom: 1.75rem }
 
 .logo {
@@ -52,6 +53,7 @@ main.flow > hgroup { margin-bottom: 1.75rem }
 .back { display: inline-flex; align-items: center; gap: 0.25rem; text-decoration: none }
 .spread { justify-content: space-between }
 .roomy { grid-template-columns: repeat(auto-fill, minmax(min(28rem, 100%), 1fr)) }
+.beside { display: inline; margin: 0 }
 .note { white-space: pre-wrap; overflow-wrap: anywhere }
 h1, h2, h3 { overflow-wrap: anywhere }
 
@@ -68,9 +70,6 @@ h1, h2, h3 { overflow-wrap: anywhere }
 .square { display: inline-grid; place-items: center; flex: none; width: 1.375rem; height: 1.375rem; border-radius: 0.3rem }
 .square svg { width: 0.8rem; height: 0.8rem; stroke-width: 2.75; color: inherit }
 .legend { --gap: 0.375rem }
-.history { max-height: 85vh }
-.history .square { vertical-align: middle }
-.history .wrap { min-width: 9rem }
 :is(h2, h3, td, th) a { color: inherit; text-decoration-color: var(--border) }
 .trail { display: inline-flex; gap: 2px; vertical-align: middle }
 .totals { margin-bottom: 2rem }
@@ -116,7 +115,7 @@ html:has(.finish-bar) { scroll-padding-bottom: 8rem }
 /* The sites that keep mending the same thing. */
 .repeats { display: grid; gap: 1rem 3rem; align-items: start }
 @media (min-width: 56rem) { .repeats { grid-template-columns: 18rem minmax(0, 1fr) } }
-.repeats .list { margin: 0; border: 0 }
+.repeats > * { margin: 0 }
 .repeats li { flex-wrap: wrap }
 .repeats li:first-child { padding-top: 0; border-top: 0 }
 .repeats li:last-child { padding-bottom: 0; border-bottom: 0 }
@@ -124,3 +123,9 @@ html:has(.finish-bar) { scroll-padding-bottom: 8rem }
 .score b { font-size: 1.5rem; letter-spacing: -0.02em }
 .bar { display: flex; height: 0.625rem; margin-block: 0.25rem; border-radius: 1rem; background: var(--muted); overflow: hidden }
 .bar > * { background: var(--ink) }
+
+/* A site's history, in which the squares stretch to make a band for each item. */
+.history tr > :first-child { width: 36%; min-width: 10rem }
+.history tr > :not(:first-child) { min-width: 3.5rem; padding: 0.25rem 2px; text-align: center }
+.history .square { display: grid; width: 100%; height: 1.875rem }
+.history small { white-space: nowrap }

@@ -25,7 +25,7 @@ view Grid(site_id: Text, rows: List<GridRow>) {
 
   live item_column: List<Column> = [column("title", "Item", cell_class: "wrap")]
   live columns = @item_column + @visit_columns
-  live table = data_table.table(rows, row => copy row.item_id, @columns, is_paged: false)
+  live table = data_table.table(rows, row => copy row.item_id, @columns)
 
   <data_table.Table table={@table} label="History" cards={false} class="pin-first history">
     view cell(row, field) {
@@ -33,8 +33,9 @@ view Grid(site_id: Text, rows: List<GridRow>) {
         <Square step={step}/>
       } else {
         <a href="/sites/{site_id}/items/{row.item_id}">{row.title}</a>
-        <small class="muted wide-only">" · {row.area}"</small>
+        <span class="wide-only">" " <small class="muted beside">"· {row.area}"</small></span>
       }
     }
   </data_table.Table>
+  <data_table.Footer table={@table}/>
 }

@@ -58,7 +58,9 @@ view ReportEntry(entry: Entry) {
     <Square step={entry.step}/>
     <div class="stack tight">
       <div class="row spread">
-        <span><strong>{entry.title}</strong> <small class="muted">" · {entry.area}"</small></span>
+        <span>
+          <strong>{entry.title}</strong> <small class="muted beside">" · {entry.area}"</small>
+        </span>
         if @standing.label is some(label) {
           <FaultBadges label={label} is_failed_repair={@standing.is_failed_repair}/>
         }
