@@ -129,3 +129,9 @@ html:has(.finish-bar) { scroll-padding-bottom: 8rem }
 .history tr > :not(:first-child) { min-width: 3.5rem; padding: 0.25rem 2px; text-align: center }
 .history .square { display: grid; width: 100%; height: 1.875rem }
 .history small { white-space: nowrap }
+
+/* Photos. */
+.photos { --gap: 0.5rem }
+.photos img { display: block; width: 6rem; height: 4.5rem; object-fit: cover; border-radius: var(--radius); background: var(--muted) }
+.photo-viewer { width: 56rem }
+.photo-viewer img { max-height: 65vh; object-fit: contain }

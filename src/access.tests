@@ -6,6 +6,7 @@ import ./account { signed_in }
 import ./inspection { WalkId, add_note, seen_marks }
 import ./main { play }
 import ./people { invited }
+import ./photos { upload }
 import ./site_setup { SiteForm }
 import ./checklist
 import ./fixes
@@ -86,5 +87,6 @@ fn fail_item(inspector: TestClient, site_id: Str, item_id: Str, note: Str) -> Wa
   walk = inspector.send(Server.inspection.start(site_id))
   inspector.send(Server.inspection.set_mark(item_id, walk, :failed, none))
   add_note(inspector, walk, item_id, note)
+  inspector.send(Server.photos.add(walk, item_id, upload()))
   walk
 }

@@ -14,10 +14,11 @@ pub data Fault {
   area: Text,
   label: Label,
   is_failed_repair: Bool,
-  since: Moment,        // when the visit that opened it was finished
-  failures: Int,        // how many visits have failed it since then, counting that one
-  note: Text,           // the latest that any of those visits has
-  last_failed_in: Int,  // a visit's number
+  since: Moment,          // when the visit that opened it was finished
+  failures: Int,          // how many visits have failed it since then, counting that one
+  note: Text,             // the latest that any of those visits has
+  photo_ids: List<Text>,  // likewise
+  last_failed_in: Int,    // a visit's number
   fix: ShownFix?,
   trail: List<Step>,
 }
@@ -40,6 +41,8 @@ pub fn open_at(db: State, site: SiteAccess) -> List<Fault> {
         since: failures[0].at,
         failures: failures.size,
         note: failures.last_where(it => not it.finding.note.is_empty())?.finding.note else "",
+        photo_ids: failures.last_where(it => not it.finding.photos.is_empty())?.finding.photo_ids()
+          else [],
         last_failed_in: failures[failures.size - 1].visit,
         fix: site.waiting_fix(db, item.id).map(fix => fixes.shown(db, fix)),
         trail: history.trail(visits, item.id),

@@ -14,7 +14,14 @@ import ./state { Finding, Fix, Note, State, Visit, Walk }
 pub data WalkId { site_id: Text, id: Text }
 
 // `has_unchecked_fix` says that the item was failed before its fix was claimed.
-pub data Line { stop: Stop, fault: Fault?, mark: Mark?, note: SavedText, has_unchecked_fix: Bool }
+pub data Line {
+  stop: Stop,
+  fault: Fault?,
+  mark: Mark?,
+  note: SavedText,
+  photo_ids: List<Text>,
+  has_unchecked_fix: Bool,
+}
 
 // What the inspector works through. `number` is what the visit will be called once it's finished.
 pub data Sheet {
@@ -52,6 +59,7 @@ fn line_for(walk: Walk, stop: Stop, open: [Fault]) -> Line {
     fault: open.first_where(fault => fault.item_id == stop.item_id),
     mark: finding?.mark,
     note: walk.notes.get(stop.item_id) else SavedText {},
+    photo_ids: finding?.photo_ids() else [],
     has_unchecked_fix: stop.has_fix and finding?.mark == :failed and finding?.fix is none,
   }
 }
@@ -89,7 +97,8 @@ export mutation set_mark(
   stop = stops.first_where(it => it.item_id == item_id)
     else fail calls.invalid("That item has been taken off this visit.")
   fix = checked_fix(site.waiting_fix(db, item_id), shown_fix_id, mark)
-  walk.findings[item_id] = Finding { ..unseen(stop), mark, fix }
+  earlier = walk.findings.get(item_id) else unseen(stop)
+  walk.findings[item_id] = Finding { ..earlier, mark, fix }
   save(edit db, site, walk)
 }
 
@@ -180,12 +189,12 @@ fn open_walk(db: State, user: User, walk_id: WalkId) -> (SiteAccess, Walk) {
   (site, walk)
 }
 
-fn own_walk(db: State, user: User, walk_id: WalkId) -> (SiteAccess, Walk) {
+pub fn own_walk(db: State, user: User, walk_id: WalkId) -> (SiteAccess, Walk) {
   (site, walk) = open_walk(db, user, walk_id)
   access.check_own_walk(db, user, walk)
   (site, walk)
 }
 
-fn save(edit db: State, site: SiteAccess, take walk: Walk) {
+pub fn save(edit db: State, site: SiteAccess, take walk: Walk) {
   db.walks.put(site.id, Private(site.id, walk))
 }

@@ -27,6 +27,7 @@ pub data Entry {
   step: Step,
   closed_fault: Bool,
   note: Text,
+  photo_ids: List<Text>,
   fix: ShownFix?,
 }
 
@@ -62,6 +63,7 @@ pub fn entry_at(db: State, item_id: Str, finding: Finding, steps: [Step], index:
     step: steps[index],
     closed_fault: finding.mark is :passed and index > 0 and steps[index - 1].standing.is_open(),
     note: finding.note,
+    photo_ids: finding.photo_ids(),
     fix: finding.fix.map(fix => fixes.shown(db, fix)),
   }
 }

@@ -1,6 +1,7 @@
 // The server's routes.
 import server/backend
 import server/http
+import server/verbs { Verbs }
 import ./account
 import ./account_mail
 import ./checklist
@@ -8,6 +9,7 @@ import ./faults
 import ./fixes
 import ./inspection
 import ./people
+import ./photos
 import ./repeats
 import ./reports
 import ./reset
@@ -32,6 +34,7 @@ pub fn add(edit router: backend.Router) {
   fixes.add_routes(edit router)
   inspection.add_routes(edit router)
   people.add_routes(edit router)
+  photos.add_routes(edit router)
   repeats.add_routes(edit router)
   reports.add_routes(edit router)
   reset.add_routes(edit router)
@@ -39,6 +42,7 @@ pub fn add(edit router: backend.Router) {
   sites.add_routes(edit router)
   standard_checklist.add_routes(edit router)
   timelines.add_routes(edit router)
+  router.stream("GET /photos/:site_id/:id", photos.send)
   backend.add_sign_out(edit router, database)
   router.background(() => account_mail.send_links(database))
 }

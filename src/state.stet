@@ -3,6 +3,7 @@
 part rules
 
 import calls { SavedText }
+import server/backend_uploads { SavedFile }
 import server/members
 import server/private_rows { Private }
 import server/saved_state
@@ -55,10 +56,20 @@ pub ItemIndexes is store.Indexes<Text, Item> {
 // A manager's claim to have mended a fault.
 pub data Fix { id: Text, manager_id: Text, claimed: Moment, note: FixNote }
 
+pub data Photo { id: Text, file: SavedFile }
+
 // What an inspector made of one item. It has the item's wording, so that a report reads the same
 // after the checklist changes. `fix` is the claim that this mark settled.
-pub data Finding { title: Text, area: Text, mark: Mark, note: Note = "", fix: Fix? = none }
-  where mark is not :not_seen or fix is none
+pub data Finding {
+  title: Text,
+  area: Text,
+  mark: Mark,
+  note: Note = "",
+  photos: List<Photo> = [],
+  fix: Fix? = none,
+} where mark is not :not_seen or fix is none
+
+pub fn Finding.photo_ids(self) -> List<Text> { @photos.map(photo => copy photo.id) }
 
 // A visit that's under way. Its findings and notes are by item id. The notes are saved as they're
 // typed, and go into the findings when it's finished.

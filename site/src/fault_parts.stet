@@ -4,9 +4,11 @@ import locale
 import ../../src/faults { Fault }
 import ../../src/fixes { ShownFix }
 import ./labels { Trail }
+import ./photo_parts { Gallery }
 
-pub view FaultStory(fault: Fault) {
+pub view FaultStory(site_id: Text, fault: Fault) {
   if not fault.note.is_empty() { <p class="note">{fault.note}</p> }
+  <Gallery site_id={site_id} ids={fault.photo_ids} title={fault.title}/>
   <div class="row spread">
     <small class="muted">
       "Open since {locale.moment_date(fault.since)} · failed at {fault.failures.with_noun("visit", "visits")}"

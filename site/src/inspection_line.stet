@@ -6,6 +6,7 @@ import ../../share/standing { Mark }
 import ../../src/inspection { Line, WalkId }
 import ./fault_parts { FaultStory }
 import ./labels { FaultBadges }
+import ./photo_parts { PhotoField }
 
 // A tap shows at once, and goes back if it can't be saved.
 pub fn current_mark(walk: WalkId, line: Line) -> Mark? {
@@ -23,6 +24,12 @@ pub view LineCard(walk: WalkId, line: Line, notes: typing.saver, is_mine: Bool) 
   live field = note_prefix(walk) + @stop.item_id
   live note = notes.get(@field, line.note)
 
+  // A routine pass needs no remark, but one that closes a fault may deserve it.
+  live takes_evidence = (@mark is some(chosen) and (chosen is not :passed or @stop.is_open))
+    or line.note.revision > 0
+    or not @note.is_empty()
+    or not line.photo_ids.is_empty()
+
   <article class="card stack line">
     <div class="line-top">
       <div class="titled">
@@ -35,7 +42,7 @@ pub view LineCard(walk: WalkId, line: Line, notes: typing.saver, is_mine: Bool) 
     </div>
     if line.fault is some(fault) {
       <FaultBadges label={fault.label} is_failed_repair={fault.is_failed_repair}/>
-      <FaultStory fault={fault}/>
+      <FaultStory site_id={walk.site_id} fault={fault}/>
       if not @stop.is_routine {
         <small class="muted">
           "This is off the site's checklist, and is listed until it passes."
@@ -47,18 +54,31 @@ pub view LineCard(walk: WalkId, line: Line, notes: typing.saver, is_mine: Bool) 
         "This fix came in after your mark. If you check it, mark the item again. Otherwise it waits for the next visit."
       </p>
     }
-    if @mark is some(:failed | :not_seen) or not @note.is_empty() {
+    if @takes_evidence {
       <textarea
         aria-label="Note on {@stop.title}"
-        placeholder={if @mark is some(:not_seen) { "Why not?" } else { "What's wrong, and where?" }}
+        placeholder={prompt(@mark else :not_seen)}
         maxlength="1000"
         readonly={not is_mine}
         value={@note}
         on.input={notes.set(@field, line.note, value)}
       ></textarea>
       <typing.Problem texts={notes} field={@field} saved={line.note}/>
+      <PhotoField
+        walk={walk}
+        item_id={@stop.item_id}
+        title={@stop.title}
+        ids={line.photo_ids}
+        is_mine={is_mine}
+      />
     }
   </article>
+}
+
+table prompt(mark: Mark) -> Str {
+  :passed   => "Anything to add?"
+  :failed   => "What's wrong, and where?"
+  :not_seen => "Why couldn't you see it?"
 }
 
 view MarkButtons(walk: WalkId, line: Line, chosen: Mark?, is_mine: Bool) {

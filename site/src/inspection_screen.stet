@@ -2,6 +2,7 @@
 import calls { Seen }
 import router
 import typing
+import uploads
 import widgets/dialog
 import ../../share/standing { Mark }
 import ../../src/inspection { Line, Marks, Sheet }
@@ -67,6 +68,10 @@ view FinishBar(sheet: Sheet, notes: typing.saver) {
 
   action finish() {
     skip if running
+
+    if uploads.queue.any(photo => sheet.lines.any(line => line.stop.item_id == photo.group)) {
+      fail calls.invalid("A photo hasn't been sent yet. Wait for it, or remove it.")
+    }
 
     (walk, seen) = (copy sheet.walk, copy @marks)
     if not await dialog.confirm("Finish this visit?", detail: summary(seen), accept: "Finish") {

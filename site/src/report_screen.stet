@@ -6,6 +6,7 @@ import ../../src/reports { Entry }
 import ./fault_parts { ClaimedFix }
 import ./labels { FaultBadges, Square }
 import ./layout { BackLink, Shell }
+import ./photo_parts { Gallery }
 
 table Section | title: Str {
   failed      | "Failed"
@@ -45,13 +46,13 @@ view ReportScreen(site_id: Text, number: Int) at "/sites/{site_id}/visits/{numbe
       if entries.is_empty() { continue }
       <h2 class="group">{section.title}</h2>
       <ul class="card entries">
-        for entry in entries key entry.item_id { <ReportEntry entry={entry}/> }
+        for entry in entries key entry.item_id { <ReportEntry site_id={site_id} entry={entry}/> }
       </ul>
     }
   </div>
 }
 
-view ReportEntry(entry: Entry) {
+view ReportEntry(site_id: Text, entry: Entry) {
   live standing = entry.step.standing
 
   <li>
@@ -65,13 +66,14 @@ view ReportEntry(entry: Entry) {
           <FaultBadges label={label} is_failed_repair={@standing.is_failed_repair}/>
         }
       </div>
-      <Evidence entry={entry}/>
+      <Evidence site_id={site_id} entry={entry}/>
     </div>
   </li>
 }
 
-pub view Evidence(entry: Entry) {
+pub view Evidence(site_id: Text, entry: Entry) {
   if not entry.note.is_empty() { <p class="note">{entry.note}</p> }
+  <Gallery site_id={site_id} ids={entry.photo_ids} title={entry.title}/>
   if entry.fix is some(fix) { <ClaimedFix fix={fix}/> }
 }
 

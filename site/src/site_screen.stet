@@ -114,7 +114,7 @@ view FaultCard(site_id: Text, fault: Fault, may_fix: Bool) {
       </div>
       <FaultBadges label={fault.label} is_failed_repair={fault.is_failed_repair}/>
     </div>
-    <FaultStory fault={fault}/>
+    <FaultStory site_id={site_id} fault={fault}/>
     if may_fix { <FixButtons site_id={site_id} fault={fault}/> }
   </article>
 }

@@ -56,7 +56,7 @@ view TimelineEntry(site_id: Text, signed: SignedEntry) {
           " · {locale.moment_date(@step.at)} · {signed.inspector}"
         </small>
       </div>
-      <Evidence entry={signed.entry}/>
+      <Evidence site_id={site_id} entry={signed.entry}/>
     </div>
   </li>
 }

@@ -1,0 +1,69 @@
+import codec
+import test_tabs { css }
+import server/scenarios { anonymous, kill, start, wait }
+import ./company { Company }
+import ./main { play }
+import ./people { invited }
+
+with scenarios
+
+fn one_pixel() -> List<u8> {
+  codec.from_base64("R0lGODlhAQABAIAAAAAAAP///yH5BAEAAAAALAAAAAABAAEAAAIBRAA7") else never
+}
+
+pub fn upload(bytes: List<u8> = one_pixel()) -> calls.Upload<12_000_000> {
+  calls.Upload { client_file_name: "door.gif", client_content_type: "image/gif", bytes }
+}
+
+test "an inspector adds two photos and removes one, and the manager sees the other" with test_tabs {
+  play(() => {
+    firm = Company()
+    walk = firm.begin_visit(firm.depot, [(firm.door, :not_seen)])
+    tab = firm.ivy.open_tab("/sites/{firm.depot}/inspect")
+    for name in ["a.gif", "b.gif"] {
+      tab.add_file(name, "image/gif", one_pixel())
+      tab.type(css("input[type=file]"), name)
+    }
+
+    tab.click("Fire door: Failed")
+    expect tab.count(css(".photos img")) == 2
+    tab.click("Photo 1 of Fire door")
+    tab.click("Remove photo")
+    firm.finish_visit(walk)
+    for screen in ["", "/visits/1"] {
+      expect firm.mo.open_tab("/sites/{firm.depot}{screen}").count(css(".photos img")) == 1
+    }
+  })
+}
+
+test "a photo lasts, and is sent to the site's manager only once its visit is finished" {
+  play(() => {
+    firm = Company()
+    walk = firm.begin_visit(firm.depot, [(firm.door, :failed)])
+    firm.ivy.send(Server.photos.add(walk, firm.door, upload()))
+    sheet = firm.ivy.send(Server.inspection.sheet(firm.depot))
+    address: Text = "/photos/{firm.depot}/{sheet.lines[0].photo_ids[0]}"
+    expect firm.ivy.get(address).status() == 200 and firm.mo.get(address).status() == 403
+
+    firm.finish_visit(walk)
+    kill()
+    start([])
+    wait(48h)  // By now, a file that no row holds would have been deleted.
+    expect firm.mo.get(address).status() == 200
+    expect invited("max").0.get(address).status() == 404
+    expect anonymous().get(address).status() == 401
+  })
+}
+
+test "only pictures are kept, up to six, and only from the visit's inspector" {
+  play(() => {
+    firm = Company()
+    walk = firm.begin_visit(firm.depot, [(firm.door, :failed)])
+    expect firm.ivy.send(Server.photos.add(walk, firm.door, upload("<svg/>".bytes))) fails e
+      and e.message.contains("Choose a JPEG")
+    adding = Server.photos.add(walk, firm.door, upload())
+    expect firm.mo.send(adding) fails e and e.kind is :forbidden
+    for _ in 0..6 { firm.ivy.send(adding) }
+    expect firm.ivy.send(adding) fails e and e.message.contains("up to 6 photos")
+  })
+}
