@@ -9,7 +9,9 @@ import ./people { invited }
 import ./photos { upload }
 import ./site_setup { SiteForm }
 import ./checklist
+import ./company { Company }
 import ./fixes
+import ./standard_checklist
 
 // This finds each export by itself, and fails if a manager can see or change what belongs to
 // another's site, or if anyone can use what isn't for their role.
@@ -32,7 +34,34 @@ test "only an admin can tell what someone's email address is" with scenarios {
       () => admin.post_call(Server.people.invite("Ann", "ann@example.com", :manager)),
       () => admin.post_call(Server.people.invite("Ann", "amy@example.com", :manager)),
     )
+    try_awkward_calls(bo, WalkId { site_id: "1", id: "1" }, "1")
   })
+}
+
+test "a manager can't tell what has been found at another site" with scenarios {
+  set_time_limit(10m)
+  two_worlds.run(play, worlds => {
+    firm = Company()
+    firm.visit(firm.depot, [(firm.door, :failed)])
+    walk = firm.begin_visit(firm.mill, [])
+    _ = worlds.secretly_either(
+      owner: firm.ivy,
+      outsiders: [firm.mo, anonymous()],
+      () => firm.ivy.post_call(Server.inspection.set_mark(firm.door, walk, :passed, none)),
+      () => firm.ivy.post_call(Server.inspection.set_mark(firm.door, walk, :failed, none)),
+    )
+    try_awkward_calls(firm.mo, walk, firm.door)
+    firm.finish_visit(walk)
+    _ = firm.mo.post_call(Server.fixes.record(firm.mill, firm.door, Seen.of(1), "Oiled it"))
+  })
+}
+
+// These are the calls that two_worlds can't make up for itself.
+fn try_awkward_calls(manager: TestClient, walk: WalkId, item_id: Str) {
+  for outsider in [copy manager, anonymous()] {
+    _ = outsider.post_call(Server.standard_checklist.load())
+    _ = outsider.post_call(Server.photos.add(walk, item_id, upload()))
+  }
 }
 
 fn play_with_checklist(scene: fn()) {
@@ -49,7 +78,7 @@ const for_admins = """
   except /_calls/checklist/list
   """
 
-const for_inspectors = "/_calls/inspection/*"
+const for_inspectors = "/_calls/inspection/* /_calls/photos/*"
 
 // This is called for each of two sites, on one server.
 fn set_up_site(name: Str) -> Customer {

@@ -98,7 +98,7 @@ export mutation set_mark(
     else fail calls.invalid("That item has been taken off this visit.")
   fix = checked_fix(site.waiting_fix(db, item_id), shown_fix_id, mark)
   earlier = walk.findings.get(item_id) else unseen(stop)
-  walk.findings[item_id] = Finding { ..earlier, mark, fix }
+  walk.findings[item_id] = Finding { ..copy earlier, mark, fix }
   save(edit db, site, walk)
 }
 
