@@ -3,6 +3,7 @@
 //
 // Nothing here sets a password or an address, since whoever can do that can sign in as anyone, and
 // read what's private to them. People choose their own passwords, by a link that's mailed to them.
+import fields
 import server/backend { After, Staff, Tx }
 import server/members
 import server/password_reset
@@ -30,17 +31,23 @@ pub data Person {
   name: Text,
   email: Text,
   role: Role,
+  sites: List<Text>,  // the names of those that they manage
   is_invited: Bool,
   is_disabled: Bool,
   may_change: Bool,
 }
 
+pub Person is fields.Fields
+
 export query list(staff: Staff) -> List<Person> {
+  db = database.state()
+  sites = db.sites.all().values()
   database.members().list().items.map(member => Person {
     id: member.id,
-    name: account.name_of(database.state(), member.id),
+    name: account.name_of(db, member.id),
     email: member.name,
     role: roles.with_rank(member.role),
+    sites: sites.filter(site => site.manager_ids.has(member.id)).map(site => "{site.name}"),
     is_invited: member.invited,
     is_disabled: member.disabled,
     may_change: member.id != staff.id,

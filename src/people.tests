@@ -1,6 +1,7 @@
-import test_tabs { open_tab }
+import test_tabs { css, open_tab }
 import server/scenarios { TestClient, anonymous, checkpoint }
 import ./account { mailed_code, signed_in }
+import ./company { Company }
 import ./main { play }
 import ./people
 import ./reset
@@ -24,6 +25,7 @@ test "an admin invites someone as an admin, demotes them, and disables them"
   play(() => {
     (office, since) = (signed_in("admin").open_tab("/account"), checkpoint())
     office.click("People")
+    office.click("Invite someone")
     office.type("Their name", "ann")
     office.type("Their email", "ann@example.com")
     office.type("Their role", "Admin")
@@ -32,9 +34,12 @@ test "an admin invites someone as an admin, demotes them, and disables them"
 
     ann = signed_in("ann")
     expect ann.send(Server.people.list()).size == 2
-    office.click("Make ann@example.com manager")
+    office.click("Change ann@example.com")
+    office.click("Make site manager")
+    office.click("Change role")
     expect ann.send(Server.people.list()) fails e and e.kind is :forbidden
-    office.click("Disable ann@example.com")
+    office.click("Change ann@example.com")
+    office.click("Disable")
     expect ann.send(Server.people.list()) fails e and e.kind is :signed_out
   })
 }
@@ -54,5 +59,13 @@ test "an admin can disable another, even the first, but not themselves" with sce
     ann.send(Server.people.set_disabled(id_of(ann, "admin"), true))
     expect first.send(Server.people.list()) fails e and e.kind is :signed_out
     expect ann.send(Server.people.set_disabled(ann_id, true)) fails e and e.kind is :forbidden
+  })
+}
+
+test "the table says who manages which sites" with scenarios, test_tabs {
+  play(() => {
+    tab = Company().admin.open_tab("/people")
+    expect tab.texts(css("tbody tr > :nth-child(2)")) == ["Admin", "Inspector", "Site manager"]
+    expect tab.texts(css("tbody tr > :nth-child(3)")) == ["All", "All", "Depot"]
   })
 }
