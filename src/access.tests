@@ -53,6 +53,8 @@ test "a manager can't tell what has been found at another site" with scenarios {
     try_awkward_calls(firm.mo, walk, firm.door)
     firm.finish_visit(walk)
     _ = firm.mo.post_call(Server.fixes.record(firm.mill, firm.door, Seen.of(1), "Oiled it"))
+    _ = firm.mo.post_call(Server.fixes.withdraw(firm.mill, firm.door, "1"))
+    expect add_note(firm.mo, walk, firm.door, "Fine") fails e and e.kind is :forbidden
   })
 }
 

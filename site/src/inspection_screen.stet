@@ -82,6 +82,7 @@ view FinishBar(sheet: Sheet, notes: typing.saver) {
       fail calls.invalid("A note hasn't been saved, so the visit wasn't finished.")
     }
 
+    // allow(unchecked-edit): The marks change as they work, and they've just confirmed these.
     number = await Server.inspection.finish(walk, Seen.of(seen))
     router.replace("/sites/{walk.site_id}/visits/{number}")
   }
