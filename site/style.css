@@ -22,11 +22,16 @@ main.flow > hgroup { margin-bottom: 1.75rem }
 .account { height: auto; padding-block: 0.25rem; text-align: start; line-height: 1.2 }
 .account small { display: block; color: var(--muted-foreground); font-weight: 400 }
 
+/* On a tablet the bar has no room for these words beside the navigation. */
+@media (min-width: 40rem) and (max-width: 64rem) {
+  .brand .app-name, .account .wide-only { display: none }
+}
+
 .tight { --gap: 0.375rem }
 .form { max-width: 36rem }
 
 .doorstep { max-width: 30rem; padding-top: 12vh }
-.doorstep h1 { display: flex; align-items: center; gap: 0.6rem; font-size: 1.35rem }
+:is(.doorstep, .sign-in) h1 { display: flex; align-items: center; gap: 0.6rem; font-size: 1.35rem }
 .signed-out { visibility: hidden }
 .sign-in-again { width: 28rem; border: 0; background: none; box-shadow: none }
 .sign-in-again[open] { display: grid; gap: 1rem }
@@ -75,7 +80,7 @@ h1, h2, h3 { overflow-wrap: anywhere }
 .totals { margin-bottom: 2rem }
 .totals dt { display: flex; align-items: center; gap: 0.5rem }
 .fault { --gap: 0.75rem; border-inline-start: 4px solid var(--ink) }
-.fault > *, .line > *, .fix > * { margin: 0 }
+:is(.fault, .line, .fix) > :not(dialog) { margin: 0 }
 .fault > :first-child { align-items: start }
 .fix { display: grid; gap: 0.25rem; padding: 0.625rem 0.75rem; border-radius: var(--radius); background: var(--muted) }
 .fix small { display: flex; align-items: center; gap: 0.375rem; font-weight: 600 }
@@ -109,7 +114,7 @@ html:has(.finish-bar) { scroll-padding-bottom: 8rem }
 .entries { display: grid; margin: 0; padding-block: 0.25rem; list-style: none }
 .entries > li { display: grid; grid-template-columns: auto minmax(0, 1fr); gap: 0.75rem; padding-block: 0.75rem; margin: 0; break-inside: avoid }
 .entries > li + li { border-top: 1px solid var(--border) }
-.entries .stack > * { margin: 0 }
+.entries .stack > :not(dialog) { margin: 0 }
 @media print { .screen-only { display: none } }
 
 /* The sites that keep mending the same thing. */
@@ -135,3 +140,4 @@ html:has(.finish-bar) { scroll-padding-bottom: 8rem }
 .photos img { display: block; width: 6rem; height: 4.5rem; object-fit: cover; border-radius: var(--radius); background: var(--muted) }
 .photo-viewer { width: 56rem }
 .photo-viewer img { max-height: 65vh; object-fit: contain }
+.photo-viewer .zoomable-frame { min-height: 12rem }

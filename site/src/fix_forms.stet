@@ -50,7 +50,7 @@ pub view FixButtons(site_id: Text, fault: Fault) {
         }
       >
         <hgroup><h2>"Record a fix"</h2><p>{fault.title}</p></hgroup>
-        if not fault.note.is_empty() { <blockquote class="note">{fault.note}</blockquote> }
+        if not fault.note.is_empty() { <p class="note">"The inspector wrote: “{fault.note}”"</p> }
         <label>
           "What was done?"
           <textarea name="note" required autofocus></textarea>

@@ -32,7 +32,7 @@ pub view Shell(children: view()) in Layout {
 
   <div class="shell">
     <header>
-      <a class="brand" href="/"><Brand/></a>
+      <a class="brand" href="/" aria-label="Faults That Come Back"><Brand/></a>
       <Navigation me={@me}/>
       <div class="row"><AccountMenu me={@me}/></div>
     </header>
@@ -45,7 +45,7 @@ pub view Shell(children: view()) in Layout {
 
 pub view Brand() {
   <span class="logo"><Icon name={icons.rotate_ccw}/></span>
-  "Faults That Come Back"
+  <span class="app-name">"Faults That Come Back"</span>
 }
 
 view Navigation(me: Me) {
