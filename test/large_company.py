@@ -1,0 +1,101 @@
+#!/usr/bin/env python3
+"""Puts three years of monthly visits to 30 sites through the built server, and checks its labels."""
+import contextlib
+import http.client
+import json
+import os
+import re
+import subprocess
+import tempfile
+import time
+from concurrent.futures import ThreadPoolExecutor
+from pathlib import Path
+
+SITES, ITEMS, VISITS = 30, 80, 36
+PASSWORD = "a long enough password"
+
+
+class Client:
+    def __init__(self, port):
+        self.port, self.cookie = port, ""
+
+    def call(self, export, **arguments):
+        headers = {"content-type": "application/json", "cookie": self.cookie}
+        with contextlib.closing(http.client.HTTPConnection("127.0.0.1", self.port, timeout=60)) as link:
+            link.request("POST", f"/_calls/{export}", json.dumps(arguments), headers)
+            reply = link.getresponse()
+            body = reply.read()
+        assert reply.status == 200, (export, reply.status, body)
+        self.cookie = reply.getheader("set-cookie", self.cookie).split(";")[0]
+        return json.loads(body)
+
+    def sign_in(self, email):
+        self.call("account/sign_in", email=email, password=PASSWORD)
+        return self
+
+
+def wait_for(log, pattern):
+    for _ in range(600):
+        if found := re.search(pattern, log.read_text()):
+            return found
+        time.sleep(0.1)
+    raise TimeoutError(f"The server never logged {pattern}:\n{log.read_text()}")
+
+
+@contextlib.contextmanager
+def server():
+    port = int(os.environ["PORT"])
+    with tempfile.TemporaryDirectory() as folder:
+        log = Path(folder, "log")
+        settings = dict(DATA=f"{folder}/data", SMTP="log")
+        settings.update(ADMIN_EMAIL="admin@example.com", ADMIN_PASSWORD=PASSWORD)
+        with log.open("w") as output:
+            process = subprocess.Popen(
+                [os.environ["PROGRAM"]], env=os.environ | settings, stdout=output, stderr=output
+            )
+        try:
+            wait_for(log, f"127.0.0.1:{port}")
+            yield port, log
+        finally:
+            process.terminate()
+            process.wait()
+
+
+def visit_for_years(inspector, site, items):
+    """The first item always fails, the second fails every other time, and the third only at last."""
+    for number in range(1, VISITS + 1):
+        walk = inspector.call("inspection/start", site_id=site)
+        for item, fails in zip(items, [True, number % 2 == 0, number == VISITS]):
+            mark = "failed" if fails else "passed"
+            inspector.call("inspection/set_mark", item_id=item, walk_id=walk, mark=mark)
+        lines = inspector.call("inspection/sheet", site_id=site)["lines"]
+        marks = [[line["stop"]["item_id"], line.get("mark")] for line in lines]
+        assert inspector.call("inspection/finish", walk_id=walk, seen=marks) == number
+
+
+def main():
+    with server() as (port, log):
+        admin = Client(port).sign_in("admin@example.com")
+        admin.call("people/invite", name="Ivy", email="ivy@example.com", role="inspector")
+        code = wait_for(log, r"/reset#([\w.-]+)")[1]
+        Client(port).call("reset/set_password", code=code, password=PASSWORD)
+        ivy = Client(port).sign_in("ivy@example.com")
+
+        area = admin.call("checklist/add_area", name="Hall")
+        items = [admin.call("checklist/add_item", area_id=area, title=f"Item {n}") for n in range(ITEMS)]
+        sites = [admin.call("site_setup/add", details={"name": f"Site {n}"}) for n in range(SITES)]
+        with ThreadPoolExecutor(6) as pool:
+            list(pool.map(lambda site: visit_for_years(ivy, site, items), sites))
+
+        started = time.monotonic()
+        summaries = admin.call("sites/list")
+        print(f"Listing the sites took {(time.monotonic() - started) * 1000:.0f} ms.")
+        counts = dict(new=1, lingering=1, returned=1, failed_repairs=0, claimed=0)
+        assert [summary["counts"] for summary in summaries] == [counts] * SITES
+        ranked = admin.call("repeats/by_site")
+        returns = [[repeat["standing"]["returns"] for repeat in site["repeats"]] for site in ranked]
+        assert returns == [[VISITS // 2 - 1]] * SITES
+
+
+if __name__ == "__main__":
+    main()
