@@ -29,6 +29,7 @@ pub data Sheet {
   site: Text,
   number: Int,
   inspector: Text,
+  started: Moment,
   is_mine: Bool,
   lines: List<Line>,
 }
@@ -47,6 +48,7 @@ export query sheet(user: User, db: State, site_id: Text) -> Sheet {
     site: site.details.name,
     number: site.visits(db).size + 1,
     inspector: account.name_of(db, walk.inspector_id),
+    started: walk.started,
     is_mine: walk.inspector_id == user.id,
     lines: agenda.for_site(db, site).map(stop => line_for(walk, stop, open)),
   }
@@ -164,6 +166,11 @@ export mutation finish(
 }
 
 fn final_finding(walk: Walk, stop: Stop, waiting_fix: Fix?) -> Finding {
+  // A claim never changes a mark, and an item with no mark is never taken for a pass.
+  claim if succeeds {
+    result.mark == (walk.findings.get(stop.item_id)?.mark else :not_seen)
+  }
+
   var finding = walk.findings.get(stop.item_id) else unseen(stop)
   if walk.notes.get(stop.item_id) is some(note) { finding.note = as_note(note.text.trim()) }
 

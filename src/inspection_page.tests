@@ -37,6 +37,7 @@ test "a visit opens with the claimed fixes, then the other faults, and then the 
       "Fire door",
     ]
     expect tab.has_text(css(".fix"), "New seal")
+    expect tab.has_text(css("hgroup"), "Started Mar 1, 2027")
 
     tab.click("Fridge: Failed")
     tab.type("Note on Fridge", "Still warm")

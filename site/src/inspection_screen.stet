@@ -1,5 +1,6 @@
 // The checklist that an inspector fills in as they walk. Each mark and note is saved as it's made.
 import calls { Seen }
+import locale
 import router
 import typing
 import uploads
@@ -22,6 +23,7 @@ view InspectionScreen(site_id: Text) at "/sites/{site_id}/inspect" in Shell {
     <hgroup>
       <BackLink href="/sites/{site_id}">{@sheet.site}</BackLink>
       <h1>"Visit {@sheet.number}"</h1>
+      <p>"Started {locale.date_time(@sheet.started)}. Nothing counts until it's finished."</p>
     </hgroup>
     if not @sheet.is_mine { <TakeOver sheet={@sheet}/> }
 
