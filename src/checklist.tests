@@ -67,3 +67,18 @@ test "an admin edits the checklist, and a manager reads the result" with test_ta
     expect reader.count(css("main button")) == 0
   })
 }
+
+test "an admin moves an item and an area with the keys" with test_tabs {
+  set_time_limit(2m)
+  play(() => {
+    firm = Company()
+    tab = firm.admin.open_tab("/checklist")
+    for list in ["Items in Hall", "Areas"] {
+      tab.press_in(css("[aria-label='{list}'] > li:first-of-type > button"), "space")
+      tab.press("down")
+      tab.press("space")
+    }
+
+    expect titles(firm) == ["Fridge", "Alarm", "Fire door"]
+  })
+}

@@ -108,3 +108,16 @@ test "the table has the faults that a person may see, oldest first, and download
     expect firm.mo.send(Server.faults.list()).is_empty()
   })
 }
+
+test "the table can be narrowed to one label" with test_tabs {
+  set_time_limit(2m)
+  play(() => {
+    firm = Company()
+    firm.visit(firm.depot, [(firm.door, :failed)])
+    firm.visit(firm.depot, [(firm.door, :failed), (firm.alarm, :failed)])
+    tab = firm.mo.open_tab("/faults")
+    tab.click(css("button:not(th *)", text: "Label"))
+    tab.click("Lingering")
+    expect tab.texts(css("tbody strong")) == ["Fire door"]
+  })
+}

@@ -67,3 +67,21 @@ test "only pictures are kept, up to six, and only from the visit's inspector" {
     expect firm.ivy.send(adding) fails e and e.message.contains("up to 6 photos")
   })
 }
+
+test "a visit isn't finished ahead of a photo that's still being sent" with test_tabs {
+  play(() => {
+    firm = Company()
+    _ = firm.begin_visit(firm.depot, [(firm.door, :failed)])
+    tab = firm.ivy.open_tab("/sites/{firm.depot}/inspect")
+    tab.add_file("a.gif", "image/gif", one_pixel())
+    tab.set_network(:lost_request(2))
+    tab.type(css("input[type=file]"), "a.gif")
+    tab.click("Finish visit")
+    expect tab.has_text(css("body"), "A photo hasn't been sent yet.")
+
+    wait(30s)
+    tab.click("Finish visit")
+    tab.click("Finish")
+    expect firm.fault(firm.door).photo_ids.size == 1
+  })
+}

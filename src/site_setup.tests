@@ -64,3 +64,16 @@ test "only a manager is in charge of a site, and they lose it with their role" {
     expect firm.admin.send(Server.site_setup.saved_form(firm.depot)).manager_ids.is_empty()
   })
 }
+
+test "an admin skips an area and archives a site, which then offers no work" with test_tabs {
+  play(() => {
+    firm = Company()
+    firm.visit(firm.depot, [(firm.door, :failed)])
+    tab = firm.admin.open_tab("/sites/{firm.depot}")
+    for control in ["Settings", "Kitchen", "Archived", "Save"] { tab.click(control) }
+    saved = firm.admin.send(Server.site_setup.saved_form(firm.depot))
+    expect saved.skipped_area_ids == [firm.kitchen] and saved.manager_ids == [firm.mo_id]
+    expect not firm.ivy.open_tab("/sites/{firm.depot}").is_visible("Start a visit")
+    expect not firm.mo.open_tab("/sites/{firm.depot}").is_visible("Record a fix for Fire door")
+  })
+}
