@@ -32,6 +32,8 @@ test "sites and their items are ranked by setbacks" {
       "Depot 2 setbacks in 4 visits 1 return and 1 failed repair",
       "Fire door 1 return and 1 failed repair · open now",
     ]
+    mills_bar = css(".legend + .repeats .bar .returned")
+    expect (tab.attribute(mills_bar, "style") else "").contains("100%")
     depots_bar = css(".repeats + .repeats .bar .{each("returned", "failed_repair")}")
     expect (tab.attribute(depots_bar, "style") else "").contains("33%")
     expect firm.mo.open_tab("/repeats").texts(css(".repeats h2")) == ["Depot"]

@@ -37,6 +37,10 @@ test "the totals add up the sites that the person may see, unless they're archiv
       == ["1 returned", "2 lingering", "2 fixes to check", "3 new"]
     expect mo.texts(figures) == ["0", "2", "1", "2"] and mo.texts(css(".site h2")) == ["Depot"]
 
+    firm.visit(firm.depot, [(firm.alarm, :passed)])
+    wait(1s)
+    expect mo.texts(figures) == ["0", "2", "0", "1"] and mo.is_visible("With 1 failed repair")
+
     firm.change_site(firm.depot, site => { site.is_archived = true })
     wait(1s)
     expect office.texts(figures) == ["3", "0", "0", "0"]
