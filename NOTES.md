@@ -7,6 +7,7 @@ The brief is silent on these. Each says what the app does until the owner decide
 - **Does a returned fault stay "returned" if it fails again?** No, it's then lingering. Its count of returns stays.
 - **What counts as "mending the same thing"?** Each *setback* of one item at one site, which is a return or a failed repair. Sites are ranked by their setbacks, over all their visits.
 - **May an admin inspect?** No. Each account has one role, so an admin who also inspects needs a second account.
+- **May a manager who has become an inspector check their own earlier fix?** Yes. The report names them for both.
 
 ## Who may see and do what
 Nobody joins without an invitation, and a visitor sees only the sign-in form.
@@ -33,3 +34,15 @@ Nobody joins without an invitation, and a visitor sees only the sign-in form.
 
 ## Other rules that people will notice
 - A site has one visit under way at a time. Its marks count for nothing until it's finished.
+- An item with no mark is recorded as not seen. A visit can't be finished until at least one item has passed or failed.
+- A visit is dated when it's finished. One that's taken over keeps its marks, and is reported in the new inspector's name.
+- A fault has one claimed fix at a time. It can't be withdrawn once the inspector has marked the item with that fix on their screen.
+- A fix that's claimed after the inspector has failed the item waits for the next visit, unless they mark the item again. If they've passed it, the fix is recorded with that pass.
+- An open fault shows the latest note and the latest photos from the failures since its last pass.
+- A finding takes up to six photos of 12 MB each. Only inspectors see them before the visit is finished.
+- One checklist serves every site, and a site can skip the areas that it lacks. A reworded item keeps its history, and old reports keep the old wording.
+- No two sites, no two areas, and no two items in one area share a name.
+- A visit is due the site's number of days after the last one, and is overdue from the next day, in the reader's time zone.
+- The rows of squares show the last 12 visits, though labels and counts go by all of them.
+- An archived site keeps its history and is left out of the totals. It takes no fixes or marks, and a visit that's under way there waits until it's restored.
+- A manager who is given another role loses their sites.
