@@ -129,11 +129,11 @@ test "only the site's manager is offered a fix to record, or can record one" wit
 
 test "of two managers who record a fix at once, just one succeeds" {
   play(() => {
+    (firm, (max, max_id)) = (with_failed_door(), invited("max"))
+    firm.change_site(firm.depot, site => site.manager_ids.push(max_id))
+    managers = [copy firm.mo, max]
+    recording = Server.fixes.record(firm.depot, firm.door, Seen.of(1), "Oiled it")
     simulate(only: [], () => {
-      (firm, (max, max_id)) = (with_failed_door(), invited("max"))
-      firm.change_site(firm.depot, site => site.manager_ids.push(max_id))
-      managers = [copy firm.mo, max]
-      recording = Server.fixes.record(firm.depot, firm.door, Seen.of(1), "Oiled it")
       replies = tasks.map_index(2, i => managers[i].post_call(recording))
       expect replies.count(reply => reply.status() == 200) == 1
       expect replies.count(reply => reply.contains("has already recorded a fix")) == 1

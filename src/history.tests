@@ -57,12 +57,12 @@ test "any sequence of visits and claims gives the labels that the brief asks for
 
 test "a fix that races a passing visit is either recorded by it or refused" {
   play(() => {
+    firm = Company()
+    firm.visit(firm.depot, [(firm.door, :failed)])
+    walk = firm.begin_visit(firm.depot, [(firm.door, :passed)])
+    finishing = Server.inspection.finish(walk, seen_marks(firm.ivy, firm.depot))
+    recording = Server.fixes.record(firm.depot, firm.door, Seen.of(1), "Oiled it")
     simulate(only: [], () => {
-      firm = Company()
-      firm.visit(firm.depot, [(firm.door, :failed)])
-      walk = firm.begin_visit(firm.depot, [(firm.door, :passed)])
-      finishing = Server.inspection.finish(walk, seen_marks(firm.ivy, firm.depot))
-      recording = Server.fixes.record(firm.depot, firm.door, Seen.of(1), "Oiled it")
       replies = tasks.map_index(2, i => if i == 0 {
         firm.mo.post_call(recording)
       } else {

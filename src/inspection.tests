@@ -98,9 +98,9 @@ test "a visit is one inspector's until a colleague takes it over" {
 
 test "two inspectors who start at once get the same visit, and one of them has it" {
   play(() => {
+    firm = Company()
+    inspectors = [copy firm.ivy, invited("ian", :inspector).0]
     simulate(only: [], () => {
-      firm = Company()
-      inspectors = [copy firm.ivy, invited("ian", :inspector).0]
       walks = tasks.map_index(2, i => inspectors[i].send(Server.inspection.start(firm.depot)))
       expect walks[0] == walks[1]
       expect inspectors.count(it => it.send(Server.inspection.sheet(firm.depot)).is_mine) == 1
