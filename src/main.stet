@@ -10,6 +10,7 @@ import server/compression
 import server/config
 import server/earlier_pages
 import server/http
+import server/members
 import server/private_rows
 import server/saved_state
 import ./access
@@ -20,6 +21,9 @@ import ./state { database }
 // Apart from the rules, only someone whom `find_site` lets in can look inside a site's visits and
 // fixes.
 claim never uses private_rows.read_as except [access.find_site, state.State.rules]
+
+// Every change of role goes through the function that takes a former manager off their sites.
+claim never uses members.set_role except [people.give_role, people.add_first_admin]
 
 fn main() {
   system.private_file_modes()  // so that this machine's other users can't read what it saves

@@ -67,7 +67,7 @@ data Invitation { name: Name, email: Text, role: Role }
 Invitation is backend.Change {
   fn save(self, staff: Staff, edit db: State, edit tx: Tx) {
     member = password_reset.invite(edit tx, @email, members.as_staff(staff), database)
-    members.set_role(edit tx, member.id, @role.rank, members.as_staff(staff), database)
+    give_role(staff, edit db, edit tx, member.id, @role)
     db.names.put(member.id, @name)
   }
 }
@@ -80,6 +80,18 @@ export mutation withdraw(staff: Staff, edit db: State, edit tx: Tx, id: Text) {
 }
 
 export mutation set_role(staff: Staff, edit db: State, edit tx: Tx, id: Text, role: Role) {
+  give_role(staff, edit db, edit tx, id, role)
+}
+
+// An invitation needs this too, since someone can be put in charge of a site before they accept.
+fn give_role(staff: Staff, edit db: State, edit tx: Tx, id: Str, role: Role) {
+  claim before members.set_role(_, member_id, rank, _, _) { member_id == id and rank == role.rank }
+  claim if succeeds and role is not :manager {
+    every site_id: Text {
+      if db.sites.row(site_id) is some(site) { not site.manager_ids.has(id) }
+    }
+  }
+
   members.set_role(edit tx, id, role.rank, members.as_staff(staff), database)
   if role is not :manager { site_setup.remove_manager(edit db, id) }
 }

@@ -51,6 +51,10 @@ pub State is saved_state.Stored {
     proved require kept_managers
 
     tx.guard_rule(
+      "a manager who is given another role loses their sites",
+      sites_go_with_the_role(after, tx),
+    )
+    tx.guard_rule(
       "a visit is signed, and comes last",
       visits_are_signed_in_order(before, after, tx),
     )
@@ -67,6 +71,13 @@ fn State.is_manager(self, tx: saved_state.Tx, site_id: Str) -> Bool {
   tx.role == Role.manager.rank
     and @sites.get(site_id) is some(site)
     and site.manager_ids.has(tx.user_id)
+}
+
+fn sites_go_with_the_role(after: State, tx: saved_state.Tx) -> Bool {
+  tx.members.new_roles().all(given => {
+    given.role == Role.manager.rank
+      or after.sites.all().values().all(site => not site.manager_ids.has(given.id))
+  })
 }
 
 fn visits_are_signed_in_order(before: State, after: State, tx: saved_state.Tx) -> Bool {

@@ -66,6 +66,10 @@ fn save(edit db: State, tx: Tx, id: Str, details: SiteForm) {
 
 // Takes someone off all their sites, for when they stop being a manager.
 pub fn remove_manager(edit db: State, manager_id: Str) {
+  claim every id: Text {
+    if db.sites.row(id) is some(site) { not site.manager_ids.has(manager_id) }
+  }
+
   for id in db.sites.all().keys() {
     _ = db.sites.update(id, site => site.manager_ids.retain(other => other != manager_id))
   }

@@ -2,7 +2,7 @@ import test_tabs { css }
 import server/scenarios { TestClient }
 import ./company { Company }
 import ./main { play }
-import ./people { invited }
+import ./people { id_of, invited }
 import ./sites
 
 with scenarios
@@ -62,6 +62,38 @@ test "only a manager is in charge of a site, and they lose it with their role" {
 
     firm.admin.send(Server.people.set_role(firm.mo_id, :inspector))
     expect firm.admin.send(Server.site_setup.saved_form(firm.depot)).manager_ids.is_empty()
+  })
+}
+
+// Invites Pat as a manager, and puts Pat in charge of the mill before they've accepted.
+fn with_pat_at_the_mill() -> (Company, Text) {
+  firm = Company()
+  firm.admin.send(Server.people.invite("pat", "pat@example.com", :manager))
+  pat_id = id_of(firm.admin, "pat")
+  firm.change_site(firm.mill, site => { site.manager_ids = [pat_id, firm.mo_id] })
+  (firm, pat_id)
+}
+
+fn mills_managers(firm: Company) -> List<Text> {
+  firm.admin.send(Server.site_setup.saved_form(firm.mill)).manager_ids
+}
+
+test "someone who is invited again keeps their sites only if it's as a manager" {
+  play(() => {
+    (firm, pat_id) = with_pat_at_the_mill()
+    role = each(Role.manager, :inspector, :admin)
+    firm.admin.send(Server.people.invite("pat", "pat@example.com", role))
+    firm.change_site(firm.mill, site => { site.address = "1 Mill Lane" })
+    expect mills_managers(firm).has(pat_id) == (role is :manager)
+    expect mills_managers(firm).has(firm.mo_id)
+  })
+}
+
+test "someone whose invitation is withdrawn loses their sites" {
+  play(() => {
+    (firm, pat_id) = with_pat_at_the_mill()
+    firm.admin.send(Server.people.withdraw(pat_id))
+    expect mills_managers(firm) == [firm.mo_id]
   })
 }
 

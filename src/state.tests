@@ -42,8 +42,16 @@ table role_of(user_id: Str) -> Role {
 // Returns the name of the rule that stops `user_id` from making this edit, or "" if none does.
 fn broken_rule(user_id: Str, make_edit: fn(edit State)) -> Text {
   before = sample_state()
-  var after = copy before, tx = saved_state.fake_tx(user_id, Moment.epoch(), role_of(user_id).rank)
+  var after = copy before, tx = tx_of(user_id)
   make_edit(edit after)
+  rule_broken_by(before, after, edit tx)
+}
+
+fn tx_of(user_id: Str) -> saved_state.Tx {
+  saved_state.fake_tx(user_id, Moment.epoch(), role_of(user_id).rank)
+}
+
+fn rule_broken_by(before: State, after: State, edit tx: saved_state.Tx) -> Text {
   saved_state.run_rules(before, after, edit tx)
   if tx.broken_rule is some(rule) { "{rule.text()}" } else { "" }
 }
@@ -61,6 +69,20 @@ test "only an admin changes a site, and nobody deletes one" {
     == "only an admin changes the setup"
   expect broken_rule("ada", db => db.sites.remove("depot"))
     == "nothing that a visit refers to is deleted"
+}
+
+test "a manager who is given another role loses their sites" {
+  (role, keeps_site) = (each(Role.manager, :inspector, :admin), each(true, false))
+  var before = sample_state(), tx = tx_of("ada")
+  pat_id = members.add_account(edit tx, "pat@example.com", members.no_password(), database).id
+  before.sites.put("mill", Site { ..depot, manager_ids: ["mo", pat_id] })
+
+  var after = copy before
+  members.set_role(edit tx, pat_id, role.rank, members.allowed_by_app(), database)
+  if not keeps_site { after.sites.put("mill", depot) }
+  is_refused = keeps_site and role is not :manager
+  expect rule_broken_by(before, after, edit tx)
+    == if is_refused { "a manager who is given another role loses their sites" } else { "" }
 }
 
 test "only an admin changes the checklist, and nobody deletes from it" {
