@@ -30,10 +30,20 @@ export mutation update(
   id: Text,
   change: Edit<SiteForm>,
 ) -> SiteForm {
-  details = change.over(form_of(db, id))
+  saved = form_of(db, id)
+  details = without_former_managers(change.over(saved), saved, tx)
   save(edit db, tx, id, details)
   details
 }
+
+// An earlier release left someone on their sites if they were invited again in another role. The
+// form doesn't show them, so the admin couldn't tell why it was refused.
+fn without_former_managers(take details: SiteForm, saved: SiteForm, tx: Tx) -> SiteForm {
+  details.manager_ids.retain(id => is_manager(tx, id) or not saved.manager_ids.has(id))
+  details
+}
+
+fn is_manager(tx: Tx, user_id: Str) -> Bool { tx.members.get(user_id)?.role == Role.manager.rank }
 
 fn form_of(db: State, id: Str) -> SiteForm {
   site = db.sites.get(id) else fail calls.not_found("There's no such site.")
@@ -50,7 +60,7 @@ fn save(edit db: State, tx: Tx, id: Str, details: SiteForm) {
     }
   }
 
-  if manager_ids.any(manager_id => tx.members.get(manager_id)?.role != Role.manager.rank) {
+  if manager_ids.any(manager_id => not is_manager(tx, manager_id)) {
     fail calls.invalid("Only a site manager can be put in charge of a site.")
   }
 

@@ -1,4 +1,6 @@
 import test_tabs { css }
+import server/members
+import server/saved_state
 import server/scenarios { TestClient }
 import ./company { Company }
 import ./main { play }
@@ -95,6 +97,16 @@ test "someone whose invitation is withdrawn loses their sites" {
     firm.admin.send(Server.people.withdraw(pat_id))
     expect mills_managers(firm) == [firm.mo_id]
   })
+}
+
+test "saving a site drops a former manager whom an earlier release left on it" {
+  var tx = saved_state.fake_tx("ada", Moment.epoch(), Role.admin.rank)
+  mo_id = members.add_account(edit tx, "mo@example.com", members.no_password(), state.database).id
+  pat_id = members.add_account(edit tx, "pat@example.com", members.no_password(), state.database).id
+  members.set_role(edit tx, pat_id, Role.inspector.rank, members.allowed_by_app(), state.database)
+
+  mill = SiteForm { name: "Mill", manager_ids: [pat_id, mo_id] }
+  expect without_former_managers(mill, mill, tx).manager_ids == [mo_id]
 }
 
 test "an admin skips an area and archives a site, which then offers no work" with test_tabs {
