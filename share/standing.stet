@@ -94,9 +94,13 @@ pub fn replay_each(looks: [Look]) -> List<Standing> {
 // ## The brief's rules, as statements about the whole sequence
 
 // Whether `standing` is right after the first `count` looks.
-spec fn describes(standing: Standing, looks: [Look], count: Int) -> Bool {
+pub spec fn describes(standing: Standing, looks: [Look], count: Int) -> Bool {
   standing.has_failed == failed_before(looks, count)
     and standing.is_open() == is_open_before(looks, count)
+    and (standing.is_open() or not standing.is_failed_repair)
+    and standing.returns == range_list(0, count).count(at => is_return(looks, at))
+    and standing.failed_repairs
+      == range_list(0, count).count(at => looks[at].mark is :failed and looks[at].had_fix)
     and every at in 0..count {
       if looks[at].mark is :failed
           and (every later in at + 1..count { looks[later].mark is :not_seen }) {
@@ -119,4 +123,8 @@ spec fn is_open_before(looks: [Look], end: Int) -> Bool {
 spec fn label_at(looks: [Look], at: Int) -> Label {
   if not failed_before(looks, at) { return :new }
   if is_open_before(looks, at) { :lingering } else { :returned }
+}
+
+spec fn is_return(looks: [Look], at: Int) -> Bool {
+  looks[at].mark is :failed and label_at(looks, at) is :returned
 }

@@ -3,17 +3,16 @@ import ../share/standing { Look, Mark, Standing }
 import ./state { Finding, Visit }
 
 pub fn standing_of(visits: [Frozen<Visit>], item_id: Str) -> Standing {
-  // A fault is open exactly if some visit failed the item, and no later one passed it.
-  claim result.is_open() == (any at in 0..visits.size {
-    was_marked(visits[at], item_id, :failed)
-      and every later in at + 1..visits.size { not was_marked(visits[later], item_id, :passed) }
-  })
+  claim result.is_open() == has_open_fault(visits, item_id)
+  claim follows_from(result, visits, item_id, visits.size)
 
-  standing.replay(visits.map(visit => look_at(visit, item_id)))
+  standing.replay(looks_at(visits, item_id))
 }
 
-spec fn was_marked(visit: Frozen<Visit>, item_id: Str, mark: Mark) -> Bool {
-  visit.findings.get(item_id) is some(finding) and finding.mark == mark
+fn looks_at(visits: [Frozen<Visit>], item_id: Str) -> List<Look> {
+  claim result == saved_looks(visits, item_id)
+
+  visits.map(visit => look_at(visit, item_id))
 }
 
 // An item that a visit didn't list counts as not seen.
@@ -26,7 +25,10 @@ fn look_at(visit: Frozen<Visit>, item_id: Str) -> Look {
 pub data Step { key visit: Int, at: Moment, mark: Mark?, standing: Standing }
 
 pub fn steps(visits: [Frozen<Visit>], item_id: Str) -> List<Step> {
-  standings = standing.replay_each(visits.map(visit => look_at(visit, item_id)))
+  claim result.size == visits.size
+  claim every at in 0..visits.size { is_step_of(result[at], visits, item_id, at) }
+
+  standings = standing.replay_each(looks_at(visits, item_id))
   List.filled_by(visits.size, index => Step {
     visit: index + 1,
     at: visits[index].finished,
@@ -39,6 +41,11 @@ const trail_length = 12
 
 // The latest steps, for a drawing. Their labels still take account of every earlier visit.
 pub fn trail(visits: [Frozen<Visit>], item_id: Str) -> List<Step> {
+  claim result.size == min(visits.size, 12)
+  claim every at in 0..result.size {
+    is_step_of(result[at], visits, item_id, visits.size - result.size + at)
+  }
+
   all = steps(visits, item_id)
   all[max(0, all.size - trail_length)..]
 }
@@ -47,6 +54,8 @@ pub data Failure { visit: Int, at: Moment, finding: Finding }
 
 // The failures that make up the item's open fault, with the oldest first.
 pub fn failures_since_pass(visits: [Frozen<Visit>], item_id: Str) -> List<Failure> {
+  claim result.is_empty() != has_open_fault(visits, item_id)
+
   var failures = List<Failure>()
   for index, visit in reverse visits {
     finding = visit.findings.get(item_id) else continue
@@ -57,4 +66,42 @@ pub fn failures_since_pass(visits: [Frozen<Visit>], item_id: Str) -> List<Failur
   }
 
   failures.reversed()
+}
+
+// ## What the claims say of the saved visits
+
+// Whether the label, the failed repair and both counts are right after the first `count` visits.
+pub spec fn follows_from(
+  shown: Standing,
+  visits: [Frozen<Visit>],
+  item_id: Str,
+  count: Int,
+) -> Bool {
+  standing.describes(shown, saved_looks(visits, item_id), count)
+}
+
+// This doesn't call `look_at`, or a slip there would change the claims along with the code.
+spec fn saved_looks(visits: [Frozen<Visit>], item_id: Str) -> [Look] {
+  visits.map(visit => Look {
+    mark: visit.findings.get(item_id)?.mark else :not_seen,
+    had_fix: visit.findings.get(item_id)?.fix is not none,
+  })
+}
+
+spec fn is_step_of(step: Step, visits: [Frozen<Visit>], item_id: Str, at: Int) -> Bool {
+  step.visit == at + 1
+    and step.mark == visits[at].findings.get(item_id)?.mark
+    and follows_from(step.standing, visits, item_id, at + 1)
+}
+
+// A fault is open exactly if some visit failed the item, and no later one passed it.
+pub spec fn has_open_fault(visits: [Frozen<Visit>], item_id: Str) -> Bool {
+  any at in 0..visits.size {
+    was_marked(visits[at], item_id, :failed)
+      and every later in at + 1..visits.size { not was_marked(visits[later], item_id, :passed) }
+  }
+}
+
+spec fn was_marked(visit: Frozen<Visit>, item_id: Str, mark: Mark) -> Bool {
+  visit.findings.get(item_id) is some(finding) and finding.mark == mark
 }
