@@ -43,6 +43,7 @@ pub fn permit(user: User, power: Power) {
 
 // A site that the user may see. Only this module can make one, so a query can't skip the check.
 pub check SiteAccess { pub readonly id: Text, pub readonly details: Site, reader: Reader }
+  where reader.owner == id
 
 pub fn find_site(db: State, user: User, id: Str) -> SiteAccess? {
   // Inspectors and admins can open every site. Anyone else can only open one that they manage.
@@ -85,7 +86,9 @@ pub fn site_to_work_at(db: State, user: User, id: Str, power: Power) -> SiteAcce
 
 // The finished visits, with the oldest first.
 pub fn SiteAccess.visits(self, db: State) -> List<Frozen<Visit>> {
-  db.visits.all().under(@id).values().filter_map(visit => visit.read(@reader))
+  claim identical(result, db.visit_rows(@id).filter_map(((_, visit)) => visit.read(@reader)))
+
+  db.visits_for(@reader)
 }
 
 pub fn SiteAccess.walk(self, db: State) -> Walk? { (try db.walks.get(@id)).read(@reader) }

@@ -11,6 +11,12 @@ pub data ListedArea { key id: Text, name: Name, items: List<ListedItem> }
 
 // Every area and item in walking order, including the items that have been retired.
 pub fn in_order(db: State) -> List<ListedArea> {
+  claim every id: Text {
+    if db.items.row(id) is some(item) and db.areas.has(item.area_id) {
+      any area in result { area.id == item.area_id and lists(area.items, id, item) }
+    }
+  }
+
   db.areas.all()
     .to_list()
     .sorted_by(((_, area)) => area.position)
@@ -18,10 +24,23 @@ pub fn in_order(db: State) -> List<ListedArea> {
 }
 
 fn items_in(db: State, area_id: Str) -> List<ListedItem> {
+  claim every id: Text {
+    if db.items.row(id) is some(item) and item.area_id == area_id { lists(result, id, item) }
+  }
+
   items = db.items.all_with_key(it => it.area, area_id).to_list()
   items.sorted_by(((_, item)) => item.position).map(((id, item)) => {
     ListedItem { id, wording: wording_of(item), is_retired: item.is_retired }
   })
+}
+
+spec fn lists(items: [ListedItem], id: Str, item: Item) -> Bool {
+  any listed in items { listed.id == id and listed.is_retired == item.is_retired }
+}
+
+// This is true of every saved item, since `State.invariants` says that its area exists.
+pub spec fn has_item(db: State, id: Str) -> Bool {
+  db.items.row(id) is some(item) and db.areas.has(item.area_id)
 }
 
 fn wording_of(item: Item) -> Wording { Wording { title: item.title, guidance: item.guidance } }

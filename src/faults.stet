@@ -1,12 +1,12 @@
 // The open faults, as the screens show them.
 import fields
 import server/backend { User }
-import ../share/standing { Label }
+import ../share/standing { Label, Standing }
 import ./access { SiteAccess }
-import ./checklist
+import ./checklist { ListedItem }
 import ./fixes { ShownFix }
 import ./history { Step }
-import ./state { State }
+import ./state { State, Visit }
 
 pub data Fault {
   key item_id: Text,
@@ -25,10 +25,25 @@ pub data Fault {
 
 // A site's open faults, in walking order.
 pub fn open_at(db: State, site: SiteAccess) -> List<Fault> {
+  claim every fault in result { is_labeled_by(site.visits(db), fault) }
+
+  // No fault is left out, even if its item has been retired or its area is skipped.
+  claim every id: Text {
+    if checklist.has_item(db, id) and history.has_open_fault(site.visits(db), id) {
+      any fault in result { fault.item_id == id }
+    }
+  }
+
   visits = site.visits(db)
   var open = List<Fault>()
-  for area in checklist.in_order(db) {
-    for item in area.items {
+  areas = checklist.in_order(db)
+  for areas_done, area in areas {
+    invariant every at in 0..areas_done { has_faults_of(open, areas[at].items, visits) }
+
+    for items_done, item in area.items {
+      invariant every at in 0..areas_done { has_faults_of(open, areas[at].items, visits) }
+      invariant has_faults_of(open, area.items[..items_done], visits)
+
       standing = history.standing_of(visits, item.id)
       label = standing.label else continue
       failures = history.failures_since_pass(visits, item.id)
@@ -51,6 +66,22 @@ pub fn open_at(db: State, site: SiteAccess) -> List<Fault> {
   }
 
   open
+}
+
+spec fn is_labeled_by(visits: [Frozen<Visit>], fault: Fault) -> Bool {
+  history.has_open_fault(visits, fault.item_id) and any standing: Standing {
+    history.follows_from(standing, visits, fault.item_id, visits.size)
+      and standing.label == fault.label
+      and standing.is_failed_repair == fault.is_failed_repair
+  }
+}
+
+spec fn has_faults_of(open: [Fault], items: [ListedItem], visits: [Frozen<Visit>]) -> Bool {
+  every item in items {
+    if history.has_open_fault(visits, item.id) {
+      any fault in open { fault.item_id == item.id }
+    }
+  }
 }
 
 // A row of the table of all faults. `stage` says who has to act next.

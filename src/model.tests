@@ -30,8 +30,8 @@ data ModelItem {
   history: Text = "",  // p is a pass, f a failure, and F a failed repair.
   is_retired: Bool = false,
   waiting_fix: Text? = none,
-  mark: Mark? = none,           // in the visit that's under way
-  is_fix_checked: Bool = false, // That mark is a pass or a failure, made with the fix on screen.
+  mark: Mark? = none,            // in the visit that's under way
+  is_fix_checked: Bool = false,  // That mark is a pass or a failure, made with the fix on screen.
 }
 
 fn ModelItem.label(self) -> Label? {
@@ -97,7 +97,10 @@ fn ModelSite.finish(edit self, inspector: Str) {
     mark = found.mark else :not_seen
     fix = if mark is :passed or found.is_fix_checked { found.waiting_fix.take() } else { none }
     if mark is :passed { found.history.add("p") }
-    if mark is :failed { found.history.add(if fix is none { "f" } else { "F" }) }
+    if mark is :failed {
+      found.history.add(if fix is none { "f" } else { "F" })
+    }
+
     lines.push(ReportLine { item, mark, fix, label: found.label() })
   }
 

@@ -65,12 +65,23 @@ pub State is saved_state.Stored {
     )
     tx.guard_rule("a claimed fix is never lost", no_fix_is_lost(before, after, tx))
   }
+
+  // A release that changes these also tests them on every saved row as it starts.
+  fn invariants(before: State, after: State, edit checks: saved_state.Checks) {
+    // Items are found through their areas, so one without an area would hide its faults.
+    kept_areas = checks.keeps_rule("every item is in an area", items_have_areas(before, after))
+    proved require kept_areas
+  }
 }
 
 fn State.is_manager(self, tx: saved_state.Tx, site_id: Str) -> Bool {
   tx.role == Role.manager.rank
     and @sites.get(site_id) is some(site)
     and site.manager_ids.has(tx.user_id)
+}
+
+fn items_have_areas(before: State, after: State) -> Bool {
+  after.items.all_new_values(before.items, item => item.area_id, id => after.areas.has(id))
 }
 
 fn sites_go_with_the_role(after: State, tx: saved_state.Tx) -> Bool {

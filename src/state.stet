@@ -5,7 +5,7 @@ part rules
 import calls { SavedText }
 import server/backend_uploads { SavedFile }
 import server/members
-import server/private_rows { Private }
+import server/private_rows { Private, Reader }
 import server/saved_state
 import server/store
 import ../share/roles { Role }
@@ -101,6 +101,28 @@ pub type State {
 }
 
 pub State is store.Tables
+
+// The finished visits to the site that the reader is for, with the oldest first.
+pub fn State.visits_for(self, reader: Reader) -> List<Frozen<Visit>> {
+  @visit_rows(reader.owner).filter_map(((_, visit)) => visit.read(reader))
+}
+
+pub fn State.visit_rows(self, site_id: Str) -> List<((Text, Int), Private<Frozen<Visit>>)> {
+  // These are all of the site's saved visits and no others, in the order of their numbers.
+  claim every (key, visit) in result {
+    key.0 == site_id and identical(@visits.row(key), some(visit))
+  }
+
+  claim every key: (Text, Int) {
+    if key.0 == site_id and @visits.row(key) is not none {
+      any row in result { row.0 == key }
+    }
+  }
+
+  claim every at in 1..result.size { result[at - 1].0 < result[at].0 }
+
+  @visits.all().under(site_id).to_list()
+}
 
 pub const database = saved_state.Database<State>.new()
 

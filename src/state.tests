@@ -95,6 +95,14 @@ test "only an admin changes the checklist, and nobody deletes from it" {
   expect broken_rule("ada", db => db.areas.remove("hall")).contains("is deleted")
 }
 
+test "every item is in an area" {
+  expect broken_rule("ada", db => db.items.put("alarm", door)) == ""
+  expect broken_rule("ada", db => db.items.put(each("door", "gate"), Item {
+    ..door,
+    area_id: "yard",
+  })) == "every item is in an area"
+}
+
 test "only an inspector makes a visit, in their own name and after the others" {
   pass = door_finding(:passed)
   expect broken_rule("ivy", db => put_visit(edit db, 2, "ivy", pass)) == ""
