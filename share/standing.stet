@@ -98,9 +98,8 @@ pub spec fn describes(standing: Standing, looks: [Look], count: Int) -> Bool {
   standing.has_failed == failed_before(looks, count)
     and standing.is_open() == is_open_before(looks, count)
     and (standing.is_open() or not standing.is_failed_repair)
-    and standing.returns == range_list(0, count).count(at => is_return(looks, at))
-    and standing.failed_repairs
-      == range_list(0, count).count(at => looks[at].mark is :failed and looks[at].had_fix)
+    and standing.returns == returns_before(looks, count)
+    and standing.failed_repairs == failed_repairs_before(looks, count)
     and every at in 0..count {
       if looks[at].mark is :failed
           and (every later in at + 1..count { looks[later].mark is :not_seen }) {
@@ -125,6 +124,10 @@ spec fn label_at(looks: [Look], at: Int) -> Label {
   if is_open_before(looks, at) { :lingering } else { :returned }
 }
 
-spec fn is_return(looks: [Look], at: Int) -> Bool {
-  looks[at].mark is :failed and label_at(looks, at) is :returned
+pub spec fn returns_before(looks: [Look], end: Int) -> Int {
+  range_list(0, end).count(at => looks[at].mark is :failed and label_at(looks, at) is :returned)
+}
+
+pub spec fn failed_repairs_before(looks: [Look], end: Int) -> Int {
+  range_list(0, end).count(at => looks[at].mark is :failed and looks[at].had_fix)
 }

@@ -80,6 +80,11 @@ pub spec fn follows_from(
   standing.describes(shown, saved_looks(visits, item_id), count)
 }
 
+pub spec fn setbacks_in(visits: [Frozen<Visit>], item_id: Str) -> Int {
+  looks = saved_looks(visits, item_id)
+  standing.returns_before(looks, visits.size) + standing.failed_repairs_before(looks, visits.size)
+}
+
 // This doesn't call `look_at`, or a slip there would change the claims along with the code.
 spec fn saved_looks(visits: [Frozen<Visit>], item_id: Str) -> [Look] {
   visits.map(visit => Look {
