@@ -17,8 +17,27 @@ pub data Stop {
 }
 
 pub fn for_site(db: State, site: SiteAccess) -> List<Stop> {
+  claim every id: Text {
+    if checklist.has_item(db, id) and needs_stop(db, site, id) {
+      any stop in result { stop.item_id == id }
+    }
+  }
+
+  claim every at in 1..result.size {
+    if site.waiting_fix(db, result[at].item_id) is not none {
+      site.waiting_fix(db, result[at - 1].item_id) is not none
+    }
+  }
+
+  // The page sorts the stops into its sections by these.
+  claim every stop in result {
+    stop.is_open == history.has_open_fault(site.visits(db), stop.item_id)
+      and stop.has_fix == (site.waiting_fix(db, stop.item_id) is not none)
+  }
+
   (visits, walk) = (site.visits(db), site.walk(db))
-  arrange(checklist.in_order(db).flat_map(area => area.items.map(item => Stop {
+  areas = checklist.in_order(db)
+  stops = areas.flat_map(area => area.items.map(item => Stop {
     item_id: item.id,
     title: item.wording.title,
     guidance: item.wording.guidance,
@@ -27,7 +46,33 @@ pub fn for_site(db: State, site: SiteAccess) -> List<Stop> {
     is_open: history.standing_of(visits, item.id).is_open(),
     has_fix: site.waiting_fix(db, item.id) is not none,
     is_marked: walk is some(current) and current.findings.has(item.id),
-  })))
+  }))
+
+  prove every area in areas {
+    every item in area.items {
+      any stop in stops {
+        stop.item_id == item.id
+          and stop.is_routine
+            == (not item.is_retired and not site.details.skipped_area_ids.has(area.id))
+      }
+    }
+  }
+
+  prove every stop in stops { stop.is_open == history.has_open_fault(visits, stop.item_id) }
+  prove every stop in stops {
+    stop.is_marked == (walk is some(current) and current.findings.has(stop.item_id))
+  }
+
+  arrange(stops)
+}
+
+// An open fault or a mark keeps an item on the visit, even once it's off the site's checklist.
+pub spec fn needs_stop(db: State, site: SiteAccess, item_id: Str) -> Bool {
+  history.has_open_fault(site.visits(db), item_id)
+    or (site.walk(db) is some(walk) and walk.findings.has(item_id))
+    or (db.items.row(item_id) is some(item)
+      and not item.is_retired
+      and not site.details.skipped_area_ids.has(item.area_id))
 }
 
 // Puts claimed fixes first, then the other open faults, and then the rest in walking order.
@@ -37,6 +82,7 @@ fn arrange(stops: [Stop]) -> List<Stop> {
     if stop.is_routine or stop.is_open or stop.is_marked { result.has(stop) }
   }
 
+  claim every stop in result { stops.has(stop) }
   claim every at in 1..result.size {
     if result[at].has_fix { result[at - 1].has_fix }
   }
