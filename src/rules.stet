@@ -63,6 +63,7 @@ pub State is saved_state.Stored {
       "a fix is signed, and is for an open fault",
       fixes_are_for_faults(before, after, tx),
     )
+    tx.guard_rule("a waiting fix is never replaced", no_fix_is_replaced(before, after))
     tx.guard_rule("a claimed fix is never lost", no_fix_is_lost(before, after, tx))
   }
 
@@ -71,6 +72,11 @@ pub State is saved_state.Stored {
     // Items are found through their areas, so one without an area would hide its faults.
     kept_areas = checks.keeps_rule("every item is in an area", items_have_areas(before, after))
     proved require kept_areas
+
+    checks.guard_rule(
+      "a fix that has been checked is still waiting",
+      checked_fixes_wait(before, after),
+    )
   }
 }
 
@@ -116,17 +122,50 @@ fn fixes_are_for_faults(before: State, after: State, tx: saved_state.Tx) -> Bool
   })
 }
 
-// A fix stops waiting only if a manager of the site withdraws it, or the latest visit records it.
+fn no_fix_is_replaced(before: State, after: State) -> Bool {
+  after.fixes.all_changes(before.fixes, (_, old_fix, fix) => old_fix is none or fix is none)
+}
+
+// A fix stops waiting only if a manager of the site withdraws it, or a new visit records it.
 fn no_fix_is_lost(before: State, after: State, tx: saved_state.Tx) -> Bool {
   after.fixes.all_changes(before.fixes, ((site_id, item_id), old_fix, _) => {
     if old_fix is none or before.is_manager(tx, site_id) { return true }
-    visits = after.visits_to(site_id)
-    visits.last() is some(latest) and latest.findings.get(item_id)?.fix == opened(old_fix, site_id)
+    number = before.visits.count_under(site_id) + 1
+    visit = opened(after.visits.get((site_id, number)), site_id) else return false
+    visit.findings.get(item_id)?.fix == opened(old_fix, site_id)
   })
 }
 
+// While a visit is under way, each fix that it has checked is the one that's waiting. That could
+// be broken by changing either of them.
+fn checked_fixes_wait(before: State, after: State) -> Bool {
+  marks_agree = after.walks.all_changes(before.walks, (site_id, _, _) => {
+    walk = after.walk_at(site_id) else return true
+    walk.findings.all((item_id, finding) => after.agrees_with(finding, site_id, item_id))
+  })
+
+  marks_agree and after.fixes.all_changes(before.fixes, ((site_id, item_id), _, _) => {
+    walk = after.walk_at(site_id) else return true
+    finding = walk.findings.get(item_id) else return true
+    after.agrees_with(finding, site_id, item_id)
+  })
+}
+
+// Whether the finding's fix, if it has one, is waiting.
+fn State.agrees_with(self, finding: Finding, site_id: Str, item_id: Str) -> Bool {
+  finding.fix is none or finding.fix == @fix_for(site_id, item_id)
+}
+
+// ## Looking inside a site's rows
+
 fn State.visits_to(self, site_id: Str) -> List<Frozen<Visit>> {
-  @visits.all().under(site_id).values().filter_map(visit => opened(some(visit), site_id))
+  @visits_for(private_rows.read_as(site_id))
+}
+
+fn State.walk_at(self, site_id: Str) -> Walk? { opened(@walks.get(site_id), site_id) }
+
+fn State.fix_for(self, site_id: Str, item_id: Str) -> Fix? {
+  opened(@fixes.get((site_id, item_id)), site_id)
 }
 
 // Returns none for a row that was saved under the wrong site, so such a row breaks its rule.

@@ -15,6 +15,18 @@ fn sample_state() -> State {
   sample
 }
 
+// The same, but Ivy is on a second visit, and has made this finding on the door.
+fn during_visit(finding: Finding?) -> State {
+  var sample = sample_state()
+  put_walk(edit sample, "ivy", finding)
+  sample
+}
+
+fn without_fix(take db: State) -> State {
+  remove_fix(edit db)
+  db
+}
+
 fn mos_fix() -> Fix {
   Fix { id: "1", manager_id: "mo", claimed: Moment.epoch(), note: "Oiled it" }
 }
@@ -29,6 +41,14 @@ fn put_visit(edit db: State, number: Int, inspector_id: Str, finding: Finding?) 
   db.visits.put(("depot", number), Private("depot", Frozen.of(visit)))
 }
 
+fn put_walk(edit db: State, inspector_id: Str, finding: Finding?) {
+  var walk = Walk { id: "1", inspector_id, started: Moment.epoch() }
+  if finding is some(found) { walk.findings["door"] = found }
+  db.walks.put("depot", Private("depot", walk))
+}
+
+fn remove_fix(edit db: State) { db.fixes.remove(("depot", "door")) }
+
 fn put_fix(edit db: State, item_id: Str, fix: Fix) {
   db.fixes.put(("depot", item_id), Private("depot", fix))
 }
@@ -41,7 +61,10 @@ table role_of(user_id: Str) -> Role {
 
 // Returns the name of the rule that stops `user_id` from making this edit, or "" if none does.
 fn broken_rule(user_id: Str, make_edit: fn(edit State)) -> Text {
-  before = sample_state()
+  broken_rule_in(sample_state(), user_id, make_edit)
+}
+
+fn broken_rule_in(before: State, user_id: Str, make_edit: fn(edit State)) -> Text {
   var after = copy before, tx = tx_of(user_id)
   make_edit(edit after)
   rule_broken_by(before, after, edit tx)
@@ -128,14 +151,39 @@ test "a visit lists every open fault" {
 }
 
 test "only a site's manager claims a fix, in their own name and for an open fault" {
-  second = Fix { ..mos_fix(), id: "2" }
-  expect broken_rule("mo", db => put_fix(edit db, "door", second)) == ""
-  expect broken_rule("mo", db => put_fix(edit db, "alarm", second)).contains("for an open fault")
+  (unclaimed, fix) = (without_fix(sample_state()), mos_fix())
+  expect broken_rule_in(unclaimed, "mo", db => put_fix(edit db, "door", fix)) == ""
+  expect broken_rule_in(unclaimed, "mo", db => put_fix(edit db, "alarm", fix))
+    .contains("for an open fault")
 
-  theirs = Fix { ..second, manager_id: each("max", "ivy", "ada") }
-  expect broken_rule("mo", db => put_fix(edit db, "door", theirs)).contains("is signed")
-  expect broken_rule(theirs.manager_id, db => put_fix(edit db, "door", theirs))
+  theirs = Fix { ..fix, manager_id: each("max", "ivy", "ada") }
+  expect broken_rule_in(unclaimed, "mo", db => put_fix(edit db, "door", theirs))
+    .contains("is signed")
+  expect broken_rule_in(unclaimed, theirs.manager_id, db => put_fix(edit db, "door", theirs))
     .contains("only a site's manager")
+}
+
+test "not even its manager can replace a waiting fix, or reword it" {
+  other = each(Fix { ..mos_fix(), id: "2" }, Fix { ..mos_fix(), note: "New door" })
+  expect broken_rule("mo", db => put_fix(edit db, "door", other))
+    == "a waiting fix is never replaced"
+}
+
+test "a manager can withdraw a fix during a visit, until the inspector has checked it" {
+  mark = each(Mark.failed, :passed)
+  expect broken_rule_in(during_visit(door_finding(mark)), "mo", remove_fix) == ""
+  expect broken_rule_in(during_visit(door_finding(mark, mos_fix())), "mo", remove_fix)
+    == "a fix that has been checked is still waiting"
+}
+
+test "a mark can only be tied to the fix that's waiting" {
+  expect broken_rule("ivy", db => put_walk(edit db, "ivy", door_finding(:failed, mos_fix()))) == ""
+
+  blaming = door_finding(:failed, Fix { ..mos_fix(), id: "withdrawn" })
+  for before in [sample_state(), without_fix(sample_state())] {
+    expect broken_rule_in(before, "ivy", db => put_walk(edit db, "ivy", blaming))
+      == "a fix that has been checked is still waiting"
+  }
 }
 
 test "a claimed fix is never lost" {
