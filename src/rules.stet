@@ -58,6 +58,19 @@ pub State is saved_state.Stored {
       "a visit is signed, and comes last",
       visits_are_signed_in_order(before, after, tx),
     )
+    tx.guard_rule(
+      "only its own inspector works on a visit",
+      walks_are_their_inspectors(before, after, tx),
+    )
+    tx.guard_rule(
+      "a finished visit has the marks that were made",
+      visits_have_their_marks(before, after),
+    )
+    tx.guard_rule(
+      "a visit records just the fixes that it settled",
+      visits_record_fixes(before, after),
+    )
+    tx.guard_rule("a recorded fix stops waiting", recorded_fixes_stop_waiting(before, after))
     tx.guard_rule("a visit lists every open fault", visits_carry_faults(before, after))
     tx.guard_rule(
       "a fix is signed, and is for an open fault",
@@ -104,9 +117,57 @@ fn visits_are_signed_in_order(before: State, after: State, tx: saved_state.Tx) -
   })
 }
 
-fn visits_carry_faults(before: State, after: State) -> Bool {
+// Anyone else has to take it over first, which changes nothing but whose it is.
+fn walks_are_their_inspectors(before: State, after: State, tx: saved_state.Tx) -> Bool {
+  after.walks.all_changes(before.walks, (site_id, old_row, new_row) => {
+    match (opened(old_row, site_id), opened(new_row, site_id)) {
+      (some(old_walk), some(walk)) if old_walk.inspector_id != tx.user_id => walk
+        == Walk { ..old_walk, inspector_id: tx.user_id }
+      (_, some(walk)) => walk.inspector_id == tx.user_id
+      (old_walk, none) => new_row is none and old_walk?.inspector_id == tx.user_id
+    }
+  })
+}
+
+// A visit is finished from the one that was under way, which then ends.
+fn visits_have_their_marks(before: State, after: State) -> Bool {
+  all_new_visits(before, after, (site_id, visit) => {
+    walk = before.walk_at(site_id) else return false
+    not after.walks.has(site_id)
+      and walk.findings.all((item_id, _) => visit.findings.has(item_id))
+      and visit.findings.all((item_id, finding) => {
+        finding.mark == (walk.findings.get(item_id)?.mark else :not_seen)
+      })
+  })
+}
+
+// A pass settles whatever fix is waiting. A failure only settles one that it was marked with.
+fn visits_record_fixes(before: State, after: State) -> Bool {
+  all_new_visits(before, after, (site_id, visit) => {
+    walk = before.walk_at(site_id) else return false
+    visit.findings.all((item_id, finding) => {
+      settles = finding.mark is :passed or walk.findings.get(item_id)?.fix is not none
+      if settles { finding.fix == before.fix_for(site_id, item_id) } else { finding.fix is none }
+    })
+  })
+}
+
+fn recorded_fixes_stop_waiting(before: State, after: State) -> Bool {
+  all_new_visits(before, after, (site_id, visit) => {
+    visit.findings.all(
+      (item_id, finding) => finding.fix is none or not after.fixes.has((site_id, item_id))
+    )
+  })
+}
+
+fn all_new_visits(before: State, after: State, rule: fn(Str, Frozen<Visit>) -> Bool) -> Bool {
   after.visits.all_changes(before.visits, ((site_id, _), _, stored) => {
-    visit = opened(stored, site_id) else return false
+    opened(stored, site_id) is some(visit) and rule(site_id, visit)
+  })
+}
+
+fn visits_carry_faults(before: State, after: State) -> Bool {
+  all_new_visits(before, after, (site_id, visit) => {
     earlier = before.visits_to(site_id)
     before.items.all().keys().all(item_id => {
       visit.findings.has(item_id) or not history.standing_of(earlier, item_id).is_open()

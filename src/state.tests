@@ -47,6 +47,11 @@ fn put_walk(edit db: State, inspector_id: Str, finding: Finding?) {
   db.walks.put("depot", Private("depot", walk))
 }
 
+fn finish(edit db: State, number: Int, inspector_id: Str, finding: Finding?) {
+  put_visit(edit db, number, inspector_id, finding)
+  db.walks.remove("depot")
+}
+
 fn remove_fix(edit db: State) { db.fixes.remove(("depot", "door")) }
 
 fn put_fix(edit db: State, item_id: Str, fix: Fix) {
@@ -68,6 +73,15 @@ fn broken_rule_in(before: State, user_id: Str, make_edit: fn(edit State)) -> Tex
   var after = copy before, tx = tx_of(user_id)
   make_edit(edit after)
   rule_broken_by(before, after, edit tx)
+}
+
+// Has Ivy finish a visit in which she `marked` the door, and save it with this finding. The
+// waiting fix is removed if that records one.
+fn broken_by_finishing(marked: Finding?, saved: Finding?) -> Text {
+  broken_rule_in(during_visit(marked), "ivy", db => {
+    finish(edit db, 2, "ivy", saved)
+    if saved?.fix is not none { remove_fix(edit db) }
+  })
 }
 
 fn tx_of(user_id: Str) -> saved_state.Tx {
@@ -128,9 +142,10 @@ test "every item is in an area" {
 
 test "only an inspector makes a visit, in their own name and after the others" {
   pass = door_finding(:passed)
-  expect broken_rule("ivy", db => put_visit(edit db, 2, "ivy", pass)) == ""
-  expect broken_rule("ivy", db => put_visit(edit db, 2, "ian", pass)).contains("is signed")
-  expect broken_rule("ivy", db => put_visit(edit db, each(0, 3), "ivy", pass))
+  before = without_fix(during_visit(pass))
+  expect broken_rule_in(before, "ivy", db => finish(edit db, 2, "ivy", pass)) == ""
+  expect broken_rule_in(before, "ivy", db => finish(edit db, 2, "ian", pass)).contains("is signed")
+  expect broken_rule_in(before, "ivy", db => finish(edit db, each(0, 3), "ivy", pass))
     .contains("comes last")
 
   other = each("mo", "ada")
@@ -145,9 +160,58 @@ test "a finished visit never changes" {
   expect broken_rule("ivy", db => db.visits.remove(("depot", 1))).contains("never changes")
 }
 
+test "only its own inspector works on a visit, though a colleague can take it over" {
+  refusal = "only its own inspector works on a visit"
+  (failure, pass) = (door_finding(:failed), door_finding(:passed))
+  before = during_visit(failure)
+  expect broken_rule_in(before, "ivy", db => put_walk(edit db, "ivy", pass)) == ""
+  expect broken_rule_in(before, "ivy", db => db.walks.remove("depot")) == ""
+  expect broken_rule_in(before, "ian", db => put_walk(edit db, "ian", failure)) == ""
+
+  expect broken_rule_in(before, "ian", db => put_walk(edit db, each("ivy", "ian"), pass)) == refusal
+  expect broken_rule_in(before, "ian", db => db.walks.remove("depot")) == refusal
+  expect broken_rule_in(before, "ian", db => finish(edit db, 2, "ian", failure)) == refusal
+  expect broken_rule("ian", db => put_walk(edit db, "ivy", none)) == refusal
+}
+
+test "a finished visit has the marks that were made" {
+  refusal = "a finished visit has the marks that were made"
+  failure = door_finding(:failed)
+  expect broken_by_finishing(marked: failure, saved: failure) == ""
+  expect broken_by_finishing(marked: failure, saved: door_finding(each(:passed, :not_seen)))
+    == refusal
+  expect broken_by_finishing(marked: failure, saved: none) == refusal
+  expect broken_by_finishing(marked: none, saved: door_finding(each(:passed, :failed))) == refusal
+
+  // The first has no visit under way, and the second leaves it to be finished again.
+  for before in [sample_state(), during_visit(failure)] {
+    expect broken_rule_in(before, "ivy", db => put_visit(edit db, 2, "ivy", failure)) == refusal
+  }
+}
+
+test "a visit records just the fixes that it settled" {
+  refusal = "a visit records just the fixes that it settled"
+  (failure, failed_repair) = (door_finding(:failed), door_finding(:failed, mos_fix()))
+  expect broken_by_finishing(marked: failed_repair, saved: failed_repair) == ""
+  expect broken_by_finishing(marked: failure, saved: failed_repair) == refusal
+  expect broken_by_finishing(marked: failed_repair, saved: failure) == refusal
+
+  blaming_max = door_finding(:failed, Fix { ..mos_fix(), manager_id: "max" })
+  expect broken_by_finishing(marked: failed_repair, saved: blaming_max) == refusal
+
+  pass = door_finding(:passed)
+  expect broken_by_finishing(marked: pass, saved: pass) == refusal
+}
+
+test "a recorded fix stops waiting" {
+  finding = door_finding(each(:passed, :failed), mos_fix())
+  expect broken_rule_in(during_visit(finding), "ivy", db => finish(edit db, 2, "ivy", finding))
+    == "a recorded fix stops waiting"
+}
+
 test "a visit lists every open fault" {
-  expect broken_rule("ivy", db => put_visit(edit db, 2, "ivy", door_finding(:not_seen))) == ""
-  expect broken_rule("ivy", db => put_visit(edit db, 2, "ivy", none)).contains("every open fault")
+  expect broken_by_finishing(marked: none, saved: door_finding(:not_seen)) == ""
+  expect broken_by_finishing(marked: none, saved: none).contains("every open fault")
 }
 
 test "only a site's manager claims a fix, in their own name and for an open fault" {
@@ -190,8 +254,12 @@ test "a claimed fix is never lost" {
   expect broken_rule("mo", db => db.fixes.remove(("depot", "door"))) == ""
   expect broken_rule(each("ivy", "ada", "max"), db => db.fixes.remove(("depot", "door")))
     .contains("never lost")
-  expect "" == broken_rule("ivy", db => {
-    put_visit(edit db, 2, "ivy", door_finding(:passed, mos_fix()))
-    db.fixes.remove(("depot", "door"))
+  expect broken_by_finishing(marked: door_finding(:passed), saved: door_finding(:passed, mos_fix()))
+    == ""
+
+  unsettled = door_finding(each(:failed, :not_seen))
+  expect "a claimed fix is never lost" == broken_rule_in(during_visit(unsettled), "ivy", db => {
+    finish(edit db, 2, "ivy", unsettled)
+    remove_fix(edit db)
   })
 }
