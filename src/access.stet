@@ -91,9 +91,15 @@ pub fn SiteAccess.visits(self, db: State) -> List<Frozen<Visit>> {
   db.visits_for(@reader)
 }
 
-pub fn SiteAccess.walk(self, db: State) -> Walk? { (try db.walks.get(@id)).read(@reader) }
+pub fn SiteAccess.walk(self, db: State) -> Walk? {
+  claim identical(result, db.walk_at(@id))
+
+  (try db.walks.get(@id)).read(@reader)
+}
 
 pub fn SiteAccess.waiting_fix(self, db: State, item_id: Str) -> Fix? {
+  claim result == db.fix_for(@id, item_id)
+
   (try db.fixes.get((@id, item_id))).read(@reader)
 }
 

@@ -29,6 +29,8 @@ pub fn for_site(db: State, site: SiteAccess) -> List<Stop> {
     }
   }
 
+  claim every stop in result { db.items.has(stop.item_id) }
+
   // The page sorts the stops into its sections by these.
   claim every stop in result {
     stop.is_open == history.has_open_fault(site.visits(db), stop.item_id)

@@ -17,6 +17,10 @@ pub fn in_order(db: State) -> List<ListedArea> {
     }
   }
 
+  claim every area in result {
+    every item in area.items { db.items.has(item.id) }
+  }
+
   db.areas.all()
     .to_list()
     .sorted_by(((_, area)) => area.position)
@@ -27,6 +31,8 @@ fn items_in(db: State, area_id: Str) -> List<ListedItem> {
   claim every id: Text {
     if db.items.row(id) is some(item) and item.area_id == area_id { lists(result, id, item) }
   }
+
+  claim every item in result { db.items.has(item.id) }
 
   items = db.items.all_with_key(it => it.area, area_id).to_list()
   items.sorted_by(((_, item)) => item.position).map(((id, item)) => {

@@ -94,20 +94,40 @@ export mutation set_mark(
   mark: Mark,
   shown_fix_id: Text?,
 ) {
+  // The mark is saved as it was sent, and is tied to the waiting fix just if that was checked.
+  spec waiting = (old db).fix_for(walk_id.site_id, item_id)
+  spec was_checked = waiting?.id == shown_fix_id and mark is not :not_seen
+  claim if succeeds {
+    db.walk_at(walk_id.site_id) is some(saved)
+      and saved.findings.get(item_id) is some(finding)
+      and finding.mark == mark
+      and finding.fix == if was_checked { waiting } else { none }
+  }
+
   var (site, walk) = own_walk(db, user, walk_id)
   stops = agenda.for_site(db, site)
   stop = stops.first_where(it => it.item_id == item_id)
     else fail calls.invalid("That item has been taken off this visit.")
   fix = checked_fix(site.waiting_fix(db, item_id), shown_fix_id, mark)
-  earlier = walk.findings.get(item_id) else unseen(stop)
-  walk.findings[item_id] = Finding { ..copy earlier, mark, fix }
+  put_mark(edit walk.findings, stop, mark, fix)
   save(edit db, site, walk)
+}
+
+fn put_mark(edit findings: Map<Text, Finding>, stop: Stop, mark: Mark, fix: Fix?) {
+  claim findings.get(stop.item_id) is some(finding) and finding.mark == mark and finding.fix == fix
+  claim every id: Text {
+    id == stop.item_id or identical(findings.get(id), (old findings).get(id))
+  }
+
+  earlier = findings.get(stop.item_id) else unseen(stop)
+  findings[stop.item_id] = Finding { ..copy earlier, mark, fix }
 }
 
 // The fix that a mark passes judgment on.
 fn checked_fix(take waiting: Fix?, shown_id: Text?, mark: Mark) -> Fix? {
   // Nobody is blamed for a fix that the inspector wasn't shown, or didn't get to see.
   claim if result is some(fix) { shown_id == fix.id and mark is not :not_seen }
+  claim result is none or result == waiting
   claim if waiting is some(fix) and shown_id == fix.id and mark is not :not_seen {
     result?.id == fix.id
   }
@@ -144,6 +164,8 @@ export mutation finish(
   walk_id: WalkId,
   seen: Seen<Marks>,
 ) -> Int {
+  claim if succeeds { db.visit_at(walk_id.site_id, result) is not none }
+
   (site, walk) = own_walk(db, user, walk_id)
   stops = agenda.for_site(db, site)
   marks: Marks = stops.map(stop => (copy stop.item_id, walk.findings.get(stop.item_id)?.mark))
@@ -152,23 +174,53 @@ export mutation finish(
     fail calls.invalid("Pass or fail at least one item, or else discard this visit.")
   }
 
-  var visit = Visit { inspector_id: user.id, finished: tx.now, findings: Map() }
-  for stop in stops {
-    finding = final_finding(walk, stop, site.waiting_fix(db, stop.item_id))
-    if finding.fix is not none { db.fixes.remove((site.id, stop.item_id)) }
-    visit.findings[stop.item_id] = finding
+  findings = final_findings(db, site, walk, stops)
+  prove if db.is_valid() {
+    every id, _ in walk.findings { findings.has(id) }
   }
 
+  remove_recorded_fixes(edit db, site.id, findings)
+  spec recorded = findings
+  visit = Visit { inspector_id: user.id, finished: tx.now, findings }
   number = db.visits.count_under(site.id) + 1
   db.visits.insert((site.id, number), Private(site.id, Frozen.of(visit)))
   db.walks.remove(site.id)
+
+  // These steps show why the visit keeps the rules on marks and fixes.
+  prove if (old db).is_valid() { state.has_marks_of(walk, recorded) }
+  prove if (old db).is_valid() { (old db).has_fixes_settled_by(site.id, walk, recorded) }
+  prove if (old db).is_valid() {
+    every key: (Text, Text) {
+      db.fixes.row(key) == (old db).fixes.row(key)
+        or (key.0 == site.id and recorded.get(key.1)?.fix == (old db).fix_for(site.id, key.1))
+    }
+  }
+
   number
 }
 
-fn final_finding(walk: Walk, stop: Stop, waiting_fix: Fix?) -> Finding {
-  // A claim never changes a mark, and an item with no mark is never taken for a pass.
+fn final_findings(db: State, site: SiteAccess, walk: Walk, stops: [Stop]) -> Map<Text, Finding> {
   claim if succeeds {
-    result.mark == (walk.findings.get(stop.item_id)?.mark else :not_seen)
+    every stop in stops { result.has(stop.item_id) }
+  }
+
+  claim if succeeds {
+    every id, finding in result {
+      is_final(finding, walk.findings.get(id), db.fix_for(site.id, id))
+    }
+  }
+
+  var findings = Map<Text, Finding>()
+  for stop in stops {
+    findings[stop.item_id] = final_finding(walk, stop, site.waiting_fix(db, stop.item_id))
+  }
+
+  findings
+}
+
+fn final_finding(walk: Walk, stop: Stop, waiting_fix: Fix?) -> Finding {
+  claim if succeeds {
+    is_final(result, walk.findings.get(stop.item_id), waiting_fix)
   }
 
   var finding = walk.findings.get(stop.item_id) else unseen(stop)
@@ -178,6 +230,33 @@ fn final_finding(walk: Walk, stop: Stop, waiting_fix: Fix?) -> Finding {
   // blamed for the item's next fault.
   if finding.mark is :passed { finding.fix = waiting_fix }
   finding
+}
+
+// A claim never changes a mark, and an item with no mark is never taken for a pass. A failure is
+// only tied to the fix that it was marked with.
+spec fn is_final(finding: Finding, marked: Finding?, waiting_fix: Fix?) -> Bool {
+  finding.mark == (marked?.mark else :not_seen)
+    and finding.fix == if finding.mark is :passed { waiting_fix } else { marked?.fix }
+}
+
+fn remove_recorded_fixes(edit db: State, site_id: Str, findings: Map<Text, Finding>) {
+  claim every key: (Text, Text) {
+    db.fixes.row(key)
+      == if is_recorded(key, site_id, findings) { none } else { (old db).fixes.row(key) }
+  }
+
+  for item_id, finding in findings {
+    invariant every key: (Text, Text) {
+      is_removed = is_recorded(key, site_id, findings) and not _rest.has(key.1)
+      db.fixes.row(key) == if is_removed { none } else { (old db).fixes.row(key) }
+    }
+
+    if finding.fix is not none { db.fixes.remove((site_id, item_id)) }
+  }
+}
+
+spec fn is_recorded(key: (Text, Text), site_id: Str, findings: Map<Text, Finding>) -> Bool {
+  key.0 == site_id and findings.get(key.1)?.fix is not none
 }
 
 export mutation discard(user: User, edit db: State, walk_id: WalkId) {
@@ -203,5 +282,7 @@ pub fn own_walk(db: State, user: User, walk_id: WalkId) -> (SiteAccess, Walk) {
 }
 
 pub fn save(edit db: State, site: SiteAccess, take walk: Walk) {
+  claim identical(db.walk_at(site.id), some(old walk))
+
   db.walks.put(site.id, Private(site.id, walk))
 }

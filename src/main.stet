@@ -20,7 +20,11 @@ import ./state { database }
 
 // Apart from the rules, only someone whom `find_site` lets in can look inside a site's visits and
 // fixes.
-claim never uses private_rows.read_as except [access.find_site, state.State.rules, state.State.invariants]
+claim never uses private_rows.read_as except [
+  access.find_site,
+  state.State.rules,
+  state.State.invariants,
+]
 
 // Every change of role goes through the function that takes a former manager off their sites.
 claim never uses members.set_role except [people.give_role, people.add_first_admin]

@@ -54,42 +54,69 @@ pub State is saved_state.Stored {
       "a manager who is given another role loses their sites",
       sites_go_with_the_role(after, tx),
     )
-    tx.guard_rule(
+
+    kept_order = tx.keeps_rule(
       "a visit is signed, and comes last",
       visits_are_signed_in_order(before, after, tx),
     )
-    tx.guard_rule(
+    proved require kept_order
+
+    kept_walks = tx.keeps_rule(
       "only its own inspector works on a visit",
       walks_are_their_inspectors(before, after, tx),
     )
-    tx.guard_rule(
-      "a finished visit has the marks that were made",
-      visits_have_their_marks(before, after),
-    )
-    tx.guard_rule(
-      "a visit records just the fixes that it settled",
-      visits_record_fixes(before, after),
-    )
-    tx.guard_rule("a recorded fix stops waiting", recorded_fixes_stop_waiting(before, after))
-    tx.guard_rule("a visit lists every open fault", visits_carry_faults(before, after))
-    tx.guard_rule(
+    proved require kept_walks
+
+    kept_settled =
+      tx.keeps_rule("a recorded fix stops waiting", recorded_fixes_stop_waiting(before, after))
+    proved require kept_settled
+
+    kept_claims = tx.keeps_rule(
       "a fix is signed, and is for an open fault",
       fixes_are_for_faults(before, after, tx),
     )
-    tx.guard_rule("a waiting fix is never replaced", no_fix_is_replaced(before, after))
-    tx.guard_rule("a claimed fix is never lost", no_fix_is_lost(before, after, tx))
+    proved require kept_claims
+
+    kept_unchanged =
+      tx.keeps_rule("a waiting fix is never replaced", no_fix_is_replaced(before, after))
+    proved require kept_unchanged
+
+    kept_checked = tx.keeps_rule(
+      "a fix that has been checked is still waiting",
+      checked_fixes_wait(before, after),
+    )
+    proved require kept_checked
+
+    has_marks = visits_have_their_marks(before, after)
+    tx.guard_rule("a finished visit has the marks that were made", has_marks)
+    records_fixes = visits_record_fixes(before, after)
+    tx.guard_rule("a visit records just the fixes that it settled", records_fixes)
+    carries_faults = visits_carry_faults(before, after)
+    tx.guard_rule("a visit lists every open fault", carries_faults)
+    loses_no_fix = no_fix_is_lost(before, after, tx)
+    tx.guard_rule("a claimed fix is never lost", loses_no_fix)
+
+    // The proofs of these four rest on the invariants. Only a test can skip a proof.
+    if not tx.skips_proof {
+      proved require if before.is_valid() { has_marks }
+      proved require if before.is_valid() { records_fixes }
+      proved require if before.is_valid() { carries_faults }
+      proved require if before.is_valid() { loses_no_fix }
+    }
   }
 
-  // A release that changes these also tests them on every saved row as it starts.
   fn invariants(before: State, after: State, edit checks: saved_state.Checks) {
     // Items are found through their areas, so one without an area would hide its faults.
     kept_areas = checks.keeps_rule("every item is in an area", items_have_areas(before, after))
     proved require kept_areas
+    proved require if before.is_valid() and checks.have_passed() { after.has_all_areas() }
 
+    // A start has an empty `before`. Once that has passed, the proof covers each change.
     checks.guard_rule(
-      "a fix that has been checked is still waiting",
-      checked_fixes_wait(before, after),
+      "each visit under way is sound",
+      before.walks.size() > 0 or after.check_walks(),
     )
+    proved require if before.is_valid() and checks.have_passed() { after.has_sound_walks() }
   }
 }
 
@@ -97,10 +124,6 @@ fn State.is_manager(self, tx: saved_state.Tx, site_id: Str) -> Bool {
   tx.role == Role.manager.rank
     and @sites.get(site_id) is some(site)
     and site.manager_ids.has(tx.user_id)
-}
-
-fn items_have_areas(before: State, after: State) -> Bool {
-  after.items.all_new_values(before.items, item => item.area_id, id => after.areas.has(id))
 }
 
 fn sites_go_with_the_role(after: State, tx: saved_state.Tx) -> Bool {
@@ -121,8 +144,9 @@ fn visits_are_signed_in_order(before: State, after: State, tx: saved_state.Tx) -
 fn walks_are_their_inspectors(before: State, after: State, tx: saved_state.Tx) -> Bool {
   after.walks.all_changes(before.walks, (site_id, old_row, new_row) => {
     match (opened(old_row, site_id), opened(new_row, site_id)) {
-      (some(old_walk), some(walk)) if old_walk.inspector_id != tx.user_id => walk
-        == Walk { ..old_walk, inspector_id: tx.user_id }
+      (some(old_walk), some(walk)) if old_walk.inspector_id != tx.user_id => {
+        walk == Walk { ..old_walk, inspector_id: tx.user_id }
+      }
       (_, some(walk)) => walk.inspector_id == tx.user_id
       (old_walk, none) => new_row is none and old_walk?.inspector_id == tx.user_id
     }
@@ -133,22 +157,32 @@ fn walks_are_their_inspectors(before: State, after: State, tx: saved_state.Tx) -
 fn visits_have_their_marks(before: State, after: State) -> Bool {
   all_new_visits(before, after, (site_id, visit) => {
     walk = before.walk_at(site_id) else return false
-    not after.walks.has(site_id)
-      and walk.findings.all((item_id, _) => visit.findings.has(item_id))
-      and visit.findings.all((item_id, finding) => {
-        finding.mark == (walk.findings.get(item_id)?.mark else :not_seen)
-      })
+    has_marks_of(walk, visit.findings) and not after.walks.has(site_id)
+  })
+}
+
+pub fn has_marks_of(walk: Walk, findings: Map<Text, Finding>) -> Bool {
+  walk.findings.all((id, _) => findings.has(id))
+    and findings.all((id, finding) => finding.mark == (walk.findings.get(id)?.mark else :not_seen))
+}
+
+fn visits_record_fixes(before: State, after: State) -> Bool {
+  all_new_visits(before, after, (site_id, visit) => {
+    walk = before.walk_at(site_id) else return false
+    before.has_fixes_settled_by(site_id, walk, visit.findings)
   })
 }
 
 // A pass settles whatever fix is waiting. A failure only settles one that it was marked with.
-fn visits_record_fixes(before: State, after: State) -> Bool {
-  all_new_visits(before, after, (site_id, visit) => {
-    walk = before.walk_at(site_id) else return false
-    visit.findings.all((item_id, finding) => {
-      settles = finding.mark is :passed or walk.findings.get(item_id)?.fix is not none
-      if settles { finding.fix == before.fix_for(site_id, item_id) } else { finding.fix is none }
-    })
+pub fn State.has_fixes_settled_by(
+  self,
+  site_id: Str,
+  walk: Walk,
+  findings: Map<Text, Finding>,
+) -> Bool {
+  findings.all((id, finding) => {
+    settles = finding.mark is :passed or walk.findings.get(id)?.fix is not none
+    if settles { finding.fix == @fix_for(site_id, id) } else { finding.fix is none }
   })
 }
 
@@ -192,40 +226,41 @@ fn no_fix_is_lost(before: State, after: State, tx: saved_state.Tx) -> Bool {
   after.fixes.all_changes(before.fixes, ((site_id, item_id), old_fix, _) => {
     if old_fix is none or before.is_manager(tx, site_id) { return true }
     number = before.visits.count_under(site_id) + 1
-    visit = opened(after.visits.get((site_id, number)), site_id) else return false
+    visit = after.visit_at(site_id, number) else return false
     visit.findings.get(item_id)?.fix == opened(old_fix, site_id)
   })
 }
 
-// While a visit is under way, each fix that it has checked is the one that's waiting. That could
-// be broken by changing either of them.
+// A mark can only be tied to the fix that's waiting, and that fix then can't be withdrawn.
 fn checked_fixes_wait(before: State, after: State) -> Bool {
   marks_agree = after.walks.all_changes(before.walks, (site_id, _, _) => {
     walk = after.walk_at(site_id) else return true
-    walk.findings.all((item_id, finding) => after.agrees_with(finding, site_id, item_id))
+    old_walk = before.walk_at(site_id)
+    walk.findings.all((id, finding) => {
+      finding.fix == old_walk?.findings.get(id)?.fix or after.agrees_with(finding, site_id, id)
+    })
   })
 
-  marks_agree and after.fixes.all_changes(before.fixes, ((site_id, item_id), _, _) => {
+  marks_agree and after.fixes.all_changes(before.fixes, ((site_id, item_id), old_fix, _) => {
     walk = after.walk_at(site_id) else return true
-    finding = walk.findings.get(item_id) else return true
-    after.agrees_with(finding, site_id, item_id)
+    old_fix is none or walk.findings.get(item_id)?.fix is none
   })
-}
-
-// Whether the finding's fix, if it has one, is waiting.
-fn State.agrees_with(self, finding: Finding, site_id: Str, item_id: Str) -> Bool {
-  finding.fix is none or finding.fix == @fix_for(site_id, item_id)
 }
 
 // ## Looking inside a site's rows
+// Other modules' claims can name these, but one in main.stet stops their code from calling them.
 
 fn State.visits_to(self, site_id: Str) -> List<Frozen<Visit>> {
   @visits_for(private_rows.read_as(site_id))
 }
 
-fn State.walk_at(self, site_id: Str) -> Walk? { opened(@walks.get(site_id), site_id) }
+pub fn State.visit_at(self, site_id: Str, number: Int) -> Frozen<Visit>? {
+  opened(@visits.get((site_id, number)), site_id)
+}
 
-fn State.fix_for(self, site_id: Str, item_id: Str) -> Fix? {
+pub fn State.walk_at(self, site_id: Str) -> Walk? { opened(@walks.get(site_id), site_id) }
+
+pub fn State.fix_for(self, site_id: Str, item_id: Str) -> Fix? {
   opened(@fixes.get((site_id, item_id)), site_id)
 }
 

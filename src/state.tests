@@ -154,6 +154,17 @@ test "only an inspector makes a visit, in their own name and after the others" {
   expect broken_rule(other, db => db.walks.put("depot", walk)).contains("only an inspector")
 }
 
+test "each visit under way has marks for items, and checked fixes that are waiting" {
+  var walk = Walk { id: "1", inspector_id: "ivy", started: Moment.epoch() }
+  walk.findings["gate"] = door_finding(:failed)
+  expect broken_rule("ivy", db => db.walks.put("depot", Private("depot", walk)))
+    == "each visit under way is sound"
+
+  // Only a start could find rows like the second, since the rules stop any change from saving them.
+  checked = during_visit(door_finding(:failed, mos_fix()))
+  expect checked.check_walks() and not without_fix(checked).check_walks()
+}
+
 test "a finished visit never changes" {
   expect broken_rule("ivy", db => put_visit(edit db, 1, "ivy", door_finding(:passed)))
     .contains("never changes")
