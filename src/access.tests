@@ -59,7 +59,7 @@ test "a manager can't tell what has been found at another site" with scenarios {
 }
 
 // These are the calls that two_worlds can't make up for itself.
-fn try_awkward_calls(manager: TestClient, walk: WalkId, item_id: Str) {
+pub fn try_awkward_calls(manager: TestClient, walk: WalkId, item_id: Str) {
   for outsider in [copy manager, anonymous()] {
     _ = outsider.post_call(Server.standard_checklist.load())
     _ = outsider.post_call(Server.photos.add(walk, item_id, upload()))

@@ -1,5 +1,6 @@
 // The photos that an inspector adds to a finding.
 import calls
+import codec
 import server/backend { After, Request, Tx, User }
 import server/backend_uploads { SavedFile }
 import server/http
@@ -17,13 +18,14 @@ export mutation add(
 ) -> After<NewPhoto, ()> {
   run in background
 
-  After(NewPhoto { walk_id, item_id, photo })
+  // An id from `tx.new_id` has a counter, which would hint at photos of other sites.
+  After(NewPhoto { id: codec.hex(Random.bytes(16)), walk_id, item_id, photo })
 }
 
-data NewPhoto { walk_id: WalkId, item_id: Text, photo: calls.Upload<12_000_000> }
+data NewPhoto { id: Text, walk_id: WalkId, item_id: Text, photo: calls.Upload<12_000_000> }
 
 NewPhoto is backend_uploads.Change {
-  fn save(self, user: User, edit db: State, edit tx: Tx, file: SavedFile) {
+  fn save(self, user: User, edit db: State, edit _tx: Tx, file: SavedFile) {
     var (site, walk) = inspection.own_walk(db, user, @walk_id)
     edit finding = walk.findings.get(@item_id) else fail calls.invalid("Mark this item first.")
     if not file.is_picture() {
@@ -34,7 +36,7 @@ NewPhoto is backend_uploads.Change {
       fail calls.invalid("An item can have up to {max_photos} photos at each visit.")
     }
 
-    finding.photos.push(Photo { id: tx.new_id(), file })
+    finding.photos.push(Photo { id: @id, file })
     inspection.save(edit db, site, walk)
   }
 }
