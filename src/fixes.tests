@@ -141,6 +141,26 @@ test "of two managers who record a fix at once, just one succeeds" {
   })
 }
 
+test "a fix that's withdrawn just as it's failed is either gone or a failed repair" {
+  play(() => {
+    firm = with_failed_door()
+    firm.fix(firm.door, "Oiled it")
+    (fix, walk) = (waiting_fix(firm) else never, firm.begin_visit(firm.depot, []))
+    simulate(only: [], () => {
+      replies = tasks.map_index(2, i => if i == 0 {
+        firm.mo.post_call(Server.fixes.withdraw(firm.depot, firm.door, fix.id))
+      } else {
+        firm.ivy.post_call(Server.inspection.set_mark(firm.door, walk, :failed, fix.id))
+      })
+
+      firm.finish_visit(walk)
+      is_withdrawn = replies[0].status() == 200
+      expect is_withdrawn or replies[0].contains("has just checked this fix")
+      expect firm.fault(firm.door).is_failed_repair != is_withdrawn and waiting_fix(firm) is none
+    })
+  })
+}
+
 test "a fix is recorded, whatever the network does" with test_tabs {
   play(() => {
     firm = with_failed_door()
