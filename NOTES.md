@@ -25,10 +25,10 @@ Nobody joins without an invitation, and a visitor sees only the sign-in form.
 4. Every open fault is on the site's next visit, even if its item has been taken off the checklist.
 5. A visit opens with the claimed fixes at the top.
 6. Only an inspector records a visit, in their own name, and it goes after the site's earlier ones.
-7. A finished visit is never changed or removed.
+7. A finished visit has the marks that were made, and is never changed or removed.
 8. Only a site's own manager claims a fix there, in their own name, and only for an open fault.
 9. Nobody is blamed for a failed repair that the inspector hadn't been shown.
-10. A claimed fix is never lost. It waits until a visit records it, or a manager of the site withdraws it.
+10. A claimed fix is never lost or replaced. It waits until a visit records it, or a manager of the site withdraws it before it's checked.
 11. A manager learns nothing about a site that isn't theirs.
 12. Only an admin changes the sites or the checklist, and no site or item is ever deleted.
 
@@ -45,4 +45,4 @@ Nobody joins without an invitation, and a visitor sees only the sign-in form.
 - A visit is due the site's number of days after the last one, and is overdue from the next day, in the reader's time zone.
 - The rows of squares show the last 12 visits, though labels and counts go by all of them.
 - An archived site keeps its history and is left out of the totals. It takes no fixes or marks, and a visit that's under way there waits until it's restored.
-- A manager who is given another role loses their sites.
+- A manager who is given another role loses their sites, even if it's by a second invitation. Anyone whom an earlier release left on a site is dropped when its settings are next saved.
