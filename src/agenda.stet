@@ -24,8 +24,8 @@ pub fn for_site(db: State, site: SiteAccess) -> List<Stop> {
   }
 
   claim every at in 1..result.size {
-    if site.waiting_fix(db, result[at].item_id) is not none {
-      site.waiting_fix(db, result[at - 1].item_id) is not none
+    if db.fix_for(site.id, result[at].item_id) is not none {
+      db.fix_for(site.id, result[at - 1].item_id) is not none
     }
   }
 
@@ -34,7 +34,7 @@ pub fn for_site(db: State, site: SiteAccess) -> List<Stop> {
   // The page sorts the stops into its sections by these.
   claim every stop in result {
     stop.is_open == history.has_open_fault(site.visits(db), stop.item_id)
-      and stop.has_fix == (site.waiting_fix(db, stop.item_id) is not none)
+      and stop.has_fix == (db.fix_for(site.id, stop.item_id) is not none)
   }
 
   (visits, walk) = (site.visits(db), site.walk(db))
@@ -63,6 +63,10 @@ pub fn for_site(db: State, site: SiteAccess) -> List<Stop> {
   prove every stop in stops { stop.is_open == history.has_open_fault(visits, stop.item_id) }
   prove every stop in stops {
     stop.is_marked == (walk is some(current) and current.findings.has(stop.item_id))
+  }
+
+  prove every stop in stops {
+    stop.has_fix == (db.fix_for(site.id, stop.item_id) is not none)
   }
 
   arrange(stops)

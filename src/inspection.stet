@@ -167,6 +167,39 @@ export mutation finish(
   claim if succeeds { db.visit_at(walk_id.site_id, result) is not none }
 
   (site, walk) = own_walk(db, user, walk_id)
+  number = db.visits.count_under(site.id) + 1
+  findings = findings_to_save(db, site, walk, seen)
+  remove_recorded_fixes(edit db, site.id, findings)
+  spec recorded = findings
+  visit = Visit { inspector_id: user.id, finished: tx.now, findings }
+  db.visits.insert((site.id, number), Private(site.id, Frozen.of(visit)))
+  db.walks.remove(site.id)
+
+  // The rules read back the same values that the helpers' claims are about.
+  prove db.visit_at(site.id, number) is some(saved)
+    and identical(saved.findings, recorded)
+    and saved.inspector_id == user.id
+  prove identical((old db).walk_at(site.id), some(walk))
+  number
+}
+
+fn findings_to_save(
+  db: State,
+  site: SiteAccess,
+  walk: Walk,
+  seen: Seen<Marks>,
+) -> Map<Text, Finding> {
+  proved require identical(db.walk_at(site.id), some(walk))
+  claim if succeeds and db.is_valid() { state.has_marks_of(walk, result) }
+  claim if succeeds and db.is_valid() { db.has_fixes_settled_by(site.id, walk, result) }
+  claim if succeeds and db.is_valid() {
+    every id: Text {
+      if result.get(id)?.fix is some(fix) { db.fix_for(site.id, id) == fix }
+    }
+  }
+
+  claim if succeeds and db.is_valid() { db.has_faults_listed_in(site.id, result) }
+
   stops = agenda.for_site(db, site)
   marks: Marks = stops.map(stop => (copy stop.item_id, walk.findings.get(stop.item_id)?.mark))
   seen.check_unchanged(marks, message: "This visit has changed. Look it over, and finish again.")
@@ -176,27 +209,13 @@ export mutation finish(
 
   findings = final_findings(db, site, walk, stops)
   prove if db.is_valid() {
-    every id, _ in walk.findings { findings.has(id) }
-  }
-
-  remove_recorded_fixes(edit db, site.id, findings)
-  spec recorded = findings
-  visit = Visit { inspector_id: user.id, finished: tx.now, findings }
-  number = db.visits.count_under(site.id) + 1
-  db.visits.insert((site.id, number), Private(site.id, Frozen.of(visit)))
-  db.walks.remove(site.id)
-
-  // These steps show why the visit keeps the rules on marks and fixes.
-  prove if (old db).is_valid() { state.has_marks_of(walk, recorded) }
-  prove if (old db).is_valid() { (old db).has_fixes_settled_by(site.id, walk, recorded) }
-  prove if (old db).is_valid() {
-    every key: (Text, Text) {
-      db.fixes.row(key) == (old db).fixes.row(key)
-        or (key.0 == site.id and recorded.get(key.1)?.fix == (old db).fix_for(site.id, key.1))
+    every id: Text {
+      if db.items.has(id) and agenda.needs_stop(db, site, id) { findings.has(id) }
     }
   }
 
-  number
+  prove identical(site.visits(db), db.visits_to(site.id))
+  findings
 }
 
 fn final_findings(db: State, site: SiteAccess, walk: Walk, stops: [Stop]) -> Map<Text, Finding> {
@@ -240,6 +259,7 @@ spec fn is_final(finding: Finding, marked: Finding?, waiting_fix: Fix?) -> Bool 
 }
 
 fn remove_recorded_fixes(edit db: State, site_id: Str, findings: Map<Text, Finding>) {
+  claim identical(db, State { ..old db, fixes: db.fixes })
   claim every key: (Text, Text) {
     db.fixes.row(key)
       == if is_recorded(key, site_id, findings) { none } else { (old db).fixes.row(key) }

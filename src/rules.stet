@@ -201,12 +201,21 @@ fn all_new_visits(before: State, after: State, rule: fn(Str, Frozen<Visit>) -> B
 }
 
 fn visits_carry_faults(before: State, after: State) -> Bool {
-  all_new_visits(before, after, (site_id, visit) => {
-    earlier = before.visits_to(site_id)
-    before.items.all().keys().all(item_id => {
-      visit.findings.has(item_id) or not history.standing_of(earlier, item_id).is_open()
-    })
-  })
+  all_new_visits(before, after, (site_id, visit) => before.check_faults(site_id, visit.findings))
+}
+
+fn State.check_faults(self, site_id: Str, findings: Map<Text, Finding>) -> Bool {
+  claim if @has_faults_listed_in(site_id, findings) { result }
+
+  visits = @visits_to(site_id)
+  @items.all().keys().all(id => findings.has(id) or not history.standing_of(visits, id).is_open())
+}
+
+pub spec fn State.has_faults_listed_in(self, site_id: Str, findings: Map<Text, Finding>) -> Bool {
+  opaque
+  every id: Text {
+    if @items.has(id) and history.has_open_fault(@visits_to(site_id), id) { findings.has(id) }
+  }
 }
 
 fn fixes_are_for_faults(before: State, after: State, tx: saved_state.Tx) -> Bool {
@@ -250,7 +259,7 @@ fn checked_fixes_wait(before: State, after: State) -> Bool {
 // ## Looking inside a site's rows
 // Other modules' claims can name these, but one in main.stet stops their code from calling them.
 
-fn State.visits_to(self, site_id: Str) -> List<Frozen<Visit>> {
+pub fn State.visits_to(self, site_id: Str) -> List<Frozen<Visit>> {
   @visits_for(private_rows.read_as(site_id))
 }
 
