@@ -106,6 +106,20 @@ test "with no signal, a note waits to be sent, and a mark that can't be saved go
   })
 }
 
+test "a note is saved even if the inspector leaves the screen straight after typing it" {
+  play(() => {
+    firm = Company()
+    tab = start_visit(firm)
+    tab.click("Alarm: Failed")
+    tab.type("Note on Alarm", "Silent")
+    tab.click("Depot")
+    wait(1m)
+
+    firm.visit(firm.depot, [])  // She finishes on another device.
+    expect firm.fault(firm.alarm).note == "Silent"
+  })
+}
+
 test "a visit is finished once, even if the reply is lost" {
   play(() => {
     firm = Company()
