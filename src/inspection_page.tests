@@ -1,4 +1,5 @@
 // A visit, as an inspector makes it on the page.
+import test_server
 import test_tabs { BrowserTab, css }
 import server/scenarios { becomes_true, kill, start, wait }
 import ./company { Company }
@@ -117,6 +118,51 @@ test "a note is saved even if the inspector leaves the screen straight after typ
 
     firm.visit(firm.depot, [])  // She finishes on another device.
     expect firm.fault(firm.alarm).note == "Silent"
+  })
+}
+
+type Move = stay | go_to_the_site | go_to_the_faults | load_another_screen
+
+fn make_move(tab: BrowserTab, move: Move) {
+  match move {
+    :stay => {}
+    :go_to_the_site => tab.click("Depot")
+    :go_to_the_faults => tab.click("Faults")
+    :load_another_screen => tab.visit("/checklist")
+  }
+}
+
+fn with_unsent_note(firm: Company) -> BrowserTab {
+  tab = start_visit(firm)
+  tab.click("Alarm: Failed")
+  tab.set_network(:lost_request(test_server.every_time), only: "write_note")
+  tab.type("Note on Alarm", "Silent")
+  wait(5s)
+  tab
+}
+
+test "an unsent note is saved from whichever screen is open" {
+  play(() => {
+    firm = Company()
+    tab = with_unsent_note(firm)
+    make_move(tab, each(Move.all))
+    tab.set_network(:ok)
+    wait(2m)
+
+    firm.visit(firm.depot, [])
+    expect firm.fault(firm.alarm).note == "Silent"
+  })
+}
+
+test "a note that misses its visit is quoted to the inspector on whichever screen is open" {
+  play(() => {
+    firm = Company()
+    tab = with_unsent_note(firm)
+    make_move(tab, each(Move.all))
+    firm.visit(firm.depot, [])
+    tab.set_network(:ok)
+    wait(2m)
+    expect tab.screen().contains("Silent")
   })
 }
 
