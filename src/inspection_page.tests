@@ -2,6 +2,7 @@
 import test_server
 import test_tabs { BrowserTab, css }
 import server/scenarios { becomes_true, kill, start, wait }
+import ./account { sign_in_by_form }
 import ./company { Company }
 import ./main { play }
 import ./people { invited }
@@ -163,6 +164,19 @@ test "a note that misses its visit is quoted to the inspector on whichever scree
     tab.set_network(:ok)
     wait(2m)
     expect tab.screen().contains("Silent")
+  })
+}
+
+test "an unsent note isn't shown to the next person who signs in on that device" {
+  play(() => {
+    firm = Company()
+    tab = with_unsent_note(firm)
+    tab.click("Account menu")
+    tab.click("Sign out")
+    tab.set_network(:ok)
+    sign_in_by_form(tab, "mo", "a-password")
+    wait(2m)
+    expect tab.is_visible("Your sites") and not tab.screen().contains("Silent")
   })
 }
 

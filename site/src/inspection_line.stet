@@ -1,11 +1,12 @@
 // One item of a visit, with its buttons and its note.
-import calls { TextEdit }
 import icons { Icon }
 import typing
 import ../../share/standing { Mark }
 import ../../src/inspection { Line, WalkId }
 import ./fault_parts { FaultStory }
 import ./labels { FaultBadges }
+import ./line_keys
+import ./notes
 import ./photo_parts { PhotoField }
 
 // A tap shows at once, and goes back if it can't be saved.
@@ -18,11 +19,11 @@ pub fn current_mark(walk: WalkId, line: Line) -> Mark? {
   line.mark
 }
 
-pub view LineCard(walk: WalkId, line: Line, notes: typing.saver, is_mine: Bool) {
+pub view LineCard(walk: WalkId, line: Line, is_mine: Bool) {
   live stop = line.stop
   live mark = current_mark(walk, line)
-  live field = note_prefix(walk) + @stop.item_id
-  live note = notes.get(@field, line.note)
+  live field = line_keys.of(walk, @stop.item_id)
+  live note = notes.saver.get(@field, line.note)
 
   // A routine pass needs no remark, but one that closes a fault may deserve it.
   live takes_evidence = (@mark is some(chosen) and (chosen is not :passed or @stop.is_open))
@@ -61,9 +62,9 @@ pub view LineCard(walk: WalkId, line: Line, notes: typing.saver, is_mine: Bool) 
         maxlength="1000"
         readonly={not is_mine}
         value={@note}
-        on.input={notes.set(@field, line.note, value)}
+        on.input={notes.saver.set(@field, line.note, value)}
       ></textarea>
-      <typing.Problem texts={notes} field={@field} saved={line.note}/>
+      <typing.Problem texts={notes.saver} field={@field} saved={line.note}/>
       <PhotoField
         walk={walk}
         item_id={@stop.item_id}
@@ -100,13 +101,4 @@ view MarkButtons(walk: WalkId, line: Line, chosen: Mark?, is_mine: Bool) {
       </button>
     }
   </div>
-}
-
-// A note that's typed with no signal may be sent much later, so its field's name has to say which
-// visit it's for. The name is this prefix and then the item's id.
-pub fn note_prefix(walk: WalkId) -> Text { "{walk.site_id}/{walk.id}/" }
-
-pub fn save_note(field: Text, typed: TextEdit) {
-  [site_id, id, item_id] = field.split('/').list() else fail calls.not_found()
-  await Server.inspection.write_note(item_id, WalkId { site_id, id }, typed)
 }

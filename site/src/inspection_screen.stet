@@ -7,16 +7,13 @@ import uploads
 import widgets/dialog
 import ../../share/standing { Mark }
 import ../../src/inspection { Line, Marks, Sheet }
-import ./inspection_line { LineCard, current_mark, note_prefix, save_note }
+import ./inspection_line { LineCard, current_mark }
 import ./layout { BackLink, Shell }
+import ./line_keys
+import ./notes
 
 view InspectionScreen(site_id: Text) at "/sites/{site_id}/inspect" in Shell {
   live sheet = await Server.inspection.sheet(site_id)
-  live notes = typing.saver("notes")
-
-  task save_notes {
-    await @notes.keep_saving((field, typed) => await save_note(field, typed))
-  }
 
   <title>"Inspecting {@sheet.site}"</title>
   <div class="stack reading">
@@ -32,9 +29,9 @@ view InspectionScreen(site_id: Text) at "/sites/{site_id}/inspect" in Shell {
       if @sheet.lines.get(index - 1).map(previous => heading(previous)) != heading(line) {
         <h2 class="group">{heading(line)}</h2>
       }
-      <LineCard walk={@sheet.walk} line={line} notes={@notes} is_mine={@sheet.is_mine}/>
+      <LineCard walk={@sheet.walk} line={line} is_mine={@sheet.is_mine}/>
     }
-    if @sheet.is_mine { <FinishBar sheet={@sheet} notes={@notes}/> }
+    if @sheet.is_mine { <FinishBar sheet={@sheet}/> }
   </div>
 }
 
@@ -63,7 +60,7 @@ view TakeOver(sheet: Sheet) {
   </div>
 }
 
-view FinishBar(sheet: Sheet, notes: typing.saver) {
+view FinishBar(sheet: Sheet) {
   live marks: Marks =
     sheet.lines.map(line => (copy line.stop.item_id, current_mark(sheet.walk, line)))
   live marked = @marks.count(((_, mark)) => mark is not none)
@@ -80,7 +77,7 @@ view FinishBar(sheet: Sheet, notes: typing.saver) {
       return
     }
 
-    if not await notes.finish_saving(prefix: note_prefix(walk)) {
+    if not await notes.saver.finish_saving(prefix: line_keys.prefix(walk)) {
       fail calls.invalid("A note hasn't been saved, so the visit wasn't finished.")
     }
 
@@ -110,10 +107,10 @@ view FinishBar(sheet: Sheet, notes: typing.saver) {
       <strong>"{@marked} of {@marks.size} marked"</strong>
       <progress aria-label="Items marked" value={@marked} max={@marks.size}></progress>
       <small>
-        if Server.inspection.set_mark.pending.is_empty() {
-          <typing.Status texts={notes}/>
-        } else {
+        if not Server.inspection.set_mark.pending.is_empty() {
           "Saving…"
+        } else if not notes.has_strays {
+          <typing.Status texts={notes.saver}/>
         }
       </small>
     </div>

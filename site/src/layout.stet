@@ -7,6 +7,7 @@ import widgets/menus
 import widgets/toasts
 import widgets/tooltips
 import ../../src/account { Me }
+import ./notes
 import ./sign_in { SignInAgain }
 
 // Goes around every screen.
@@ -36,7 +37,7 @@ pub view Shell(children: view()) in Layout {
       <Navigation me={@me}/>
       <div class="row"><AccountMenu me={@me}/></div>
     </header>
-    <main class="flow">children()</main>
+    <main class="flow"><notes.Strays/>children()</main>
   </div>
   <dialog.ConfirmDialog/>
   <toasts.ToastList/>
