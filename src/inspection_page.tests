@@ -6,6 +6,7 @@ import ./account { sign_in_by_form }
 import ./company { Company }
 import ./main { play }
 import ./people { invited }
+import ./sites
 
 with scenarios, test_tabs
 
@@ -18,6 +19,11 @@ fn start_visit(firm: Company) -> BrowserTab {
 fn finish(tab: BrowserTab) {
   tab.click("Finish visit")
   tab.click("Finish")
+}
+
+fn try_to_finish(tab: BrowserTab) {
+  tab.click("Finish visit")
+  if tab.is_visible("Finish") { tab.click("Finish") }
 }
 
 fn is_pressed(tab: BrowserTab, button: Str) -> Bool {
@@ -105,6 +111,23 @@ test "with no signal, a note waits to be sent, and a mark that can't be saved go
     wait(1m)
     finish(tab)
     expect firm.fault(firm.alarm).note == "Silent"
+  })
+}
+
+test "a fault isn't closed by a pass that the inspector took back while she had no signal" {
+  play(() => {
+    firm = Company()
+    firm.visit(firm.depot, [(firm.door, :failed)])
+    tab = start_visit(firm)
+    tab.click("Fire door: Passed")
+    tab.set_network(:offline)
+    tab.click("Fire door: Failed")
+    wait(1m)
+    tab.set_network(:ok)
+    wait(1m)
+
+    try_to_finish(tab)
+    expect firm.mo.send(Server.sites.detail(firm.depot)).faults.size == 1
   })
 }
 
