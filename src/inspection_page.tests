@@ -10,7 +10,7 @@ import ./sites
 
 with scenarios, test_tabs
 
-fn start_visit(firm: Company) -> BrowserTab {
+pub fn start_visit(firm: Company) -> BrowserTab {
   tab = firm.ivy.open_tab("/sites/{firm.depot}")
   tab.click("Start a visit")
   tab
@@ -21,7 +21,7 @@ fn finish(tab: BrowserTab) {
   tab.click("Finish")
 }
 
-fn try_to_finish(tab: BrowserTab) {
+pub fn try_to_finish(tab: BrowserTab) {
   tab.click("Finish visit")
   if tab.is_visible("Finish") { tab.click("Finish") }
 }
