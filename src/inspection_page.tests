@@ -1,6 +1,6 @@
 // A visit, as an inspector makes it on the page.
 import test_server
-import test_tabs { BrowserTab, css }
+import test_tabs { BrowserTab, css, role }
 import server/scenarios { becomes_true, kill, start, wait }
 import ./account { sign_in_by_form }
 import ./company { Company }
@@ -23,7 +23,7 @@ fn finish(tab: BrowserTab) {
 
 pub fn try_to_finish(tab: BrowserTab) {
   tab.click("Finish visit")
-  if tab.is_visible("Finish") { tab.click("Finish") }
+  if tab.is_visible(role(:button, "Finish")) { tab.click("Finish") }
 }
 
 fn is_pressed(tab: BrowserTab, button: Str) -> Bool {
@@ -109,6 +109,7 @@ test "with no signal, a note waits to be sent, and a mark that can't be saved go
 
     tab.set_network(:ok)
     wait(1m)
+    tab.click("Fridge: Passed")
     finish(tab)
     expect firm.fault(firm.alarm).note == "Silent"
   })
@@ -128,6 +129,14 @@ test "a fault isn't closed by a pass that the inspector took back while she had 
 
     try_to_finish(tab)
     expect firm.mo.send(Server.sites.detail(firm.depot)).faults.size == 1
+    expect tab.is_visible("1 mark wasn't saved")
+    expect tab.texts(css(".line .alert")) == ["“Failed” wasn't saved. Mark this item again."]
+    expect tab.has_text(css("body"), "Mark these again: Fire door.")
+
+    // She may change her mind once more.
+    tab.click("Fire door: {each("Passed", "Failed")}")
+    finish(tab)
+    expect tab.address() == "/sites/{firm.depot}/visits/2"
   })
 }
 

@@ -6,18 +6,9 @@ import ../../src/inspection { Line, WalkId }
 import ./fault_parts { FaultStory }
 import ./labels { FaultBadges }
 import ./line_keys
+import ./marking { current_mark, lost_mark }
 import ./notes
 import ./photo_parts { PhotoField }
-
-// A tap shows at once, and goes back if it can't be saved.
-pub fn current_mark(walk: WalkId, line: Line) -> Mark? {
-  if Server.inspection.set_mark.pending_for(line.stop.item_id) is some(call)
-      and call.walk_id == walk {
-    return call.mark
-  }
-
-  line.mark
-}
 
 pub view LineCard(walk: WalkId, line: Line, is_mine: Bool) {
   live stop = line.stop
@@ -41,6 +32,9 @@ pub view LineCard(walk: WalkId, line: Line, is_mine: Bool) {
       </div>
       <MarkButtons walk={walk} line={line} chosen={@mark} is_mine={is_mine}/>
     </div>
+    if is_mine and lost_mark(walk, line) is some(lost) {
+      <p class="alert danger">"“{lost.title}” wasn't saved. Mark this item again."</p>
+    }
     if line.fault is some(fault) {
       <FaultBadges label={fault.label} is_failed_repair={fault.is_failed_repair}/>
       <FaultStory site_id={walk.site_id} fault={fault}/>
@@ -90,7 +84,7 @@ view MarkButtons(walk: WalkId, line: Line, chosen: Mark?, is_mine: Bool) {
         aria-label="{line.stop.title}: {mark.title}"
         aria-pressed={chosen == mark}
         disabled={not is_mine}
-        on.click={Server.inspection.set_mark(line.stop.item_id, walk, mark, line.fault?.fix?.id)}
+        on.click={marking.send(walk, line.stop.item_id, mark, line.fault?.fix?.id)}
       >
         match mark {
           :passed => <Icon name={icons.check}/>

@@ -7,9 +7,10 @@ import uploads
 import widgets/dialog
 import ../../share/standing { Mark }
 import ../../src/inspection { Line, Marks, Sheet }
-import ./inspection_line { LineCard, current_mark }
+import ./inspection_line { LineCard }
 import ./layout { BackLink, Shell }
 import ./line_keys
+import ./marking { current_mark, lost_mark }
 import ./notes
 
 view InspectionScreen(site_id: Text) at "/sites/{site_id}/inspect" in Shell {
@@ -64,9 +65,14 @@ view FinishBar(sheet: Sheet) {
   live marks: Marks =
     sheet.lines.map(line => (copy line.stop.item_id, current_mark(sheet.walk, line)))
   live marked = @marks.count(((_, mark)) => mark is not none)
+  live to_mark_again = sheet.lines.filter(line => lost_mark(sheet.walk, line) is not none).map(line => copy line.stop.title)
 
   action finish() {
     skip if running
+
+    if not @to_mark_again.is_empty() {
+      fail calls.invalid("Not every mark was saved. Mark these again: {locale.list(@to_mark_again)}.")
+    }
 
     if uploads.queue.any(photo => sheet.lines.any(line => line.stop.item_id == photo.group)) {
       fail calls.invalid("A photo hasn't been sent yet. Wait for it, or remove it.")
@@ -109,6 +115,8 @@ view FinishBar(sheet: Sheet) {
       <small>
         if not Server.inspection.set_mark.pending.is_empty() {
           "Saving…"
+        } else if not @to_mark_again.is_empty() {
+          "{@to_mark_again.size.with_noun("mark wasn't", "marks weren't")} saved"
         } else if not notes.has_strays {
           <typing.Status texts={notes.saver}/>
         }
