@@ -19,6 +19,20 @@ test "a finished visit has each item's last tap, if she taps again where she's t
   taps: [Tap; 4],
 ) {
   set_time_limit(10m)
+  check_visit_after(taps)
+}
+
+test "a tap that the page takes for a repeat of an earlier one isn't counted as saved" {
+  set_time_limit(2m)
+  check_visit_after([
+    Tap { is_on_door: false, mark: :passed, coverage: :loses_replies, lingers: false },
+    Tap { is_on_door: false, mark: :passed, coverage: :loses_replies, lingers: true },
+    Tap { is_on_door: false, mark: :failed, coverage: :no_signal, lingers: false },
+    Tap { is_on_door: false, mark: :passed, coverage: :loses_replies, lingers: true },
+  ])
+}
+
+fn check_visit_after(taps: [Tap]) {
   play(() => {
     firm = Company()
     tab = start_visit(firm)
@@ -35,8 +49,12 @@ test "a finished visit has each item's last tap, if she taps again where she's t
 
     set_coverage(tab, :good)
     wait(1m)
-    for title in tab.texts(css(".line:has(.alert) h3")) {
-      tab.click("{title}: {(wanted.get(title) else panic("she never marked it")).title}")
+
+    // For each tap that it never heard back about, the page may hold back one later press.
+    for _ in 0..=taps.count(tap => tap.coverage is not :good) {
+      for title in tab.texts(css(".line:has(.alert) h3")) {
+        tab.click("{title}: {(wanted.get(title) else panic("she never marked it")).title}")
+      }
     }
 
     try_to_finish(tab)
