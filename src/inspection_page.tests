@@ -102,7 +102,7 @@ test "with no signal, a note waits to be sent, and a mark that can't be saved go
     tab.set_network(:offline)
     tab.type("Note on Alarm", "Silent")
     tab.click("Fridge: Passed")
-    expect is_pressed(tab, "Fridge: Passed")
+    expect is_pressed(tab, "Fridge: Passed") and tab.count(css(".line .alert")) == 0
     wait(1m)
     expect not is_pressed(tab, "Fridge: Passed")
     expect tab.has_text(css("body"), "The server can't be reached")
@@ -129,8 +129,9 @@ test "a fault isn't closed by a pass that the inspector took back while she had 
 
     try_to_finish(tab)
     expect firm.mo.send(Server.sites.detail(firm.depot)).faults.size == 1
-    expect tab.is_visible("1 mark wasn't saved")
-    expect tab.texts(css(".line .alert")) == ["“Failed” wasn't saved. Mark this item again."]
+    expect tab.is_visible("1 mark isn't saved")
+    expect tab.texts(css(".line .alert"))
+      == ["You chose “Failed”, but that isn't what's saved. Mark this item again."]
     expect tab.has_text(css("body"), "Mark these again: Fire door.")
 
     // She may change her mind once more.

@@ -33,7 +33,7 @@ pub view LineCard(walk: WalkId, line: Line, is_mine: Bool) {
       <MarkButtons walk={walk} line={line} chosen={@mark} is_mine={is_mine}/>
     </div>
     if is_mine and lost_mark(walk, line) is some(lost) {
-      <p class="alert danger">"“{lost.title}” wasn't saved. Mark this item again."</p>
+      <p class="alert danger">"You chose “{lost.title}”, but that isn't what's saved. Mark this item again."</p>
     }
     if line.fault is some(fault) {
       <FaultBadges label={fault.label} is_failed_repair={fault.is_failed_repair}/>
@@ -84,7 +84,7 @@ view MarkButtons(walk: WalkId, line: Line, chosen: Mark?, is_mine: Bool) {
         aria-label="{line.stop.title}: {mark.title}"
         aria-pressed={chosen == mark}
         disabled={not is_mine}
-        on.click={marking.send(walk, line.stop.item_id, mark, line.fault?.fix?.id)}
+        on.click={marking.send(walk, line, mark)}
       >
         match mark {
           :passed => <Icon name={icons.check}/>

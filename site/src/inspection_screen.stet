@@ -71,7 +71,7 @@ view FinishBar(sheet: Sheet) {
     skip if running
 
     if not @to_mark_again.is_empty() {
-      fail calls.invalid("Not every mark was saved. Mark these again: {locale.list(@to_mark_again)}.")
+      fail calls.invalid("Not every mark is saved. Mark these again: {locale.list(@to_mark_again)}.")
     }
 
     if uploads.queue.any(photo => sheet.lines.any(line => line.stop.item_id == photo.group)) {
@@ -116,7 +116,7 @@ view FinishBar(sheet: Sheet) {
         if not Server.inspection.set_mark.pending.is_empty() {
           "Saving…"
         } else if not @to_mark_again.is_empty() {
-          "{@to_mark_again.size.with_noun("mark wasn't", "marks weren't")} saved"
+          "{@to_mark_again.size.with_noun("mark isn't", "marks aren't")} saved"
         } else if not notes.has_strays {
           <typing.Status texts={notes.saver}/>
         }
