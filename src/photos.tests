@@ -2,6 +2,7 @@ import codec
 import test_tabs { css }
 import server/scenarios { anonymous, kill, start, wait }
 import ./company { Company }
+import ./inspection_page { try_to_finish }
 import ./main { play }
 import ./people { invited }
 
@@ -83,5 +84,21 @@ test "a visit isn't finished ahead of a photo that's still being sent" with test
     tab.click("Finish visit")
     tab.click("Finish")
     expect firm.fault(firm.door).photo_ids.size == 1
+  })
+}
+
+test "a photo that was refused at one site doesn't stop a visit to another" with test_tabs {
+  play(() => {
+    firm = Company()
+    _ = firm.begin_visit(firm.depot, [(firm.door, :failed)])
+    tab = firm.ivy.open_tab("/sites/{firm.depot}/inspect")
+    tab.add_file("a.heic", "image/heic", "not a picture that's kept".bytes)
+    tab.type(css("input[type=file]"), "a.heic")
+
+    tab.click("Sites")
+    tab.click(css("a.site", showing: "Mill"))
+    for control in ["Start a visit", "Fire door: Passed"] { tab.click(control) }
+    try_to_finish(tab)
+    expect tab.address() == "/sites/{firm.mill}/visits/1"
   })
 }
