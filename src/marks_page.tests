@@ -18,7 +18,7 @@ data Tap { is_on_door: Bool, mark: Mark, coverage: Coverage, lingers: Bool }
 test "a finished visit has each item's last tap, if she taps again where she's told to" (
   taps: [Tap; 4],
 ) {
-  set_time_limit(10m)
+  set_time_limit(2m)
   check_visit_after(taps)
 }
 

@@ -1,8 +1,8 @@
 import codec
-import test_tabs { css }
+import test_tabs { BrowserTab, css }
 import server/scenarios { anonymous, kill, start, wait }
 import ./company { Company }
-import ./inspection_page { try_to_finish }
+import ./inspection_page { start_visit, try_to_finish }
 import ./main { play }
 import ./people { invited }
 
@@ -90,10 +90,8 @@ test "a visit isn't finished ahead of a photo that's still being sent" with test
 test "a photo that was refused at one site doesn't stop a visit to another" with test_tabs {
   play(() => {
     firm = Company()
-    _ = firm.begin_visit(firm.depot, [(firm.door, :failed)])
-    tab = firm.ivy.open_tab("/sites/{firm.depot}/inspect")
-    tab.add_file("a.heic", "image/heic", "not a picture that's kept".bytes)
-    tab.type(css("input[type=file]"), "a.heic")
+    tab = start_visit(firm)
+    fail_door_with_photo(tab, "not a picture".bytes)
 
     tab.click("Sites")
     tab.click(css("a.site", showing: "Mill"))
@@ -101,4 +99,80 @@ test "a photo that was refused at one site doesn't stop a visit to another" with
     try_to_finish(tab)
     expect tab.address() == "/sites/{firm.mill}/visits/1"
   })
+}
+
+type Sequel = nothing | passes_it | starts_over | goes_to_the_mill
+
+test "an unsent photo holds up its own visit alone, and can always be removed there"
+    with test_tabs {
+  set_time_limit(2m)
+  play(() => {
+    firm = Company()
+    tab = start_visit(firm)
+    if each(true, false) {
+      fail_door_with_no_signal(tab)
+    } else {
+      fail_door_with_photo(tab, "not a picture".bytes)
+    }
+
+    sequel = each(Sequel.all)
+    match sequel {
+      :nothing => {}
+      :passes_it => tab.click("Fire door: Passed")
+      :starts_over => for control in ["Discard", "Discard it", "Start a visit"] {
+        tab.click(control)
+      }
+      :goes_to_the_mill => {
+        tab.click("Sites")
+        tab.click(css("a.site", showing: "Mill"))
+        tab.click("Start a visit")
+      }
+    }
+
+    if sequel is :nothing | :passes_it {
+      tab.click("Finish visit")
+      expect tab.count(css("dialog")) == 0
+      tab.click("Remove a.gif")
+    }
+
+    tab.click("Fire door: Failed")
+    expect tab.count(css(".uploads li")) == 0
+    try_to_finish(tab)
+    expect tab.address().ends_with("/visits/1")
+  })
+}
+
+test "a photo that was taken with no signal is kept once it's tried again" with test_tabs {
+  set_time_limit(2m)
+  play(() => {
+    firm = Company()
+    tab = start_visit(firm)
+    fail_door_with_no_signal(tab)
+    try_again = css(".uploads button", text: "Try again")
+    if each(true, false) {
+      // She does this ahead of her mark, which was lost too.
+      tab.click(try_again)
+      expect tab.has_text(css(".uploads"), "Mark this item first.")
+    }
+
+    tab.click("Fire door: Failed")
+    tab.click(try_again)
+    try_to_finish(tab)
+    expect firm.fault(firm.door).photo_ids.size == 1
+  })
+}
+
+fn fail_door_with_photo(tab: BrowserTab, bytes: [u8]) {
+  tab.click("Fire door: Failed")
+  tab.add_file("a.gif", "image/gif", bytes)
+  tab.type(css("input[type=file]"), "a.gif")
+}
+
+// The signal is back only after the page has given up on both the mark and the photo.
+fn fail_door_with_no_signal(tab: BrowserTab) {
+  tab.set_network(:offline)
+  fail_door_with_photo(tab, one_pixel())
+  wait(2m)
+  tab.set_network(:ok)
+  wait(30s)
 }
