@@ -27,7 +27,8 @@ data NewPhoto { id: Text, walk_id: WalkId, item_id: Text, photo: calls.Upload<12
 NewPhoto is backend_uploads.Change {
   fn save(self, user: User, edit db: State, edit _tx: Tx, file: SavedFile) {
     var (site, walk) = inspection.own_walk(db, user, @walk_id)
-    edit finding = walk.findings.get(@item_id) else fail calls.invalid("Mark this item first.")
+    edit finding = walk.findings.get(@item_id)
+      else fail calls.CallError { ..calls.invalid("Mark this item first."), code: "unmarked" }
     if not file.is_picture() {
       fail calls.invalid("Choose a JPEG, PNG, WebP or GIF picture.")
     }

@@ -132,7 +132,7 @@ test "an unsent photo holds up its own visit alone, and can always be removed th
     if sequel is :nothing | :passes_it {
       tab.click("Finish visit")
       expect tab.count(css("dialog")) == 0
-      tab.click("Remove a.gif")
+      tab.click("Remove")
     }
 
     tab.click("Fire door: Failed")

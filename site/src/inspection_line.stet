@@ -8,7 +8,7 @@ import ./labels { FaultBadges }
 import ./line_keys
 import ./marking { current_mark, lost_mark }
 import ./notes
-import ./photo_parts { PhotoField }
+import ./photo_parts { PhotoField, has_unsent_photo }
 
 pub view LineCard(walk: WalkId, line: Line, is_mine: Bool) {
   live stop = line.stop
@@ -21,6 +21,7 @@ pub view LineCard(walk: WalkId, line: Line, is_mine: Bool) {
     or line.note.revision > 0
     or not @note.is_empty()
     or not line.photo_ids.is_empty()
+    or has_unsent_photo(walk, @stop.item_id)
 
   <article class="card stack line">
     <div class="line-top">

@@ -3,7 +3,6 @@ import calls { Seen }
 import locale
 import router
 import typing
-import uploads
 import widgets/dialog
 import ../../share/standing { Mark }
 import ../../src/inspection { Line, Marks, Sheet }
@@ -12,6 +11,7 @@ import ./layout { BackLink, Shell }
 import ./line_keys
 import ./marking { current_mark, lost_mark }
 import ./notes
+import ./photo_parts { has_unsent_photo }
 
 view InspectionScreen(site_id: Text) at "/sites/{site_id}/inspect" in Shell {
   live sheet = await Server.inspection.sheet(site_id)
@@ -74,7 +74,7 @@ view FinishBar(sheet: Sheet) {
       fail calls.invalid("Not every mark is saved. Mark these again: {locale.list(@to_mark_again)}.")
     }
 
-    if uploads.queue.any(photo => sheet.lines.any(line => line.stop.item_id == photo.group)) {
+    if sheet.lines.any(line => has_unsent_photo(sheet.walk, line.stop.item_id)) {
       fail calls.invalid("A photo hasn't been sent yet. Wait for it, or remove it.")
     }
 

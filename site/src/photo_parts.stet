@@ -1,10 +1,12 @@
 // Showing a finding's photos, and adding more.
+import calls { CallError }
 import icons { Icon }
 import uploads
 import extra/zoomable { Zoomable }
 import widgets/dialog { Dialog }
 import ../../src/inspection { WalkId }
 import ../../src/photos
+import ./line_keys
 
 // Small pictures that open into large ones. `buttons` is drawn under a large one, given its id.
 pub view Gallery(site_id: Text, ids: List<Text>, title: Text, buttons: view(Text)) {
@@ -51,7 +53,7 @@ pub view PhotoField(walk: WalkId, item_id: Text, title: Text, ids: List<Text>, i
       >
         <Icon name={icons.camera}/>"Add a photo"
       </uploads.FileButton>
-      <uploads.UploadList group={item_id}/>
+      <uploads.UploadList group={line_keys.of(walk, item_id)}/>
     </div>
   }
 }
@@ -60,5 +62,18 @@ pub view PhotoField(walk: WalkId, item_id: Text, title: Text, ids: List<Text>, i
 action attach(walk: WalkId, item_id: Text, file: File) {
   overlap if running
 
-  _ = await uploads.send(file, () => await Server.photos.add(walk, item_id, file), group: item_id)
+  _ = await uploads.send(file, () => await send(walk, item_id, file), group: line_keys.of(walk, item_id))
+}
+
+// A photo can arrive after its mark was lost. The queue only keeps it for another try if the failure
+// is of a kind that may pass, and a camera may have no other copy.
+fn send(walk: WalkId, item_id: Text, file: File) {
+  await Server.photos.add(walk, item_id, file) catch refusal {
+    fail if refusal.code == "unmarked" { CallError { ..refusal, kind: :unreachable } } else { refusal }
+  }
+}
+
+// Whether a photo is on its way, or has failed and not been removed.
+pub fn has_unsent_photo(walk: WalkId, item_id: Str) -> Bool {
+  uploads.queue.any(photo => photo.group == line_keys.of(walk, item_id))
 }
