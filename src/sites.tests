@@ -1,4 +1,4 @@
-import test_tabs { css, open_tab }
+import test_tabs { BrowserTab, css, open_blank_tab, open_tab }
 import server/scenarios { wait }
 import ./account { sign_in_by_form }
 import ./company { Company }
@@ -65,6 +65,36 @@ test "sites are listed as they fall due, and are overdue from the next day"
     _ = firm.begin_visit(firm.mill, [(firm.door, :failed)])
     expect cards(firm)[0] == "Mill No open faults ivy has started a visit"
   })
+}
+
+test "a change of the clocks doesn't move a visit's due date" with scenarios, test_tabs {
+  play(() => {
+    firm = Company()
+    wait(14h + 30m)  // It's now 23:30 on March 1, and London's clocks go forward on the 28th.
+    firm.visit(firm.depot, [(firm.door, :passed)])
+    expect mos_tab_in("Europe/London").texts(css(".site .status")) == ["Next visit by Mar 31, 2027"]
+  })
+}
+
+test "a site turns overdue on a screen that's left open overnight" with scenarios, test_tabs {
+  play(() => {
+    firm = Company()
+    firm.change_site(firm.depot, site => { site.days_between_visits = 1 })
+    firm.visit(firm.depot, [(firm.door, :passed)])
+    wait(38h + 58m)
+    tab = firm.mo.open_tab("/")
+    expect tab.texts(css(".site .status")) == ["Next visit by Mar 2, 2027"]
+    wait(4m)
+    expect tab.texts(css(".site .status")) == ["Visit overdue since Mar 2, 2027"]
+  })
+}
+
+fn mos_tab_in(zone: Str) -> BrowserTab {
+  tab = open_blank_tab()
+  tab.set_time_zone(zone)
+  tab.visit("/")
+  sign_in_by_form(tab, "mo", "a-password")
+  tab
 }
 
 fn cards(firm: Company) -> List<Text> {
