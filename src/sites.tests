@@ -1,4 +1,5 @@
 import test_tabs { BrowserTab, css, open_blank_tab, open_tab }
+import time
 import server/scenarios { wait }
 import ./account { sign_in_by_form }
 import ./company { Company }
@@ -87,6 +88,33 @@ test "a site turns overdue on a screen that's left open overnight" with scenario
     wait(4m)
     expect tab.texts(css(".site .status")) == ["Visit overdue since Mar 2, 2027"]
   })
+}
+
+test "a site is overdue from the reader's own midnight, in any zone and after a visit at any hour"
+    with scenarios, test_tabs {
+  set_time_limit(2m)
+  play(() => {
+    firm = Company()
+    firm.change_site(firm.depot, site => { site.days_between_visits = 40 })
+    (zone, offset_in_march, offset_in_april) = each(
+      ("Europe/London", "+00:00", "+01:00"),
+      ("America/New_York", "-05:00", "-04:00"),
+      ("Australia/Sydney", "+11:00", "+10:00"),
+      ("Asia/Kolkata", "+05:30", "+05:30"),
+    )
+
+    wait_until("2027-03-02T{each("00:30", "23:30")}:00{offset_in_march}")
+    firm.visit(firm.depot, [(firm.door, :passed)])
+    wait_until("2027-04-11T23:58:00{offset_in_april}")
+    tab = mos_tab_in(zone)
+    expect tab.texts(css(".site .status")) == ["Next visit by Apr 11, 2027"]
+    wait(4m)
+    expect tab.texts(css(".site .status")) == ["Visit overdue since Apr 11, 2027"]
+  })
+}
+
+fn wait_until(moment: Str) {
+  wait((time.parse(moment) else panic("that isn't a time")) - Clock.now())
 }
 
 fn mos_tab_in(zone: Str) -> BrowserTab {
