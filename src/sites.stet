@@ -16,7 +16,7 @@ pub data SiteSummary {
   managers: List<Text>,
   is_archived: Bool,
   last_visit: Moment?,
-  due: Moment?,  // It's none until the first visit.
+  days_between_visits: Int,
   inspector_on_site: Text?,
   counts: Counts,
 }
@@ -35,15 +35,14 @@ export query detail(user: User, db: State, id: Text) -> SiteDetail {
 }
 
 fn summarize(db: State, site: SiteAccess, open: [Fault]) -> SiteSummary {
-  last_visit = site.visits(db).last()?.finished
   SiteSummary {
     id: site.id,
     name: site.details.name,
     address: site.details.address,
     managers: site.details.manager_ids.map(id => account.name_of(db, id)),
     is_archived: site.details.is_archived,
-    last_visit,
-    due: last_visit.map(at => at + 24h * site.details.days_between_visits),
+    last_visit: site.visits(db).last()?.finished,
+    days_between_visits: site.details.days_between_visits,
     inspector_on_site: site.walk(db).map(walk => account.name_of(db, walk.inspector_id)),
     counts: Counts {
       new: open.count(fault => fault.label is :new),

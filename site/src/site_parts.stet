@@ -1,6 +1,7 @@
 // The figures and dates that are shown both for one site and for all of them.
 import icons { Icon }
 import locale
+import time
 import ../../src/sites { Counts, SiteSummary }
 import ./labels { Outcome, OutcomeIcon }
 
@@ -36,20 +37,33 @@ view Total(outcome: Outcome, count: Int, hint: Str) {
   </div>
 }
 
-pub view VisitStatus(site: SiteSummary) {
-  var now = Clock.now()
+var today = readers_date(Clock.now())
 
+task follow_the_date {
+  loop {
+    await sleep(1m)
+    @today = readers_date(Clock.now())
+  }
+}
+
+fn readers_date(at: Moment) -> time.Date { locale.local_date(at) else time.date(at) }
+
+// This counts on the reader's calendar, where a day isn't always 24 hours. It's none until the
+// first visit.
+pub fn due_date(site: SiteSummary) -> time.Date? {
+  readers_date(try site.last_visit).plus_days(site.days_between_visits)
+}
+
+pub view VisitStatus(site: SiteSummary) {
   if site.is_archived {
     <span class="status">"Archived"</span>
   } else if site.inspector_on_site is some(inspector) {
     <span class="status primary">"{inspector} has started a visit"</span>
-  } else if site.due is some(due) {
-    if locale.local_date(due) is some(day)
-        and locale.local_date(@now) is some(today)
-        and day < today {
-      <span class="status danger">"Visit overdue since {locale.moment_date(due)}"</span>
+  } else if due_date(site) is some(due) {
+    if due < @today {
+      <span class="status danger">"Visit overdue since {locale.date(due)}"</span>
     } else {
-      <span class="status success">"Next visit by {locale.moment_date(due)}"</span>
+      <span class="status success">"Next visit by {locale.date(due)}"</span>
     }
   } else {
     <span class="status warning">"Never inspected"</span>

@@ -1,16 +1,17 @@
 // The first screen has a card for each site that the user may see.
 import icons { Icon }
+import time
 import ../../src/account { Me }
 import ../../src/sites { Counts, SiteSummary }
 import ./labels { Outcome, OutcomeIcon }
 import ./layout { Shell }
-import ./site_parts { Totals, VisitStatus }
+import ./site_parts { Totals, VisitStatus, due_date }
 
 view SitesScreen() at "/" in Shell {
   live me = await Server.account.me()
   live all_sites = await Server.sites.list()
   live active =
-    @all_sites.filter(site => not site.is_archived).sorted_by(site => site.due else Moment.epoch())
+    @all_sites.filter(site => not site.is_archived).sorted_by(site => due_date(site) else time.date(Moment.epoch()))
   live archived = @all_sites.filter(site => site.is_archived)
 
   <title>"Sites"</title>
