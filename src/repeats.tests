@@ -49,3 +49,16 @@ test "a fix that holds isn't a setback" {
     expect firm.admin.open_tab("/repeats").is_visible("Nothing has come back so far.")
   })
 }
+
+test "two items with the same name can be told apart in the ranking" {
+  play(() => {
+    firm = Company()
+    twin = firm.admin.send(Server.checklist.add_item(firm.kitchen, "Fire door"))
+    for mark in [standing.Mark.failed, :passed, :failed] {
+      firm.visit(firm.depot, [(firm.door, mark), (twin, mark)])
+    }
+
+    rows = firm.admin.open_tab("/repeats").texts(css(".repeats li"))
+    expect rows.size == 2 and rows[0] != rows[1]
+  })
+}
