@@ -121,3 +121,22 @@ test "the table can be narrowed to one label" with test_tabs {
     expect tab.texts(css("tbody strong")) == ["Fire door"]
   })
 }
+
+test "every screen that names a fault says which area it's in, even on a phone" with test_tabs {
+  set_time_limit(2m)
+  play(() => {
+    firm = Company()
+    for mark in [standing.Mark.failed, :passed, :failed] {
+      firm.visit(firm.depot, [(firm.fridge, mark)])
+    }
+
+    _ = firm.begin_visit(firm.depot, [])
+    tab = firm.ivy.open_tab("/")
+    tab.resize(360, 800)
+    at_site: List<Text> = ["", "?show=history", "/visits/3", "/items/{firm.fridge}", "/inspect"]
+    for address in at_site.map(rest => "/sites/{firm.depot}{rest}") + ["/faults", "/repeats"] {
+      tab.visit(address)
+      expect tab.has_text(css("main"), "Fridge") and tab.has_text(css("main"), "Kitchen")
+    }
+  })
+}
