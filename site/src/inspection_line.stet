@@ -34,7 +34,9 @@ pub view LineCard(walk: WalkId, line: Line, is_mine: Bool) {
       <MarkButtons walk={walk} line={line} chosen={@mark} is_mine={is_mine}/>
     </div>
     if is_mine and lost_mark(walk, line) is some(lost) {
-      <p class="alert danger">"You chose “{lost.title}”, but that isn't what's saved. Mark this item again."</p>
+      <p class="alert danger">
+        "You chose “{lost.title}”, but that isn't what's saved. Mark this item again."
+      </p>
     }
     if line.fault is some(fault) {
       <FaultBadges label={fault.label} is_failed_repair={fault.is_failed_repair}/>

@@ -65,13 +65,17 @@ view FinishBar(sheet: Sheet) {
   live marks: Marks =
     sheet.lines.map(line => (copy line.stop.item_id, current_mark(sheet.walk, line)))
   live marked = @marks.count(((_, mark)) => mark is not none)
-  live to_mark_again = sheet.lines.filter(line => lost_mark(sheet.walk, line) is not none).map(line => copy line.stop.title)
+  live to_mark_again = sheet.lines
+    .filter(line => lost_mark(sheet.walk, line) is not none)
+    .map(line => copy line.stop.title)
 
   action finish() {
     skip if running
 
     if not @to_mark_again.is_empty() {
-      fail calls.invalid("Not every mark is saved. Mark these again: {locale.list(@to_mark_again)}.")
+      fail calls.invalid(
+        "Not every mark is saved. Mark these again: {locale.list(@to_mark_again)}."
+      )
     }
 
     if sheet.lines.any(line => has_unsent_photo(sheet.walk, line.stop.item_id)) {

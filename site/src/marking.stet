@@ -20,8 +20,8 @@ pub fn current_mark(walk: WalkId, line: Line) -> Mark? {
   line.mark
 }
 
-// The last tap on this line, if it has gone back. This doesn't go by how the call ended, since after
-// a lost reply, a tap can be taken for a repeat and succeed without being saved.
+// The last tap on this line, if it has gone back. This doesn't go by how the call ended, since
+// after a lost reply, a tap can be taken for a repeat and succeed without being saved.
 pub fn lost_mark(walk: WalkId, line: Line) -> Mark? {
   tapped = try @last_taps.get(line_keys.of(walk, line.stop.item_id))
   if current_mark(walk, line) == tapped { none } else { tapped }

@@ -62,14 +62,22 @@ pub view PhotoField(walk: WalkId, item_id: Text, title: Text, ids: List<Text>, i
 action attach(walk: WalkId, item_id: Text, file: File) {
   overlap if running
 
-  _ = await uploads.send(file, () => await send(walk, item_id, file), group: line_keys.of(walk, item_id))
+  _ = await uploads.send(
+    file,
+    () => await send(walk, item_id, file),
+    group: line_keys.of(walk, item_id),
+  )
 }
 
-// A photo can arrive after its mark was lost. The queue only keeps it for another try if the failure
-// is of a kind that may pass, and a camera may have no other copy.
+// A photo can arrive after its mark was lost. The queue only keeps it for another try if the
+// failure is of a kind that may pass, and a camera may have no other copy.
 fn send(walk: WalkId, item_id: Text, file: File) {
   await Server.photos.add(walk, item_id, file) catch refusal {
-    fail if refusal.code == "unmarked" { CallError { ..refusal, kind: :unreachable } } else { refusal }
+    fail if refusal.code == "unmarked" {
+      CallError { ..refusal, kind: :unreachable }
+    } else {
+      refusal
+    }
   }
 }
 

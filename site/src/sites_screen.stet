@@ -10,8 +10,9 @@ import ./site_parts { Totals, VisitStatus, due_date }
 view SitesScreen() at "/" in Shell {
   live me = await Server.account.me()
   live all_sites = await Server.sites.list()
-  live active =
-    @all_sites.filter(site => not site.is_archived).sorted_by(site => due_date(site) else time.date(Moment.epoch()))
+  live active = @all_sites
+    .filter(site => not site.is_archived)
+    .sorted_by(site => due_date(site) else time.date(Moment.epoch()))
   live archived = @all_sites.filter(site => site.is_archived)
 
   <title>"Sites"</title>
