@@ -133,7 +133,6 @@ html:has(.finish-bar) { scroll-padding-bottom: 8rem }
 .history tr > :first-child { width: 36%; min-width: 10rem }
 .history tr > :not(:first-child) { min-width: 3.5rem; padding: 0.25rem 2px; text-align: center }
 .history .square { display: grid; width: 100%; height: 1.875rem }
-.history small { white-space: nowrap }
 
 /* Photos. */
 .photos { --gap: 0.5rem }

@@ -55,7 +55,7 @@ pub fn saved_item(db: State, id: Str) -> Item {
   db.items.get(id) else fail calls.not_found("That item isn't on the checklist.")
 }
 
-fn saved_area(db: State, id: Str) -> Area {
+pub fn saved_area(db: State, id: Str) -> Area {
   db.areas.get(id) else fail calls.not_found("That area isn't on the checklist.")
 }
 

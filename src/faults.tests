@@ -93,10 +93,11 @@ test "the table has the faults that a person may see, oldest first, and download
     firm.visit(firm.depot, [(firm.door, :failed)])
     firm.fix(firm.door, "=Oiled it")
 
-    at_depot: Text = "Fire door Depot New Fix claimed Mar 2, 2027"
+    at_depot: Text = "Fire door Depot Hall New Fix claimed Mar 2, 2027"
     expect firm.mo.open_tab("/faults").texts(css("tbody tr")) == [at_depot]
     tab = firm.ivy.open_tab("/faults")
-    expect tab.texts(css("tbody tr")) == ["Fridge Mill Lingering To fix Mar 1, 2027", at_depot]
+    expect tab.texts(css("tbody tr"))
+      == ["Fridge Mill Kitchen Lingering To fix Mar 1, 2027", at_depot]
 
     tab.type(css("input[type=search]"), "door")
     wait(1s)

@@ -7,7 +7,13 @@ import ./history { Step }
 import ./state { State, Visit }
 
 // An item that has had a setback at a site, whether or not it's failing now.
-pub data Repeat { key item_id: Text, title: Text, standing: Standing, trail: List<Step> }
+pub data Repeat {
+  key item_id: Text,
+  title: Text,
+  area: Text,
+  standing: Standing,
+  trail: List<Step>,
+}
 
 pub data SiteRepeats { key id: Text, name: Text, visits: Int, repeats: List<Repeat> }
 
@@ -57,7 +63,13 @@ fn repeats_at(db: State, site: SiteAccess) -> SiteRepeats {
       standing = history.standing_of(visits, item.id)
       if standing.setbacks() == 0 { continue }
       trail = history.trail(visits, item.id)
-      repeats.push(Repeat { item_id: item.id, title: item.wording.title, standing, trail })
+      repeats.push(Repeat {
+        item_id: item.id,
+        title: item.wording.title,
+        area: area.name,
+        standing,
+        trail,
+      })
     }
   }
 

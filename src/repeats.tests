@@ -27,10 +27,10 @@ test "sites and their items are ranked by setbacks" {
     tab = firm.admin.open_tab("/repeats")
     expect tab.texts(css(".repeats > div, .repeats li")) == [
       "Mill 3 setbacks in 5 visits 3 returns",
-      "Fridge 2 returns · open now",
-      "Alarm 1 return · closed for now",
+      "Fridge Kitchen · 2 returns · open now",
+      "Alarm Hall · 1 return · closed for now",
       "Depot 2 setbacks in 4 visits 1 return and 1 failed repair",
-      "Fire door 1 return and 1 failed repair · open now",
+      "Fire door Hall · 1 return and 1 failed repair · open now",
     ]
     mills_bar = css(".legend + .repeats .bar .returned")
     expect (tab.attribute(mills_bar, "style") else "").contains("100%")

@@ -33,6 +33,7 @@ pub data SignedEntry { inspector: Text, entry: Entry }
 pub data Timeline {
   site: Text,
   title: Text,
+  area: Text,
   standing: Standing,
   waiting_fix: ShownFix?,
   entries: List<SignedEntry>,
@@ -54,6 +55,7 @@ export query of_item(user: User, db: State, site_id: Text, item_id: Text) -> Tim
   Timeline {
     site: site.details.name,
     title: item.title,
+    area: checklist.saved_area(db, item.area_id).name,
     standing: history.standing_of(visits, item_id),
     waiting_fix: site.waiting_fix(db, item_id).map(fix => fixes.shown(db, fix)),
     entries,

@@ -23,6 +23,7 @@ view FaultsScreen() at "/faults" in Shell {
   live columns = [
     column("fault.title", "Fault", cell_class: "wrap", also_shows: ["fault.note"]),
     column("site", "Site", filter: true),
+    column("fault.area", "Area"),
     column("fault.label", "Label", options: @labels),
     column("stage", "Stage", options: @stages),
     column("fault.since", "Open since"),
@@ -53,6 +54,7 @@ view FaultCell(row: FaultRow, field: Text) {
 
   match field {
     "site" => <a href="/sites/{row.site_id}">{row.site}</a>
+    "fault.area" => "{fault.area}"
     "fault.label" => <FaultBadges label={fault.label} is_failed_repair={fault.is_failed_repair}/>
     "stage" => "{stage_title(row.stage)}"
     "fault.since" => "{locale.moment_date(fault.since)}"

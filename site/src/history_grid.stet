@@ -33,7 +33,7 @@ view Grid(site_id: Text, rows: List<GridRow>) {
         <Square step={step}/>
       } else {
         <a href="/sites/{site_id}/items/{row.item_id}">{row.title}</a>
-        <span class="wide-only">" " <small class="muted beside">"· {row.area}"</small></span>
+        <small class="muted beside">" · {row.area}"</small>
       }
     }
   </data_table.Table>

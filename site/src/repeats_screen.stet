@@ -61,7 +61,8 @@ view RepeatRow(site_id: Text, repeat: Repeat) {
     <div class="titled">
       <h3><a href="/sites/{site_id}/items/{repeat.item_id}">{repeat.title}</a></h3>
       <small>
-        "{@counts} · " if repeat.standing.is_open() { <b>"open now"</b> } else { "closed for now" }
+        "{repeat.area} · {@counts} · "
+        if repeat.standing.is_open() { <b>"open now"</b> } else { "closed for now" }
       </small>
     </div>
     <Trail steps={repeat.trail}/>

@@ -15,7 +15,7 @@ view TimelineScreen(site_id: Text, item_id: Text) at "/sites/{site_id}/items/{it
     <div class="row spread">
       <hgroup>
         <BackLink href="/sites/{site_id}">{@timeline.site}</BackLink>
-        <h1>{@timeline.title}</h1>
+        <h1>{@timeline.title} <small class="muted beside">" · {@timeline.area}"</small></h1>
         <p>"{setback_words(@standing.returns, @standing.failed_repairs)} at this site"</p>
       </hgroup>
       if @standing.label is some(label) {
