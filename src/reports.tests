@@ -47,3 +47,19 @@ test "a site's visits are listed with the newest first, and lead to their report
     expect tab.is_visible("This site has no such visit.")
   })
 }
+
+test "a report has the wording that an item had when it was last marked" {
+  play(() => {
+    firm = Company()
+    _ = firm.begin_visit(firm.depot, [(firm.fridge, :passed)])
+    rewording = Edit.of(Wording { title: "Fridge" }, Wording { title: "Fridge and freezer" })
+    _ = firm.admin.send(Server.checklist.reword_item(firm.fridge, rewording))
+    _ = firm.admin.send(Server.checklist.rename_area(firm.kitchen, Edit.of("Kitchen", "Canteen")))
+
+    is_marked_again = each(true, false)
+    firm.visit(firm.depot, [(if is_marked_again { firm.fridge } else { firm.door }, :failed)])
+    entry = firm.mo.send(Server.reports.report(firm.depot, 1)).entries[2]
+    expect "{entry.title}, {entry.area}"
+      == if is_marked_again { "Fridge and freezer, Canteen" } else { "Fridge, Kitchen" }
+  })
+}
