@@ -114,7 +114,11 @@ export mutation set_mark(
 }
 
 fn put_mark(edit findings: Map<Text, Finding>, stop: Stop, mark: Mark, fix: Fix?) {
-  claim findings.get(stop.item_id) is some(finding) and finding.mark == mark and finding.fix == fix
+  claim findings.get(stop.item_id) is some(finding)
+    and finding.mark == mark
+    and finding.fix == fix
+    and finding.title == stop.title
+    and finding.area == stop.area
   claim every id: Text {
     id == stop.item_id or identical(findings.get(id), (old findings).get(id))
   }
