@@ -124,7 +124,7 @@ fn put_mark(edit findings: Map<Text, Finding>, stop: Stop, mark: Mark, fix: Fix?
   }
 
   earlier = findings.get(stop.item_id) else unseen(stop)
-  findings[stop.item_id] = Finding { ..copy earlier, mark, fix }
+  findings[stop.item_id] = Finding { ..copy earlier, title: stop.title, area: stop.area, mark, fix }
 }
 
 // The fix that a mark passes judgment on.
