@@ -70,6 +70,19 @@ test "a fault's age, failures and note come from the visits since its last pass"
   })
 }
 
+test "a note that's only spaces doesn't hide the one before it" {
+  play(() => {
+    firm = Company()
+    for note in ["Jammed", each(" \n", "\u{a0}", "\u{3000}")] {
+      walk = firm.begin_visit(firm.depot, [(firm.door, :failed)])
+      add_note(firm.ivy, walk, firm.door, note)
+      firm.finish_visit(walk)
+    }
+
+    expect firm.fault(firm.door).note == "Jammed"
+  })
+}
+
 test "a fault is a return even if its first failure is too old to be drawn" with test_tabs {
   play(() => {
     firm = Company()
