@@ -55,7 +55,7 @@ pub fn open_at(db: State, site: SiteAccess) -> List<Fault> {
         is_failed_repair: standing.is_failed_repair,
         since: failures[0].at,
         failures: failures.size,
-        note: failures.last_where(it => not it.finding.note.is_empty())?.finding.note else "",
+        note: failures.last_where(it => not it.finding.note.is_blank())?.finding.note else "",
         photo_ids: failures.last_where(it => not it.finding.photos.is_empty())?.finding.photo_ids()
           else [],
         last_failed_in: failures[failures.size - 1].visit,
