@@ -6,6 +6,7 @@ import ./faults { badges }
 import ./main { play }
 import ./people { invited }
 import ./inspection
+import ./sites
 
 with scenarios
 
@@ -137,6 +138,24 @@ test "of two managers who record a fix at once, just one succeeds" {
       replies = tasks.map_index(2, i => managers[i].post_call(recording))
       expect replies.count(reply => reply.status() == 200) == 1
       expect replies.count(reply => reply.contains("has already recorded a fix")) == 1
+    })
+  })
+}
+
+test "a fix's id doesn't count one that another site had at the same instant" {
+  play(() => {
+    (firm, (max, max_id)) = (with_failed_door(), invited("max"))
+    firm.change_site(firm.mill, site => site.manager_ids.push(max_id))
+    firm.visit(firm.mill, [(firm.door, :failed)])
+    (managers, site_ids) = ([copy firm.mo, max], [copy firm.depot, copy firm.mill])
+    simulate(only: [], () => {
+      starts = tasks.map_index(2, i => {
+        managers[i].send(Server.fixes.record(site_ids[i], firm.door, Seen.of(1), "Oiled it"))
+        id = managers[i].send(Server.sites.detail(site_ids[i])).faults[0].fix?.id else never
+        id.first_bytes(14).parse_digits(16) else never
+      })
+
+      expect (starts[0] - starts[1]).abs() > 1
     })
   })
 }
