@@ -8,6 +8,8 @@ limits src/main.stet
   // `including` lets an operator link a subfolder to another disk, which they name in MORE_DATA.
   may edit ($DATA or data) including $MORE_DATA
   nobody may use saved_state.Tx.skip_proof
+  // These ids have a counter, so no page is sent one. The library that stores photos uses them.
+  only src/ids, src/photos may use saved_state.Tx.new_id
 
 // The sites that the page may load from or send to. It checks each address against this as it runs (stet doc NEEDS, Pages).
 limits site
