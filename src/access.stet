@@ -1,6 +1,7 @@
 // Who may see and do what. Queries and mutations get a site's rows from these functions, and don't
 // test the user themselves.
 import calls
+import unicode
 import server/backend { User }
 import server/private_rows { Reader }
 import ../share/roles { Role }
@@ -65,9 +66,12 @@ pub fn site(db: State, user: User, id: Str) -> SiteAccess {
     else fail calls.not_found("That site doesn't exist, or isn't one of yours.")
 }
 
-// Every site that the user may see, including archived ones.
+// Every site that the user may see, including archived ones, in the order of their names.
 pub fn sites(db: State, user: User) -> List<SiteAccess> {
-  db.sites.all().keys().filter_map(id => find_site(db, user, id))
+  db.sites.all()
+    .keys()
+    .filter_map(id => find_site(db, user, id))
+    .sorted_by(found => unicode.lower(found.details.name))
 }
 
 pub fn active_sites(db: State, user: User) -> List<SiteAccess> {

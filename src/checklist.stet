@@ -3,6 +3,7 @@ import calls { Edit }
 import unicode
 import server/backend { Staff, Tx, User }
 import ../share/ordering
+import ./ids { new_id }
 import ./state { Area, Item, Name, Note, State, Title }
 
 pub data Wording { title: Title, guidance: Note = "" }
@@ -64,7 +65,7 @@ export query list(_user: User, db: State) -> List<ListedArea> { in_order(db) }
 // ## Areas
 
 export mutation add_area(_: Staff, edit db: State, edit tx: Tx, name: Name) -> Text {
-  id = tx.new_id()
+  id = new_id(edit tx)
   check_name_is_free(db, id, name)
   db.areas.insert(id, Area { name, position: db.areas.size() })
   id
@@ -102,7 +103,7 @@ export mutation add_item(
   title: Title,
 ) -> Text {
   _ = saved_area(db, area_id)
-  id = tx.new_id()
+  id = new_id(edit tx)
   check_title_is_free(db, area_id, id, title)
   db.items.insert(id, Item { area_id, title, position: db.items.count_by(it => it.area, area_id) })
   id

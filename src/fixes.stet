@@ -6,6 +6,7 @@ import server/private_rows { Private }
 import ./access
 import ./account
 import ./history
+import ./ids { new_id }
 import ./state { Fix, FixNote, State }
 
 pub data ShownFix { id: Text, manager: Text, claimed: Moment, note: Text }
@@ -44,7 +45,7 @@ export mutation record(
     )
   }
 
-  fix = Fix { id: tx.new_id(), manager_id: user.id, claimed: tx.now, note }
+  fix = Fix { id: new_id(edit tx), manager_id: user.id, claimed: tx.now, note }
   db.fixes.insert((site.id, item_id), Private(site.id, fix))
 }
 

@@ -8,6 +8,7 @@ import ./account
 import ./agenda { Stop }
 import ./checklist
 import ./faults { Fault }
+import ./ids { new_id }
 import ./state { Finding, Fix, Note, State, Visit, Walk }
 
 // Each call names the visit that its screen shows, so a late one can't land in the next visit.
@@ -74,7 +75,7 @@ export mutation start(user: User, edit db: State, edit tx: Tx, site_id: Text) ->
     fail calls.invalid("There's nothing to check here yet. Ask an admin to write the checklist.")
   }
 
-  id = tx.new_id()
+  id = new_id(edit tx)
   save(edit db, site, Walk { id, inspector_id: user.id, started: tx.now })
   WalkId { site_id, id }
 }

@@ -4,6 +4,7 @@
 // Nothing here sets a password or an address, since whoever can do that can sign in as anyone, and
 // read what's private to them. People choose their own passwords, by a link that's mailed to them.
 import fields
+import unicode
 import server/backend { After, Staff, Tx }
 import server/members
 import server/password_reset
@@ -41,7 +42,7 @@ pub Person is fields.Fields
 
 export query list(staff: Staff) -> List<Person> {
   db = database.state()
-  sites = db.sites.all().values()
+  sites = db.sites.all().values().sorted_by(site => unicode.lower(site.name))
   database.members().list().items.map(member => Person {
     id: member.id,
     name: account.name_of(db, member.id),

@@ -3,6 +3,7 @@ import calls { Edit }
 import unicode
 import server/backend { Staff, Tx }
 import ../share/roles { Role }
+import ./ids { new_id }
 import ./state { Address, Days, Name, Site, State }
 
 pub data SiteForm {
@@ -18,7 +19,7 @@ export query saved_form(_: Staff, db: State, id: Text) -> SiteForm { form_of(db,
 
 // Returns the new site's id.
 export mutation add(_: Staff, edit db: State, edit tx: Tx, details: SiteForm) -> Text {
-  id = tx.new_id()
+  id = new_id(edit tx)
   save(edit db, tx, id, details)
   id
 }

@@ -1,5 +1,4 @@
 // The sites that a user may see, and how each is doing.
-import unicode
 import server/backend { User }
 import ./access { SiteAccess }
 import ./account
@@ -24,8 +23,7 @@ pub data SiteSummary {
 pub data SiteDetail { summary: SiteSummary, faults: List<Fault> }
 
 export query list(user: User, db: State) -> List<SiteSummary> {
-  summaries = access.sites(db, user).map(site => summarize(db, site, faults.open_at(db, site)))
-  summaries.sorted_by(summary => unicode.lower(summary.name))
+  access.sites(db, user).map(site => summarize(db, site, faults.open_at(db, site)))
 }
 
 export query detail(user: User, db: State, id: Text) -> SiteDetail {

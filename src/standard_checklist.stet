@@ -1,6 +1,7 @@
 // A checklist for an ordinary workplace, which an admin can start from and then change.
 import calls
 import server/backend { Staff, Tx }
+import ./ids { new_id }
 import ./state { Area, Item, Name, Note, State, Title }
 
 const areas: List<(Name, List<(Title, Note)>)> = [
@@ -58,10 +59,10 @@ export mutation load(_: Staff, edit db: State, edit tx: Tx) {
   }
 
   for area_position, (name, items) in areas {
-    area_id = tx.new_id()
+    area_id = new_id(edit tx)
     db.areas.insert(area_id, Area { name, position: area_position })
     for position, (title, guidance) in items {
-      db.items.insert(tx.new_id(), Item { area_id, title, guidance, position })
+      db.items.insert(new_id(edit tx), Item { area_id, title, guidance, position })
     }
   }
 }
