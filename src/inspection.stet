@@ -69,6 +69,8 @@ fn line_for(walk: Walk, stop: Stop, open: [Fault]) -> Line {
 
 // If a visit is already under way at the site, this returns that one.
 export mutation start(user: User, edit db: State, edit tx: Tx, site_id: Text) -> WalkId {
+  claim if succeeds { has_same_marks(old db, db) }
+
   site = access.site_to_work_at(db, user, site_id, :inspect)
   if site.walk(db) is some(walk) { return WalkId { site_id, id: walk.id } }
   if agenda.for_site(db, site).is_empty() {
@@ -82,6 +84,8 @@ export mutation start(user: User, edit db: State, edit tx: Tx, site_id: Text) ->
 
 // The marks stay, and the report will be in the new inspector's name.
 export mutation take_over(user: User, edit db: State, walk_id: WalkId) {
+  claim if succeeds { has_same_marks(old db, db) }
+
   (site, walk) = open_walk(db, user, walk_id)
   save(edit db, site, Walk { ..walk, inspector_id: user.id })
 }
@@ -103,6 +107,12 @@ export mutation set_mark(
       and saved.findings.get(item_id) is some(finding)
       and finding.mark == mark
       and finding.fix == if was_checked { waiting } else { none }
+  }
+
+  claim if succeeds {
+    every key: (Text, Text) {
+      key == (walk_id.site_id, item_id) or mark_at(db, key) == mark_at(old db, key)
+    }
   }
 
   var (site, walk) = own_walk(db, user, walk_id)
@@ -149,6 +159,8 @@ export mutation write_note(
   typed: TextEdit,
 ) {
   run in background
+
+  claim if succeeds { has_same_marks(old db, db) }
 
   var (site, walk) = own_walk(db, user, walk_id)
   _ = checklist.saved_item(db, item_id)
@@ -310,4 +322,16 @@ pub fn save(edit db: State, site: SiteAccess, take walk: Walk) {
   claim identical(db.walk_at(site.id), some(old walk))
 
   db.walks.put(site.id, Private(site.id, walk))
+}
+
+// ## What the claims say
+
+// An item's mark in the visit that's under way, by the ids of its site and of the item.
+spec fn mark_at(db: State, key: (Text, Text)) -> Mark? {
+  db.walk_at(key.0)?.findings.get(key.1)?.mark
+}
+
+// No mark has been made, changed or lost, at any site.
+pub spec fn has_same_marks(before: State, after: State) -> Bool {
+  every key: (Text, Text) { mark_at(after, key) == mark_at(before, key) }
 }

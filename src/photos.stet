@@ -26,6 +26,8 @@ data NewPhoto { id: Text, walk_id: WalkId, item_id: Text, photo: calls.Upload<12
 
 NewPhoto is backend_uploads.Change {
   fn save(self, user: User, edit db: State, edit _tx: Tx, file: SavedFile) {
+    claim if succeeds { inspection.has_same_marks(old db, db) }
+
     var (site, walk) = inspection.own_walk(db, user, @walk_id)
     edit finding = walk.findings.get(@item_id)
       else fail calls.CallError { ..calls.invalid("Mark this item first."), code: "unmarked" }
@@ -43,6 +45,8 @@ NewPhoto is backend_uploads.Change {
 }
 
 export mutation remove(user: User, edit db: State, walk_id: WalkId, photo_id: Text) {
+  claim if succeeds { inspection.has_same_marks(old db, db) }
+
   var (site, walk) = inspection.own_walk(db, user, walk_id)
   for _, edit finding in walk.findings { finding.photos.retain(photo => photo.id != photo_id) }
   inspection.save(edit db, site, walk)
