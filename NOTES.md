@@ -1,27 +1,14 @@
 # Notes
 
 ## Open questions
-The brief is silent on these. Each says what the app does until the owner decides otherwise.
-
-**These can do harm, so they should be decided before a release.**
-- **May a manager who has become an inspector check their own earlier fix?** Yes, so one person can claim a fix and then close the fault. The report names them for both. The alternative is that they can only mark that item as not seen.
-- **May a fix be withdrawn while a visit is under way?** Yes, until the inspector's mark is saved. So a manager who sees the check going badly, or whose inspector has no signal, can keep a failed repair off the record, and the claim leaves no trace. The alternatives are to refuse once a visit has started, or to keep withdrawn fixes in the history.
-- **Should a pass go stale?** It doesn't. One that was marked weeks ago, perhaps by a colleague, closes its fault in the name of whoever finishes the visit, and on that day. The report shows it beside any fix that was claimed since. The alternative is to have old marks made again.
-- **Should a photo's location be removed?** It isn't, so everyone who may see a photo can read where it was taken.
-
-**These are matters of meaning.**
-- **Is a claimed fix that fails its check "lingering" or "returned"?** It's lingering, since a claim never closes a fault and no pass came between. It's also flagged as a *failed repair*.
-- **Does a returned fault stay "returned" if it fails again?** No, it's then lingering. Its count of returns stays.
-- **What counts as "mending the same thing"?** Each *setback* of one item at one site, which is a return or a failed repair. Sites are ranked by their setbacks, over all their visits.
-- **May an admin inspect?** No. Each account has one role, so an admin who also inspects needs a second account.
-- **Does a disabled manager still count as a site's manager?** Yes. They can't sign in, but the site names them until an admin takes them off.
+There are none.
 
 ## Who may see and do what
 Nobody joins without an invitation, and a visitor sees only the sign-in form.
 
 | Person | Sees | Does |
 |-|-|-|
-| Site manager | The checklist, and the faults and finished visits of their own sites | Records a fix for an open fault, and withdraws one that hasn't been checked |
+| Site manager | The checklist, and the faults and finished visits of their own sites | Records a fix for an open fault, and withdraws one between visits |
 | Inspector | The checklist, and every site | Starts a visit, marks its items, and finishes or discards it. Takes over a colleague's |
 | Admin | The checklist, every site, and people's email addresses | Keeps the sites, the checklist and the accounts, and says who manages each site |
 
@@ -35,21 +22,30 @@ Nobody joins without an invitation, and a visitor sees only the sign-in form.
 7. A finished visit has the marks that were made, and is never changed or removed.
 8. Only a site's own manager claims a fix there, in their own name, and only for an open fault.
 9. Nobody is blamed for a failed repair that the inspector hadn't been shown.
-10. A claimed fix is never lost or replaced. It waits until a visit records it, or a manager of the site withdraws it before it's checked.
+10. A claimed fix is never lost or replaced. It waits until a visit records it, or a manager of the site withdraws it while no visit is under way there. So one that's waiting at any time during a visit is still there when that ends, waiting or recorded.
 11. A manager learns nothing about a site that isn't theirs.
 12. Only an admin changes the sites or the checklist, and no site or item is ever deleted.
+13. No visit closes a fault in the name of the person whose fix was waiting on it.
+14. No visit closes a fault on a pass that's more than seven days old.
+15. Finishing a visit loses no note or photo of an item that it lists, whatever its mark.
 
 ## Other rules that people will notice
+- A fix that fails its check is lingering, and is also flagged as a *failed repair*. A returned fault that fails again is lingering, and its count of returns stays.
+- A *setback* of an item at a site is a return or a failed repair. Sites are ranked by their setbacks, over all their visits.
+- Each account has one role, and admins don't inspect.
+- A disabled manager stays on their sites until an admin takes them off.
 - A site has one visit under way at a time. Its marks count for nothing until it's finished.
 - An item with no mark is recorded as not seen. A visit can't be finished until at least one item has passed or failed.
 - An item with no mark drops off a visit if it's taken off the site's checklist and has no open fault. Any note on it goes too.
 - If what's saved isn't the inspector's last tap on an item, its line says so, and the visit can't be finished from that tab until they mark it again. Nor can it while one of its photos is unsent.
 - A note that can't be saved, as when its visit was finished elsewhere, is quoted at the top of every screen until its writer discards it.
 - A visit is dated when it's finished. One that's taken over keeps its marks, and is reported in the new inspector's name.
-- A fault has one claimed fix at a time. It can't be withdrawn once the inspector has marked the item with that fix on their screen.
+- A fault has one claimed fix at a time. It can be claimed during a visit, but can't be withdrawn until that's finished or discarded.
+- An inspector whose own fix is waiting may fail the item or mark it not seen, but can't pass it. Nor can they finish a visit in which it's passed, and that refusal names the items.
+- A pass on an open fault is good for 168 hours from when it was last marked. After that its line asks for it again, and finishing is refused, naming the items. Any new mark clears that, even Passed, but a takeover, a note or a photo doesn't. No other mark goes stale. A pass that was saved without its time counts from its visit's start.
 - A fix that's claimed after the inspector has failed the item waits for the next visit, unless they mark the item again. If they've passed it, the fix is recorded with that pass.
 - An open fault shows the latest note and the latest photos from the failures since its last pass.
-- A finding takes up to six photos of 12 MB each. Only inspectors see them before the visit is finished.
+- A finding takes up to six photos of 12 MB each. Only inspectors see them before the visit is finished. They keep their location, as evidence.
 - One checklist serves every site, and a site can skip the areas that it lacks. A reworded item keeps its history, and a report has the wording from when the item was last marked.
 - No two sites, no two areas, and no two items in one area share a name.
 - A visit is due the site's number of days after the last one, and is overdue from the next day, in the reader's time zone.
