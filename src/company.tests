@@ -39,6 +39,14 @@ pub fn Company.new() -> Company {
   Company { admin, ivy, mo, mo_id, depot, mill, hall, kitchen, door, alarm, fridge }
 }
 
+// At the depot's first visit the door failed and the others passed. Mo has since claimed a fix.
+pub fn Company.with_new_hinge() -> Company {
+  firm = Company()
+  firm.visit(firm.depot, [(firm.door, :failed), (firm.alarm, :passed), (firm.fridge, :passed)])
+  firm.fix(firm.door, "New hinge")
+  firm
+}
+
 pub fn Company.change_site(self, site_id: Str, change: fn(edit SiteForm)) {
   saved = @admin.send(Server.site_setup.saved_form(site_id))
   var changed = copy saved

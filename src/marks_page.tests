@@ -7,6 +7,7 @@ import ./company { Company }
 import ./inspection_page { start_visit, try_to_finish }
 import ./main { play }
 import ./reports
+import ./sites
 
 with scenarios, test_tabs
 
@@ -70,4 +71,50 @@ fn set_coverage(tab: BrowserTab, coverage: Coverage) {
     :no_signal => tab.set_network(:offline)
     :loses_replies => tab.set_network(:lost_reply(test_server.every_time), optional: true)
   }
+}
+
+// Ivy passes the door, loses her signal, and taps Failed.
+fn take_back_a_pass(firm: Company) -> BrowserTab {
+  tab = start_visit(firm)
+  tab.click("Fire door: Passed")
+  tab.set_network(:offline)
+  tab.click("Fire door: Failed")
+  tab
+}
+
+fn reload_after_the_outage(tab: BrowserTab) {
+  wait(2m)
+  tab.set_network(:ok)
+  tab.reload()
+}
+
+fn expect_held_up_by_the_door(firm: Company, tab: BrowserTab) {
+  try_to_finish(tab)
+  expect firm.mo.send(Server.sites.detail(firm.depot)).faults.size == 1
+  expect tab.texts(css(".line:has(.alert) h3")) == ["Fire door"]
+  expect tab.texts(css(".line .alert"))
+    == ["You chose “Failed”, but that isn't what's saved. Mark this item again."]
+  expect tab.is_visible("1 mark isn't saved")
+  expect tab.has_text(css("body"), "Mark these again: Fire door.")
+}
+
+test "a pass that was taken back doesn't close its fault after a reload, or in a new tab" {
+  play(() => {
+    firm = Company.with_new_hinge()
+    var tab = take_back_a_pass(firm)
+    if each(true, false) {
+      reload_after_the_outage(tab)
+    } else {
+      wait(1s)
+      tab.close()
+      tab = firm.ivy.open_tab("/sites/{firm.depot}/inspect")
+      tab.set_network(:ok)
+    }
+
+    expect_held_up_by_the_door(firm, tab)
+    tab.click("Fire door: Failed")
+    try_to_finish(tab)
+    standing = firm.fault(firm.door).trail[1].standing
+    expect standing.label == :lingering and standing.failed_repairs == 1
+  })
 }
