@@ -1,8 +1,9 @@
-// Whatever the signal does, a visit ends with the marks that the inspector last tapped.
+// Whatever the signal and the tab do, a visit ends with the marks that the inspector last tapped.
 import test_server
 import test_tabs { BrowserTab, css }
 import server/scenarios { wait }
 import ../share/standing { Mark }
+import ./account { sign_in_by_form }
 import ./company { Company }
 import ./inspection_page { start_visit, try_to_finish }
 import ./main { play }
@@ -12,9 +13,16 @@ import ./sites
 with scenarios, test_tabs
 
 type Coverage = good | no_signal | loses_replies
+type Sequel = nothing | reloads | opens_a_new_tab | opens_a_second_tab | signs_out_and_in
 
-// If she `lingers`, the page has given up on this tap before she makes the next.
-data Tap { is_on_door: Bool, mark: Mark, coverage: Coverage, lingers: Bool }
+// If she `lingers`, the page has given up on this tap before its sequel, or her next tap.
+data Tap {
+  is_on_door: Bool,
+  mark: Mark,
+  coverage: Coverage,
+  lingers: Bool,
+  sequel: Sequel = :nothing,
+}
 
 test "a finished visit has each item's last tap, if she taps again where she's told to" (
   taps: [Tap; 4],
@@ -33,10 +41,19 @@ test "a tap that the page takes for a repeat of an earlier one isn't counted as 
   ])
 }
 
+test "a tap that wasn't saved is asked for again, whatever becomes of its page" {
+  set_time_limit(2m)
+  (lingers, sequel) = (each(true, false), each(Sequel.all))
+  check_visit_after([
+    Tap { is_on_door: true, mark: :passed, coverage: :good, lingers: false },
+    Tap { is_on_door: true, mark: :not_seen, coverage: :no_signal, lingers, sequel },
+  ])
+}
+
 fn check_visit_after(taps: [Tap]) {
   play(() => {
     firm = Company()
-    tab = start_visit(firm)
+    var tab = start_visit(firm)
     tab.click("Fridge: Passed")
     var wanted = Map<Text, Mark>()
     wanted["Fridge"] = :passed
@@ -46,6 +63,7 @@ fn check_visit_after(taps: [Tap]) {
       tab.click("{title}: {tap.mark.title}")
       wanted[title] = tap.mark
       if tap.lingers { wait(1m) }
+      tab = tab_after(tap.sequel, firm, tab)
     }
 
     set_coverage(tab, :good)
@@ -63,6 +81,36 @@ fn check_visit_after(taps: [Tap]) {
       expect entry.step.mark == (wanted.get(entry.title) else :not_seen)
     }
   })
+}
+
+// Returns the tab that she carries on in.
+fn tab_after(sequel: Sequel, firm: Company, tab: BrowserTab) -> BrowserTab {
+  address = tab.address()
+  match sequel {
+    :nothing => return tab
+    :reloads => tab.reload()
+    :opens_a_new_tab | :opens_a_second_tab => {
+      if sequel is :opens_a_new_tab { tab.close() }
+      new_tab = firm.ivy.open_tab(address)
+      new_tab.set_network(:ok)
+      return new_tab
+    }
+    :signs_out_and_in => switch_to("ivy", tab)
+  }
+
+  tab.set_network(:ok)
+  tab
+}
+
+// Signs out, and has this person sign in and open the same screen.
+fn switch_to(name: Str, tab: BrowserTab) {
+  address = tab.address()
+  tab.click("Account menu")
+  tab.click("Sign out")
+  wait(1m)
+  tab.set_network(:ok)
+  sign_in_by_form(tab, name, "a-password")
+  tab.visit(address)
 }
 
 fn set_coverage(tab: BrowserTab, coverage: Coverage) {
