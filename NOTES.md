@@ -1,7 +1,7 @@
 # Notes
 
 ## Open questions
-There are none.
+- **Should a different mark from the inspector's other device clear a line's warning?** It doesn't, since a browser with no signal can't tell which tap came last. The same mark clears it from anywhere, and so does any mark in that browser.
 
 ## Who may see and do what
 Nobody joins without an invitation, and a visitor sees only the sign-in form.
@@ -37,7 +37,8 @@ Nobody joins without an invitation, and a visitor sees only the sign-in form.
 - A site has one visit under way at a time. Its marks count for nothing until it's finished.
 - An item with no mark is recorded as not seen. A visit can't be finished until at least one item has passed or failed.
 - An item with no mark drops off a visit if it's taken off the site's checklist and has no open fault. Any note on it goes too.
-- If what's saved isn't the inspector's last tap on an item, its line says so, and the visit can't be finished from that tab until they mark it again. Nor can it while one of its photos is unsent.
+- If what's saved isn't the inspector's last tap on an item in this browser, its line says so, and the visit can't be finished there until they mark it again. That outlasts a reload, a closed tab and a sign-out, and never applies to another person or another visit.
+- A visit can't be finished from a tab that has one of its photos unsent.
 - A note that can't be saved, as when its visit was finished elsewhere, is quoted at the top of every screen until its writer discards it.
 - A visit is dated when it's finished. One that's taken over keeps its marks, and is reported in the new inspector's name.
 - A fault has one claimed fix at a time. It can be claimed during a visit, but can't be withdrawn until that's finished or discarded.

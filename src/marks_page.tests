@@ -1,12 +1,13 @@
 // Whatever the signal and the tab do, a visit ends with the marks that the inspector last tapped.
 import test_server
-import test_tabs { BrowserTab, css }
+import test_tabs { BrowserTab, css, role }
 import server/scenarios { wait }
 import ../share/standing { Mark }
 import ./account { sign_in_by_form }
 import ./company { Company }
 import ./inspection_page { start_visit, try_to_finish }
 import ./main { play }
+import ./people { invited }
 import ./reports
 import ./sites
 
@@ -164,5 +165,106 @@ test "a pass that was taken back doesn't close its fault after a reload, or in a
     try_to_finish(tab)
     standing = firm.fault(firm.door).trail[1].standing
     expect standing.label == :lingering and standing.failed_repairs == 1
+  })
+}
+
+fn has_warning(tab: BrowserTab) -> Bool {
+  expect tab.is_visible("Finish visit")
+  tab.count(css(".line .alert")) > 0 or tab.screen().contains("isn't saved")
+}
+
+test "a warning isn't shown to the next person in that browser, or in the next visit" {
+  play(() => {
+    (firm, _) = (Company.with_new_hinge(), invited("ian", :inspector))
+    tab = take_back_a_pass(firm)
+    reload_after_the_outage(tab)
+    expect has_warning(tab)
+
+    switch_to("ian", tab)
+    for control in ["Take over", "Take it over"] { tab.click(control) }
+    expect not has_warning(tab)
+    for control in ["Discard", "Discard it"] { tab.click(control) }
+
+    switch_to("ivy", tab)
+    tab.click("Start a visit")
+    expect not has_warning(tab)
+  })
+}
+
+test "a tap that was saved as its tab closed needs no warning" {
+  play(() => {
+    firm = Company.with_new_hinge()
+    tab = start_visit(firm)
+    set_coverage(tab, :loses_replies)
+    tab.click("Fire door: Failed")
+    expect not has_warning(tab_after(:opens_a_new_tab, firm, tab))
+  })
+}
+
+test "a warning shows in each of the browser's tabs, and a new mark in either clears it" {
+  play(() => {
+    firm = Company.with_new_hinge()
+    first = take_back_a_pass(firm)
+    wait(2m)
+    second = tab_after(:opens_a_second_tab, firm, first)
+    expect has_warning(first) and has_warning(second)
+    second.click("Fire door: {each(Mark.all).title}")
+    wait(5s)
+    expect not has_warning(first) and not has_warning(second)
+  })
+}
+
+test "a tap that one tab loses stops a finish that another was asking her to confirm" {
+  play(() => {
+    firm = Company.with_new_hinge()
+    first = start_visit(firm)
+    for control in ["Fire door: Passed", "Finish visit"] { first.click(control) }
+    second = tab_after(:opens_a_second_tab, firm, first)
+    second.set_network(:offline)
+    second.click("Fire door: Failed")
+    reload_after_the_outage(second)
+    first.click("Finish")
+    expect_held_up_by_the_door(firm, first)
+  })
+}
+
+test "in a browser that can't store anything, a warning lasts as long as the page" {
+  play(() => {
+    firm = Company.with_new_hinge()
+    tab = start_visit(firm)
+    tab.set_storage_full(true)
+    tab.click("Fire door: Passed")
+    expect not tab.is_visible(role(:alert))
+    tab.set_network(:offline)
+    for control in ["Fire door: Failed", "Alarm: Passed"] { tab.click(control) }
+    tab.hide()
+    wait(2m)
+    tab.show()
+    tab.set_network(:ok)
+    for control in ["Alarm: Passed", "Depot", "Open the visit"] { tab.click(control) }
+    expect_held_up_by_the_door(firm, tab)
+    tab.click("Fire door: Failed")
+    try_to_finish(tab)
+    expect firm.fault(firm.door).is_failed_repair
+  })
+}
+
+test "a browser keeps a visit's taps while it's under way, and then lets them go" {
+  play(() => {
+    firm = Company.with_new_hinge()
+    tab = take_back_a_pass(firm)
+    reload_after_the_outage(tab)
+    _ = firm.begin_visit(firm.mill, [])
+    tab.visit("/sites/{firm.mill}/inspect")
+    expect not has_warning(tab)
+    tab.visit("/sites/{firm.depot}/inspect")
+    expect has_warning(tab)
+
+    ended = firm.begin_visit(firm.depot, [])
+    firm.finish_visit(ended)  // She does this on another device.
+    if each(true, false) { _ = firm.begin_visit(firm.depot, []) }
+    expect tab.stored(:unsent, "last_taps")?.contains(ended.id) == true
+    tab.visit("/sites/{firm.mill}/inspect")
+    expect tab.stored(:unsent, "last_taps")?.contains(ended.id) == false
   })
 }

@@ -16,6 +16,8 @@ import ./photo_parts { has_unsent_photo }
 view InspectionScreen(site_id: Text) at "/sites/{site_id}/inspect" in Shell {
   live sheet = await Server.inspection.sheet(site_id)
 
+  task tidy_up { await marking.forget_ended_visits(except: copy @sheet.walk) }
+
   <title>"Inspecting {@sheet.site}"</title>
   <div class="stack reading">
     <hgroup>
@@ -69,15 +71,18 @@ view FinishBar(sheet: Sheet) {
     .filter(line => lost_mark(sheet.walk, line) is not none)
     .map(line => copy line.stop.title)
 
-  action finish() {
-    skip if running
-
+  fn check_marks_are_saved() {
     if not @to_mark_again.is_empty() {
       fail calls.invalid(
         "Not every mark is saved. Mark these again: {locale.list(@to_mark_again)}."
       )
     }
+  }
 
+  action finish() {
+    skip if running
+
+    check_marks_are_saved()
     if sheet.lines.any(line => has_unsent_photo(sheet.walk, line.stop.item_id)) {
       fail calls.invalid("A photo hasn't been sent yet. Wait for it, or remove it.")
     }
@@ -90,6 +95,8 @@ view FinishBar(sheet: Sheet) {
     if not await notes.saver.finish_saving(prefix: line_keys.prefix(walk)) {
       fail calls.invalid("A note hasn't been saved, so the visit wasn't finished.")
     }
+
+    check_marks_are_saved()  // Another tab may have lost one meanwhile.
 
     // allow(unchecked-edit): The marks change as they work, and they've just confirmed these.
     number = await Server.inspection.finish(walk, Seen.of(seen))
