@@ -56,8 +56,8 @@ export mutation withdraw(user: User, edit db: State, site_id: Text, item_id: Tex
   }
 
   // Otherwise a manager who saw the inspector frown could keep a failed repair off the record.
-  if site.walk(db) is some(walk) and walk.findings.get(item_id)?.fix is not none {
-    fail calls.invalid("The inspector has just checked this fix, so it can't be withdrawn.")
+  if site.walk(db) is not none {
+    fail calls.invalid("A fix can't be withdrawn while a visit is under way.")
   }
 
   db.fixes.remove((site.id, item_id))

@@ -10,6 +10,8 @@ import ./sites
 
 with scenarios
 
+const is_under_way = "A fix can't be withdrawn while a visit is under way."
+
 fn with_failed_door() -> Company {
   firm = Company()
   firm.visit(firm.depot, [(firm.door, :failed)])
@@ -98,7 +100,50 @@ test "a manager withdraws a fix, but not once the inspector has checked it" with
     _ = firm.begin_visit(firm.depot, [(firm.door, :failed)])
     second = waiting_fix(firm) else never
     expect firm.mo.send(Server.fixes.withdraw(firm.depot, firm.door, second.id)) fails e
-      and e.message.contains("has just checked this fix")
+      and e.message == is_under_way
+  })
+}
+
+test "a fix isn't withdrawn during a visit, even from a screen that's older" with test_tabs {
+  play(() => {
+    firm = Company.with_new_hinge()
+    tab = firm.mo.open_tab("/sites/{firm.depot}")
+    tab.click("Withdraw the fix for Fire door")
+    _ = firm.begin_visit(firm.depot, [])
+    tab.click("Withdraw")
+    expect tab.has_text(css("body"), is_under_way)
+    expect tab.is_disabled("Withdraw the fix for Fire door")
+    expect tab.is_visible("It can't be withdrawn while a visit is under way.")
+
+    firm.visit(firm.depot, [(firm.door, :failed)])
+    standing = firm.fault(firm.door).trail[1].standing
+    expect standing.label == :lingering and standing.failed_repairs == 1
+  })
+}
+
+test "a fix that's still waiting can be withdrawn once the visit has ended" with test_tabs {
+  play(() => {
+    (firm, is_claimed_first) = (with_failed_door(), each(true, false))
+    _ = firm.begin_visit(firm.mill, [])  // A visit to another site makes no difference.
+    if is_claimed_first { firm.fix(firm.door, "New hinge") }
+    walk = firm.begin_visit(firm.depot, [(firm.alarm, :passed)])
+    if not is_claimed_first { firm.fix(firm.door, "New hinge") }
+    fix = waiting_fix(firm) else never
+    expect firm.mo.send(Server.fixes.withdraw(firm.depot, firm.door, fix.id)) fails e
+      and e.message == is_under_way
+
+    tab = firm.mo.open_tab("/sites/{firm.depot}")
+    if each(true, false) {
+      firm.finish_visit(walk)
+    } else {
+      firm.ivy.send(Server.inspection.discard(walk))
+    }
+
+    wait(2s)
+    expect not tab.screen().contains("under way")
+    tab.click("Withdraw the fix for Fire door")
+    tab.click("Withdraw")
+    expect waiting_fix(firm) is none
   })
 }
 
@@ -160,21 +205,21 @@ test "a fix's id doesn't count one that another site had at the same instant" {
   })
 }
 
-test "a fix that's withdrawn just as it's failed is either gone or a failed repair" {
+test "a fix that's withdrawn just as a visit starts is either gone or a failed repair" {
   play(() => {
     firm = with_failed_door()
     firm.fix(firm.door, "Oiled it")
-    (fix, walk) = (waiting_fix(firm) else never, firm.begin_visit(firm.depot, []))
+    fix = waiting_fix(firm) else never
     simulate(only: [], () => {
       replies = tasks.map_index(2, i => if i == 0 {
         firm.mo.post_call(Server.fixes.withdraw(firm.depot, firm.door, fix.id))
       } else {
-        firm.ivy.post_call(Server.inspection.set_mark(firm.door, walk, :failed, fix.id))
+        firm.ivy.post_call(Server.inspection.start(firm.depot))
       })
 
-      firm.finish_visit(walk)
+      firm.visit(firm.depot, [(firm.door, :failed)])
       is_withdrawn = replies[0].status() == 200
-      expect is_withdrawn or replies[0].contains("has just checked this fix")
+      expect is_withdrawn or replies[0].contains(is_under_way)
       expect firm.fault(firm.door).is_failed_repair != is_withdrawn and waiting_fix(firm) is none
     })
   })

@@ -66,7 +66,7 @@ pub fn ModelSite.allows(self, event: Event) -> Bool {
     :discard(who) => @inspector == who
     :take_over(_) => @inspector is not none
     :claim_fix(item, _) => @items[item].label() is not none and @items[item].waiting_fix is none
-    :withdraw_fix(item) => @items[item].waiting_fix is not none and not @items[item].is_fix_checked
+    :withdraw_fix(item) => @items[item].waiting_fix is not none and @inspector is none
   }
 }
 

@@ -95,13 +95,16 @@ pub State is saved_state.Stored {
     tx.guard_rule("a visit lists every open fault", carries_faults)
     loses_no_fix = no_fix_is_lost(before, after, tx)
     tx.guard_rule("a claimed fix is never lost", loses_no_fix)
+    holds_fixes = fixes_last_through_visits(before, after)
+    tx.guard_rule("no fix is withdrawn during a visit", holds_fixes)
 
-    // The proofs of these four rest on the invariants. Only a test can skip a proof.
+    // The proofs of these rest on the invariants. Only a test can skip a proof.
     if not tx.skips_proof {
       proved require if before.is_valid() { has_marks }
       proved require if before.is_valid() { records_fixes }
       proved require if before.is_valid() { carries_faults }
       proved require if before.is_valid() { loses_no_fix }
+      proved require if before.is_valid() { holds_fixes }
     }
   }
 
@@ -233,11 +236,24 @@ fn no_fix_is_replaced(before: State, after: State) -> Bool {
 // A fix stops waiting only if a manager of the site withdraws it, or a new visit records it.
 fn no_fix_is_lost(before: State, after: State, tx: saved_state.Tx) -> Bool {
   after.fixes.all_changes(before.fixes, ((site_id, item_id), old_fix, _) => {
-    if old_fix is none or before.is_manager(tx, site_id) { return true }
-    number = before.visits.count_under(site_id) + 1
-    visit = after.visit_at(site_id, number) else return false
-    visit.findings.get(item_id)?.fix == opened(old_fix, site_id)
+    old_fix is none
+      or before.is_manager(tx, site_id)
+      or records_waiting_fix(before, after, site_id, item_id)
   })
+}
+
+// While a site has a visit under way, a fix there only stops waiting if that visit records it.
+fn fixes_last_through_visits(before: State, after: State) -> Bool {
+  after.fixes.all_changes(before.fixes, ((site_id, item_id), old_fix, _) => {
+    old_fix is none
+      or before.walk_at(site_id) is none
+      or records_waiting_fix(before, after, site_id, item_id)
+  })
+}
+
+fn records_waiting_fix(before: State, after: State, site_id: Str, item_id: Str) -> Bool {
+  visit = after.visit_at(site_id, before.visits.count_under(site_id) + 1) else return false
+  visit.findings.get(item_id)?.fix == before.fix_for(site_id, item_id)
 }
 
 // A mark can only be tied to the fix that's waiting, and that fix then can't be withdrawn.

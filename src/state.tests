@@ -244,9 +244,13 @@ test "not even its manager can replace a waiting fix, or reword it" {
     == "a waiting fix is never replaced"
 }
 
-test "a manager can withdraw a fix during a visit, until the inspector has checked it" {
+test "no fix is withdrawn during a visit, whether or not the inspector has checked it" {
   mark = each(Mark.failed, :passed)
-  expect broken_rule_in(during_visit(door_finding(mark)), "mo", remove_fix) == ""
+  for finding in [none, some(door_finding(mark))] {
+    expect broken_rule_in(during_visit(finding), "mo", remove_fix)
+      == "no fix is withdrawn during a visit"
+  }
+
   expect broken_rule_in(during_visit(door_finding(mark, mos_fix())), "mo", remove_fix)
     == "a fix that has been checked is still waiting"
 }

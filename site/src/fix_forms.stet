@@ -7,7 +7,7 @@ import ../../src/faults { Fault }
 import ../../src/fixes
 import ./layout { FormButtons }
 
-pub view FixButtons(site_id: Text, fault: Fault) {
+pub view FixButtons(site_id: Text, fault: Fault, has_visit_under_way: Bool) {
   live decision = calls.deciding_on(fault.last_failed_in)
   var is_recording = false
 
@@ -29,10 +29,14 @@ pub view FixButtons(site_id: Text, fault: Fault) {
       <button
         class="ghost small"
         aria-label="Withdraw the fix for {fault.title}"
+        disabled={has_visit_under_way}
         on.click={withdraw(fix.id)}
       >
         "Withdraw the fix"
       </button>
+      if has_visit_under_way {
+        <small class="muted">"It can't be withdrawn while a visit is under way."</small>
+      }
     } else {
       <button aria-label="Record a fix for {fault.title}" on.click={@is_recording = true}>
         <Icon name={icons.wrench}/>"Record a fix"

@@ -99,22 +99,22 @@ view OpenFaults(site: SiteSummary, open: List<Fault>, me: Me) {
     </h2>
     <div class="cards roomy">
       for fault in group {
-        <FaultCard site_id={site.id} fault={fault} may_fix={@may_fix}/>
+        <FaultCard site={site} fault={fault} may_fix={@may_fix}/>
       }
     </div>
   }
 }
 
-view FaultCard(site_id: Text, fault: Fault, may_fix: Bool) {
+view FaultCard(site: SiteSummary, fault: Fault, may_fix: Bool) {
   <article class="card stack fault {fault.label.name}">
     <div class="row spread">
       <div class="titled">
-        <h3><a href="/sites/{site_id}/items/{fault.item_id}">{fault.title}</a></h3>
+        <h3><a href="/sites/{site.id}/items/{fault.item_id}">{fault.title}</a></h3>
         <small>{fault.area}</small>
       </div>
       <FaultBadges label={fault.label} is_failed_repair={fault.is_failed_repair}/>
     </div>
-    <FaultStory site_id={site_id} fault={fault}/>
-    if may_fix { <FixButtons site_id={site_id} fault={fault}/> }
+    <FaultStory site_id={site.id} fault={fault}/>
+    if may_fix { <FixButtons site_id={site.id} fault={fault} has_visit_under_way={site.inspector_on_site is not none}/> }
   </article>
 }
