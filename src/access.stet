@@ -114,3 +114,9 @@ pub fn check_own_walk(db: State, user: User, walk: Walk) {
     )
   }
 }
+
+// Whether the fix that's waiting is one that the user claimed, back when they were a manager.
+// Nobody passes their own.
+pub fn has_own_fix(db: State, user: User, site: SiteAccess, item_id: Str) -> Bool {
+  site.waiting_fix(db, item_id)?.manager_id == user.id
+}

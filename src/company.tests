@@ -1,6 +1,7 @@
 // The small company that most scenes start from.
 import calls { Edit, Seen }
 import server/scenarios { TestClient }
+import ../share/roles { Role }
 import ../share/standing { Mark }
 import ./account { signed_in }
 import ./checklist
@@ -52,6 +53,10 @@ pub fn Company.change_site(self, site_id: Str, change: fn(edit SiteForm)) {
   var changed = copy saved
   change(edit changed)
   _ = @admin.send(Server.site_setup.update(site_id, Edit.of(saved, changed)))
+}
+
+pub fn Company.set_role(self, user_id: Str, role: Role) {
+  @admin.send(Server.people.set_role(user_id, role))
 }
 
 // Has Ivy start a visit and make these marks, which are given with their items' ids.

@@ -14,7 +14,8 @@ import ./state { Finding, Fix, Note, State, Visit, Walk }
 // Each call names the visit that its screen shows, so a late one can't land in the next visit.
 pub data WalkId { site_id: Text, id: Text }
 
-// `has_unchecked_fix` says that the item was failed before its fix was claimed.
+// `has_unchecked_fix` says that the item was failed before its fix was claimed, and `has_own_fix`
+// that the person who is reading claimed it.
 pub data Line {
   stop: Stop,
   fault: Fault?,
@@ -22,6 +23,7 @@ pub data Line {
   note: SavedText,
   photo_ids: List<Text>,
   has_unchecked_fix: Bool,
+  has_own_fix: Bool,
 }
 
 // What the inspector works through. `number` is what the visit will be called once it's finished.
@@ -51,11 +53,13 @@ export query sheet(user: User, db: State, site_id: Text) -> Sheet {
     inspector: account.name_of(db, walk.inspector_id),
     started: walk.started,
     is_mine: walk.inspector_id == user.id,
-    lines: agenda.for_site(db, site).map(stop => line_for(walk, stop, open)),
+    lines: agenda.for_site(db, site).map(stop => {
+      line_for(walk, stop, open, has_own_fix: access.has_own_fix(db, user, site, stop.item_id))
+    }),
   }
 }
 
-fn line_for(walk: Walk, stop: Stop, open: [Fault]) -> Line {
+fn line_for(walk: Walk, stop: Stop, open: [Fault], has_own_fix: Bool) -> Line {
   finding = walk.findings.get(stop.item_id)
   Line {
     stop,
@@ -64,6 +68,7 @@ fn line_for(walk: Walk, stop: Stop, open: [Fault]) -> Line {
     note: walk.notes.get(stop.item_id) else SavedText {},
     photo_ids: finding?.photo_ids() else [],
     has_unchecked_fix: stop.has_fix and finding?.mark == :failed and finding?.fix is none,
+    has_own_fix,
   }
 }
 
@@ -109,6 +114,7 @@ export mutation set_mark(
       and finding.fix == if was_checked { waiting } else { none }
   }
 
+  claim if succeeds and mark is :passed { waiting?.manager_id != user.id }
   claim if succeeds {
     every key: (Text, Text) {
       key == (walk_id.site_id, item_id) or mark_at(db, key) == mark_at(old db, key)
@@ -119,6 +125,10 @@ export mutation set_mark(
   stops = agenda.for_site(db, site)
   stop = stops.first_where(it => it.item_id == item_id)
     else fail calls.invalid("That item has been taken off this visit.")
+  if mark is :passed and access.has_own_fix(db, user, site, item_id) {
+    fail calls.forbidden("You claimed this fix, so only another inspector can pass it.")
+  }
+
   fix = checked_fix(site.waiting_fix(db, item_id), shown_fix_id, mark)
   put_mark(edit walk.findings, stop, mark, fix)
   save(edit db, site, walk)
@@ -185,7 +195,7 @@ export mutation finish(
 
   (site, walk) = own_walk(db, user, walk_id)
   number = db.visits.count_under(site.id) + 1
-  findings = findings_to_save(db, site, walk, seen)
+  findings = findings_to_save(db, user, site, walk, seen)
   remove_recorded_fixes(edit db, site.id, findings)
   spec recorded = findings
   visit = Visit { inspector_id: user.id, finished: tx.now, findings }
@@ -202,6 +212,7 @@ export mutation finish(
 
 fn findings_to_save(
   db: State,
+  user: User,
   site: SiteAccess,
   walk: Walk,
   seen: Seen<Marks>,
@@ -224,6 +235,7 @@ fn findings_to_save(
     fail calls.invalid("Pass or fail at least one item, or else discard this visit.")
   }
 
+  check_passes(db, user, site, walk, stops)
   findings = final_findings(db, site, walk, stops)
   prove if db.is_valid() {
     every id: Text {
@@ -234,6 +246,22 @@ fn findings_to_save(
   prove identical(site.visits(db), db.visits_to(site.id))
   findings
 }
+
+// Refuses to finish a visit that has a pass which mustn't close its fault.
+fn check_passes(db: State, user: User, site: SiteAccess, walk: Walk, stops: [Stop]) {
+  own = stops.filter(stop => {
+    walk.findings.get(stop.item_id)?.mark == :passed
+      and access.has_own_fix(db, user, site, stop.item_id)
+  })
+
+  if not own.is_empty() {
+    fail calls.forbidden(
+      "You can't finish with a pass on your own fix. Change these marks, or have another inspector take over: {names_of(own)}."
+    )
+  }
+}
+
+fn names_of(stops: [Stop]) -> Text { stops.map(stop => "{stop.title} ({stop.area})").join(", ") }
 
 fn final_findings(db: State, site: SiteAccess, walk: Walk, stops: [Stop]) -> Map<Text, Finding> {
   claim if succeeds {

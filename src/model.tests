@@ -13,7 +13,7 @@ pub type Event =
   | finish(inspector: Text)
   | discard(inspector: Text)
   | take_over(inspector: Text)
-  | claim_fix(item: Int, note: Text)
+  | claim_fix(claimant: Text, item: Int, note: Text)  // An inspector is a manager just for this.
   | withdraw_fix(item: Int)
   | set_retired(item: Int, is_retired: Bool)  // This one happens to every site.
   | skip_kitchen(Bool)
@@ -30,6 +30,7 @@ data ModelItem {
   history: Text = "",  // p is a pass, f a failure, and F a failed repair.
   is_retired: Bool = false,
   waiting_fix: Text? = none,
+  claimant: Text = "",  // of the latest fix
   mark: Mark? = none,            // in the visit that's under way
   is_fix_checked: Bool = false,  // That mark is a pass or a failure, made with the fix on screen.
 }
@@ -40,6 +41,8 @@ fn ModelItem.label(self) -> Label? {
   if earlier.ends_with("f") { return :lingering }
   if earlier.contains("f") { :returned } else { :new }
 }
+
+fn ModelItem.has_fix_by(self, who: Str) -> Bool { @waiting_fix is not none and @claimant == who }
 
 // Each run of failures but the first is one return.
 fn ModelItem.returns(self) -> Int {
@@ -61,11 +64,13 @@ pub fn ModelSite.allows(self, event: Event) -> Bool {
     :set_retired(_, _) | :skip_kitchen(_) | :set_archived(_) => true
     _ if @is_archived => false
     :start(_) => @inspector is not none or not @listed().is_empty()
+    :set_mark(who, item, :passed, _) if @items[item].has_fix_by(who) => false
     :set_mark(who, item, _, _) => @inspector == who and @listed().has(item)
+    :finish(who) if @items.any(it => it.mark == :passed and it.has_fix_by(who)) => false
     :finish(who) => @inspector == who and @items.any(it => it.mark == :passed or it.mark == :failed)
     :discard(who) => @inspector == who
     :take_over(_) => @inspector is not none
-    :claim_fix(item, _) => @items[item].label() is not none and @items[item].waiting_fix is none
+    :claim_fix(_, item, _) => @items[item].label() is not none and @items[item].waiting_fix is none
     :withdraw_fix(item) => @items[item].waiting_fix is not none and @inspector is none
   }
 }
@@ -82,7 +87,10 @@ pub fn ModelSite.apply(edit self, event: Event) {
     :finish(who) => @finish(who)
     :discard(_) => @end_visit()
     :take_over(who) => @inspector = who
-    :claim_fix(item, note) => @items[item].waiting_fix = note
+    :claim_fix(who, item, note) => {
+      @items[item].waiting_fix = note
+      @items[item].claimant = who
+    }
     :withdraw_fix(item) => @items[item].waiting_fix = none
     :set_retired(item, is_retired) => @items[item].is_retired = is_retired
     :skip_kitchen(skips) => @skips_kitchen = skips

@@ -21,9 +21,9 @@ with scenarios
 test "the server agrees with a plain model of visits and fixes" (seed: u64) {
   set_time_limit(10m)
   play(() => {
-    (firm, (ian, _)) = (Company(), invited("ian", :inspector))
+    (firm, (ian, ian_id)) = (Company(), invited("ian", :inspector))
     firm.change_site(firm.mill, site => site.manager_ids.push(firm.mo_id))
-    var real = [RealSite { firm, ian, id: firm.depot }, RealSite { firm, ian, id: firm.mill }]
+    var real = [firm.depot, firm.mill].map(id => RealSite { firm, ian, ian_id, id })
     var models = [ModelSite(), ModelSite()], rng = random.new(seed)
     for step in 0..200 {
       at = rng.below(2)
@@ -59,7 +59,7 @@ fn draw_event(edit rng: random.Rng, site: ModelSite, note: Str) -> Event {
   match rng.below(40) {
     0..=14 => :set_mark(who, item, mark, one_in_three)
     15..=20 => :finish(who)
-    21..=29 => :claim_fix(item, note)
+    21..=29 => :claim_fix(if one_in_three { "ian" } else { "mo" }, item, note)
     30..=33 => :withdraw_fix(item)
     34 => :start(anyone)
     35 => :take_over(anyone)
@@ -74,6 +74,7 @@ fn draw_event(edit rng: random.Rng, site: ModelSite, note: Str) -> Event {
 data RealSite {
   firm: Company,
   ian: TestClient,
+  ian_id: Text,
   id: Text,
   walk_id: Text = "",
   fix_ids: Map<Int, Text> = Map(),          // each item's latest
@@ -103,9 +104,8 @@ fn RealSite.send(edit self, event: Event) {
     }
     :discard(who) => @inspector(who).send(Server.inspection.discard(walk))
     :take_over(who) => @inspector(who).send(Server.inspection.take_over(walk))
-    :claim_fix(item, note) => {
-      seen = Seen.of(@fault(item)?.last_failed_in else 0)
-      @firm.mo.send(Server.fixes.record(@id, ids[item], seen, note))
+    :claim_fix(who, item, note) => {
+      @claim_fix(who, item, note)
       if @fix_ids.get(item) is some(earlier) { @earlier_fix_ids[item] = earlier }
       @fix_ids[item] = @shown_fix_id(item) else panic("the fix isn't shown")
     }
@@ -120,6 +120,21 @@ fn RealSite.send(edit self, event: Event) {
     })
     :set_archived(is_archived) => @firm.change_site(@id, site => { site.is_archived = is_archived })
   }
+}
+
+fn RealSite.claim_fix(self, who: Str, item: Int, note: Str) {
+  seen = Seen.of(@fault(item)?.last_failed_in else 0)
+  recording = Server.fixes.record(@id, @item_ids()[item], seen, note)
+  if who == "mo" { return @firm.mo.send(recording) }
+
+  @firm.set_role(@ian_id, :manager)
+  @firm.change_site(@id, site => site.manager_ids.push(@ian_id))
+  @ian.send(recording) catch refusal {
+    @firm.set_role(@ian_id, :inspector)
+    fail refusal
+  }
+
+  @firm.set_role(@ian_id, :inspector)
 }
 
 fn RealSite.inspector(self, name: Str) -> read TestClient {

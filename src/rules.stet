@@ -97,6 +97,8 @@ pub State is saved_state.Stored {
     tx.guard_rule("a claimed fix is never lost", loses_no_fix)
     holds_fixes = fixes_last_through_visits(before, after)
     tx.guard_rule("no fix is withdrawn during a visit", holds_fixes)
+    passes_no_own_fix = no_own_fix_is_passed(before, after)
+    tx.guard_rule("nobody passes their own fix", passes_no_own_fix)
 
     // The proofs of these rest on the invariants. Only a test can skip a proof.
     if not tx.skips_proof {
@@ -105,6 +107,7 @@ pub State is saved_state.Stored {
       proved require if before.is_valid() { carries_faults }
       proved require if before.is_valid() { loses_no_fix }
       proved require if before.is_valid() { holds_fixes }
+      proved require if before.is_valid() { passes_no_own_fix }
     }
   }
 
@@ -186,6 +189,14 @@ pub fn State.has_fixes_settled_by(
   findings.all((id, finding) => {
     settles = finding.mark is :passed or walk.findings.get(id)?.fix is not none
     if settles { finding.fix == @fix_for(site_id, id) } else { finding.fix is none }
+  })
+}
+
+fn no_own_fix_is_passed(before: State, after: State) -> Bool {
+  all_new_visits(before, after, (site_id, visit) => {
+    visit.findings.all((id, finding) => {
+      finding.mark is not :passed or before.fix_for(site_id, id)?.manager_id != visit.inspector_id
+    })
   })
 }
 

@@ -214,6 +214,21 @@ test "a visit records just the fixes that it settled" {
   expect broken_by_finishing(marked: pass, saved: pass) == refusal
 }
 
+test "nobody passes their own fix, though they may fail it" {
+  (claimant, mark) = (each("ivy", "ian"), each(Mark.passed, :failed))
+  fix = Fix { ..mos_fix(), manager_id: claimant }
+  finding = door_finding(mark, fix)
+  var before = during_visit(finding)
+  put_fix(edit before, "door", fix)
+  broken = broken_rule_in(before, "ivy", db => {
+    finish(edit db, 2, "ivy", finding)
+    remove_fix(edit db)
+  })
+
+  expect broken
+    == if claimant == "ivy" and mark is :passed { "nobody passes their own fix" } else { "" }
+}
+
 test "a recorded fix stops waiting" {
   finding = door_finding(each(:passed, :failed), mos_fix())
   expect broken_rule_in(during_visit(finding), "ivy", db => finish(edit db, 2, "ivy", finding))

@@ -38,6 +38,12 @@ pub view LineCard(walk: WalkId, line: Line, is_mine: Bool) {
         "You chose “{lost.title}”, but that isn't what's saved. Mark this item again."
       </p>
     }
+    if is_mine and line.has_own_fix {
+      <p class="alert warning">
+        "You claimed this fix, so only another inspector can pass it."
+        if line.mark == :passed { " Change this mark, or have one of them finish the visit." }
+      </p>
+    }
     if line.fault is some(fault) {
       <FaultBadges label={fault.label} is_failed_repair={fault.is_failed_repair}/>
       <FaultStory site_id={walk.site_id} fault={fault}/>
@@ -86,7 +92,7 @@ view MarkButtons(walk: WalkId, line: Line, chosen: Mark?, is_mine: Bool) {
         class="{mark.name}"
         aria-label="{line.stop.title}: {mark.title}"
         aria-pressed={chosen == mark}
-        disabled={not is_mine}
+        disabled={not is_mine or (mark is :passed and line.has_own_fix)}
         on.click={marking.send(walk, line, mark)}
       >
         match mark {
