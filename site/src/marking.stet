@@ -41,7 +41,9 @@ pub fn forget_ended_visits(except: WalkId) {
   for walk in walks {
     if walk != except and await has_ended(walk) {
       prefix = line_keys.prefix(walk)
-      @last_taps.change(taps => taps.marks.retain((line_key, _) => not line_key.starts_with(prefix)))
+      @last_taps.change(
+        taps => taps.marks.retain((line_key, _) => not line_key.starts_with(prefix))
+      )
     }
   }
 }

@@ -115,6 +115,12 @@ view FaultCard(site: SiteSummary, fault: Fault, may_fix: Bool) {
       <FaultBadges label={fault.label} is_failed_repair={fault.is_failed_repair}/>
     </div>
     <FaultStory site_id={site.id} fault={fault}/>
-    if may_fix { <FixButtons site_id={site.id} fault={fault} has_visit_under_way={site.inspector_on_site is not none}/> }
+    if may_fix {
+      <FixButtons
+        site_id={site.id}
+        fault={fault}
+        has_visit_under_way={site.inspector_on_site is not none}
+      />
+    }
   </article>
 }
