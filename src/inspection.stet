@@ -1,6 +1,6 @@
 // A visit that's under way, from its start until it's finished or discarded.
 import calls { SavedText, Seen, TextEdit }
-import server/backend { Tx, User }
+import server/backend { Now, Tx, User }
 import server/private_rows { Private }
 import ../share/standing { Mark }
 import ./access { SiteAccess }
@@ -24,6 +24,7 @@ pub data Line {
   photo_ids: List<Text>,
   has_unchecked_fix: Bool,
   has_own_fix: Bool,
+  has_stale_pass: Bool,
 }
 
 // What the inspector works through. `number` is what the visit will be called once it's finished.
@@ -41,8 +42,9 @@ pub data Sheet {
 pub type Marks = List<(Text, Mark?)>
 
 const is_over = "This visit has been finished or discarded."
+const pass_lifetime = 168h
 
-export query sheet(user: User, db: State, site_id: Text) -> Sheet {
+export query sheet(user: User, now: Now, db: State, site_id: Text) -> Sheet {
   site = access.site_to_work_at(db, user, site_id, :inspect)
   walk = site.walk(db) else fail calls.not_found(is_over)
   open = faults.open_at(db, site)
@@ -54,12 +56,12 @@ export query sheet(user: User, db: State, site_id: Text) -> Sheet {
     started: walk.started,
     is_mine: walk.inspector_id == user.id,
     lines: agenda.for_site(db, site).map(stop => {
-      line_for(walk, stop, open, has_own_fix: access.has_own_fix(db, user, site, stop.item_id))
+      line_for(walk, stop, open, now, access.has_own_fix(db, user, site, stop.item_id))
     }),
   }
 }
 
-fn line_for(walk: Walk, stop: Stop, open: [Fault], has_own_fix: Bool) -> Line {
+fn line_for(walk: Walk, stop: Stop, open: [Fault], now: Moment, has_own_fix: Bool) -> Line {
   finding = walk.findings.get(stop.item_id)
   Line {
     stop,
@@ -69,7 +71,14 @@ fn line_for(walk: Walk, stop: Stop, open: [Fault], has_own_fix: Bool) -> Line {
     photo_ids: finding?.photo_ids() else [],
     has_unchecked_fix: stop.has_fix and finding?.mark == :failed and finding?.fix is none,
     has_own_fix,
+    has_stale_pass: has_stale_pass(walk, stop, now),
   }
+}
+
+fn has_stale_pass(walk: Walk, stop: Stop, now: Moment) -> Bool {
+  stop.is_open
+    and walk.findings.get(stop.item_id)?.mark == :passed
+    and now - walk.marked_at(stop.item_id) > pass_lifetime
 }
 
 // If a visit is already under way at the site, this returns that one.
@@ -98,6 +107,7 @@ export mutation take_over(user: User, edit db: State, walk_id: WalkId) {
 // `shown_fix_id` names the claimed fix that was on the inspector's screen, if there was one.
 export mutation set_mark(
   user: User,
+  now: Now,
   edit db: State,
   item_id: Text,
   walk_id: WalkId,
@@ -111,6 +121,7 @@ export mutation set_mark(
     db.walk_at(walk_id.site_id) is some(saved)
       and saved.findings.get(item_id) is some(finding)
       and finding.mark == mark
+      and saved.marked_at(item_id) == now
       and finding.fix == if was_checked { waiting } else { none }
   }
 
@@ -131,6 +142,7 @@ export mutation set_mark(
 
   fix = checked_fix(site.waiting_fix(db, item_id), shown_fix_id, mark)
   put_mark(edit walk.findings, stop, mark, fix)
+  walk.mark_times[item_id] = now
   save(edit db, site, walk)
 }
 
@@ -195,7 +207,7 @@ export mutation finish(
 
   (site, walk) = own_walk(db, user, walk_id)
   number = db.visits.count_under(site.id) + 1
-  findings = findings_to_save(db, user, site, walk, seen)
+  findings = findings_to_save(db, user, tx.now, site, walk, seen)
   remove_recorded_fixes(edit db, site.id, findings)
   spec recorded = findings
   visit = Visit { inspector_id: user.id, finished: tx.now, findings }
@@ -213,6 +225,7 @@ export mutation finish(
 fn findings_to_save(
   db: State,
   user: User,
+  now: Moment,
   site: SiteAccess,
   walk: Walk,
   seen: Seen<Marks>,
@@ -235,7 +248,7 @@ fn findings_to_save(
     fail calls.invalid("Pass or fail at least one item, or else discard this visit.")
   }
 
-  check_passes(db, user, site, walk, stops)
+  check_passes(db, user, now, site, walk, stops)
   findings = final_findings(db, site, walk, stops)
   prove if db.is_valid() {
     every id: Text {
@@ -248,7 +261,7 @@ fn findings_to_save(
 }
 
 // Refuses to finish a visit that has a pass which mustn't close its fault.
-fn check_passes(db: State, user: User, site: SiteAccess, walk: Walk, stops: [Stop]) {
+fn check_passes(db: State, user: User, now: Moment, site: SiteAccess, walk: Walk, stops: [Stop]) {
   own = stops.filter(stop => {
     walk.findings.get(stop.item_id)?.mark == :passed
       and access.has_own_fix(db, user, site, stop.item_id)
@@ -257,6 +270,13 @@ fn check_passes(db: State, user: User, site: SiteAccess, walk: Walk, stops: [Sto
   if not own.is_empty() {
     fail calls.forbidden(
       "You can't finish with a pass on your own fix. Change these marks, or have another inspector take over: {names_of(own)}."
+    )
+  }
+
+  stale = stops.filter(stop => has_stale_pass(walk, stop, now))
+  if not stale.is_empty() {
+    fail calls.invalid(
+      "A pass on an open fault is good for seven days. Mark these again: {names_of(stale)}."
     )
   }
 }
@@ -354,12 +374,15 @@ pub fn save(edit db: State, site: SiteAccess, take walk: Walk) {
 
 // ## What the claims say
 
-// An item's mark in the visit that's under way, by the ids of its site and of the item.
-spec fn mark_at(db: State, key: (Text, Text)) -> Mark? {
-  db.walk_at(key.0)?.findings.get(key.1)?.mark
+// An item's mark in the visit that's under way, and its time, by the ids of its site and of the
+// item.
+spec fn mark_at(db: State, key: (Text, Text)) -> (Mark, Moment)? {
+  walk = db.walk_at(key.0) else return none
+  finding = walk.findings.get(key.1) else return none
+  (finding.mark, walk.marked_at(key.1))
 }
 
-// No mark has been made, changed or lost, at any site.
+// No mark has been made, changed, renewed or lost, at any site.
 pub spec fn has_same_marks(before: State, after: State) -> Bool {
   every key: (Text, Text) { mark_at(after, key) == mark_at(before, key) }
 }

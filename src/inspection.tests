@@ -17,6 +17,24 @@ pub fn add_note(inspector: TestClient, walk: WalkId, item_id: Str, text: Str) {
   inspector.send(Server.inspection.write_note(item_id, walk, typed))
 }
 
+test "a pass that was saved without its time is good for 168 hours from its visit's start" {
+  stop = Stop {
+    item_id: "door",
+    title: "Fire door",
+    guidance: "",
+    area: "Hall",
+    is_routine: true,
+    is_open: true,
+    has_fix: false,
+    is_marked: true,
+  }
+
+  var walk = Walk { id: "1", inspector_id: "ivy", started: Clock.now() }
+  put_mark(edit walk.findings, stop, :passed, none)
+  expect not has_stale_pass(walk, stop, walk.started + 168h)
+  expect has_stale_pass(walk, stop, walk.started + 168h + 1ms)
+}
+
 fn titles_on_next_visit(firm: Company) -> List<Text> {
   _ = firm.begin_visit(firm.depot, [])
   firm.ivy.send(Server.inspection.sheet(firm.depot)).lines.map(line => copy line.stop.title)

@@ -16,12 +16,13 @@ pub type Event =
   | claim_fix(claimant: Text, item: Int, note: Text)  // An inspector is a manager just for this.
   | withdraw_fix(item: Int)
   | set_retired(item: Int, is_retired: Bool)  // This one happens to every site.
+  | wait(hours: Int)                          // So does this.
   | skip_kitchen(Bool)
   | set_archived(Bool)
 
 // What the screens should say. A fix is given by its note, and no two have the same one.
 pub data OpenFault { item: Int, label: Label, is_failed_repair: Bool, fix: Text? }
-pub data SheetLine { item: Int, mark: Mark? }
+pub data SheetLine { item: Int, mark: Mark?, is_stale: Bool }
 pub data ReportLine { item: Int, mark: Mark, fix: Text?, label: Label? }
 pub data Setbacks { item: Int, returns: Int, failed_repairs: Int }
 pub data Signed<T> { inspector: Text, lines: List<T> }
@@ -31,7 +32,8 @@ data ModelItem {
   is_retired: Bool = false,
   waiting_fix: Text? = none,
   claimant: Text = "",  // of the latest fix
-  mark: Mark? = none,            // in the visit that's under way
+  mark: Mark? = none,   // in the visit that's under way
+  hours_since_mark: Int = 0,
   is_fix_checked: Bool = false,  // That mark is a pass or a failure, made with the fix on screen.
 }
 
@@ -43,6 +45,10 @@ fn ModelItem.label(self) -> Label? {
 }
 
 fn ModelItem.has_fix_by(self, who: Str) -> Bool { @waiting_fix is not none and @claimant == who }
+
+fn ModelItem.has_stale_pass(self) -> Bool {
+  @mark == :passed and @label() is not none and @hours_since_mark > 7 * 24
+}
 
 // Each run of failures but the first is one return.
 fn ModelItem.returns(self) -> Int {
@@ -61,12 +67,13 @@ pub fn ModelSite.new() -> ModelSite { ModelSite { items: List.filled(item_count,
 
 pub fn ModelSite.allows(self, event: Event) -> Bool {
   match event {
-    :set_retired(_, _) | :skip_kitchen(_) | :set_archived(_) => true
+    :set_retired(_, _) | :wait(_) | :skip_kitchen(_) | :set_archived(_) => true
     _ if @is_archived => false
     :start(_) => @inspector is not none or not @listed().is_empty()
     :set_mark(who, item, :passed, _) if @items[item].has_fix_by(who) => false
     :set_mark(who, item, _, _) => @inspector == who and @listed().has(item)
     :finish(who) if @items.any(it => it.mark == :passed and it.has_fix_by(who)) => false
+    :finish(_) if @items.any(it => it.has_stale_pass()) => false
     :finish(who) => @inspector == who and @items.any(it => it.mark == :passed or it.mark == :failed)
     :discard(who) => @inspector == who
     :take_over(_) => @inspector is not none
@@ -82,6 +89,7 @@ pub fn ModelSite.apply(edit self, event: Event) {
     :set_mark(_, item, mark, is_behind) => {
       edit marked = @items[item]
       marked.mark = mark
+      marked.hours_since_mark = 0
       marked.is_fix_checked = marked.waiting_fix is not none and not is_behind and mark != :not_seen
     }
     :finish(who) => @finish(who)
@@ -93,6 +101,7 @@ pub fn ModelSite.apply(edit self, event: Event) {
     }
     :withdraw_fix(item) => @items[item].waiting_fix = none
     :set_retired(item, is_retired) => @items[item].is_retired = is_retired
+    :wait(hours) => for edit item in @items { item.hours_since_mark += hours }
     :skip_kitchen(skips) => @skips_kitchen = skips
     :set_archived(is_archived) => @is_archived = is_archived
   }
@@ -140,7 +149,12 @@ fn ModelSite.listed(self) -> List<Int> {
 
 pub fn ModelSite.sheet(self) -> Signed<SheetLine>? {
   if @is_archived { return none }
-  lines = @listed().map(item => SheetLine { item, mark: @items[item].mark })
+  lines = @listed().map(item => SheetLine {
+    item,
+    mark: @items[item].mark,
+    is_stale: @items[item].has_stale_pass(),
+  })
+
   Signed { inspector: try @inspector, lines }
 }
 

@@ -2,8 +2,9 @@
 // event. They have two sites, two inspectors and three items, and include calls that should fail.
 import calls { Seen }
 import random
-import server/scenarios { TestClient }
+import server/scenarios { TestClient, wait }
 import ../share/standing { Mark }
+import ./account { signed_in }
 import ./checklist
 import ./company { Company }
 import ./faults { Fault }
@@ -30,7 +31,11 @@ test "the server agrees with a plain model of visits and fixes" (seed: u64) {
       event = draw_event(edit rng, models[at], "Fix {step}")
       expect (event, real[at].accepts(event)) == (event, models[at].allows(event))
       for index, edit site in models {
-        if index == at or event is :set_retired(_, _) { site.apply(event) }
+        if index == at or event is :set_retired(_, _) | :wait(_) { site.apply(event) }
+      }
+
+      if event is :wait(_) {
+        for edit site in real { site.renew_sessions() }
       }
 
       for index, site in real {
@@ -56,7 +61,7 @@ fn draw_event(edit rng: random.Rng, site: ModelSite, note: Str) -> Event {
   one_in_three = rng.below(3) == 0
   if site.is_archived and one_in_three { return :set_archived(false) }
   if site.sheet() is none and rng.below(2) == 0 { return :start(anyone) }
-  match rng.below(40) {
+  match rng.below(44) {
     0..=14 => :set_mark(who, item, mark, one_in_three)
     15..=20 => :finish(who)
     21..=29 => :claim_fix(if one_in_three { "ian" } else { "mo" }, item, note)
@@ -66,7 +71,8 @@ fn draw_event(edit rng: random.Rng, site: ModelSite, note: Str) -> Event {
     36 => :discard(who)
     37 => :set_retired(item, rng.below(2) == 0)
     38 => :skip_kitchen(rng.below(2) == 0)
-    else => :set_archived(one_in_three)
+    39 => :set_archived(one_in_three)
+    else => :wait(if one_in_three { 169 } else { 85 })  // No sum of these is just on the limit.
   }
 }
 
@@ -79,6 +85,12 @@ data RealSite {
   walk_id: Text = "",
   fix_ids: Map<Int, Text> = Map(),          // each item's latest
   earlier_fix_ids: Map<Int, Text> = Map(),  // and the one before, which a stale screen would send
+}
+
+// A history can go on for longer than a session lasts.
+fn RealSite.renew_sessions(edit self) {
+  @firm = Company { ..@firm, admin: signed_in("admin"), ivy: signed_in("ivy"), mo: signed_in("mo") }
+  @ian = signed_in("ian")
 }
 
 fn RealSite.accepts(edit self, event: Event) -> Bool {
@@ -115,6 +127,7 @@ fn RealSite.send(edit self, event: Event) {
     :set_retired(item, is_retired) => {
       @firm.admin.send(Server.checklist.set_retired(ids[item], is_retired))
     }
+    :wait(hours) => wait(1h * hours, jumps: 1)
     :skip_kitchen(skips) => @firm.change_site(@id, site => {
       site.skipped_area_ids = if skips { [@firm.kitchen] } else { [] }
     })
@@ -172,8 +185,12 @@ fn RealSite.sheet(self) -> Signed<SheetLine>? {
     return none
   }
 
-  lines =
-    sheet.lines.map(line => SheetLine { item: @number_of(line.stop.item_id), mark: line.mark })
+  lines = sheet.lines.map(line => SheetLine {
+    item: @number_of(line.stop.item_id),
+    mark: line.mark,
+    is_stale: line.has_stale_pass,
+  })
+
   Signed { inspector: sheet.inspector, lines }
 }
 

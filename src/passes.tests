@@ -1,16 +1,22 @@
 // The passes that mustn't close a fault.
 import test_tabs { BrowserTab, css }
-import server/scenarios
+import server/scenarios { kill, start, wait }
+import ../share/standing { Mark }
 import ./company { Company }
-import ./inspection { seen_marks }
+import ./inspection { WalkId, add_note, seen_marks }
 import ./inspection_page { try_to_finish }
 import ./main { play }
+import ./people { invited }
+import ./photos { upload }
 import ./reports
 import ./sites
 
 with scenarios, test_tabs
 
 const is_own_fix = "You claimed this fix, so only another inspector can pass it."
+
+const door_is_stale =
+  "A pass on an open fault is good for seven days. Mark these again: Fire door (Hall)."
 
 fn take_over(tab: BrowserTab) {
   for control in ["Take over", "Take it over"] { tab.click(control) }
@@ -81,5 +87,98 @@ test "that refusal names each item, even if its fix was claimed after the pass" 
     firm.mo.send(Server.inspection.take_over(walk))
     expect firm.mo.send(Server.inspection.finish(walk, seen_marks(firm.mo, firm.depot))) fails e
       and e.message.ends_with(": Fire door (Hall), Fridge (Kitchen).")
+  })
+}
+
+// Ivy passes the door and the alarm, and fails the fridge.
+fn mark_all_three(firm: Company) -> WalkId {
+  firm.begin_visit(firm.depot, [
+    (firm.door, :passed),
+    (firm.alarm, :passed),
+    (firm.fridge, :failed),
+  ])
+}
+
+fn expect_door_closed_and_fridge_new(firm: Company) {
+  entries = firm.mo.send(Server.reports.report(firm.depot, 2)).entries
+  expect entries.map(it => (it.step.mark, it.closed_fault, it.step.standing.label)) == [
+    (some(:passed), true, none),
+    (some(:passed), false, none),
+    (some(:failed), false, some(:new)),
+  ]
+}
+
+test "a pass closes its fault 167 hours later" {
+  play(() => {
+    firm = Company.with_new_hinge()
+    walk = mark_all_three(firm)
+    wait(167h)
+    firm.finish_visit(walk)
+    expect_door_closed_and_fridge_new(firm)
+  })
+}
+
+type Interlude = nothing | note | photo | other_mark | restart | takeover
+
+test "after 169 hours it has to be marked again, whatever else is done" {
+  set_time_limit(2m)
+  play(() => {
+    (firm, (ian, _)) = (Company.with_new_hinge(), invited("ian", :inspector))
+    walk = mark_all_three(firm)
+    wait(169h)
+    interlude = each(Interlude.all)
+    match interlude {
+      :nothing => {}
+      :note => add_note(firm.ivy, walk, firm.door, "Closes fully")
+      :photo => firm.ivy.send(Server.photos.add(walk, firm.door, upload()))
+      :other_mark => _ = firm.begin_visit(firm.depot, [(firm.alarm, :passed)])
+      :restart => {
+        kill()
+        start([])
+      }
+      :takeover => ian.send(Server.inspection.take_over(walk))
+    }
+
+    inspector = if interlude is :takeover { ian } else { firm.ivy }
+    tab = inspector.open_tab("/sites/{firm.depot}/inspect")
+    expect flagged_lines(tab) == ["Fire door"]
+    expect tab.is_visible("This pass is more than seven days old. Mark this item again.")
+    try_to_finish(tab)
+    expect tab.has_text(css("body"), door_is_stale)
+
+    tab.click("Fire door: Passed")
+    expect flagged_lines(tab).is_empty()
+    try_to_finish(tab)
+    expect_door_closed_and_fridge_new(firm)
+  })
+}
+
+test "a pass goes stale on a screen that's left open, and any new mark clears that" {
+  set_time_limit(2m)
+  play(() => {
+    firm = Company.with_new_hinge()
+    _ = mark_all_three(firm)
+    wait(168h - 1m)
+    tab = firm.ivy.open_tab("/sites/{firm.depot}/inspect")
+    expect flagged_lines(tab).is_empty()
+    wait(70s)
+    expect flagged_lines(tab) == ["Fire door"]
+
+    mark = each(Mark.all)
+    tab.click("Fire door: {mark.title}")
+    try_to_finish(tab)
+    expect firm.mo.send(Server.reports.report(firm.depot, 2)).entries[0].step.mark == mark
+  })
+}
+
+test "a pass counts from when it's marked, and not from the start of its visit" {
+  play(() => {
+    firm = Company.with_new_hinge()
+    _ = firm.begin_visit(firm.depot, [])
+    wait(200h)
+    walk = firm.begin_visit(firm.depot, [(firm.door, :passed)])
+    wait(100h)
+    firm.finish_visit(walk)
+    expect firm.mo.send(Server.sites.detail(firm.depot)).faults.is_empty()
   })
 }

@@ -99,6 +99,8 @@ pub State is saved_state.Stored {
     tx.guard_rule("no fix is withdrawn during a visit", holds_fixes)
     passes_no_own_fix = no_own_fix_is_passed(before, after)
     tx.guard_rule("nobody passes their own fix", passes_no_own_fix)
+    has_fresh_passes = faults_close_on_fresh_passes(before, after, tx)
+    tx.guard_rule("no fault is closed on a pass that's over seven days old", has_fresh_passes)
 
     // The proofs of these rest on the invariants. Only a test can skip a proof.
     if not tx.skips_proof {
@@ -108,6 +110,7 @@ pub State is saved_state.Stored {
       proved require if before.is_valid() { loses_no_fix }
       proved require if before.is_valid() { holds_fixes }
       proved require if before.is_valid() { passes_no_own_fix }
+      proved require if before.is_valid() { has_fresh_passes }
     }
   }
 
@@ -196,6 +199,18 @@ fn no_own_fix_is_passed(before: State, after: State) -> Bool {
   all_new_visits(before, after, (site_id, visit) => {
     visit.findings.all((id, finding) => {
       finding.mark is not :passed or before.fix_for(site_id, id)?.manager_id != visit.inspector_id
+    })
+  })
+}
+
+// This doesn't share the mutation's limit or `marked_at`, or one slip would change both.
+fn faults_close_on_fresh_passes(before: State, after: State, tx: saved_state.Tx) -> Bool {
+  all_new_visits(before, after, (site_id, visit) => {
+    walk = before.walk_at(site_id) else return false
+    visit.findings.all((id, finding) => {
+      finding.mark is not :passed
+        or tx.now - (walk.mark_times.get(id) else walk.started) <= 168h
+        or not history.standing_of(before.visits_to(site_id), id).is_open()
     })
   })
 }

@@ -72,15 +72,19 @@ pub data Finding {
 
 pub fn Finding.photo_ids(self) -> List<Text> { @photos.map(photo => copy photo.id) }
 
-// A visit that's under way. Its findings and notes are by item id. The notes are saved as they're
-// typed, and go into the findings when it's finished.
+// A visit that's under way. Its maps are by item id. The notes are saved as they're typed, and go
+// into the findings when it's finished.
 pub data Walk {
   id: Text,
   inspector_id: Text,
   started: Moment,
   findings: Map<Text, Finding> = Map(),
   notes: Map<Text, SavedText> = Map(),
+  mark_times: Map<Text, Moment> = Map(),
 }
+
+// When the item was last marked. A mark from before those times were saved counts from the start.
+pub fn Walk.marked_at(self, item_id: Str) -> Moment { @mark_times.get(item_id) else @started }
 
 // A visit that's finished. It has a finding for every item that it listed.
 pub data Visit { inspector_id: Text, finished: Moment, findings: Map<Text, Finding> }

@@ -229,6 +229,24 @@ test "nobody passes their own fix, though they may fail it" {
     == if claimant == "ivy" and mark is :passed { "nobody passes their own fix" } else { "" }
 }
 
+test "no fault is closed on a pass that's over seven days old" {
+  (age, mark) = (each(168h, 168h + 1ms), each(Mark.all))
+  (is_open, has_its_time) = (each(true, false), each(true, false))
+  marked = Moment.epoch() - age
+  var walk = Walk { id: "1", inspector_id: "ivy", started: marked }
+  walk.findings["door"] = door_finding(mark)
+  if has_its_time {
+    (walk.started, walk.mark_times["door"]) = (marked - 200h, marked)
+  }
+
+  var before = without_fix(sample_state())
+  before.walks.put("depot", Private("depot", walk))
+  if not is_open { put_visit(edit before, 1, "ivy", door_finding(:passed)) }
+  is_refused = age > 168h and mark is :passed and is_open
+  expect broken_rule_in(before, "ivy", db => finish(edit db, 2, "ivy", door_finding(mark)))
+    == if is_refused { "no fault is closed on a pass that's over seven days old" } else { "" }
+}
+
 test "a recorded fix stops waiting" {
   finding = door_finding(each(:passed, :failed), mos_fix())
   expect broken_rule_in(during_visit(finding), "ivy", db => finish(edit db, 2, "ivy", finding))

@@ -44,6 +44,9 @@ pub view LineCard(walk: WalkId, line: Line, is_mine: Bool) {
         if line.mark == :passed { " Change this mark, or have one of them finish the visit." }
       </p>
     }
+    if is_mine and line.has_stale_pass {
+      <p class="alert warning">"This pass is more than seven days old. Mark this item again."</p>
+    }
     if line.fault is some(fault) {
       <FaultBadges label={fault.label} is_failed_repair={fault.is_failed_repair}/>
       <FaultStory site_id={walk.site_id} fault={fault}/>
