@@ -8,7 +8,7 @@ import ./people { invited }
 
 with scenarios
 
-fn one_pixel() -> List<u8> {
+pub fn one_pixel() -> List<u8> {
   codec.from_base64("R0lGODlhAQABAIAAAAAAAP///yH5BAEAAAAALAAAAAABAAEAAAIBRAA7") else never
 }
 
