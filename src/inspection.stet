@@ -152,6 +152,7 @@ fn put_mark(edit findings: Map<Text, Finding>, stop: Stop, mark: Mark, fix: Fix?
     and finding.fix == fix
     and finding.title == stop.title
     and finding.area == stop.area
+  claim findings.get(stop.item_id)?.photos == ((old findings).get(stop.item_id)?.photos else [])
   claim every id: Text {
     id == stop.item_id or identical(findings.get(id), (old findings).get(id))
   }
@@ -240,6 +241,11 @@ fn findings_to_save(
   }
 
   claim if succeeds and db.is_valid() { db.has_faults_listed_in(site.id, result) }
+  claim if succeeds { db.has_no_own_pass(site.id, user.id, result) }
+  claim if succeeds { db.has_no_stale_pass(site.id, walk, now, result) }
+  claim if succeeds {
+    every id, finding in result { state.has_evidence_of(walk, id, finding) }
+  }
 
   stops = agenda.for_site(db, site)
   marks: Marks = stops.map(stop => (copy stop.item_id, walk.findings.get(stop.item_id)?.mark))
@@ -262,6 +268,13 @@ fn findings_to_save(
 
 // Refuses to finish a visit that has a pass which mustn't close its fault.
 fn check_passes(db: State, user: User, now: Moment, site: SiteAccess, walk: Walk, stops: [Stop]) {
+  claim succeeds == every stop in stops {
+    if walk.findings.get(stop.item_id)?.mark == :passed {
+      db.fix_for(site.id, stop.item_id)?.manager_id != user.id
+        and (not stop.is_open or state.is_recent(walk, stop.item_id, now))
+    }
+  }
+
   own = stops.filter(stop => {
     walk.findings.get(stop.item_id)?.mark == :passed
       and access.has_own_fix(db, user, site, stop.item_id)
@@ -291,6 +304,8 @@ fn final_findings(db: State, site: SiteAccess, walk: Walk, stops: [Stop]) -> Map
   claim if succeeds {
     every id, finding in result {
       is_final(finding, walk.findings.get(id), db.fix_for(site.id, id))
+        and state.has_evidence_of(walk, id, finding)
+        and any stop in stops { stop.item_id == id }
     }
   }
 
@@ -306,6 +321,8 @@ fn final_finding(walk: Walk, stop: Stop, waiting_fix: Fix?) -> Finding {
   claim if succeeds {
     is_final(result, walk.findings.get(stop.item_id), waiting_fix)
   }
+
+  claim if succeeds { state.has_evidence_of(walk, stop.item_id, result) }
 
   var finding = walk.findings.get(stop.item_id) else unseen(stop)
   if walk.notes.get(stop.item_id) is some(note) { finding.note = as_note(note.text.trim()) }

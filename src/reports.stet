@@ -56,6 +56,8 @@ export query report(user: User, db: State, site_id: Text, number: Int) -> Report
 
 // `steps` are all of the item's, and `index` is the place among them of the finding's visit.
 pub fn entry_at(db: State, item_id: Str, finding: Finding, steps: [Step], index: Int) -> Entry {
+  claim result.note == finding.note and result.photo_ids == finding.photos.map(photo => photo.id)
+
   Entry {
     item_id,
     title: finding.title,

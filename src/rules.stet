@@ -89,6 +89,8 @@ pub State is saved_state.Stored {
 
     has_marks = visits_have_their_marks(before, after)
     tx.guard_rule("a finished visit has the marks that were made", has_marks)
+    has_evidence = visits_have_their_evidence(before, after)
+    tx.guard_rule("a finished visit has its items' notes and photos", has_evidence)
     records_fixes = visits_record_fixes(before, after)
     tx.guard_rule("a visit records just the fixes that it settled", records_fixes)
     carries_faults = visits_carry_faults(before, after)
@@ -105,6 +107,7 @@ pub State is saved_state.Stored {
     // The proofs of these rest on the invariants. Only a test can skip a proof.
     if not tx.skips_proof {
       proved require if before.is_valid() { has_marks }
+      proved require if before.is_valid() { has_evidence }
       proved require if before.is_valid() { records_fixes }
       proved require if before.is_valid() { carries_faults }
       proved require if before.is_valid() { loses_no_fix }
@@ -175,6 +178,22 @@ pub fn has_marks_of(walk: Walk, findings: Map<Text, Finding>) -> Bool {
     and findings.all((id, finding) => finding.mark == (walk.findings.get(id)?.mark else :not_seen))
 }
 
+fn visits_have_their_evidence(before: State, after: State) -> Bool {
+  all_new_visits(before, after, (site_id, visit) => {
+    walk = before.walk_at(site_id) else return false
+    visit.findings.all((id, finding) => has_evidence_of(walk, id, finding))
+  })
+}
+
+// Whether the finding has the item's own photos in their order, and its own note.
+pub fn has_evidence_of(walk: Walk, item_id: Str, finding: Finding) -> Bool {
+  marked = walk.findings.get(item_id)
+  finding.photos == (marked?.photos else []) and match walk.notes.get(item_id) {
+    some(typed) => finding.note == typed.text.trim()
+    none => finding.note == (marked?.note else "")
+  }
+}
+
 fn visits_record_fixes(before: State, after: State) -> Bool {
   all_new_visits(before, after, (site_id, visit) => {
     walk = before.walk_at(site_id) else return false
@@ -197,22 +216,63 @@ pub fn State.has_fixes_settled_by(
 
 fn no_own_fix_is_passed(before: State, after: State) -> Bool {
   all_new_visits(before, after, (site_id, visit) => {
-    visit.findings.all((id, finding) => {
-      finding.mark is not :passed or before.fix_for(site_id, id)?.manager_id != visit.inspector_id
-    })
+    before.has_no_own_pass(site_id, visit.inspector_id, visit.findings)
   })
 }
 
-// This doesn't share the mutation's limit or `marked_at`, or one slip would change both.
+pub fn State.has_no_own_pass(
+  self,
+  site_id: Str,
+  inspector_id: Str,
+  findings: Map<Text, Finding>,
+) -> Bool {
+  findings.all((id, finding) => {
+    finding.mark is not :passed or @fix_for(site_id, id)?.manager_id != inspector_id
+  })
+}
+
 fn faults_close_on_fresh_passes(before: State, after: State, tx: saved_state.Tx) -> Bool {
   all_new_visits(before, after, (site_id, visit) => {
     walk = before.walk_at(site_id) else return false
-    visit.findings.all((id, finding) => {
-      finding.mark is not :passed
-        or tx.now - (walk.mark_times.get(id) else walk.started) <= 168h
-        or not history.standing_of(before.visits_to(site_id), id).is_open()
-    })
+    before.check_pass_ages(site_id, walk, tx.now, visit.findings)
   })
+}
+
+fn State.check_pass_ages(
+  self,
+  site_id: Str,
+  walk: Walk,
+  now: Moment,
+  findings: Map<Text, Finding>,
+) -> Bool {
+  claim result == @has_no_stale_pass(site_id, walk, now, findings)
+
+  visits = @visits_to(site_id)
+  findings.all((id, finding) => {
+    finding.mark is not :passed
+      or is_recent(walk, id, now)
+      or not history.standing_of(visits, id).is_open()
+  })
+}
+
+pub spec fn State.has_no_stale_pass(
+  self,
+  site_id: Str,
+  walk: Walk,
+  now: Moment,
+  findings: Map<Text, Finding>,
+) -> Bool {
+  opaque
+  every id, finding in findings {
+    if finding.mark is :passed and history.has_open_fault(@visits_to(site_id), id) {
+      is_recent(walk, id, now)
+    }
+  }
+}
+
+// This doesn't share the mutation's limit or `marked_at`, or one slip would change both.
+pub fn is_recent(walk: Walk, item_id: Str, now: Moment) -> Bool {
+  now - (walk.mark_times.get(item_id) else walk.started) <= 168h
 }
 
 fn recorded_fixes_stop_waiting(before: State, after: State) -> Bool {

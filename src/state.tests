@@ -1,5 +1,6 @@
 // These tests break each rule on purpose. The mutations never do, so nothing else would notice if a
 // rule were weakened or removed.
+import server/attachments
 
 const depot = Site { name: "Depot", address: "", days_between_visits: 30, manager_ids: ["mo"] }
 const door = Item { area_id: "hall", title: "Fire door", position: 0 }
@@ -197,6 +198,27 @@ test "a finished visit has the marks that were made" {
   // The first has no visit under way, and the second leaves it to be finished again.
   for before in [sample_state(), during_visit(failure)] {
     expect broken_rule_in(before, "ivy", db => put_visit(edit db, 2, "ivy", failure)) == refusal
+  }
+}
+
+test "a finished visit has its items' notes and photos" {
+  file = SavedFile { file: attachments.fake_file(), name: "a.gif", media_type: "image/gif" }
+  photos: List<Photo> = [Photo { id: "1", file }, Photo { id: "2", file }]
+  marked = Finding { ..door_finding(each(Mark.all)), photos }
+  var before = without_fix(sample_state())
+  var walk = Walk { id: "1", inspector_id: "ivy", started: Moment.epoch() }
+  (walk.findings["door"], walk.notes["door"]) = (marked, SavedText { text: "Sticks " })
+  before.walks.put("depot", Private("depot", walk))
+
+  whole = Finding { ..marked, note: "Sticks" }
+  expect broken_rule_in(before, "ivy", db => finish(edit db, 2, "ivy", whole)) == ""
+  for saved in [
+    Finding { ..whole, note: "" },
+    Finding { ..whole, photos: photos[..1] },
+    Finding { ..whole, photos: photos.reversed() },
+  ] {
+    expect broken_rule_in(before, "ivy", db => finish(edit db, 2, "ivy", saved))
+      == "a finished visit has its items' notes and photos"
   }
 }
 
