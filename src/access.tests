@@ -11,6 +11,7 @@ import ./site_setup { SiteForm }
 import ./checklist
 import ./company { Company }
 import ./fixes
+import ./sites
 import ./standard_checklist
 
 // This finds each export by itself, and fails if a manager can see or change what belongs to
@@ -98,6 +99,12 @@ fn set_up_site(name: Str) -> Customer {
   // The site has a finished visit, another that's under way, and a claimed fix.
   first = fail_item(inspector, site_id, door, "{name} door sticks")
   _ = inspector.send(Server.inspection.finish(first, seen_marks(inspector, site_id)))
+
+  // A fix can only be withdrawn between visits.
+  manager.send(Server.fixes.record(site_id, door, Seen.of(1), "{name} door planed"))
+  fix = manager.send(Server.sites.detail(site_id)).faults[0].fix else panic("it isn't shown")
+  manager.send(Server.fixes.withdraw(site_id, door, fix.id))
+
   _ = fail_item(inspector, site_id, door, "{name} door still sticks")
   manager.send(Server.fixes.record(site_id, door, Seen.of(1), "{name} hinge replaced"))
 
