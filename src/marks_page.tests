@@ -28,7 +28,7 @@ data Tap {
 test "a finished visit has each item's last tap, if she taps again where she's told to" (
   taps: [Tap; 4],
 ) {
-  set_time_limit(2m)
+  set_time_limit(5m)  // A second tab needs Chromium, which is slower.
   check_visit_after(taps)
 }
 
