@@ -1,7 +1,7 @@
 # Notes
 
 ## Open questions
-- **Should a different mark from the inspector's other device clear a line's warning?** It doesn't, since a browser with no signal can't tell which tap came last. The same mark clears it from anywhere, and so does any mark in that browser.
+- **Should a visit's mail wait for someone who can't have it yet?** It doesn't. If its site is archived, or its manager is disabled or hasn't accepted their invitation, it's dropped for good, and they first hear of those faults in a daily mail, once they're Late.
 
 ## Who may see and do what
 Nobody joins without an invitation, and a visitor sees only the sign-in form.
@@ -9,7 +9,7 @@ Nobody joins without an invitation, and a visitor sees only the sign-in form.
 | Person | Sees | Does |
 |-|-|-|
 | Site manager | The checklist, and the faults and finished visits of their own sites | Records a fix for an open fault, and withdraws one between visits |
-| Inspector | The checklist, and every site | Starts a visit, marks its items, and finishes or discards it. Takes over a colleague's |
+| Inspector | The checklist, and every site | Starts a visit, marks its items, rates its failures, and finishes or discards it. Takes over a colleague's |
 | Admin | The checklist, every site, and people's email addresses | Keeps the sites, the checklist and the accounts, and says who manages each site |
 
 ## Rules that always hold
@@ -19,7 +19,7 @@ Nobody joins without an invitation, and a visitor sees only the sign-in form.
 4. Every open fault is on the site's next visit, even if its item has been taken off the checklist.
 5. A visit opens with the claimed fixes at the top.
 6. Only an inspector records a visit, in their own name, and it goes after the site's earlier ones.
-7. A finished visit has the marks that were made, and is never changed or removed.
+7. A finished visit has the marks and ratings that were made, and is never changed or removed.
 8. Only a site's own manager claims a fix there, in their own name, and only for an open fault.
 9. Nobody is blamed for a failed repair that the inspector hadn't been shown.
 10. A claimed fix is never lost or replaced. It waits until a visit records it, or a manager of the site withdraws it while no visit is under way there. So one that's waiting at any time during a visit is still there when that ends, waiting or recorded.
@@ -28,6 +28,9 @@ Nobody joins without an invitation, and a visitor sees only the sign-in form.
 13. No visit closes a fault in the name of the person whose fix was waiting on it.
 14. No visit closes a fault on a pass that's more than seven days old.
 15. Finishing a visit loses no note or photo of an item that it lists, whatever its mark.
+16. While a fault stays open, its deadline never moves later, whatever anyone does.
+17. An open fault is flagged exactly when it's past its deadline. No claim or withdrawal leaves it unflagged.
+18. No mail tells anyone about a site that they may not see when it's sent.
 
 ## Other rules that people will notice
 - A fix that fails its check is lingering, and is also flagged as a *failed repair*. A returned fault that fails again is lingering, and its count of returns stays.
@@ -37,7 +40,8 @@ Nobody joins without an invitation, and a visitor sees only the sign-in form.
 - A site has one visit under way at a time. Its marks count for nothing until it's finished.
 - An item with no mark is recorded as not seen. A visit can't be finished until at least one item has passed or failed.
 - An item with no mark drops off a visit if it's taken off the site's checklist and has no open fault. Any note on it goes too.
-- If what's saved isn't the inspector's last tap on an item in this browser, its line says so, and the visit can't be finished there until they mark it again. That outlasts a reload, a closed tab and a sign-out, and never applies to another person or another visit.
+- If what's saved isn't the inspector's last tap on an item in this browser, its line says so, and the visit can't be finished there until they mark it again. That outlasts a reload, a closed tab and a sign-out, and never applies to another person or another visit. The same mark from another device clears the warning, and a different one doesn't.
+- A rating that isn't saved is treated in the same way. Any new rating in that browser clears its warning, and so does any mark but Failed.
 - A visit can't be finished from a tab that has one of its photos unsent.
 - A note that can't be saved, as when its visit was finished elsewhere, is quoted at the top of every screen until its writer discards it.
 - A visit is dated when it's finished. One that's taken over keeps its marks, and is reported in the new inspector's name.
@@ -54,3 +58,19 @@ Nobody joins without an invitation, and a visitor sees only the sign-in form.
 - The rows of squares show the last 12 visits, though labels and counts go by all of them.
 - An archived site keeps its history and is left out of the totals. It takes no fixes or marks, and a visit that's under way there waits until it's restored.
 - A manager who is given another role loses their sites, even if it's by a second invitation. Anyone whom an earlier release left on a site is dropped when its settings are next saved.
+
+## Severities and deadlines
+- A failure is Critical, Major or Minor. It starts with its open fault's severity, or else Major, and can be rerated until the visit is finished. Tapping Failed again keeps the rating, and any other mark drops it. A failure that was saved without a rating is Major.
+- Rerating isn't marking again, so it never makes a failed repair of a fix that was claimed meanwhile.
+- Critical allows 24 hours, Major 168 and Minor 720, from when the visit is finished. An open fault has its latest failure's severity, and the earliest deadline that any failure since its last pass gives.
+- After its deadline, by the server's clock, an open fault is *Late*, or *Check due* while a fix is waiting. It isn't flagged at the deadline itself. An archived site's deadlines run on.
+- Fault cards, a visit's lines, the table and its CSV give the severity, the flag and the deadline, in the reader's time zone. Reports and histories give each failure's own rating.
+- The table, each group on a site's page, and each mail put the earliest deadline first. Ties go by site name, and then by walking order.
+- The card of a returned fault or a failed repair shows the last fix that any visit recorded for that item there, however long ago.
+
+## Mail
+- Each mail lists faults with their site, area, item, severity, deadline in UTC, and a link to the item's history.
+- When a visit with failures is finished, each of the site's managers gets one mail of those failures, with the severities and deadlines that the visit left them with. One who is no longer its manager when that's sent gets nothing.
+- At 07:00 UTC each day, managers get one mail of their Late faults, inspectors one of those with Check due, and admins one of both. The list is as it stands when the mail is sent, and an empty one isn't sent.
+- If the server was down at 07:00, that day's mail goes when it's back. Earlier days' are skipped, so a server that's back before 07:00 sends nothing until then.
+- An account that's disabled, or hasn't accepted its invitation, gets none of these mails, and an archived site is in none.
