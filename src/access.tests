@@ -124,6 +124,7 @@ fn set_up_site(name: Str) -> Customer {
 fn fail_item(inspector: TestClient, site_id: Str, item_id: Str, note: Str) -> WalkId {
   walk = inspector.send(Server.inspection.start(site_id))
   inspector.send(Server.inspection.set_mark(item_id, walk, :failed, none))
+  inspector.send(Server.inspection.rate(item_id, walk, :critical))
   add_note(inspector, walk, item_id, note)
   inspector.send(Server.photos.add(walk, item_id, upload()))
   walk

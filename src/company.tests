@@ -3,6 +3,7 @@ import calls { Edit, Seen }
 import server/scenarios { TestClient }
 import ../share/roles { Role }
 import ../share/standing { Mark }
+import ../share/urgency { Severity }
 import ./account { signed_in }
 import ./checklist
 import ./faults { Fault }
@@ -48,6 +49,21 @@ pub fn Company.with_new_hinge() -> Company {
   firm
 }
 
+// At the depot's first visit the door failed as Critical, the alarm with no rating chosen, and the
+// fridge as Minor.
+pub fn Company.with_three_faults() -> Company {
+  firm = Company()
+  firm.fail_all_three()
+  firm
+}
+
+pub fn Company.fail_all_three(self) {
+  walk = @begin_visit(@depot, [(@door, :failed), (@alarm, :failed), (@fridge, :failed)])
+  @rate(walk, @door, :critical)
+  @rate(walk, @fridge, :minor)
+  @finish_visit(walk)
+}
+
 pub fn Company.change_site(self, site_id: Str, change: fn(edit SiteForm)) {
   saved = @admin.send(Server.site_setup.saved_form(site_id))
   var changed = copy saved
@@ -69,6 +85,10 @@ pub fn Company.begin_visit(self, site_id: Str, marks: [(Text, Mark)]) -> WalkId 
   }
 
   walk
+}
+
+pub fn Company.rate(self, walk: WalkId, item_id: Str, rating: Severity) {
+  @ivy.send(Server.inspection.rate(item_id, walk, rating))
 }
 
 pub fn Company.finish_visit(self, walk: WalkId) {

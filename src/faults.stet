@@ -2,6 +2,7 @@
 import fields
 import server/backend { User }
 import ../share/standing { Label, Standing }
+import ../share/urgency { Severity }
 import ./access { SiteAccess }
 import ./checklist { ListedItem }
 import ./fixes { ShownFix }
@@ -14,6 +15,7 @@ pub data Fault {
   area: Text,
   label: Label,
   is_failed_repair: Bool,
+  severity: Severity,
   since: Moment,          // when the visit that opened it was finished
   failures: Int,          // how many visits have failed it since then, counting that one
   note: Text,             // the latest that any of those visits has
@@ -53,6 +55,7 @@ pub fn open_at(db: State, site: SiteAccess) -> List<Fault> {
         area: area.name,
         label,
         is_failed_repair: standing.is_failed_repair,
+        severity: history.severity_of(failures) else panic("an open fault has a failure"),
         since: failures[0].at,
         failures: failures.size,
         note: failures.last_where(it => not it.finding.note.is_blank())?.finding.note else "",

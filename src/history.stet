@@ -1,5 +1,6 @@
 // What a site's visits say about one item. Every function takes the visits with the oldest first.
 import ../share/standing { Look, Mark, Standing }
+import ../share/urgency { Severity }
 import ./state { Finding, Visit }
 
 pub fn standing_of(visits: [Frozen<Visit>], item_id: Str) -> Standing {
@@ -22,7 +23,7 @@ fn look_at(visit: Frozen<Visit>, item_id: Str) -> Look {
 }
 
 // What one visit made of the item, and how that left it. `mark` is none if it wasn't listed.
-pub data Step { key visit: Int, at: Moment, mark: Mark?, standing: Standing }
+pub data Step { key visit: Int, at: Moment, mark: Mark?, rating: Severity?, standing: Standing }
 
 pub fn steps(visits: [Frozen<Visit>], item_id: Str) -> List<Step> {
   claim result.size == visits.size
@@ -33,6 +34,7 @@ pub fn steps(visits: [Frozen<Visit>], item_id: Str) -> List<Step> {
     visit: index + 1,
     at: visits[index].finished,
     mark: visits[index].findings.get(item_id)?.mark,
+    rating: visits[index].findings.get(item_id)?.rating(),
     standing: standings[index],
   })
 }
@@ -67,6 +69,9 @@ pub fn failures_since_pass(visits: [Frozen<Visit>], item_id: Str) -> List<Failur
 
   failures.reversed()
 }
+
+// An open fault has its latest failure's severity.
+pub fn severity_of(failures: [Failure]) -> Severity? { failures.last()?.finding.severity }
 
 // ## What the claims say of the saved visits
 

@@ -3,11 +3,13 @@ import calls { SavedText, Seen, TextEdit }
 import server/backend { Now, Tx, User }
 import server/private_rows { Private }
 import ../share/standing { Mark }
+import ../share/urgency { Severity }
 import ./access { SiteAccess }
 import ./account
 import ./agenda { Stop }
 import ./checklist
 import ./faults { Fault }
+import ./history
 import ./ids { new_id }
 import ./state { Finding, Fix, Note, State, Visit, Walk }
 
@@ -20,6 +22,7 @@ pub data Line {
   stop: Stop,
   fault: Fault?,
   mark: Mark?,
+  rating: Severity?,
   note: SavedText,
   photo_ids: List<Text>,
   has_unchecked_fix: Bool,
@@ -38,10 +41,12 @@ pub data Sheet {
   lines: List<Line>,
 }
 
-// The marks as the inspector saw them when they chose to finish, each with its item's id.
-pub type Marks = List<(Text, Mark?)>
+// The marks as the inspector saw them when they chose to finish.
+pub type Marks = List<SeenMark>
+pub data SeenMark { item_id: Text, mark: Mark?, rating: Severity? }
 
 const is_over = "This visit has been finished or discarded."
+const is_not_failed = "Only a failure can be rated. Mark this item again."
 const pass_lifetime = 168h
 
 export query sheet(user: User, now: Now, db: State, site_id: Text) -> Sheet {
@@ -67,6 +72,7 @@ fn line_for(walk: Walk, stop: Stop, open: [Fault], now: Moment, has_own_fix: Boo
     stop,
     fault: open.first_where(fault => fault.item_id == stop.item_id),
     mark: finding?.mark,
+    rating: finding?.rating(),
     note: walk.notes.get(stop.item_id) else SavedText {},
     photo_ids: finding?.photo_ids() else [],
     has_unchecked_fix: stop.has_fix and finding?.mark == :failed and finding?.fix is none,
@@ -141,24 +147,40 @@ export mutation set_mark(
   }
 
   fix = checked_fix(site.waiting_fix(db, item_id), shown_fix_id, mark)
-  put_mark(edit walk.findings, stop, mark, fix)
+  failures = history.failures_since_pass(site.visits(db), item_id)
+  put_mark(edit walk.findings, stop, mark, fix, urgency.first_rating(history.severity_of(failures)))
   walk.mark_times[item_id] = now
   save(edit db, site, walk)
 }
 
-fn put_mark(edit findings: Map<Text, Finding>, stop: Stop, mark: Mark, fix: Fix?) {
+fn put_mark(
+  edit findings: Map<Text, Finding>,
+  stop: Stop,
+  mark: Mark,
+  fix: Fix?,
+  first_rating: Severity,
+) {
   claim findings.get(stop.item_id) is some(finding)
     and finding.mark == mark
     and finding.fix == fix
     and finding.title == stop.title
     and finding.area == stop.area
+    and finding.severity == ((old findings).get(stop.item_id)?.rating() else first_rating)
   claim findings.get(stop.item_id)?.photos == ((old findings).get(stop.item_id)?.photos else [])
   claim every id: Text {
     id == stop.item_id or identical(findings.get(id), (old findings).get(id))
   }
 
   earlier = findings.get(stop.item_id) else unseen(stop)
-  findings[stop.item_id] = Finding { ..copy earlier, title: stop.title, area: stop.area, mark, fix }
+  severity = earlier.rating() else first_rating
+  findings[stop.item_id] = Finding {
+    ..copy earlier,
+    title: stop.title,
+    area: stop.area,
+    mark,
+    fix,
+    severity,
+  }
 }
 
 // The fix that a mark passes judgment on.
@@ -171,6 +193,15 @@ fn checked_fix(take waiting: Fix?, shown_id: Text?, mark: Mark) -> Fix? {
   }
 
   if mark is :not_seen or waiting?.id != shown_id { none } else { waiting }
+}
+
+// This isn't marking again, so it has no say in whether a fix was checked.
+export mutation rate(user: User, edit db: State, item_id: Text, walk_id: WalkId, rating: Severity) {
+  var (site, walk) = own_walk(db, user, walk_id)
+  edit finding = walk.findings.get(item_id) else fail calls.invalid(is_not_failed)
+  if finding.mark is not :failed { fail calls.invalid(is_not_failed) }
+  finding.severity = rating
+  save(edit db, site, walk)
 }
 
 // The page calls this as the inspector types.
@@ -248,7 +279,7 @@ fn findings_to_save(
   }
 
   stops = agenda.for_site(db, site)
-  marks: Marks = stops.map(stop => (copy stop.item_id, walk.findings.get(stop.item_id)?.mark))
+  marks: Marks = stops.map(stop => seen_mark(walk, stop.item_id))
   seen.check_unchanged(marks, message: "This visit has changed. Look it over, and finish again.")
   if walk.findings.all((_, finding) => finding.mark is :not_seen) {
     fail calls.invalid("Pass or fail at least one item, or else discard this visit.")
@@ -264,6 +295,11 @@ fn findings_to_save(
 
   prove identical(site.visits(db), db.visits_to(site.id))
   findings
+}
+
+fn seen_mark(walk: Walk, item_id: Str) -> SeenMark {
+  finding = walk.findings.get(item_id)
+  SeenMark { item_id, mark: finding?.mark, rating: finding?.rating() }
 }
 
 // Refuses to finish a visit that has a pass which mustn't close its fault.
@@ -337,6 +373,7 @@ fn final_finding(walk: Walk, stop: Stop, waiting_fix: Fix?) -> Finding {
 // only tied to the fix that it was marked with.
 spec fn is_final(finding: Finding, marked: Finding?, waiting_fix: Fix?) -> Bool {
   finding.mark == (marked?.mark else :not_seen)
+    and (marked is none or marked?.severity == finding.severity)
     and finding.fix == if finding.mark is :passed { waiting_fix } else { marked?.fix }
 }
 

@@ -9,7 +9,11 @@ with scenarios
 
 pub fn seen_marks(inspector: TestClient, site_id: Str) -> Seen<Marks> {
   lines = inspector.send(Server.inspection.sheet(site_id)).lines
-  Seen.of(lines.map(line => (copy line.stop.item_id, line.mark)))
+  Seen.of(lines.map(line => SeenMark {
+    item_id: line.stop.item_id,
+    mark: line.mark,
+    rating: line.rating,
+  }))
 }
 
 pub fn add_note(inspector: TestClient, walk: WalkId, item_id: Str, text: Str) {
@@ -30,7 +34,7 @@ test "a pass that was saved without its time is good for 168 hours from its visi
   }
 
   var walk = Walk { id: "1", inspector_id: "ivy", started: Clock.now() }
-  put_mark(edit walk.findings, stop, :passed, none)
+  put_mark(edit walk.findings, stop, :passed, none, :major)
   expect not has_stale_pass(walk, stop, walk.started + 168h)
   expect has_stale_pass(walk, stop, walk.started + 168h + 1ms)
 }

@@ -175,7 +175,10 @@ fn visits_have_their_marks(before: State, after: State) -> Bool {
 
 pub fn has_marks_of(walk: Walk, findings: Map<Text, Finding>) -> Bool {
   walk.findings.all((id, _) => findings.has(id))
-    and findings.all((id, finding) => finding.mark == (walk.findings.get(id)?.mark else :not_seen))
+    and findings.all((id, finding) => match walk.findings.get(id) {
+      some(marked) => finding.mark == marked.mark and finding.severity == marked.severity
+      none => finding.mark is :not_seen
+    })
 }
 
 fn visits_have_their_evidence(before: State, after: State) -> Bool {

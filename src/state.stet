@@ -11,6 +11,7 @@ import server/saved_state
 import server/store
 import ../share/roles { Role }
 import ../share/standing { Mark }
+import ../share/urgency { Severity }
 import ./history
 
 // A form shows the message that follows each `where`.
@@ -68,7 +69,12 @@ pub data Finding {
   note: Note = "",
   photos: List<Photo> = [],
   fix: Fix? = none,
+  severity: Severity = :major,  // This only counts for a failure.
 } where mark is not :not_seen or fix is none
+
+pub fn Finding.rating(self) -> Severity? {
+  if @mark is :failed { @severity } else { none }
+}
 
 pub fn Finding.photo_ids(self) -> List<Text> { @photos.map(photo => copy photo.id) }
 

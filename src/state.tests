@@ -193,6 +193,8 @@ test "a finished visit has the marks that were made" {
   expect broken_by_finishing(marked: failure, saved: door_finding(each(:passed, :not_seen)))
     == refusal
   expect broken_by_finishing(marked: failure, saved: none) == refusal
+  expect broken_by_finishing(marked: Finding { ..failure, severity: :critical }, saved: failure)
+    == refusal
   expect broken_by_finishing(marked: none, saved: door_finding(each(:passed, :failed))) == refusal
 
   // The first has no visit under way, and the second leaves it to be finished again.

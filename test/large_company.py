@@ -69,7 +69,7 @@ def visit_for_years(inspector, site, items):
             mark = "failed" if fails else "passed"
             inspector.call("inspection/set_mark", item_id=item, walk_id=walk, mark=mark)
         lines = inspector.call("inspection/sheet", site_id=site)["lines"]
-        marks = [[line["stop"]["item_id"], line.get("mark")] for line in lines]
+        marks = [dict(item_id=it["stop"]["item_id"], mark=it.get("mark"), rating=it.get("rating")) for it in lines]
         assert inspector.call("inspection/finish", walk_id=walk, seen=marks) == number
 
 

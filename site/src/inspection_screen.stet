@@ -5,7 +5,7 @@ import router
 import typing
 import widgets/dialog
 import ../../share/standing { Mark }
-import ../../src/inspection { Line, Marks, Sheet }
+import ../../src/inspection { Line, Marks, SeenMark, Sheet }
 import ./inspection_line { LineCard }
 import ./layout { BackLink, Shell }
 import ./line_keys
@@ -65,8 +65,8 @@ view TakeOver(sheet: Sheet) {
 
 view FinishBar(sheet: Sheet) {
   live marks: Marks =
-    sheet.lines.map(line => (copy line.stop.item_id, current_mark(sheet.walk, line)))
-  live marked = @marks.count(((_, mark)) => mark is not none)
+    sheet.lines.map(line => SeenMark { item_id: line.stop.item_id, mark: current_mark(sheet.walk, line), rating: line.rating })
+  live marked = @marks.count(it => it.mark is not none)
   live to_mark_again = sheet.lines
     .filter(line => lost_mark(sheet.walk, line) is not none)
     .map(line => copy line.stop.title)
@@ -140,8 +140,8 @@ view FinishBar(sheet: Sheet) {
 
 fn summary(marks: Marks) -> Text {
   counts =
-    Mark.all.map(kind => "{marks.count(((_, mark)) => mark == kind)} {kind.title.lower_ascii()}")
-  unmarked = marks.count(((_, mark)) => mark is none)
+    Mark.all.map(kind => "{marks.count(it => it.mark == kind)} {kind.title.lower_ascii()}")
+  unmarked = marks.count(it => it.mark is none)
   warning = if unmarked == 0 {
     ""
   } else {
