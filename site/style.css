@@ -69,6 +69,9 @@ h1, h2, h3 { overflow-wrap: anywhere }
 .failed_repair, .failed { --ink: light-dark(#b3201a, #ff9d94); --wash: light-dark(#ffdcd8, #4c1b18) }
 .returned { --ink: light-dark(#8226b0, #dfa8fa); --wash: light-dark(#f1dcfc, #3b1d4b) }
 .not_seen, .unlisted, .claimed { --ink: var(--muted-foreground); --wash: var(--muted) }
+.critical { --ink: light-dark(#b3201a, #ff9d94) }
+.major { --ink: var(--foreground) }
+.minor { --ink: var(--muted-foreground) }
 .tone { color: var(--ink); background: var(--wash) }
 .unlisted { background: none }
 .badges { display: inline-flex; flex-wrap: wrap; gap: 0.25rem }
@@ -96,7 +99,12 @@ h1, h2, h3 { overflow-wrap: anywhere }
 .line { --gap: 0.625rem; padding: 1rem }
 .line textarea { min-height: 2.75rem }
 .line-top { display: grid; gap: 0.75rem; align-items: center }
-@media (min-width: 44rem) { .line-top { grid-template-columns: 1fr auto } }
+.line-top:has(.ratings) { row-gap: 0.25rem }
+@media (min-width: 44rem) {
+  .line-top { grid-template-columns: 1fr auto }
+  .marks { min-width: 21rem }
+  .line-top:has(.ratings) > small { text-align: end }
+}
 .marks { display: grid; grid-template-columns: repeat(3, 1fr); gap: 0.375rem }
 .marks button { min-height: 2.75rem; padding-inline: 0.625rem; white-space: nowrap }
 .marks [aria-pressed=true] { background: var(--ink); border-color: var(--ink); color: var(--card) }

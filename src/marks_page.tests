@@ -13,8 +13,8 @@ import ./sites
 
 with scenarios, test_tabs
 
-type Coverage = good | no_signal | loses_replies
-type Sequel = nothing | reloads | opens_a_new_tab | opens_a_second_tab | signs_out_and_in
+pub type Coverage = good | no_signal | loses_replies
+pub type Sequel = nothing | reloads | opens_a_new_tab | opens_a_second_tab | signs_out_and_in
 
 // If she `lingers`, the page has given up on this tap before its sequel, or her next tap.
 data Tap {
@@ -85,7 +85,7 @@ fn check_visit_after(taps: [Tap]) {
 }
 
 // Returns the tab that she carries on in.
-fn tab_after(sequel: Sequel, firm: Company, tab: BrowserTab) -> BrowserTab {
+pub fn tab_after(sequel: Sequel, firm: Company, tab: BrowserTab) -> BrowserTab {
   address = tab.address()
   match sequel {
     :nothing => return tab
@@ -114,7 +114,7 @@ fn switch_to(name: Str, tab: BrowserTab) {
   tab.visit(address)
 }
 
-fn set_coverage(tab: BrowserTab, coverage: Coverage) {
+pub fn set_coverage(tab: BrowserTab, coverage: Coverage) {
   match coverage {
     :good => tab.set_network(:ok)
     :no_signal => tab.set_network(:offline)
@@ -131,7 +131,7 @@ fn take_back_a_pass(firm: Company) -> BrowserTab {
   tab
 }
 
-fn reload_after_the_outage(tab: BrowserTab) {
+pub fn reload_after_the_outage(tab: BrowserTab) {
   wait(2m)
   tab.set_network(:ok)
   tab.reload()
@@ -168,7 +168,7 @@ test "a pass that was taken back doesn't close its fault after a reload, or in a
   })
 }
 
-fn has_warning(tab: BrowserTab) -> Bool {
+pub fn has_warning(tab: BrowserTab) -> Bool {
   expect tab.is_visible("Finish visit")
   tab.count(css(".line .alert")) > 0 or tab.screen().contains("isn't saved")
 }

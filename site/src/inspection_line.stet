@@ -2,11 +2,12 @@
 import icons { Icon }
 import typing
 import ../../share/standing { Mark }
+import ../../share/urgency { Severity }
 import ../../src/inspection { Line, WalkId }
 import ./fault_parts { FaultStory }
 import ./labels { FaultBadges }
 import ./line_keys
-import ./marking { current_mark, lost_mark }
+import ./marking { current_mark, current_rating, lost_mark, lost_rating }
 import ./notes
 import ./photo_parts { PhotoField, has_unsent_photo }
 
@@ -33,9 +34,17 @@ pub view LineCard(walk: WalkId, line: Line, is_mine: Bool) {
       </div>
       <MarkButtons walk={walk} line={line} chosen={@mark} is_mine={is_mine}/>
     </div>
+    if current_rating(walk, line) is some(rating) {
+      <RatingButtons walk={walk} line={line} chosen={rating} is_mine={is_mine}/>
+    }
     if is_mine and lost_mark(walk, line) is some(lost) {
       <p class="alert danger">
         "You chose “{lost.title}”, but that isn't what's saved. Mark this item again."
+      </p>
+    } else if is_mine and lost_rating(walk, line) is some(lost) {
+      <p class="alert danger">
+        "You chose “{lost.title}”, but that rating isn't saved. "
+        if @mark == :failed { "Rate this item again." } else { "Mark this item again." }
       </p>
     }
     if is_mine and line.has_own_fix {
@@ -106,5 +115,24 @@ view MarkButtons(walk: WalkId, line: Line, chosen: Mark?, is_mine: Bool) {
         {mark.title}
       </button>
     }
+  </div>
+}
+
+view RatingButtons(walk: WalkId, line: Line, chosen: Severity, is_mine: Bool) {
+  <div class="line-top">
+    <small class="muted">"How bad is it?"</small>
+    <div class="marks ratings">
+      for rating in Severity.all key rating {
+        <button
+          class="{rating.name}"
+          aria-label="{line.stop.title}: {rating.title}"
+          aria-pressed={chosen == rating}
+          disabled={not is_mine}
+          on.click={marking.send_rating(walk, line, rating)}
+        >
+          {rating.title}
+        </button>
+      }
+    </div>
   </div>
 }

@@ -9,7 +9,7 @@ import ../../src/inspection { Line, Marks, SeenMark, Sheet }
 import ./inspection_line { LineCard }
 import ./layout { BackLink, Shell }
 import ./line_keys
-import ./marking { current_mark, lost_mark }
+import ./marking { current_mark, current_rating, lost_mark, lost_rating }
 import ./notes
 import ./photo_parts { has_unsent_photo }
 
@@ -65,16 +65,26 @@ view TakeOver(sheet: Sheet) {
 
 view FinishBar(sheet: Sheet) {
   live marks: Marks =
-    sheet.lines.map(line => SeenMark { item_id: line.stop.item_id, mark: current_mark(sheet.walk, line), rating: line.rating })
+    sheet.lines.map(line => SeenMark { item_id: line.stop.item_id, mark: current_mark(sheet.walk, line), rating: current_rating(sheet.walk, line) })
   live marked = @marks.count(it => it.mark is not none)
   live to_mark_again = sheet.lines
     .filter(line => lost_mark(sheet.walk, line) is not none)
     .map(line => copy line.stop.title)
+  live to_rate_again = sheet.lines
+    .filter(line => lost_rating(sheet.walk, line) is not none)
+    .map(line => copy line.stop.title)
+  live is_saving = not Server.inspection.set_mark.pending.is_empty() or not Server.inspection.rate.pending.is_empty()
 
   fn check_marks_are_saved() {
     if not @to_mark_again.is_empty() {
       fail calls.invalid(
         "Not every mark is saved. Mark these again: {locale.list(@to_mark_again)}."
+      )
+    }
+
+    if not @to_rate_again.is_empty() {
+      fail calls.invalid(
+        "Not every rating is saved. Rate these again: {locale.list(@to_rate_again)}."
       )
     }
   }
@@ -124,10 +134,12 @@ view FinishBar(sheet: Sheet) {
       <strong>"{@marked} of {@marks.size} marked"</strong>
       <progress aria-label="Items marked" value={@marked} max={@marks.size}></progress>
       <small>
-        if not Server.inspection.set_mark.pending.is_empty() {
+        if @is_saving {
           "Saving…"
         } else if not @to_mark_again.is_empty() {
           "{@to_mark_again.size.with_noun("mark isn't", "marks aren't")} saved"
+        } else if not @to_rate_again.is_empty() {
+          "{@to_rate_again.size.with_noun("rating isn't", "ratings aren't")} saved"
         } else if not notes.has_strays {
           <typing.Status texts={notes.saver}/>
         }
