@@ -74,6 +74,8 @@ h1, h2, h3 { overflow-wrap: anywhere }
 .minor { --ink: var(--muted-foreground) }
 .tone { color: var(--ink); background: var(--wash) }
 .unlisted { background: none }
+.severity { color: var(--ink); background: none; box-shadow: inset 0 0 0 1px var(--border) }
+.severity.critical { color: var(--card); background: var(--ink); box-shadow: none }
 .badges { display: inline-flex; flex-wrap: wrap; gap: 0.25rem }
 .square { display: inline-grid; place-items: center; flex: none; width: 1.375rem; height: 1.375rem; border-radius: 0.3rem }
 .square svg { width: 0.8rem; height: 0.8rem; stroke-width: 2.75; color: inherit }
@@ -140,7 +142,7 @@ html:has(.finish-bar) { scroll-padding-bottom: 8rem }
 /* A site's history, in which the squares stretch to make a band for each item. */
 .history tr > :first-child { width: 36%; min-width: 10rem }
 .history tr > :not(:first-child) { min-width: 3.5rem; padding: 0.25rem 2px; text-align: center }
-.history .square { display: grid; width: 100%; height: 1.875rem }
+.history .square { display: grid; align-content: center; width: 100%; height: 1.875rem; font-size: 0.6875rem; font-weight: 600; line-height: 1.1 }
 
 /* Photos. */
 .photos { --gap: 0.5rem }

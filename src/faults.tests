@@ -62,7 +62,9 @@ test "a fault's age, failures and note come from the visits since its last pass"
     tab = firm.mo.open_tab("/sites/{firm.depot}")
     expect tab.texts(css(".note")) == ["Jammed"]
     expect tab.is_visible("Open since Mar 3, 2027 · failed at 3 visits")
-    for index, outcome in ["New", "Passed", "Returned", "Lingering", "Not seen", "Lingering"] {
+    for index, outcome in [
+      "New, Major", "Passed", "Returned, Major", "Lingering, Major", "Not seen", "Lingering, Major",
+    ] {
       day = index + 1
       expect tab.name_of(css(".trail .square:nth-child({day})"))
         == "Visit {day}, Mar {day}, 2027: {outcome}"

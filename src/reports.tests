@@ -21,7 +21,7 @@ test "a report sorts its findings, and reads the same whatever happens later" {
     tab = firm.mo.open_tab("/sites/{firm.depot}/visits/2")
     expect tab.texts(css("main h2, main li")) == [
       "Failed",
-      "Fridge · Kitchen Lingering Failed repair Fix claimed by mo on Mar 1, 2027 New seal",
+      "Fridge · Kitchen Major Lingering Failed repair Fix claimed by mo on Mar 1, 2027 New seal",
       "Not seen, so still open",
       "Alarm · Hall New",
       "Closed by this visit",

@@ -30,7 +30,7 @@ view Grid(site_id: Text, rows: List<GridRow>) {
   <data_table.Table table={@table} label="History" cards={false} class="pin-first history">
     view cell(row, field) {
       if row.trail.first_where(it => "{it.visit}" == field) is some(step) {
-        <Square step={step}/>
+        <Square step={step} is_wide={true}/>
       } else {
         <a href="/sites/{site_id}/items/{row.item_id}">{row.title}</a>
         <small class="muted beside">" · {row.area}"</small>

@@ -2,6 +2,7 @@
 import icons { Icon }
 import locale
 import ../../share/standing { Label }
+import ../../share/urgency { Severity }
 import ../../src/history { Step }
 
 // All that a visit can make of an item. Each name is also a class in style.css.
@@ -51,12 +52,26 @@ pub view FaultBadges(label: Label, is_failed_repair: Bool) {
   </span>
 }
 
-pub view Square(step: Step) {
+pub view SeverityBadge(severity: Severity) {
+  <span class="badge severity {severity.name}">
+    match severity {
+      :critical => <Icon name={icons.chevrons_up}/>
+      :major => <Icon name={icons.chevron_up}/>
+      :minor => <Icon name={icons.chevron_down}/>
+    }
+    {severity.title}
+  </span>
+}
+
+// A square that `is_wide` has room to spell out a failure's rating.
+pub view Square(step: Step, is_wide: Bool = false) {
   live outcome = outcome_of(step)
-  live words = "Visit {step.visit}, {locale.moment_date(step.at)}: {@outcome.title}"
+  live rating = step.rating.map(it => ", {it.title}") else ""
+  live words = "Visit {step.visit}, {locale.moment_date(step.at)}: {@outcome.title}{@rating}"
 
   <span class="square tone {@outcome.name}" role="img" aria-label={@words} data-tip={@words}>
     <OutcomeIcon outcome={@outcome}/>
+    if is_wide and step.rating is some(severity) { {severity.title} }
   </span>
 }
 

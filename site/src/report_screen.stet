@@ -4,7 +4,7 @@ import locale
 import extra/data_table { column }
 import ../../src/reports { Entry }
 import ./fault_parts { ClaimedFix }
-import ./labels { FaultBadges, Square }
+import ./labels { FaultBadges, SeverityBadge, Square }
 import ./layout { BackLink, Shell }
 import ./photo_parts { Gallery }
 
@@ -63,7 +63,10 @@ view ReportEntry(site_id: Text, entry: Entry) {
           <strong>{entry.title}</strong> <small class="muted beside">" · {entry.area}"</small>
         </span>
         if @standing.label is some(label) {
-          <FaultBadges label={label} is_failed_repair={@standing.is_failed_repair}/>
+          <span class="row tight">
+            if entry.step.rating is some(rating) { <SeverityBadge severity={rating}/> " " }
+            <FaultBadges label={label} is_failed_repair={@standing.is_failed_repair}/>
+          </span>
         }
       </div>
       <Evidence site_id={site_id} entry={entry}/>

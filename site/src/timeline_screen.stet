@@ -2,7 +2,7 @@
 import locale
 import ../../src/timelines { SignedEntry }
 import ./fault_parts { ClaimedFix }
-import ./labels { FaultBadges, Square, outcome_of, setback_words }
+import ./labels { FaultBadges, SeverityBadge, Square, outcome_of, setback_words }
 import ./layout { BackLink, Shell }
 import ./report_screen { Evidence }
 
@@ -48,9 +48,12 @@ view TimelineEntry(site_id: Text, signed: SignedEntry) {
     <Square step={@step}/>
     <div class="stack tight">
       <div class="row spread">
-        <strong>
-          {outcome_of(@step).title} if signed.entry.closed_fault { ", closing the fault" }
-        </strong>
+        <span class="row tight">
+          <strong>
+            {outcome_of(@step).title} if signed.entry.closed_fault { ", closing the fault" }
+          </strong>
+          if @step.rating is some(rating) { " " <SeverityBadge severity={rating}/> }
+        </span>
         <small class="muted">
           <a href="/sites/{site_id}/visits/{@step.visit}">"Visit {@step.visit}"</a>
           " · {locale.moment_date(@step.at)} · {signed.inspector}"
