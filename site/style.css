@@ -65,8 +65,8 @@ h1, h2, h3 { overflow-wrap: anywhere }
 /* Each outcome has one color, which its badges, squares and cards share. */
 .passed { --ink: light-dark(#1d7044, #72d39c); --wash: light-dark(#e3f4ea, #15301f) }
 .new { --ink: light-dark(#1a56c4, #93baff); --wash: light-dark(#d9e7ff, #182c52) }
-.lingering { --ink: light-dark(#835000, #f7c65c); --wash: light-dark(#ffe8ad, #40300c) }
-.failed_repair, .failed { --ink: light-dark(#b3201a, #ff9d94); --wash: light-dark(#ffdcd8, #4c1b18) }
+.lingering, .check_due { --ink: light-dark(#835000, #f7c65c); --wash: light-dark(#ffe8ad, #40300c) }
+.failed_repair, .failed, .late { --ink: light-dark(#b3201a, #ff9d94); --wash: light-dark(#ffdcd8, #4c1b18) }
 .returned { --ink: light-dark(#8226b0, #dfa8fa); --wash: light-dark(#f1dcfc, #3b1d4b) }
 .not_seen, .unlisted, .claimed { --ink: var(--muted-foreground); --wash: var(--muted) }
 .critical { --ink: light-dark(#b3201a, #ff9d94) }

@@ -1,6 +1,7 @@
 // The small company that most scenes start from.
 import calls { Edit, Seen }
-import server/scenarios { TestClient }
+import time
+import server/scenarios { TestClient, wait }
 import ../share/roles { Role }
 import ../share/standing { Mark }
 import ../share/urgency { Severity }
@@ -109,3 +110,10 @@ pub fn Company.fault(self, item_id: Str) -> Fault {
 pub fn Company.fix(self, item_id: Str, note: Str) {
   @mo.send(Server.fixes.record(@depot, item_id, Seen.of(@fault(item_id).last_failed_in), note))
 }
+
+pub fn wait_until(moment: Str) {
+  wait((time.parse(moment) else panic("that isn't a time")) - Clock.now())
+}
+
+// Waits until this day and time in March, in UTC. A scene starts just after 09:00 on the 1st.
+pub fn wait_until_march(day: Int, at: Str) { wait_until("2027-03-{day.zero_pad(2)}T{at}:00Z") }

@@ -1,12 +1,12 @@
 // The open faults, as the screens show them.
 import fields
-import server/backend { User }
+import server/backend { Now, User }
 import ../share/standing { Label, Standing }
-import ../share/urgency { Severity }
+import ../share/urgency { Flag, Severity }
 import ./access { SiteAccess }
 import ./checklist { ListedItem }
 import ./fixes { ShownFix }
-import ./history { Step }
+import ./history { Step, Urgency }
 import ./state { State, Visit }
 
 pub data Fault {
@@ -16,6 +16,8 @@ pub data Fault {
   label: Label,
   is_failed_repair: Bool,
   severity: Severity,
+  deadline: Moment,
+  flag: Flag?,
   since: Moment,          // when the visit that opened it was finished
   failures: Int,          // how many visits have failed it since then, counting that one
   note: Text,             // the latest that any of those visits has
@@ -26,7 +28,7 @@ pub data Fault {
 }
 
 // A site's open faults, in walking order.
-pub fn open_at(db: State, site: SiteAccess) -> List<Fault> {
+pub fn open_at(db: State, site: SiteAccess, now: Moment) -> List<Fault> {
   claim every fault in result { is_labeled_by(site.visits(db), fault) }
 
   // No fault is left out, even if its item has been retired or its area is skipped.
@@ -49,20 +51,25 @@ pub fn open_at(db: State, site: SiteAccess) -> List<Fault> {
       standing = history.standing_of(visits, item.id)
       label = standing.label else continue
       failures = history.failures_since_pass(visits, item.id)
+      Urgency { severity, deadline } =
+        history.urgency_of(visits, item.id) else panic("an open fault has a failure")
+      fix = site.waiting_fix(db, item.id).map(waiting => fixes.shown(db, waiting))
       open.push(Fault {
         item_id: item.id,
         title: item.wording.title,
         area: area.name,
         label,
         is_failed_repair: standing.is_failed_repair,
-        severity: history.severity_of(failures) else panic("an open fault has a failure"),
+        severity,
+        deadline,
+        flag: urgency.flag_at(now, deadline, has_waiting_fix: fix is not none),
         since: failures[0].at,
         failures: failures.size,
         note: failures.last_where(it => not it.finding.note.is_blank())?.finding.note else "",
         photo_ids: failures.last_where(it => not it.finding.photos.is_empty())?.finding.photo_ids()
           else [],
         last_failed_in: failures[failures.size - 1].visit,
-        fix: site.waiting_fix(db, item.id).map(fix => fixes.shown(db, fix)),
+        fix,
         trail: history.trail(visits, item.id),
       })
     }
@@ -95,8 +102,8 @@ pub type Stage = to_fix | fix_claimed
 pub FaultRow is fields.Fields
 
 // The open faults at every site that the user may see, unless it's archived.
-export query list(user: User, db: State) -> List<FaultRow> {
-  access.active_sites(db, user).flat_map(site => open_at(db, site).map(fault => FaultRow {
+export query list(user: User, now: Now, db: State) -> List<FaultRow> {
+  access.active_sites(db, user).flat_map(site => open_at(db, site, now).map(fault => FaultRow {
     site_id: site.id,
     site: site.details.name,
     stage: if fault.fix is none { :to_fix } else { :fix_claimed },

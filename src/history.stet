@@ -70,8 +70,23 @@ pub fn failures_since_pass(visits: [Frozen<Visit>], item_id: Str) -> List<Failur
   failures.reversed()
 }
 
-// An open fault has its latest failure's severity.
-pub fn severity_of(failures: [Failure]) -> Severity? { failures.last()?.finding.severity }
+pub data Urgency { severity: Severity, deadline: Moment }
+
+// An open fault has its latest failure's severity, and the earliest deadline that any of its
+// failures gives. This is none if the item has no open fault.
+pub fn urgency_of(visits: [Frozen<Visit>], item_id: Str) -> Urgency? {
+  var found: Urgency? = none
+  for visit in visits {
+    finding = visit.findings.get(item_id) else continue
+    if finding.mark is :passed { found = none }
+    if finding.mark is :failed {
+      due = visit.finished + finding.severity.allows
+      found = Urgency { severity: finding.severity, deadline: min(due, found?.deadline else due) }
+    }
+  }
+
+  found
+}
 
 // ## What the claims say of the saved visits
 

@@ -52,7 +52,7 @@ const pass_lifetime = 168h
 export query sheet(user: User, now: Now, db: State, site_id: Text) -> Sheet {
   site = access.site_to_work_at(db, user, site_id, :inspect)
   walk = site.walk(db) else fail calls.not_found(is_over)
-  open = faults.open_at(db, site)
+  open = faults.open_at(db, site, now)
   Sheet {
     walk: WalkId { site_id, id: walk.id },
     site: site.details.name,
@@ -147,8 +147,8 @@ export mutation set_mark(
   }
 
   fix = checked_fix(site.waiting_fix(db, item_id), shown_fix_id, mark)
-  failures = history.failures_since_pass(site.visits(db), item_id)
-  put_mark(edit walk.findings, stop, mark, fix, urgency.first_rating(history.severity_of(failures)))
+  open_severity = history.urgency_of(site.visits(db), item_id)?.severity
+  put_mark(edit walk.findings, stop, mark, fix, urgency.first_rating(open_severity))
   walk.mark_times[item_id] = now
   save(edit db, site, walk)
 }

@@ -1,5 +1,5 @@
 // The sites that a user may see, and how each is doing.
-import server/backend { User }
+import server/backend { Now, User }
 import ./access { SiteAccess }
 import ./account
 import ./faults { Fault }
@@ -22,13 +22,13 @@ pub data SiteSummary {
 
 pub data SiteDetail { summary: SiteSummary, faults: List<Fault> }
 
-export query list(user: User, db: State) -> List<SiteSummary> {
-  access.sites(db, user).map(site => summarize(db, site, faults.open_at(db, site)))
+export query list(user: User, now: Now, db: State) -> List<SiteSummary> {
+  access.sites(db, user).map(site => summarize(db, site, faults.open_at(db, site, now)))
 }
 
-export query detail(user: User, db: State, id: Text) -> SiteDetail {
+export query detail(user: User, now: Now, db: State, id: Text) -> SiteDetail {
   site = access.site(db, user, id)
-  open = faults.open_at(db, site)
+  open = faults.open_at(db, site, now)
   SiteDetail { summary: summarize(db, site, open), faults: open }
 }
 

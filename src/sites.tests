@@ -1,8 +1,7 @@
 import test_tabs { BrowserTab, css, open_blank_tab, open_tab }
-import time
 import server/scenarios { wait }
 import ./account { sign_in_by_form }
-import ./company { Company }
+import ./company { Company, wait_until }
 import ./main { play }
 import ./people { invited }
 
@@ -113,11 +112,7 @@ test "a site is overdue from the reader's own midnight, in any zone and after a 
   })
 }
 
-fn wait_until(moment: Str) {
-  wait((time.parse(moment) else panic("that isn't a time")) - Clock.now())
-}
-
-fn mos_tab_in(zone: Str) -> BrowserTab {
+pub fn mos_tab_in(zone: Str) -> BrowserTab {
   tab = open_blank_tab()
   tab.set_time_zone(zone)
   tab.visit("/")

@@ -3,10 +3,15 @@ import icons { Icon }
 import locale
 import ../../src/faults { Fault }
 import ../../src/fixes { ShownFix }
-import ./labels { Trail }
+import ./labels { FlagBadge, SeverityBadge, Trail }
 import ./photo_parts { Gallery }
 
 pub view FaultStory(site_id: Text, fault: Fault) {
+  <div class="row tight urgency">
+    <SeverityBadge severity={fault.severity}/>
+    if fault.flag is some(flag) { " " <FlagBadge flag={flag}/> }
+    " " <span>"Deadline {locale.date_time(fault.deadline)}"</span>
+  </div>
   if not fault.note.is_empty() { <p class="note">{fault.note}</p> }
   <Gallery site_id={site_id} ids={fault.photo_ids} title={fault.title}/>
   <div class="row spread">

@@ -2,7 +2,7 @@
 import icons { Icon }
 import locale
 import ../../share/standing { Label }
-import ../../share/urgency { Severity }
+import ../../share/urgency { Flag, Severity }
 import ../../src/history { Step }
 
 // All that a visit can make of an item. Each name is also a class in style.css.
@@ -61,6 +61,17 @@ pub view SeverityBadge(severity: Severity) {
     }
     {severity.title}
   </span>
+}
+
+pub view FlagBadge(flag: Flag) {
+  <span class="badge flag tone {flag.name}"><FlagIcon flag={flag}/>{flag.title}</span>
+}
+
+pub view FlagIcon(flag: Flag) {
+  match flag {
+    :late => <Icon name={icons.alarm_clock}/>
+    :check_due => <Icon name={icons.clipboard_check}/>
+  }
 }
 
 // A square that `is_wide` has room to spell out a failure's rating.
