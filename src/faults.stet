@@ -103,10 +103,17 @@ pub FaultRow is fields.Fields
 
 // The open faults at every site that the user may see, unless it's archived.
 export query list(user: User, now: Now, db: State) -> List<FaultRow> {
-  access.active_sites(db, user).flat_map(site => open_at(db, site, now).map(fault => FaultRow {
+  rows_at(db, access.active_sites(db, user), now)
+}
+
+// The earliest deadline comes first. Ties go by the order of `sites`, and then by walking order.
+pub fn rows_at(db: State, sites: [SiteAccess], now: Moment) -> List<FaultRow> {
+  rows = sites.flat_map(site => open_at(db, site, now).map(fault => FaultRow {
     site_id: site.id,
     site: site.details.name,
     stage: if fault.fix is none { :to_fix } else { :fix_claimed },
     fault,
   }))
+
+  rows.sorted_by(row => row.fault.deadline)
 }

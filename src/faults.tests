@@ -1,8 +1,11 @@
 import test_tabs { BrowserTab, css }
-import server/scenarios { wait }
-import ./company { Company }
+import server/scenarios { move_clock, wait }
+import ./company { Company, wait_until_march }
+import ./deadlines { make_the_fridge_critical }
 import ./inspection { add_note }
 import ./main { play }
+import ./site_setup { SiteForm }
+import ./sites { mos_tab_in }
 
 with scenarios
 
@@ -98,8 +101,7 @@ test "a fault is a return even if its first failure is too old to be drawn" with
   })
 }
 
-test "the table has the faults that a person may see, oldest first, and downloads a search"
-    with test_tabs {
+test "the table has the faults that a person may see, and downloads a search" with test_tabs {
   play(() => {
     firm = Company()
     firm.visit(firm.mill, [(firm.fridge, :failed)])
@@ -108,21 +110,27 @@ test "the table has the faults that a person may see, oldest first, and download
     firm.visit(firm.depot, [(firm.door, :failed)])
     firm.fix(firm.door, "=Oiled it")
 
-    at_depot: Text = "Fire door Depot Hall New Fix claimed Mar 2, 2027"
+    at_depot: Text = "Fire door Depot Hall New Fix claimed Major Mar 9, 2027, 9:00 AM Mar 2, 2027"
     expect firm.mo.open_tab("/faults").texts(css("tbody tr")) == [at_depot]
     tab = firm.ivy.open_tab("/faults")
     expect tab.texts(css("tbody tr"))
-      == ["Fridge Mill Kitchen Lingering To fix Mar 1, 2027", at_depot]
+      == ["Fridge Mill Kitchen Lingering To fix Major Mar 8, 2027, 9:00 AM Mar 1, 2027", at_depot]
 
     tab.type(css("input[type=search]"), "door")
     wait(1s)
     tab.click("Download CSV")
-    expect tab.downloads()[0].text().lines()[1..]
-      == [`"Depot","Hall","Fire door","New","No","2027-03-02","","'=Oiled it"`]
+    expect tab.downloads()[0].text().lines()[1..] == [
+      `"Depot","Hall","Fire door","New","No","2027-03-02","","'=Oiled it","Major","","2027-03-09 09:00"`,
+    ]
 
     firm.change_site(firm.depot, site => { site.is_archived = true })
     expect firm.mo.send(Server.faults.list()).is_empty()
   })
+}
+
+fn filter_by(tab: BrowserTab, column: Str, option: Str) {
+  tab.click(css("button:not(th *)", text: column))
+  tab.click(option)
 }
 
 test "the table can be narrowed to one label" with test_tabs {
@@ -132,9 +140,83 @@ test "the table can be narrowed to one label" with test_tabs {
     firm.visit(firm.depot, [(firm.door, :failed)])
     firm.visit(firm.depot, [(firm.door, :failed), (firm.alarm, :failed)])
     tab = firm.mo.open_tab("/faults")
-    tab.click(css("button:not(th *)", text: "Label"))
-    tab.click("Lingering")
+    filter_by(tab, "Label", "Lingering")
     expect tab.texts(css("tbody strong")) == ["Fire door"]
+  })
+}
+
+test "the table can be narrowed by severity, by flag and to failed repairs" with test_tabs {
+  set_time_limit(2m)
+  play(() => {
+    firm = Company.with_three_faults()
+    firm.fix(firm.fridge, "New seal")
+    firm.visit(firm.depot, [(firm.fridge, :failed)])
+    firm.fix(firm.alarm, "New battery")
+    wait_until_march(9, "09:00")
+    tab = firm.mo.open_tab("/faults")
+    (column, option, title) = each(
+      ("Severity", "Major", "Alarm"),
+      ("Flag", "Late", "Fire door"),
+      ("Flag", "Check due", "Alarm"),
+      ("Repair", "Failed repair", "Fridge"),
+    )
+
+    filter_by(tab, column, option)
+    expect tab.texts(css("tbody strong")) == [title]
+  })
+}
+
+test "a fault turns Late in a table that's left open, and its CSV has the reader's time"
+    with test_tabs {
+  set_time_limit(2m)
+  play(() => {
+    _ = Company.with_three_faults()
+    wait_until_march(2, "08:59")
+    tab = mos_tab_in("Asia/Kolkata")
+    tab.click("Faults")
+    expect tab.count(css("tbody tr")) == 3 and tab.count(css(".flag")) == 0
+    wait_until_march(2, "09:01")
+    filter_by(tab, "Flag", "Late")
+    tab.press("escape")
+    expect tab.texts(css("tbody tr"))
+      == ["Fire door Depot Hall New To fix Critical Late Mar 2, 2027, 2:30 PM Mar 1, 2027"]
+
+    tab.click("Download CSV")
+    lines = tab.downloads()[0].text().lines()
+    expect lines[0].ends_with(",Claimed fix,Severity,Flag,Deadline")
+    expect lines[1..] == ["Depot,Hall,Fire door,New,No,2027-03-01,,,Critical,Late,2027-03-02 14:30"]
+  })
+}
+
+test "the table puts the earliest deadline first, whichever fault is older" with test_tabs {
+  play(() => {
+    firm = Company.with_three_faults()
+    wait_until_march(5, "09:00")
+    make_the_fridge_critical(firm)
+    firm.visit(firm.mill, [(firm.fridge, :failed), (firm.alarm, :failed), (firm.door, :failed)])
+    expect firm.ivy.open_tab("/faults").texts(css("tbody a")) == [
+      "Fire door", "Depot", "Fridge", "Depot", "Alarm", "Depot",
+      "Fire door", "Mill", "Alarm", "Mill", "Fridge", "Mill",
+    ]
+  })
+}
+
+test "faults with one deadline go by their sites' names, and then in walking order" with test_tabs {
+  play(() => {
+    firm = Company()
+    annex = firm.admin.send(Server.site_setup.add(SiteForm { name: "annex" }))
+    walks = [firm.mill, annex, firm.depot].map(site_id => {
+      firm.begin_visit(site_id, [(firm.fridge, :failed), (firm.door, :failed)])
+    })
+
+    move_clock(-30s)  // The store's time then stands still.
+    for walk in walks { firm.finish_visit(walk) }
+    expect Set.of(firm.ivy.send(Server.faults.list()).map(row => row.fault.deadline)).size == 1
+    expect firm.ivy.open_tab("/faults").texts(css("tbody a")) == [
+      "Fire door", "annex", "Fridge", "annex",
+      "Fire door", "Depot", "Fridge", "Depot",
+      "Fire door", "Mill", "Fridge", "Mill",
+    ]
   })
 }
 

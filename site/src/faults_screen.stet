@@ -4,10 +4,12 @@ import csv
 import icons { Icon }
 import locale
 import time
+import zone
 import extra/data_table { DataTable, FilterOption, column }
 import ../../share/standing { Label }
+import ../../share/urgency { Flag, Severity }
 import ../../src/faults { FaultRow, Stage }
-import ./labels { FaultBadges }
+import ./labels { FaultBadges, FlagBadge, SeverityBadge }
 import ./layout { Shell }
 
 table stage_title(stage: Stage) -> Str {
@@ -18,6 +20,9 @@ table stage_title(stage: Stage) -> Str {
 view FaultsScreen() at "/faults" in Shell {
   live rows = await Server.faults.list()
   live labels = Label.all.map(label => FilterOption { value: label.name, label: label.title })
+  live severities = Severity.all.map(it => FilterOption { value: it.name, label: it.title })
+  live flags = Flag.all.map(flag => FilterOption { value: flag.name, label: flag.title })
+  live repairs = [FilterOption { value: "true", label: "Failed repair" }]
   live stages =
     Stage.all.map(stage => FilterOption { value: stage.name, label: stage_title(stage) })
   live columns = [
@@ -25,14 +30,18 @@ view FaultsScreen() at "/faults" in Shell {
     column("site", "Site", filter: true),
     column("fault.area", "Area"),
     column("fault.label", "Label", options: @labels),
+    column("fault.is_failed_repair", "Repair", options: @repairs, hidden: true),
     column("stage", "Stage", options: @stages),
+    column("fault.severity", "Severity", options: @severities),
+    column("fault.flag", "Flag", options: @flags),
+    column("fault.deadline", "Deadline"),
     column("fault.since", "Open since"),
   ]
   live table = data_table.table(
     @rows,
     row => row.site_id + row.fault.item_id,
     @columns,
-    default_sort: "fault.since",
+    default_sort: "fault.deadline",
   )
 
   <title>"Open faults"</title>
@@ -57,6 +66,10 @@ view FaultCell(row: FaultRow, field: Text) {
     "fault.area" => "{fault.area}"
     "fault.label" => <FaultBadges label={fault.label} is_failed_repair={fault.is_failed_repair}/>
     "stage" => "{stage_title(row.stage)}"
+    "fault.is_failed_repair" => if fault.is_failed_repair { "Failed repair" }
+    "fault.severity" => <SeverityBadge severity={fault.severity}/>
+    "fault.flag" => if fault.flag is some(flag) { <FlagBadge flag={flag}/> }
+    "fault.deadline" => "{locale.date_time(fault.deadline)}"
     "fault.since" => "{locale.moment_date(fault.since)}"
     else => {
       <div class="titled">
@@ -71,6 +84,7 @@ fn download(rows: [FaultRow]) {
   var sheet = csv.Writer.for_people(',')
   sheet.write_row([
     "Site", "Area", "Item", "Label", "Failed repair", "Open since", "Note", "Claimed fix",
+    "Severity", "Flag", "Deadline",
   ])
   for FaultRow { site, fault, .. } in rows {
     sheet.write_row([
@@ -82,9 +96,18 @@ fn download(rows: [FaultRow]) {
       "{locale.local_date(fault.since) else time.date(fault.since)}",
       fault.note,
       fault.fix?.note else "",
+      fault.severity.title,
+      fault.flag?.title else "",
+      readers_time(fault.deadline),
     ])
   }
 
   // Excel needs the byte-order mark to read letters that aren't ASCII.
   Files.download(File(["\u{feff}{sheet.take_text()}"], "open-faults.csv"))
+}
+
+// A spreadsheet reads this as a date and a time.
+fn readers_time(at: Moment) -> Text {
+  offset = locale.utc_offset(at) else return zone.format("%Y-%m-%d %H:%M UTC", at)
+  zone.format("%Y-%m-%d %H:%M", at + offset)
 }
