@@ -72,6 +72,13 @@ pub fn Company.change_site(self, site_id: Str, change: fn(edit SiteForm)) {
   _ = @admin.send(Server.site_setup.update(site_id, Edit.of(saved, changed)))
 }
 
+// Puts Meg in charge of the mill.
+pub fn Company.invite_meg(self) -> TestClient {
+  (meg, meg_id) = invited("meg")
+  @change_site(@mill, site => site.manager_ids.push(meg_id))
+  meg
+}
+
 pub fn Company.set_role(self, user_id: Str, role: Role) {
   @admin.send(Server.people.set_role(user_id, role))
 }

@@ -5,8 +5,18 @@ import ./account
 import ./faults { Fault }
 import ./state { State }
 
-// How many of a site's open faults have each label. Failed repairs are among the lingering ones.
-pub data Counts { new: Int, lingering: Int, returned: Int, failed_repairs: Int, claimed: Int }
+// How many of a site's open faults have each label. Failed repairs are among the lingering ones,
+// and the other counts cut across the labels.
+pub data Counts {
+  new: Int,
+  lingering: Int,
+  returned: Int,
+  failed_repairs: Int,
+  claimed: Int,
+  critical: Int,
+  late: Int,
+  check_due: Int,
+}
 
 pub data SiteSummary {
   key id: Text,
@@ -48,6 +58,9 @@ fn summarize(db: State, site: SiteAccess, open: [Fault]) -> SiteSummary {
       returned: open.count(fault => fault.label is :returned),
       failed_repairs: open.count(fault => fault.is_failed_repair),
       claimed: open.count(fault => fault.fix is not none),
+      critical: open.count(fault => fault.severity is :critical),
+      late: open.count(fault => fault.flag == :late),
+      check_due: open.count(fault => fault.flag == :check_due),
     },
   }
 }

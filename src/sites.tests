@@ -1,7 +1,7 @@
 import test_tabs { BrowserTab, css, open_blank_tab, open_tab }
 import server/scenarios { wait }
 import ./account { sign_in_by_form }
-import ./company { Company, wait_until }
+import ./company { Company, wait_until, wait_until_march }
 import ./main { play }
 import ./people { invited }
 
@@ -31,20 +31,51 @@ test "the totals add up the sites that the person may see, unless they're archiv
 
     (office, mo) = (firm.admin.open_tab("/"), firm.mo.open_tab("/"))
     figures = css(".totals dt + dd")
-    expect office.texts(figures) == ["3", "2", "1", "2"]
+    expect office.texts(figures) == ["3", "2", "1", "2", "0", "0", "0"]
       and office.is_visible("With 1 failed repair")
     expect office.texts(css(".site .badge"))
       == ["1 returned", "2 lingering", "2 fixes to check", "3 new"]
-    expect mo.texts(figures) == ["0", "2", "1", "2"] and mo.texts(css(".site h2")) == ["Depot"]
+    expect mo.texts(figures) == ["0", "2", "1", "2", "0", "0", "0"]
+      and mo.texts(css(".site h2")) == ["Depot"]
 
     firm.visit(firm.depot, [(firm.alarm, :passed)])
     wait(1s)
-    expect mo.texts(figures) == ["0", "2", "0", "1"] and mo.is_visible("With 1 failed repair")
+    expect mo.texts(figures) == ["0", "2", "0", "1", "0", "0", "0"]
+      and mo.is_visible("With 1 failed repair")
 
     firm.change_site(firm.depot, site => { site.is_archived = true })
     wait(1s)
-    expect office.texts(figures) == ["3", "0", "0", "0"]
+    expect office.texts(figures) == ["3", "0", "0", "0", "0", "0", "0"]
     expect office.texts(css(".archived a")) == ["Depot"]
+  })
+}
+
+test "cards and totals count the Critical, Late and Check due faults that a person may see"
+    with scenarios, test_tabs {
+  play(() => {
+    firm = Company.with_three_faults()
+    meg = firm.invite_meg()
+    wait_until_march(2, "08:59")
+    (mo, figures) = (firm.mo.open_tab("/"), css(".totals dt + dd"))
+    expect mo.texts(css(".totals dt"))[4..] == ["Critical", "Late", "Check due"]
+    expect mo.texts(figures)[4..] == ["1", "0", "0"]
+    wait_until_march(2, "09:01")
+    expect mo.texts(figures)[4..] == ["1", "1", "0"]
+    expect mo.texts(css(".site .badge")) == ["1 critical", "1 late", "3 new"]
+    megs_tab = meg.open_tab("/")
+    expect megs_tab.texts(figures) == ["0", "0", "0", "0", "0", "0", "0"]
+    for tab in [mo, megs_tab] { tab.close() }
+
+    firm.visit(firm.mill, [(firm.door, :failed), (firm.alarm, :failed)])
+    for item_id in [firm.door, firm.alarm, firm.fridge] { firm.fix(item_id, "Mended") }
+    firm.visit(firm.depot, [(firm.alarm, :failed)])
+    wait_until_march(10, "09:00")
+    office = firm.admin.open_tab("/")
+    expect office.texts(figures)[4..] == ["1", "3", "1"]
+    expect office.texts(css(".site :is(.critical, .late, .check_due)"))
+      == ["1 critical", "1 late", "1 check due", "2 late"]
+    office.visit("/sites/{firm.depot}")
+    expect office.texts(figures)[4..] == ["1", "1", "1"]
   })
 }
 

@@ -90,7 +90,7 @@ def main():
         started = time.monotonic()
         summaries = admin.call("sites/list")
         print(f"Listing the sites took {(time.monotonic() - started) * 1000:.0f} ms.")
-        counts = dict(new=1, lingering=1, returned=1, failed_repairs=0, claimed=0)
+        counts = dict(new=1, lingering=1, returned=1, failed_repairs=0, claimed=0, critical=0, late=0, check_due=0)
         assert [summary["counts"] for summary in summaries] == [counts] * SITES
         ranked = admin.call("repeats/by_site")
         returns = [[repeat["standing"]["returns"] for repeat in site["repeats"]] for site in ranked]

@@ -2,8 +2,9 @@
 import icons { Icon }
 import locale
 import time
+import ../../share/urgency { Flag }
 import ../../src/sites { Counts, SiteSummary }
-import ./labels { Outcome, OutcomeIcon }
+import ./labels { FlagIcon, Outcome, OutcomeIcon }
 
 // The totals over one site's counts, or several.
 pub view Totals(counts: List<Counts>) {
@@ -23,7 +24,22 @@ pub view Totals(counts: List<Counts>) {
       <dd>"{counts.sum(it => it.claimed)}"</dd>
       <dd>"Open until passed"</dd>
     </div>
+    <div>
+      <dt><span class="square severity critical"><Icon name={icons.chevrons_up}/></span>"Critical"</dt>
+      <dd>"{counts.sum(it => it.critical)}"</dd>
+      <dd>"At the latest failure"</dd>
+    </div>
+    <FlagTotal flag={:late} count={counts.sum(it => it.late)} hint="With no fix waiting"/>
+    <FlagTotal flag={:check_due} count={counts.sum(it => it.check_due)} hint="With a fix waiting"/>
   </dl>
+}
+
+view FlagTotal(flag: Flag, count: Int, hint: Str) {
+  <div>
+    <dt><span class="square tone {flag.name}"><FlagIcon flag={flag}/></span>{flag.title}</dt>
+    <dd>"{count}"</dd>
+    <dd>{hint}</dd>
+  </div>
 }
 
 view Total(outcome: Outcome, count: Int, hint: Str) {

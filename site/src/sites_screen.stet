@@ -1,9 +1,10 @@
 // The first screen has a card for each site that the user may see.
 import icons { Icon }
 import time
+import ../../share/urgency { Flag }
 import ../../src/account { Me }
 import ../../src/sites { Counts, SiteSummary }
-import ./labels { Outcome, OutcomeIcon }
+import ./labels { FlagIcon, Outcome, OutcomeIcon }
 import ./layout { Shell }
 import ./site_parts { Totals, VisitStatus, due_date }
 
@@ -70,6 +71,13 @@ view CountBadges(counts: Counts) {
     if counts.new + counts.lingering + counts.returned == 0 {
       <span class="badge tone passed"><OutcomeIcon outcome={:passed}/>"No open faults"</span>
     }
+    if counts.critical > 0 {
+      <span class="badge severity critical">
+        <Icon name={icons.chevrons_up}/>"{counts.critical} critical"
+      </span>
+    }
+    <FlagCountBadge flag={:late} count={counts.late}/>
+    <FlagCountBadge flag={:check_due} count={counts.check_due}/>
     <CountBadge outcome={:returned} count={counts.returned}/>
     <CountBadge outcome={:lingering} count={counts.lingering}/>
     <CountBadge outcome={:new} count={counts.new}/>
@@ -85,6 +93,14 @@ view CountBadge(outcome: Outcome, count: Int) {
   if count > 0 {
     <span class="badge tone {outcome.name}">
       <OutcomeIcon outcome={outcome}/>"{count} {outcome.name}"
+    </span>
+  }
+}
+
+view FlagCountBadge(flag: Flag, count: Int) {
+  if count > 0 {
+    <span class="badge tone {flag.name}">
+      <FlagIcon flag={flag}/>"{count} {flag.title.lower_ascii()}"
     </span>
   }
 }
