@@ -85,9 +85,10 @@ h1, h2, h3 { overflow-wrap: anywhere }
 .totals { margin-bottom: 2rem }
 .totals dt { display: flex; align-items: center; gap: 0.5rem }
 .fault { --gap: 0.75rem; border-inline-start: 4px solid var(--ink) }
-:is(.fault, .line, .fix) > :not(dialog) { margin: 0 }
+:is(.fault, .line, .fix, .last-fix) > :not(dialog) { margin: 0 }
 .fault > :first-child { align-items: start }
 .fix { display: grid; gap: 0.25rem; padding: 0.625rem 0.75rem; border-radius: var(--radius); background: var(--muted) }
+.last-fix { display: grid; gap: 0.125rem; padding-inline-start: 0.75rem; border-inline-start: 2px solid var(--border) }
 .fix small { display: flex; align-items: center; gap: 0.375rem; font-weight: 600 }
 
 /* The list of sites. */

@@ -71,6 +71,7 @@ test "neither a fix, its withdrawal nor a milder failure moves a deadline or lif
     expect urgencies(later)
       == ["Fire door: Minor Late Deadline Mar 2, 2027, 9:00 AM", alarm, fridge]
     expect badges(later)[0] == "Lingering Failed repair"
+    expect later.texts(css(".last-fix")) == ["Last fix, by mo on Mar 3, 2027 New hinge"]
   })
 }
 
@@ -121,5 +122,6 @@ test "a returned fault starts afresh" {
     tab = depot_tab(firm)
     expect urgencies(tab)[1] == "Fire door: Major Deadline Mar 17, 2027, 9:00 AM"
     expect badges(tab)[1] == "Returned"
+    expect tab.texts(css(".last-fix")) == ["Last fix, by mo on Mar 1, 2027 New hinge"]
   })
 }

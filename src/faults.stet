@@ -24,6 +24,7 @@ pub data Fault {
   photo_ids: List<Text>,  // likewise
   last_failed_in: Int,    // a visit's number
   fix: ShownFix?,
+  last_fix: ShownFix?,  // that a visit recorded, for a returned fault or a failed repair
   trail: List<Step>,
 }
 
@@ -70,6 +71,11 @@ pub fn open_at(db: State, site: SiteAccess, now: Moment) -> List<Fault> {
           else [],
         last_failed_in: failures[failures.size - 1].visit,
         fix,
+        last_fix: if label is :returned or standing.is_failed_repair {
+          history.last_fix(visits, item.id).map(recorded => fixes.shown(db, recorded))
+        } else {
+          none
+        },
         trail: history.trail(visits, item.id),
       })
     }

@@ -1,5 +1,5 @@
 import tasks
-import test_tabs { css }
+import test_tabs { BrowserTab, css }
 import server/scenarios { wait }
 import ./company { Company }
 import ./faults { badges }
@@ -7,6 +7,7 @@ import ./main { play }
 import ./people { invited }
 import ./inspection
 import ./sites
+import ../share/standing
 
 with scenarios
 
@@ -53,6 +54,33 @@ test "a fix that fails its check is a failed repair, just once" with test_tabs {
     expect tab.is_enabled("Record a fix for Fire door")
     firm.visit(firm.depot, [(firm.door, :failed)])
     expect badges(tab) == ["Lingering"]
+  })
+}
+
+fn last_fixes(tab: BrowserTab) -> List<Text> {
+  wait(1s)
+  tab.texts(css(".last-fix .note"))
+}
+
+test "only a returned fault or a failed repair shows the last fix that was recorded"
+    with test_tabs {
+  play(() => {
+    firm = with_failed_door()
+    tab = firm.mo.open_tab("/sites/{firm.depot}")
+    for mark in [standing.Mark.passed, :failed] { firm.visit(firm.depot, [(firm.door, mark)]) }
+    expect badges(tab) == ["Returned"] and last_fixes(tab).is_empty()
+
+    for note in ["Oiled it", "Planed it"] {
+      firm.fix(firm.door, note)
+      expect not last_fixes(tab).has(note)
+      firm.visit(firm.depot, [(firm.door, :failed)])
+      expect last_fixes(tab) == [note]
+    }
+
+    firm.visit(firm.depot, [(firm.door, :failed)])
+    expect last_fixes(tab).is_empty()
+    for mark in [standing.Mark.passed, :failed] { firm.visit(firm.depot, [(firm.door, mark)]) }
+    expect last_fixes(tab) == ["Planed it"]
   })
 }
 

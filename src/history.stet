@@ -1,7 +1,7 @@
 // What a site's visits say about one item. Every function takes the visits with the oldest first.
 import ../share/standing { Look, Mark, Standing }
 import ../share/urgency { Severity }
-import ./state { Finding, Visit }
+import ./state { Finding, Fix, Visit }
 
 pub fn standing_of(visits: [Frozen<Visit>], item_id: Str) -> Standing {
   claim result.is_open() == has_open_fault(visits, item_id)
@@ -68,6 +68,15 @@ pub fn failures_since_pass(visits: [Frozen<Visit>], item_id: Str) -> List<Failur
   }
 
   failures.reversed()
+}
+
+// The last fix that a visit recorded for the item, whether it passed or failed.
+pub fn last_fix(visits: [Frozen<Visit>], item_id: Str) -> Fix? {
+  for visit in reverse visits {
+    if visit.findings.get(item_id)?.fix is some(fix) { return fix }
+  }
+
+  none
 }
 
 pub data Urgency { severity: Severity, deadline: Moment }

@@ -31,3 +31,11 @@ pub view ClaimedFix(fix: ShownFix) {
     <p class="note">{fix.note}</p>
   </div>
 }
+
+// A fix that didn't work, or didn't last. It mustn't look like one that's waiting.
+pub view LastFix(fix: ShownFix) {
+  <div class="last-fix">
+    <small class="muted">"Last fix, by {fix.manager} on {locale.moment_date(fix.claimed)}"</small>
+    <p class="note">{fix.note}</p>
+  </div>
+}

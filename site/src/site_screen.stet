@@ -7,7 +7,7 @@ import ../../src/account { Me }
 import ../../src/faults { Fault }
 import ../../src/inspection
 import ../../src/sites { SiteSummary }
-import ./fault_parts { FaultStory }
+import ./fault_parts { FaultStory, LastFix }
 import ./fix_forms { FixButtons }
 import ./history_grid { HistoryGrid }
 import ./labels { FaultBadges }
@@ -115,6 +115,7 @@ view FaultCard(site: SiteSummary, fault: Fault, may_fix: Bool) {
       <FaultBadges label={fault.label} is_failed_repair={fault.is_failed_repair}/>
     </div>
     <FaultStory site_id={site.id} fault={fault}/>
+    if fault.last_fix is some(fix) { <LastFix fix={fix}/> }
     if may_fix {
       <FixButtons
         site_id={site.id}
