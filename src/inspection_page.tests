@@ -1,8 +1,10 @@
 // A visit, as an inspector makes it on the page.
+import calls { Edit }
 import test_server
 import test_tabs { BrowserTab, css, role }
 import server/scenarios { becomes_true, kill, start, wait }
 import ./account { sign_in_by_form }
+import ./checklist { Wording }
 import ./company { Company }
 import ./main { play }
 import ./people { invited }
@@ -60,6 +62,17 @@ test "a visit opens with the claimed fixes, then the other faults, and then the 
     expect tab.address() == "/sites/{firm.depot}/visits/2"
     expect firm.fault(firm.fridge).is_failed_repair and firm.fault(firm.fridge).note == "Still warm"
     expect firm.fault(firm.alarm).label is :new
+  })
+}
+
+test "an open fault's area only has a full stop if guidance follows it" {
+  play(() => {
+    firm = Company()
+    guided = Edit.of(Wording { title: "Alarm" }, Wording { title: "Alarm", guidance: "Press it." })
+    _ = firm.admin.send(Server.checklist.reword_item(firm.alarm, guided))
+    firm.visit(firm.depot, [(firm.door, :failed), (firm.alarm, :failed)])
+    expect start_visit(firm).texts(css(".line .titled"))
+      == ["Fire door Hall", "Alarm Hall. Press it.", "Fridge"]
   })
 }
 

@@ -29,7 +29,9 @@ pub view LineCard(walk: WalkId, line: Line, is_mine: Bool) {
       <div class="titled">
         <h3>{@stop.title}</h3>
         <small>
-          if @stop.is_open { "{@stop.area}. " } {@stop.guidance}
+          if @stop.is_open { {@stop.area} }
+          if @stop.is_open and not @stop.guidance.is_blank() { ". " }
+          {@stop.guidance}
         </small>
       </div>
       <MarkButtons walk={walk} line={line} chosen={@mark} is_mine={is_mine}/>
