@@ -66,9 +66,9 @@ h1, h2, h3 { overflow-wrap: anywhere }
 .passed { --ink: light-dark(#1d7044, #72d39c); --wash: light-dark(#e3f4ea, #15301f) }
 .new { --ink: light-dark(#1a56c4, #93baff); --wash: light-dark(#d9e7ff, #182c52) }
 .lingering, .check_due { --ink: light-dark(#835000, #f7c65c); --wash: light-dark(#ffe8ad, #40300c) }
-.failed_repair, .failed, .late { --ink: light-dark(#b3201a, #ff9d94); --wash: light-dark(#ffdcd8, #4c1b18) }
+.failed_repair, .failed, .late, .notices { --ink: light-dark(#b3201a, #ff9d94); --wash: light-dark(#ffdcd8, #4c1b18) }
 .returned { --ink: light-dark(#8226b0, #dfa8fa); --wash: light-dark(#f1dcfc, #3b1d4b) }
-.not_seen, .unlisted, .claimed { --ink: var(--muted-foreground); --wash: var(--muted) }
+.not_seen, .unlisted, .claimed, .notices.is-status { --ink: var(--muted-foreground); --wash: var(--muted) }
 .critical { --ink: light-dark(#b3201a, #ff9d94) }
 .major { --ink: var(--foreground) }
 .minor { --ink: var(--muted-foreground) }
@@ -114,6 +114,13 @@ h1, h2, h3 { overflow-wrap: anywhere }
 .marks svg { color: inherit }
 .finish-bar { position: sticky; bottom: 1rem; padding: 0.75rem 1rem; box-shadow: 0 4px 24px #0003 }
 html:has(.finish-bar) { scroll-padding-bottom: 8rem }
+
+/* The page is scrolled to a new notice, and would jump if that were in its padding. */
+html:has(.notices) { scroll-padding-bottom: 0 }
+html:has(.notices) .line :is(button, textarea) { scroll-margin-bottom: calc(40vh + 6rem) }
+.notices { display: grid; gap: 0.375rem; max-height: 20vh; margin-bottom: 0.5rem; overflow-y: auto; font-size: 0.875rem }
+.notices > * { display: flex; align-items: center; justify-content: space-between; gap: 0.5rem; margin: 0; padding: 0.25rem 0.625rem; border-radius: var(--radius); color: var(--ink); background: var(--wash) }
+.notices button { flex: none }
 
 /* On a phone the bar takes the navigation's place. */
 @media (max-width: 48rem) {

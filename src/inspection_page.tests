@@ -270,3 +270,53 @@ test "a visit can be made on a phone or a tablet" {
     }
   })
 }
+
+test "no notice covers the bar's count or its buttons" {
+  set_time_limit(2m)
+  play(() => {
+    tab = start_visit(Company())
+    tab.set_network(:offline)
+    for title in ["Fire door", "Alarm", "Fridge"] { tab.click("{title}: Failed") }
+    wait(10s)
+    expect_clear_bar(tab, "Waiting for the server")
+    wait(1m)
+    expect_clear_bar(tab, "The server can't be reached")
+    tab.click("Finish visit")
+    expect_clear_bar(tab, "Mark these again")
+  })
+}
+
+fn expect_clear_bar(tab: BrowserTab, notice: Str) {
+  expect tab.has_text(css("body"), notice)
+
+  // Notices that don't fit their box are scrolled inside it, so there it's the box that counts.
+  notices = css(".notices, :is([role=alert], [role=status]):not(.notices *)")
+  for (width, height) in [(360, 420), (390, 800), (1280, 800)] {
+    tab.resize(width, height)
+    for part in [css(".finish-bar strong"), "Discard", "Finish visit"] {
+      box = tab.bounding_box(part)
+      expect box.y + box.height <= F64(height)
+      expect not tab.bounding_boxes(notices).any(it => it.overlaps(box))
+      tab.point_at(part, 20.0, 10.0)  // This fails if anything covers it.
+    }
+  }
+}
+
+test "a notice doesn't move the inspector from her place in a long visit" {
+  set_time_limit(2m)
+  play(() => {
+    firm = Company()
+    for number in 0..20 {
+      _ = firm.admin.send(Server.checklist.add_item(firm.hall, "Lamp {number}"))
+    }
+
+    tab = start_visit(firm)
+    tab.resize(390, 800)
+    tab.set_network(:offline)
+    tab.click("Fire door: Passed")
+    place = tab.bounding_box("Fire door: Passed").y
+    wait(1m)
+    expect tab.has_text(css(".finish-bar"), "The server can't be reached")
+    expect tab.bounding_box("Fire door: Passed").y == place
+  })
+}

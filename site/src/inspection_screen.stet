@@ -1,6 +1,7 @@
 // The checklist that an inspector fills in as they walk. Each mark and note is saved as it's made.
 import calls { Seen }
 import locale
+import notices { Notices }
 import router
 import typing
 import widgets/dialog
@@ -129,24 +130,29 @@ view FinishBar(sheet: Sheet) {
     }
   }
 
-  <div class="card row finish-bar">
-    <div class="grow titled">
-      <strong>"{@marked} of {@marks.size} marked"</strong>
-      <progress aria-label="Items marked" value={@marked} max={@marks.size}></progress>
-      <small>
-        if @is_saving {
-          "Saving…"
-        } else if not @to_mark_again.is_empty() {
-          "{@to_mark_again.size.with_noun("mark isn't", "marks aren't")} saved"
-        } else if not @to_rate_again.is_empty() {
-          "{@to_rate_again.size.with_noun("rating isn't", "ratings aren't")} saved"
-        } else if not notes.has_strays {
-          <typing.Status texts={notes.saver}/>
-        }
-      </small>
+  <div class="card finish-bar">
+    // Left to themselves, notices would go at the foot of the window, on top of the bar.
+    <Notices class="notices"/>
+    <Notices status class="notices is-status"/>
+    <div class="row">
+      <div class="grow titled">
+        <strong>"{@marked} of {@marks.size} marked"</strong>
+        <progress aria-label="Items marked" value={@marked} max={@marks.size}></progress>
+        <small>
+          if @is_saving {
+            "Saving…"
+          } else if not @to_mark_again.is_empty() {
+            "{@to_mark_again.size.with_noun("mark isn't", "marks aren't")} saved"
+          } else if not @to_rate_again.is_empty() {
+            "{@to_rate_again.size.with_noun("rating isn't", "ratings aren't")} saved"
+          } else if not notes.has_strays {
+            <typing.Status texts={notes.saver}/>
+          }
+        </small>
+      </div>
+      <button class="ghost" on.click={discard()}>"Discard"</button>
+      <button class="primary" on.click={finish()}>"Finish visit"</button>
     </div>
-    <button class="ghost" on.click={discard()}>"Discard"</button>
-    <button class="primary" on.click={finish()}>"Finish visit"</button>
   </div>
 }
 
