@@ -59,6 +59,7 @@ main.flow > hgroup { margin-bottom: 1.75rem }
 .spread { justify-content: space-between }
 .roomy { grid-template-columns: repeat(auto-fill, minmax(min(28rem, 100%), 1fr)) }
 .beside { display: inline; margin: 0 }
+td.folds { white-space: normal }
 .note { white-space: pre-wrap; overflow-wrap: anywhere }
 h1, h2, h3 { overflow-wrap: anywhere }
 
@@ -82,8 +83,15 @@ h1, h2, h3 { overflow-wrap: anywhere }
 .legend { --gap: 0.375rem }
 :is(h2, h3, td, th) a { color: inherit; text-decoration-color: var(--border) }
 .trail { display: inline-flex; gap: 2px; vertical-align: middle }
-.totals { margin-bottom: 2rem }
-.totals dt { display: flex; align-items: center; gap: 0.5rem }
+.totals { --share: 6; display: grid; grid-template-columns: repeat(12, minmax(0, 1fr)); gap: 1rem 0; margin-bottom: 2rem }
+.totals > * { grid-column: span var(--share); margin-inline-end: 0.75rem }
+.totals > :nth-child(n + 5) { --share: 4 }
+@media (min-width: 40rem) { .totals > *, .totals > :nth-child(n + 5) { --share: 3 } }
+@media (min-width: 68rem) {
+  .totals { grid-template-columns: repeat(7, minmax(0, 1fr)) }
+  .totals > *, .totals > :nth-child(n + 5) { --share: 1 }
+}
+.totals dt { display: flex; align-items: center; gap: 0.5rem; white-space: nowrap }
 .fault { --gap: 0.75rem; border-inline-start: 4px solid var(--ink) }
 :is(.fault, .line, .fix, .last-fix) > :not(dialog) { margin: 0 }
 .fault > :first-child { align-items: start }

@@ -220,6 +220,19 @@ test "faults with one deadline go by their sites' names, and then in walking ord
   })
 }
 
+test "the table's columns fit a laptop's screen, even with long names" with test_tabs {
+  set_time_limit(2m)
+  play(() => {
+    firm = Company.with_three_faults()
+    firm.change_site(firm.depot, site => { site.name = "Northgate Distribution Centre" })
+    firm.fix(firm.door, "New hinge")
+    wait_until_march(3, "09:00")
+    tab = firm.mo.open_tab("/faults")
+    tab.resize(1280, 800)
+    expect tab.bounding_box(css("table")).width <= tab.bounding_box(css(":has(> table)")).width
+  })
+}
+
 test "every screen that names a fault says which area it's in, even on a phone" with test_tabs {
   set_time_limit(2m)
   play(() => {

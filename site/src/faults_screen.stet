@@ -27,14 +27,14 @@ view FaultsScreen() at "/faults" in Shell {
     Stage.all.map(stage => FilterOption { value: stage.name, label: stage_title(stage) })
   live columns = [
     column("fault.title", "Fault", cell_class: "wrap", also_shows: ["fault.note"]),
-    column("site", "Site", filter: true),
-    column("fault.area", "Area"),
+    column("site", "Site", filter: true, cell_class: "folds"),
+    column("fault.area", "Area", cell_class: "folds"),
     column("fault.label", "Label", options: @labels),
     column("fault.is_failed_repair", "Repair", options: @repairs, hidden: true),
     column("stage", "Stage", options: @stages),
     column("fault.severity", "Severity", options: @severities),
     column("fault.flag", "Flag", options: @flags),
-    column("fault.deadline", "Deadline"),
+    column("fault.deadline", "Deadline", cell_class: "folds"),
     column("fault.since", "Open since"),
   ]
   live table = data_table.table(
@@ -67,8 +67,8 @@ view FaultCell(row: FaultRow, field: Text) {
     "fault.label" => <FaultBadges label={fault.label} is_failed_repair={fault.is_failed_repair}/>
     "stage" => "{stage_title(row.stage)}"
     "fault.is_failed_repair" => if fault.is_failed_repair { "Failed repair" }
-    "fault.severity" => <SeverityBadge severity={fault.severity}/>
-    "fault.flag" => if fault.flag is some(flag) { <FlagBadge flag={flag}/> }
+    "fault.severity" => <span class="badges"><SeverityBadge severity={fault.severity}/></span>
+    "fault.flag" => if fault.flag is some(flag) { <span class="badges"><FlagBadge flag={flag}/></span> }
     "fault.deadline" => "{locale.date_time(fault.deadline)}"
     "fault.since" => "{locale.moment_date(fault.since)}"
     else => {
