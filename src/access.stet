@@ -3,6 +3,7 @@
 import calls
 import unicode
 import server/backend { User }
+import server/members { Member }
 import server/private_rows { Reader }
 import ../share/roles { Role }
 import ./account
@@ -23,10 +24,12 @@ claim every role: Role {
 }
 
 // A rank that no role has gives no powers.
-pub fn may(user: User, power: Power) -> Bool {
-  role = roles.with_rank(user.role)
-  role.rank == user.role and has_power(role, power)
+fn rank_has(rank: Int, power: Power) -> Bool {
+  role = roles.with_rank(rank)
+  role.rank == rank and has_power(role, power)
 }
+
+pub fn may(user: User, power: Power) -> Bool { rank_has(user.role, power) }
 
 pub fn powers(user: User) -> List<Power> { Power.all.filter(power => may(user, power)) }
 
@@ -55,8 +58,12 @@ pub fn find_site(db: State, user: User, id: Str) -> SiteAccess? {
         or saved.manager_ids.has(user.id)))
   claim if result is some(found) { found.id == id and found.reader.owner == id }
 
+  open_site(db, user.id, user.role, id)
+}
+
+fn open_site(db: State, user_id: Str, rank: Int, id: Str) -> SiteAccess? {
   details = try db.sites.get(id)
-  if not may(user, :see_every_site) and not details.manager_ids.has(user.id) { return none }
+  if not rank_has(rank, :see_every_site) and not details.manager_ids.has(user_id) { return none }
   SiteAccess { id, details, reader: private_rows.read_as(id) }
 }
 
@@ -84,6 +91,19 @@ pub fn site_to_work_at(db: State, user: User, id: Str, power: Power) -> SiteAcce
   found = site(db, user, id)
   if found.details.is_archived { fail calls.invalid("This site has been archived.") }
   found
+}
+
+// ## Mail
+
+// A site that a mail to this member may name.
+pub fn find_site_to_mail(db: State, member: Member, id: Str) -> SiteAccess? {
+  if member.disabled or member.invited { return none }
+  found = try open_site(db, member.id, member.role, id)
+  if found.details.is_archived { none } else { found }
+}
+
+pub fn is_manager_of(member: Member, site: SiteAccess) -> Bool {
+  member.role == Role.manager.rank and site.details.manager_ids.has(member.id)
 }
 
 // ## A site's private rows

@@ -7,6 +7,7 @@ import ../share/urgency { Severity }
 import ./access { SiteAccess }
 import ./account
 import ./agenda { Stop }
+import ./chasing
 import ./checklist
 import ./faults { Fault }
 import ./history
@@ -241,6 +242,10 @@ export mutation finish(
   number = db.visits.count_under(site.id) + 1
   findings = findings_to_save(db, user, tx.now, site, walk, seen)
   remove_recorded_fixes(edit db, site.id, findings)
+  if findings.any((_, finding) => finding.mark is :failed) {
+    chasing.report_visit(edit tx, site, number)
+  }
+
   spec recorded = findings
   visit = Visit { inspector_id: user.id, finished: tx.now, findings }
   db.visits.insert((site.id, number), Private(site.id, Frozen.of(visit)))

@@ -14,17 +14,22 @@ import server/members
 import server/private_rows
 import server/saved_state
 import ./access
+import ./chasing
 import ./people
 import ./routes
 import ./state { database }
 
-// Apart from the rules, only someone whom `find_site` lets in can look inside a site's visits and
-// fixes.
+// Apart from the rules, a site's visits and fixes are only opened for someone whom `find_site` or
+// `find_site_to_mail` lets in.
 claim never uses private_rows.read_as except [
   access.find_site,
+  access.find_site_to_mail,
   state.State.rules,
   state.State.invariants,
 ]
+
+// Any code can make up a Member, so this way in is only for mail.
+claim never uses access.find_site_to_mail except [chasing.draft_now]
 
 // Every change of role goes through the function that takes a former manager off their sites.
 claim never uses members.set_role except [people.give_role, people.add_first_admin]

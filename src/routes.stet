@@ -4,6 +4,7 @@ import server/http
 import server/verbs { Verbs }
 import ./account
 import ./account_mail
+import ./chasing
 import ./checklist
 import ./faults
 import ./fixes
@@ -45,6 +46,7 @@ pub fn add(edit router: backend.Router) {
   router.stream("GET /photos/:site_id/:id", photos.send)
   backend.add_sign_out(edit router, database)
   router.background(() => account_mail.send_links(database))
+  router.background(() => chasing.send_mail())
 }
 
 // Says who sent each request.
