@@ -6,6 +6,7 @@ import server/backend { User }
 import server/members { Member }
 import server/private_rows { Reader }
 import ../share/roles { Role }
+import ../share/urgency { Flag }
 import ./account
 import ./state { Fix, Site, State, Visit, Walk }
 
@@ -75,10 +76,11 @@ pub fn site(db: State, user: User, id: Str) -> SiteAccess {
 
 // Every site that the user may see, including archived ones, in the order of their names.
 pub fn sites(db: State, user: User) -> List<SiteAccess> {
-  db.sites.all()
-    .keys()
-    .filter_map(id => find_site(db, user, id))
-    .sorted_by(found => unicode.lower(found.details.name))
+  by_name(db.sites.all().keys().filter_map(id => find_site(db, user, id)))
+}
+
+fn by_name(found: [SiteAccess]) -> List<SiteAccess> {
+  found.sorted_by(it => unicode.lower(it.details.name))
 }
 
 pub fn active_sites(db: State, user: User) -> List<SiteAccess> {
@@ -100,6 +102,19 @@ pub fn find_site_to_mail(db: State, member: Member, id: Str) -> SiteAccess? {
   if member.disabled or member.invited { return none }
   found = try open_site(db, member.id, member.role, id)
   if found.details.is_archived { none } else { found }
+}
+
+// All of those, in the order of their names.
+pub fn sites_to_mail(db: State, member: Member) -> List<SiteAccess> {
+  by_name(db.sites.all().keys().filter_map(id => find_site_to_mail(db, member, id)))
+}
+
+// Whose daily mail lists the faults that have this flag.
+pub table is_chased_for(role: Role, flag: Flag) -> Bool {
+  :manager   | :late      => true
+  :inspector | :check_due => true
+  :admin     | _          => true
+  _          | _          => false
 }
 
 pub fn is_manager_of(member: Member, site: SiteAccess) -> Bool {

@@ -4,6 +4,9 @@ import error
 import json { Json }
 import logging
 import smtp
+import tasks
+import time
+import zone
 import server/backend { Tx }
 import server/jobs
 import server/mail
@@ -11,7 +14,7 @@ import ./access { SiteAccess }
 import ./account_mail
 import ./letters { ListedFault, Topic }
 import ./mail_settings { Mailer }
-import ./state { database }
+import ./state { database, State }
 
 data Letter { member_id: Text, topic: Topic }
 Letter is Json { is_saved = true }
@@ -24,11 +27,23 @@ Outbox is jobs.Queue {
 }
 
 const max_age = 168h
+const daily_hour = 7  // in UTC
 
 // Call this in the change that saves a visit which has failures.
 pub inline fn report_visit(edit tx: Tx, site: SiteAccess, number: Int) {
   for member_id in Set.of(site.details.manager_ids) {
     Outbox {}.add(edit tx, member_id, Letter { member_id, topic: :visit(site.id, number) })
+  }
+}
+
+fn queue_daily_mail(edit _db: State, edit tx: Tx) {
+  // The server has come back before today's time, and this is making up for a day that's skipped.
+  if time.time_of_day(tx.now).hour < daily_hour { return }
+  for member in copy tx.members.list().items {
+    Outbox {}.add(edit tx, member.id, Letter {
+      member_id: member.id,
+      topic: :daily(time.date(tx.now)),
+    })
   }
 }
 
@@ -41,11 +56,20 @@ pub fn send_mail() {
 
   // The queue would give up at a relay's first refusal, which may only mean a full mailbox.
   options = jobs.Options { give_up: :not_ever }
-  Outbox {}.run_calls(
-    database,
-    :one_peer,
-    job => try_to_send(job, mailer, site_url),
-    options: options,
+  _ = tasks.all(
+    () => jobs.daily(
+      database,
+      "daily_mail",
+      zone.Zone.new_utc(),
+      queue_daily_mail,
+      hour: daily_hour,
+    ),
+    () => Outbox {}.run_calls(
+      database,
+      :one_peer,
+      job => try_to_send(job, mailer, site_url),
+      options: options,
+    ),
   )
 }
 
@@ -82,6 +106,6 @@ data Draft { to: Text, faults: List<ListedFault> }
 // Returns none if there's nothing that this person may be told.
 fn draft_now(letter: Letter) -> Draft? {
   member = try database.members().get(letter.member_id)
-  faults = letters.faults_for(database.state(), member, letter.topic)
+  faults = letters.faults_for(database.state(), member, letter.topic, Clock.now())
   if faults.is_empty() { none } else { Draft { to: member.name, faults } }
 }

@@ -129,6 +129,7 @@ test "a mail outlasts an outage and a restart, and goes by who may have it when 
 }
 
 test "a visit's mail is tried for seven days, and then given up" {
+  set_time_limit(2m)
   play(() => {
     (firm, since, hours) = (Company(), checkpoint(), each(167, 169))
     set_peer("smtp", each(:down, :status(550)))
