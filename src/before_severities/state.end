@@ -1,0 +1,2 @@
+
+2949900661 21291 35 2 5472
