@@ -1,6 +1,7 @@
 // A plain model of visits and fixes, written from SPEC.md and NOTES.md. It calls none of the
 // server's code, so that a slip there can't change both. model_check.tests compares the two.
 import ../share/standing { Label, Mark }
+import ../share/urgency { Flag, Severity }
 
 // Items are numbered in walking order, as in company.tests. The last is the kitchen's only one.
 pub const item_count = 3
@@ -10,6 +11,7 @@ const fridge = 2
 pub type Event =
   | start(inspector: Text)
   | set_mark(inspector: Text, item: Int, mark: Mark, is_behind: Bool)
+  | rate(inspector: Text, item: Int, rating: Severity)
   | finish(inspector: Text)
   | discard(inspector: Text)
   | take_over(inspector: Text)
@@ -21,9 +23,19 @@ pub type Event =
   | set_archived(Bool)
 
 // What the screens should say. A fix is given by its note, and no two have the same one.
-pub data OpenFault { item: Int, label: Label, is_failed_repair: Bool, fix: Text? }
-pub data SheetLine { item: Int, mark: Mark?, is_stale: Bool }
-pub data ReportLine { item: Int, mark: Mark, fix: Text?, label: Label? }
+pub data OpenFault {
+  item: Int,
+  label: Label,
+  is_failed_repair: Bool,
+  fix: Text?,
+  last_fix: Text?,
+  severity: Severity,
+  deadline: Int,  // in hours since the history began
+  flag: Flag?,
+}
+
+pub data SheetLine { item: Int, mark: Mark?, rating: Severity?, is_stale: Bool }
+pub data ReportLine { item: Int, mark: Mark, rating: Severity?, fix: Text?, label: Label? }
 pub data Setbacks { item: Int, returns: Int, failed_repairs: Int }
 pub data Signed<T> { inspector: Text, lines: List<T> }
 
@@ -33,8 +45,17 @@ data ModelItem {
   waiting_fix: Text? = none,
   claimant: Text = "",  // of the latest fix
   mark: Mark? = none,   // in the visit that's under way
+  rating: Severity? = none,  // likewise
   hours_since_mark: Int = 0,
   is_fix_checked: Bool = false,  // That mark is a pass or a failure, made with the fix on screen.
+  open_failures: List<(Int, Severity)> = [],  // since the last pass, each with its hour
+  last_fix: Text? = none,
+}
+
+table hours_allowed(severity: Severity) -> Int {
+  :critical => 24
+  :major    => 168
+  :minor    => 720
 }
 
 fn ModelItem.label(self) -> Label? {
@@ -58,6 +79,7 @@ fn ModelItem.returns(self) -> Int {
 pub type ModelSite {
   items: List<ModelItem>,
   inspector: Text? = none,  // of the visit that's under way
+  hour: Int = 0,
   skips_kitchen: Bool = false,
   pub readonly is_archived: Bool = false,
   pub readonly reports: List<Signed<ReportLine>> = [],
@@ -72,6 +94,7 @@ pub fn ModelSite.allows(self, event: Event) -> Bool {
     :start(_) => @inspector is not none or not @listed().is_empty()
     :set_mark(who, item, :passed, _) if @items[item].has_fix_by(who) => false
     :set_mark(who, item, _, _) => @inspector == who and @listed().has(item)
+    :rate(who, item, _) => @inspector == who and @items[item].mark == :failed
     :finish(who) if @items.any(it => it.mark == :passed and it.has_fix_by(who)) => false
     :finish(_) if @items.any(it => it.has_stale_pass()) => false
     :finish(who) => @inspector == who and @items.any(it => it.mark == :passed or it.mark == :failed)
@@ -88,10 +111,17 @@ pub fn ModelSite.apply(edit self, event: Event) {
     :start(who) => if @inspector is none { @inspector = who }
     :set_mark(_, item, mark, is_behind) => {
       edit marked = @items[item]
+      if mark is not :failed {
+        marked.rating = none
+      } else if marked.mark != :failed {
+        marked.rating = marked.open_failures.last()?.1 else :major
+      }
+
       marked.mark = mark
       marked.hours_since_mark = 0
       marked.is_fix_checked = marked.waiting_fix is not none and not is_behind and mark != :not_seen
     }
+    :rate(_, item, rating) => @items[item].rating = rating
     :finish(who) => @finish(who)
     :discard(_) => @end_visit()
     :take_over(who) => @inspector = who
@@ -101,7 +131,10 @@ pub fn ModelSite.apply(edit self, event: Event) {
     }
     :withdraw_fix(item) => @items[item].waiting_fix = none
     :set_retired(item, is_retired) => @items[item].is_retired = is_retired
-    :wait(hours) => for edit item in @items { item.hours_since_mark += hours }
+    :wait(hours) => {
+      @hour += hours
+      for edit item in @items { item.hours_since_mark += hours }
+    }
     :skip_kitchen(skips) => @skips_kitchen = skips
     :set_archived(is_archived) => @is_archived = is_archived
   }
@@ -113,12 +146,18 @@ fn ModelSite.finish(edit self, inspector: Str) {
     edit found = @items[item]
     mark = found.mark else :not_seen
     fix = if mark is :passed or found.is_fix_checked { found.waiting_fix.take() } else { none }
-    if mark is :passed { found.history.add("p") }
-    if mark is :failed {
-      found.history.add(if fix is none { "f" } else { "F" })
+    if fix is not none { found.last_fix = fix }
+    if mark is :passed {
+      found.history.add("p")
+      found.open_failures.clear()
     }
 
-    lines.push(ReportLine { item, mark, fix, label: found.label() })
+    if mark is :failed {
+      found.history.add(if fix is none { "f" } else { "F" })
+      found.open_failures.push((@hour, found.rating else panic("a failure has a rating")))
+    }
+
+    lines.push(ReportLine { item, mark, rating: found.rating, fix, label: found.label() })
   }
 
   @reports.push(Signed { inspector, lines })
@@ -127,7 +166,7 @@ fn ModelSite.finish(edit self, inspector: Str) {
 
 fn ModelSite.end_visit(edit self) {
   @inspector = none
-  for edit item in @items { (item.mark, item.is_fix_checked) = (none, false) }
+  for edit item in @items { (item.mark, item.rating, item.is_fix_checked) = (none, none, false) }
 }
 
 // The items that a visit would list now, in its order.
@@ -152,6 +191,7 @@ pub fn ModelSite.sheet(self) -> Signed<SheetLine>? {
   lines = @listed().map(item => SheetLine {
     item,
     mark: @items[item].mark,
+    rating: @items[item].rating,
     is_stale: @items[item].has_stale_pass(),
   })
 
@@ -163,7 +203,18 @@ pub fn ModelSite.open_faults(self) -> List<OpenFault> {
   for number, item in @items {
     label = item.label() else continue
     is_failed_repair = item.history.ends_with("F")
-    faults.push(OpenFault { item: number, label, is_failed_repair, fix: item.waiting_fix })
+    deadline = item.open_failures.map(((hour, rating)) => hour + hours_allowed(rating)).sorted()[0]
+    flag: Flag = if item.waiting_fix is none { :late } else { :check_due }
+    faults.push(OpenFault {
+      item: number,
+      label,
+      is_failed_repair,
+      fix: item.waiting_fix,
+      last_fix: if is_failed_repair or label is :returned { item.last_fix } else { none },
+      severity: item.open_failures.reversed()[0].1,
+      deadline,
+      flag: if @hour > deadline { flag } else { none },
+    })
   }
 
   faults

@@ -4,6 +4,7 @@ import calls { Seen }
 import random
 import server/scenarios { TestClient, wait }
 import ../share/standing { Mark }
+import ../share/urgency { Severity }
 import ./account { signed_in }
 import ./checklist
 import ./company { Company }
@@ -24,9 +25,10 @@ test "the server agrees with a plain model of visits and fixes" (seed: u64) {
   play(() => {
     (firm, (ian, ian_id)) = (Company(), invited("ian", :inspector))
     firm.change_site(firm.mill, site => site.manager_ids.push(firm.mo_id))
-    var real = [firm.depot, firm.mill].map(id => RealSite { firm, ian, ian_id, id })
+    var real =
+      [firm.depot, firm.mill].map(id => RealSite { firm, ian, ian_id, id, began: Clock.now() })
     var models = [ModelSite(), ModelSite()], rng = random.new(seed)
-    for step in 0..200 {
+    for step in 0..240 {
       at = rng.below(2)
       event = draw_event(edit rng, models[at], "Fix {step}")
       expect (event, real[at].accepts(event)) == (event, models[at].allows(event))
@@ -61,7 +63,7 @@ fn draw_event(edit rng: random.Rng, site: ModelSite, note: Str) -> Event {
   one_in_three = rng.below(3) == 0
   if site.is_archived and one_in_three { return :set_archived(false) }
   if site.sheet() is none and rng.below(2) == 0 { return :start(anyone) }
-  match rng.below(44) {
+  match rng.below(52) {
     0..=14 => :set_mark(who, item, mark, one_in_three)
     15..=20 => :finish(who)
     21..=29 => :claim_fix(if one_in_three { "ian" } else { "mo" }, item, note)
@@ -72,7 +74,8 @@ fn draw_event(edit rng: random.Rng, site: ModelSite, note: Str) -> Event {
     37 => :set_retired(item, rng.below(2) == 0)
     38 => :skip_kitchen(rng.below(2) == 0)
     39 => :set_archived(one_in_three)
-    else => :wait(if one_in_three { 169 } else { 85 })  // No sum of these is just on the limit.
+    40..=47 => :rate(who, item, Severity.all[rng.below(3)])
+    else => :wait(if one_in_three { 169 } else { 85 })  // No sum of these is just on a limit.
   }
 }
 
@@ -82,6 +85,7 @@ data RealSite {
   ian: TestClient,
   ian_id: Text,
   id: Text,
+  began: Moment,
   walk_id: Text = "",
   fix_ids: Map<Int, Text> = Map(),          // each item's latest
   earlier_fix_ids: Map<Int, Text> = Map(),  // and the one before, which a stale screen would send
@@ -110,6 +114,9 @@ fn RealSite.send(edit self, event: Event) {
     :set_mark(who, item, mark, is_behind) => {
       shown_id = if is_behind { @earlier_fix_ids.get(item) } else { @shown_fix_id(item) }
       @inspector(who).send(Server.inspection.set_mark(ids[item], walk, mark, shown_id))
+    }
+    :rate(who, item, rating) => {
+      @inspector(who).send(Server.inspection.rate(ids[item], walk, rating))
     }
     :finish(who) => {
       _ = @inspector(who).send(Server.inspection.finish(walk, seen_marks(@ian, @id)))
@@ -176,6 +183,10 @@ fn RealSite.open_faults(self) -> List<OpenFault> {
     label: fault.label,
     is_failed_repair: fault.is_failed_repair,
     fix: fault.fix?.note,
+    last_fix: fault.last_fix?.note,
+    severity: fault.severity,
+    deadline: (fault.deadline - @began).ms() / 1h.ms(),  // All of the calls take less than an hour.
+    flag: fault.flag,
   })
 }
 
@@ -188,6 +199,7 @@ fn RealSite.sheet(self) -> Signed<SheetLine>? {
   lines = sheet.lines.map(line => SheetLine {
     item: @number_of(line.stop.item_id),
     mark: line.mark,
+    rating: line.rating,
     is_stale: line.has_stale_pass,
   })
 
@@ -200,6 +212,7 @@ fn RealSite.reports(self) -> List<Signed<ReportLine>> {
     lines = entries.map(entry => ReportLine {
       item: @number_of(entry.item_id),
       mark: entry.step.mark else panic("an entry has no mark"),
+      rating: entry.step.rating,
       fix: entry.fix?.note,
       label: entry.step.standing.label,
     })
