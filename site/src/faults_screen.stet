@@ -68,7 +68,9 @@ view FaultCell(row: FaultRow, field: Text) {
     "stage" => "{stage_title(row.stage)}"
     "fault.is_failed_repair" => if fault.is_failed_repair { "Failed repair" }
     "fault.severity" => <span class="badges"><SeverityBadge severity={fault.severity}/></span>
-    "fault.flag" => if fault.flag is some(flag) { <span class="badges"><FlagBadge flag={flag}/></span> }
+    "fault.flag" => if fault.flag is some(flag) {
+      <span class="badges"><FlagBadge flag={flag}/></span>
+    }
     "fault.deadline" => "{locale.date_time(fault.deadline)}"
     "fault.since" => "{locale.moment_date(fault.since)}"
     else => {

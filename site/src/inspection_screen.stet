@@ -65,8 +65,12 @@ view TakeOver(sheet: Sheet) {
 }
 
 view FinishBar(sheet: Sheet) {
-  live marks: Marks =
-    sheet.lines.map(line => SeenMark { item_id: line.stop.item_id, mark: current_mark(sheet.walk, line), rating: current_rating(sheet.walk, line) })
+  live marks: Marks = sheet.lines.map(line => SeenMark {
+    item_id: line.stop.item_id,
+    mark: current_mark(sheet.walk, line),
+    rating: current_rating(sheet.walk, line),
+  })
+
   live marked = @marks.count(it => it.mark is not none)
   live to_mark_again = sheet.lines
     .filter(line => lost_mark(sheet.walk, line) is not none)
@@ -74,7 +78,8 @@ view FinishBar(sheet: Sheet) {
   live to_rate_again = sheet.lines
     .filter(line => lost_rating(sheet.walk, line) is not none)
     .map(line => copy line.stop.title)
-  live is_saving = not Server.inspection.set_mark.pending.is_empty() or not Server.inspection.rate.pending.is_empty()
+  live is_saving = not Server.inspection.set_mark.pending.is_empty()
+    or not Server.inspection.rate.pending.is_empty()
 
   fn check_marks_are_saved() {
     if not @to_mark_again.is_empty() {
@@ -157,8 +162,7 @@ view FinishBar(sheet: Sheet) {
 }
 
 fn summary(marks: Marks) -> Text {
-  counts =
-    Mark.all.map(kind => "{marks.count(it => it.mark == kind)} {kind.title.lower_ascii()}")
+  counts = Mark.all.map(kind => "{marks.count(it => it.mark == kind)} {kind.title.lower_ascii()}")
   unmarked = marks.count(it => it.mark is none)
   warning = if unmarked == 0 {
     ""

@@ -17,7 +17,12 @@ pub fn send(walk: WalkId, line: Line, mark: Mark) {
   line_key = line_keys.of(walk, line.stop.item_id)
 
   // If this tap and the last were both lost, the mark would look right, but have the old rating.
-  fresh_rating = if is_dropping_rating(walk, line) and line.rating is not none { first_rating(line) } else { none }
+  fresh_rating = if is_dropping_rating(walk, line) and line.rating is not none {
+    first_rating(line)
+  } else {
+    none
+  }
+
   @last_taps.change(taps => {
     taps.marks[line_key] = mark
     if mark is not :failed {
@@ -61,7 +66,11 @@ pub fn current_rating(walk: WalkId, line: Line) -> Severity? {
     return call.rating
   }
 
-  if is_dropping_rating(walk, line) { first_rating(line) } else { line.rating else first_rating(line) }
+  if is_dropping_rating(walk, line) {
+    first_rating(line)
+  } else {
+    line.rating else first_rating(line)
+  }
 }
 
 pub fn lost_rating(walk: WalkId, line: Line) -> Severity? {
@@ -78,7 +87,9 @@ fn first_rating(line: Line) -> Severity { urgency.first_rating(line.fault?.sever
 // Whether a mark other than Failed is on its way.
 fn is_dropping_rating(walk: WalkId, line: Line) -> Bool {
   Server.inspection.set_mark.pending.any(call => {
-    call.args.item_id == line.stop.item_id and call.args.walk_id == walk and call.args.mark is not :failed
+    call.args.item_id == line.stop.item_id
+      and call.args.walk_id == walk
+      and call.args.mark is not :failed
   })
 }
 

@@ -25,7 +25,9 @@ pub view Totals(counts: List<Counts>) {
       <dd>"Open until passed"</dd>
     </div>
     <div>
-      <dt><span class="square severity critical"><Icon name={icons.chevrons_up}/></span>"Critical"</dt>
+      <dt>
+        <span class="square severity critical"><Icon name={icons.chevrons_up}/></span>"Critical"
+      </dt>
       <dd>"{counts.sum(it => it.critical)}"</dd>
       <dd>"At the latest failure"</dd>
     </div>

@@ -92,7 +92,8 @@ view OpenFaults(site: SiteSummary, open: List<Fault>, me: Me) {
     <p class="empty">"No faults are open here."</p>
   }
   for is_claimed in [false, true] key is_claimed {
-    group = open.filter(fault => (fault.fix is not none) == is_claimed).sorted_by(fault => fault.deadline)
+    group =
+      open.filter(fault => (fault.fix is not none) == is_claimed).sorted_by(fault => fault.deadline)
     if group.is_empty() { continue }
     <h2 class="group">
       if is_claimed { "Waiting for an inspector" } else { "To fix" }
