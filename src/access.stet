@@ -99,13 +99,30 @@ pub fn site_to_work_at(db: State, user: User, id: Str, power: Power) -> SiteAcce
 
 // A site that a mail to this member may name.
 pub fn find_site_to_mail(db: State, member: Member, id: Str) -> SiteAccess? {
+  claim (result is not none) == may_be_mailed_about(db, member, id)
+  claim if result is some(found) { found.id == id and db.sites.row(id) == found.details }
+
   if member.disabled or member.invited { return none }
   found = try open_site(db, member.id, member.role, id)
   if found.details.is_archived { none } else { found }
 }
 
-// All of those, in the order of their names.
+pub spec fn may_be_mailed_about(db: State, member: Member, site_id: Str) -> Bool {
+  not member.disabled
+    and not member.invited
+    and db.sites.row(site_id) is some(saved)
+    and not saved.is_archived
+    and (member.role == Role.inspector.rank
+      or member.role == Role.admin.rank
+      or saved.manager_ids.has(member.id))
+}
+
+// All the sites that a mail may name, in the order of their names.
 pub fn sites_to_mail(db: State, member: Member) -> List<SiteAccess> {
+  claim every found in result {
+    may_be_mailed_about(db, member, found.id) and db.sites.row(found.id) == found.details
+  }
+
   by_name(db.sites.all().keys().filter_map(id => find_site_to_mail(db, member, id)))
 }
 

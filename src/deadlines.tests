@@ -4,7 +4,6 @@ import server/scenarios { wait }
 import ./account { signed_in }
 import ./company { Company, wait_until_march }
 import ./faults { badges }
-import ./fixes
 import ./main { play }
 import ./sites { mos_tab_in }
 

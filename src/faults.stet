@@ -31,6 +31,10 @@ pub data Fault {
 // A site's open faults, in walking order.
 pub fn open_at(db: State, site: SiteAccess, now: Moment) -> List<Fault> {
   claim every fault in result { is_labeled_by(site.visits(db), fault) }
+  claim every fault in result { is_due_by(site.visits(db), fault) }
+  claim every fault in result {
+    is_flagged_at(now, db.fix_for(site.id, fault.item_id) is not none, fault)
+  }
 
   // No fault is left out, even if its item has been retired or its area is skipped.
   claim every id: Text {
@@ -92,6 +96,17 @@ spec fn is_labeled_by(visits: [Frozen<Visit>], fault: Fault) -> Bool {
   }
 }
 
+spec fn is_due_by(visits: [Frozen<Visit>], fault: Fault) -> Bool {
+  history.urgency_of(visits, fault.item_id)
+    == Urgency { severity: fault.severity, deadline: fault.deadline }
+}
+
+// A fix changes which flag a fault has, and never whether it has one.
+spec fn is_flagged_at(now: Moment, has_waiting_fix: Bool, fault: Fault) -> Bool {
+  (fault.flag is not none) == (now > fault.deadline)
+    and if fault.flag is some(flag) { (flag is :check_due) == has_waiting_fix }
+}
+
 spec fn has_faults_of(open: [Fault], items: [ListedItem], visits: [Frozen<Visit>]) -> Bool {
   every item in items {
     if history.has_open_fault(visits, item.id) {
@@ -114,6 +129,12 @@ export query list(user: User, now: Now, db: State) -> List<FaultRow> {
 
 // The earliest deadline comes first. Ties go by the order of `sites`, and then by walking order.
 pub fn rows_at(db: State, sites: [SiteAccess], now: Moment) -> List<FaultRow> {
+  claim every row in result {
+    any site in sites { site.id == row.site_id and site.details.name == row.site }
+  }
+
+  claim every at in 1..result.size { result[at - 1].fault.deadline <= result[at].fault.deadline }
+
   rows = sites.flat_map(site => open_at(db, site, now).map(fault => FaultRow {
     site_id: site.id,
     site: site.details.name,

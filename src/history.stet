@@ -84,8 +84,16 @@ pub data Urgency { severity: Severity, deadline: Moment }
 // An open fault has its latest failure's severity, and the earliest deadline that any of its
 // failures gives. This is none if the item has no open fault.
 pub fn urgency_of(visits: [Frozen<Visit>], item_id: Str) -> Urgency? {
+  claim (result is not none) == has_open_fault(visits, item_id)
+  claim if result is some(urgency) { is_urgency_after(urgency, visits, item_id, visits.size) }
+
   var found: Urgency? = none
-  for visit in visits {
+  for done, visit in visits {
+    invariant match found {
+      some(urgency) => is_urgency_after(urgency, visits, item_id, done)
+      none => every at in 0..done { not is_open_failure(visits, item_id, at, done) }
+    }
+
     finding = visit.findings.get(item_id) else continue
     if finding.mark is :passed { found = none }
     if finding.mark is :failed {
@@ -97,7 +105,54 @@ pub fn urgency_of(visits: [Frozen<Visit>], item_id: Str) -> Urgency? {
   found
 }
 
+// The rules only let a change add one visit to a site, after the others. So whatever anyone does,
+// a fault that's open before and after it has no later a deadline.
+pub proof fn deadline_never_moves_later(visits: [Frozen<Visit>], item_id: Str) {
+  require visits.size > 0
+  claim if urgency_of(visits[..visits.size - 1], item_id) is some(earlier)
+      and urgency_of(visits, item_id) is some(later) {
+    later.deadline <= earlier.deadline
+  }
+}
+
 // ## What the claims say of the saved visits
+
+// Whether the severity and the deadline are right after the first `count` visits.
+pub spec fn is_urgency_after(
+  urgency: Urgency,
+  visits: [Frozen<Visit>],
+  item_id: Str,
+  count: Int,
+) -> Bool {
+  (every at in 0..count {
+    if is_open_failure(visits, item_id, at, count) {
+      urgency.deadline <= due_after(visits[at], item_id)
+    }
+  })
+    and (any at in 0..count {
+      is_open_failure(visits, item_id, at, count)
+        and urgency.deadline == due_after(visits[at], item_id)
+    })
+    and (any at in 0..count {
+      is_open_failure(visits, item_id, at, count)
+        and visits[at].findings.get(item_id)?.severity == urgency.severity
+        and every later in at + 1..count { not was_marked(visits[later], item_id, :failed) }
+    })
+}
+
+spec fn is_open_failure(visits: [Frozen<Visit>], item_id: Str, at: Int, count: Int) -> Bool {
+  was_marked(visits[at], item_id, :failed)
+    and every later in at + 1..count { not was_marked(visits[later], item_id, :passed) }
+}
+
+// This doesn't share the hours in Severity's table, or one slip would change both.
+spec fn due_after(visit: Frozen<Visit>, item_id: Str) -> Moment {
+  match visit.findings.get(item_id)?.severity {
+    some(:critical) => visit.finished + 24h
+    some(:minor) => visit.finished + 720h
+    else => visit.finished + 168h
+  }
+}
 
 // Whether the label, the failed repair and both counts are right after the first `count` visits.
 pub spec fn follows_from(

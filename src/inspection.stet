@@ -132,6 +132,13 @@ export mutation set_mark(
       and finding.fix == if was_checked { waiting } else { none }
   }
 
+  // A failure keeps the rating that it had, or else starts with its open fault's, or else as Major.
+  spec kept = (old db).walk_at(walk_id.site_id)?.findings.get(item_id)?.rating()
+  spec of_fault = history.urgency_of((old db).visits_to(walk_id.site_id), item_id)?.severity
+  claim if succeeds and mark is :failed {
+    db.walk_at(walk_id.site_id)?.findings.get(item_id)?.severity == (kept else of_fault else :major)
+  }
+
   claim if succeeds and mark is :passed { waiting?.manager_id != user.id }
   claim if succeeds {
     every key: (Text, Text) {
@@ -198,6 +205,19 @@ fn checked_fix(take waiting: Fix?, shown_id: Text?, mark: Mark) -> Fix? {
 
 // This isn't marking again, so it has no say in whether a fix was checked.
 export mutation rate(user: User, edit db: State, item_id: Text, walk_id: WalkId, rating: Severity) {
+  claim if succeeds {
+    (old db).walk_at(walk_id.site_id)?.findings.get(item_id) is some(failure)
+      and failure.mark is :failed
+      and db.walk_at(walk_id.site_id)?.findings.get(item_id)
+        == Finding { ..failure, severity: rating }
+  }
+
+  claim if succeeds {
+    every key: (Text, Text) {
+      key == (walk_id.site_id, item_id) or mark_at(db, key) == mark_at(old db, key)
+    }
+  }
+
   var (site, walk) = own_walk(db, user, walk_id)
   edit finding = walk.findings.get(item_id) else fail calls.invalid(is_not_failed)
   if finding.mark is not :failed { fail calls.invalid(is_not_failed) }
@@ -433,15 +453,15 @@ pub fn save(edit db: State, site: SiteAccess, take walk: Walk) {
 
 // ## What the claims say
 
-// An item's mark in the visit that's under way, and its time, by the ids of its site and of the
-// item.
-spec fn mark_at(db: State, key: (Text, Text)) -> (Mark, Moment)? {
+// An item's mark in the visit that's under way, with its time and its severity, by the ids of its
+// site and of the item.
+spec fn mark_at(db: State, key: (Text, Text)) -> (Mark, Moment, Severity)? {
   walk = db.walk_at(key.0) else return none
   finding = walk.findings.get(key.1) else return none
-  (finding.mark, walk.marked_at(key.1))
+  (finding.mark, walk.marked_at(key.1), finding.severity)
 }
 
-// No mark has been made, changed, renewed or lost, at any site.
+// No mark has been made, changed, renewed, rerated or lost, at any site.
 pub spec fn has_same_marks(before: State, after: State) -> Bool {
   every key: (Text, Text) { mark_at(after, key) == mark_at(before, key) }
 }

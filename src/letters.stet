@@ -28,6 +28,11 @@ pub data ListedFault {
 
 // The faults to tell this member about, in the table's order.
 pub fn faults_for(db: State, member: Member, topic: Topic, now: Moment) -> List<ListedFault> {
+  claim every listed in result {
+    access.may_be_mailed_about(db, member, listed.site_id)
+      and db.sites.row(listed.site_id)?.name == listed.site
+  }
+
   match topic {
     :visit(site_id, number) => {
       site = access.find_site_to_mail(db, member, site_id) else return []
@@ -100,6 +105,9 @@ fn paragraph(fault: ListedFault, site_url: Href) -> Text {
 // A name may hold any character, and a subject with a line break in it can't be sent.
 fn on_one_line(words: Str) -> Text {
   var line = ""
-  for char in words.chars { line.push_char(if char < ' ' or char == '\u{7f}' { ' ' } else { char }) }
+  for char in words.chars {
+    line.push_char(if char < ' ' or char == '\u{7f}' { ' ' } else { char })
+  }
+
   line
 }

@@ -43,8 +43,8 @@ data ModelItem {
   history: Text = "",  // p is a pass, f a failure, and F a failed repair.
   is_retired: Bool = false,
   waiting_fix: Text? = none,
-  claimant: Text = "",  // of the latest fix
-  mark: Mark? = none,   // in the visit that's under way
+  claimant: Text = "",       // of the latest fix
+  mark: Mark? = none,        // in the visit that's under way
   rating: Severity? = none,  // likewise
   hours_since_mark: Int = 0,
   is_fix_checked: Bool = false,  // That mark is a pass or a failure, made with the fix on screen.
@@ -166,7 +166,9 @@ fn ModelSite.finish(edit self, inspector: Str) {
 
 fn ModelSite.end_visit(edit self) {
   @inspector = none
-  for edit item in @items { (item.mark, item.rating, item.is_fix_checked) = (none, none, false) }
+  for edit item in @items {
+    (item.mark, item.rating, item.is_fix_checked) = (none, none, false)
+  }
 }
 
 // The items that a visit would list now, in its order.
