@@ -1,5 +1,6 @@
 #!/usr/bin/env python3
-"""Puts three years of monthly visits to 30 sites through the built server, and checks its labels."""
+"""Puts three years of monthly visits to 30 sites through the built server, and checks its labels
+and its mail."""
 import contextlib
 import http.client
 import json
@@ -61,6 +62,27 @@ def server():
             process.wait()
 
 
+def invite(admin, log, name, role):
+    admin.call("people/invite", name=name, email=f"{name}@example.com", role=role)
+    code = wait_for(log, rf'(?s)to "{name}@example.com".*?/reset#([\w.-]+)')[1]
+    Client(admin.port).call("reset/set_password", code=code, password=PASSWORD)
+    return Client(admin.port).sign_in(f"{name}@example.com")
+
+
+def finish(inspector, walk):
+    lines = inspector.call("inspection/sheet", site_id=walk["site_id"])["lines"]
+    marks = [dict(item_id=it["stop"]["item_id"], mark=it.get("mark"), rating=it.get("rating")) for it in lines]
+    return inspector.call("inspection/finish", walk_id=walk, seen=marks)
+
+
+def fail_everything(inspector, site, items):
+    walk = inspector.call("inspection/start", site_id=site)
+    for item in items:
+        inspector.call("inspection/set_mark", item_id=item, walk_id=walk, mark="failed")
+    inspector.call("inspection/rate", item_id=items[-1], walk_id=walk, rating="critical")
+    finish(inspector, walk)
+
+
 def visit_for_years(inspector, site, items):
     """The first item always fails, the second fails every other time, and the third only at last."""
     for number in range(1, VISITS + 1):
@@ -68,22 +90,20 @@ def visit_for_years(inspector, site, items):
         for item, fails in zip(items, [True, number % 2 == 0, number == VISITS]):
             mark = "failed" if fails else "passed"
             inspector.call("inspection/set_mark", item_id=item, walk_id=walk, mark=mark)
-        lines = inspector.call("inspection/sheet", site_id=site)["lines"]
-        marks = [dict(item_id=it["stop"]["item_id"], mark=it.get("mark"), rating=it.get("rating")) for it in lines]
-        assert inspector.call("inspection/finish", walk_id=walk, seen=marks) == number
+        assert finish(inspector, walk) == number
 
 
 def main():
     with server() as (port, log):
         admin = Client(port).sign_in("admin@example.com")
-        admin.call("people/invite", name="Ivy", email="ivy@example.com", role="inspector")
-        code = wait_for(log, r"/reset#([\w.-]+)")[1]
-        Client(port).call("reset/set_password", code=code, password=PASSWORD)
-        ivy = Client(port).sign_in("ivy@example.com")
+        ivy = invite(admin, log, "ivy", "inspector")
+        invite(admin, log, "mo", "manager")
+        managers = [person["id"] for person in admin.call("people/list") if person["name"] == "mo"]
 
         area = admin.call("checklist/add_area", name="Hall")
         items = [admin.call("checklist/add_item", area_id=area, title=f"Item {n}") for n in range(ITEMS)]
-        sites = [admin.call("site_setup/add", details={"name": f"Site {n}"}) for n in range(SITES)]
+        forms = [dict(name=f"Site {n}", manager_ids=managers) for n in range(SITES)]
+        sites = [admin.call("site_setup/add", details=form) for form in forms]
         with ThreadPoolExecutor(6) as pool:
             list(pool.map(lambda site: visit_for_years(ivy, site, items), sites))
 
@@ -95,6 +115,17 @@ def main():
         ranked = admin.call("repeats/by_site")
         returns = [[repeat["standing"]["returns"] for repeat in site["repeats"]] for site in ranked]
         assert returns == [[VISITS // 2 - 1]] * SITES
+
+        for site in sites:
+            fail_everything(ivy, site, items)
+        rows = admin.call("faults/list")
+        assert len(rows) == SITES * ITEMS
+        assert [(row["site_id"], row["fault"]["item_id"]) for row in rows[:SITES]] == [
+            (site, items[-1]) for site in sites
+        ]
+        for number in range(SITES):
+            wait_for(log, f"Visit {VISITS + 1} to Site {number} found {ITEMS} failures")
+        assert len(re.findall(r'to "mo@example.com": "Visit', log.read_text())) == SITES * (VISITS + 1)
 
 
 if __name__ == "__main__":
