@@ -124,8 +124,8 @@ h1, h2, h3 { overflow-wrap: anywhere }
 html:has(.finish-bar) { scroll-padding-bottom: 8rem }
 
 /* The page is scrolled to a new notice, and would jump if that were in its padding. */
-html:has(.notices) { scroll-padding-bottom: 0 }
-html:has(.notices) .line :is(button, textarea) { scroll-margin-bottom: calc(40vh + 6rem) }
+html:has(.notices) { scroll-padding-bottom: 0; --room-for-bar: calc(40vh + 6rem) }
+.line :is(button, textarea) { scroll-margin-bottom: var(--room-for-bar, 0) }
 .notices { display: grid; gap: 0.375rem; max-height: 20vh; margin-bottom: 0.5rem; overflow-y: auto; font-size: 0.875rem }
 .notices > * { display: flex; align-items: center; justify-content: space-between; gap: 0.5rem; margin: 0; padding: 0.25rem 0.625rem; border-radius: var(--radius); color: var(--ink); background: var(--wash) }
 .notices button { flex: none }
