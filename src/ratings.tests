@@ -1,4 +1,5 @@
 // How a failure gets its rating, and keeps it.
+import tasks
 import server/scenarios { kill, start }
 import ../share/standing { Mark }
 import ../share/urgency { Severity }
@@ -106,5 +107,27 @@ test "a visit isn't finished from a screen that shows another rating" {
     firm.rate(walk, firm.door, :minor)
     expect firm.ivy.send(Server.inspection.finish(walk, seen)) fails e
       and e.code == "changed_elsewhere"
+  })
+}
+
+test "of a rerating and a finish that race, just one is saved" {
+  play(() => {
+    firm = Company()
+    walk = mark_door(firm, :failed)
+    finishing = Server.inspection.finish(walk, seen_marks(firm.ivy, firm.depot))
+    rating = Server.inspection.rate(firm.door, walk, :minor)
+    simulate(only: [], () => {
+      are_saved = tasks.map_index(2, i => {
+        reply = if i == 0 { firm.ivy.post_call(finishing) } else { firm.ivy.post_call(rating) }
+        reply.status() == 200
+      })
+
+      expect are_saved[0] != are_saved[1]
+      if are_saved[0] {
+        expect firm.fault(firm.door).severity is :major
+      } else {
+        expect door_rating(firm) == :minor
+      }
+    })
   })
 }
