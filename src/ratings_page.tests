@@ -124,22 +124,26 @@ test "a browser lets a visit's ratings go once it has ended" {
   })
 }
 
-// If she `lingers`, the page has given up on this choice before its sequel, or her next one.
-data Choice { rating: Severity, coverage: Coverage, lingers: Bool, sequel: Sequel }
+// If she `lingers`, the page has given up on this choice before she does anything else.
+data Choice { rating: Severity, coverage: Coverage, lingers: Bool }
+
+type Turn = Int where 0 <= it < 3
 
 test "a finished visit has the last rating, if she chooses again where she's told to" (
   choices: [Choice; 3],
+  sequel: Sequel,
+  sequel_turn: Turn,
 ) {
   set_time_limit(5m)  // A second tab needs Chromium, which is slower.
   play(() => {
     firm = Company()
     var tab = start_visit(firm)
     tab.click("Alarm: Failed")
-    for choice in choices {
+    for turn, choice in choices {
       set_coverage(tab, choice.coverage)
       tab.click("Alarm: {choice.rating.title}")
       if choice.lingers { wait(1m) }
-      tab = tab_after(choice.sequel, firm, tab)
+      if turn == sequel_turn { tab = tab_after(sequel, firm, tab) }
     }
 
     set_coverage(tab, :good)
