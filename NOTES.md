@@ -1,7 +1,7 @@
 # Notes
 
 ## Open questions
-- **Should a visit's mail wait for someone who can't have it yet?** It doesn't. If its site is archived, or its manager is disabled or hasn't accepted their invitation, it's dropped for good, and they first hear of those faults in a daily mail, once they're Late.
+- **Should a recheck leave out an open fault that has no claimed fix?** It doesn't, since rule 4 puts every open fault on the next visit. Such a fault comes below the claimed fixes and can be marked. If it isn't, it's reported as not seen and keeps its state.
 
 ## Who may see and do what
 Nobody joins without an invitation, and a visitor sees only the sign-in form.
@@ -9,14 +9,14 @@ Nobody joins without an invitation, and a visitor sees only the sign-in form.
 | Person | Sees | Does |
 |-|-|-|
 | Site manager | The checklist, and the faults and finished visits of their own sites | Records a fix for an open fault, and withdraws one between visits |
-| Inspector | The checklist, and every site | Starts a visit, marks its items, rates its failures, and finishes or discards it. Takes over a colleague's |
+| Inspector | The checklist, and every site | Starts a visit or a recheck, marks its items, rates its failures, and finishes or discards it. Takes over a colleague's |
 | Admin | The checklist, every site, and people's email addresses | Keeps the sites, the checklist and the accounts, and says who manages each site |
 
 ## Rules that always hold
 1. A manager's claim never closes a fault. Only an inspector's later pass does.
 2. An item that wasn't seen keeps its state: its fault, its label and any fix that's waiting.
 3. An item's first failure at a site is *new*. A failure while its fault is open is *lingering*. A failure after a pass is *returned*, if the item ever failed there before.
-4. Every open fault is on the site's next visit, even if its item has been taken off the checklist.
+4. Every open fault is on the site's next visit, even if that's a recheck, or its item has been taken off the checklist.
 5. A visit opens with the claimed fixes at the top.
 6. Only an inspector records a visit, in their own name, and it goes after the site's earlier ones.
 7. A finished visit has the marks and ratings that were made, and is never changed or removed.
@@ -31,6 +31,8 @@ Nobody joins without an invitation, and a visitor sees only the sign-in form.
 16. While a fault stays open, its deadline never moves later, whatever anyone does.
 17. An open fault is flagged exactly when it's past its deadline. No claim or withdrawal leaves it unflagged.
 18. No mail tells anyone about a site that they may not see when it's sent.
+19. No recheck changes when a site's next visit is due.
+20. A mark on a recheck has just the effect on its fault that it would have on a full visit.
 
 ## Other rules that people will notice
 - A fix that fails its check is lingering, and is also flagged as a *failed repair*. A returned fault that fails again is lingering, and its count of returns stays.
@@ -53,11 +55,18 @@ Nobody joins without an invitation, and a visitor sees only the sign-in form.
 - A finding takes up to six photos of 12 MB each. Only inspectors see them before the visit is finished. They keep their location, as evidence.
 - One checklist serves every site, and a site can skip the areas that it lacks. A reworded item keeps its history, and a report has the wording from when the item was last marked.
 - No two sites, no two areas, and no two items in one area share a name.
-- A visit is due the site's number of days after the last one, and is overdue from the next day, in the reader's time zone.
+- A visit is due the site's number of days after its last full one, and is overdue from the next day, in the reader's time zone.
 - Sites that tie, in the ranking or by their due dates, come in the order of their names.
 - The rows of squares show the last 12 visits, though labels and counts go by all of them.
 - An archived site keeps its history and is left out of the totals. It takes no fixes or marks, and a visit that's under way there waits until it's restored.
 - A manager who is given another role loses their sites, even if it's by a second invitation. Anyone whom an earlier release left on a site is dropped when its settings are next saved.
+
+## Rechecks
+- A visit is either *full* or a *recheck*, and its kind never changes. One that was saved without a kind is full, even if it's still under way. Whatever these notes say of a visit goes for both.
+- A recheck lists the claimed fixes and then the other open faults. It skips every other item, which can't be marked and isn't in its report.
+- It can only be started while a fix is waiting at the site, and is only offered then.
+- While either kind is under way, a site's page has one button, which opens it. Asking for either kind from a screen that's out of date opens it too.
+- It's numbered with the site's other visits, as in "Visit 2 (recheck)". That's its name on its own screen, in its report, in the list of visits, in an item's history and on its squares. The site's status says that a recheck has been started. Mail and the ranking just call it a visit.
 
 ## Severities and deadlines
 - A failure is Critical, Major or Minor. It starts with its open fault's severity, or else Major, and can be rerated until the visit is finished. Tapping Failed again keeps the rating, and any other mark drops it. A failure that was saved without a rating is Major.
@@ -71,6 +80,7 @@ Nobody joins without an invitation, and a visitor sees only the sign-in form.
 ## Mail
 - Each mail lists faults with their site, area, item, severity, deadline in UTC, and a link to the item's history.
 - When a visit with failures is finished, each of the site's managers gets one mail of those failures, with the severities and deadlines that the visit left them with. One who is no longer its manager when that's sent gets nothing.
+- A visit's mail isn't held for someone who can't have it yet. If its site is archived, or its manager is disabled or hasn't accepted their invitation, it's dropped for good.
 - At 07:00 UTC each day, managers get one mail of their Late faults, inspectors one of those with Check due, and admins one of both. The list is as it stands when the mail is sent, and an empty one isn't sent.
 - If the server was down at 07:00, that day's mail goes when it's back. Earlier days' are skipped, so a server that's back before 07:00 sends nothing until then.
 - An account that's disabled, or hasn't accepted its invitation, gets none of these mails, and an archived site is in none.
