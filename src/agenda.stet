@@ -1,4 +1,5 @@
 // Which items a visit lists, and in what order.
+import ../share/visit_kind { VisitKind }
 import ./access { SiteAccess }
 import ./checklist
 import ./history
@@ -16,6 +17,7 @@ pub data Stop {
   is_marked: Bool,
 }
 
+// The list of the visit that's under way. If there's none, it's what a full visit would list.
 pub fn for_site(db: State, site: SiteAccess) -> List<Stop> {
   claim every id: Text {
     if checklist.has_item(db, id) and needs_stop(db, site, id) {
@@ -69,23 +71,25 @@ pub fn for_site(db: State, site: SiteAccess) -> List<Stop> {
     stop.has_fix == (db.fix_for(site.id, stop.item_id) is not none)
   }
 
-  arrange(stops)
+  arrange(stops, walk?.kind else :full)
 }
 
-// An open fault or a mark keeps an item on the visit, even once it's off the site's checklist.
+// An open fault or a mark keeps an item on the visit, even once it's off the site's checklist. A
+// recheck needs nothing else.
 pub spec fn needs_stop(db: State, site: SiteAccess, item_id: Str) -> Bool {
   history.has_open_fault(site.visits(db), item_id)
     or (site.walk(db) is some(walk) and walk.findings.has(item_id))
-    or (db.items.row(item_id) is some(item)
+    or (site.walk(db)?.kind != :recheck
+      and db.items.row(item_id) is some(item)
       and not item.is_retired
       and not site.details.skipped_area_ids.has(item.area_id))
 }
 
 // Puts claimed fixes first, then the other open faults, and then the rest in walking order.
-fn arrange(stops: [Stop]) -> List<Stop> {
+fn arrange(stops: [Stop], kind: VisitKind) -> List<Stop> {
   // Taking an item off the checklist never hides its fault, or drops a mark that has been made.
   claim every stop in stops {
-    if stop.is_routine or stop.is_open or stop.is_marked { result.has(stop) }
+    if (stop.is_routine and kind is :full) or stop.is_open or stop.is_marked { result.has(stop) }
   }
 
   claim every stop in result { stops.has(stop) }
@@ -93,7 +97,7 @@ fn arrange(stops: [Stop]) -> List<Stop> {
     if result[at].has_fix { result[at - 1].has_fix }
   }
 
-  var listed = stops.filter(stop => stop.is_routine or stop.is_open or stop.is_marked)
+  var listed = stops.filter(stop => (stop.is_routine and kind is :full) or stop.is_open or stop.is_marked)
   listed.sort_by(stop => if stop.has_fix { 0 } else if stop.is_open { 1 } else { 2 })
   listed
 }

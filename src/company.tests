@@ -5,6 +5,7 @@ import server/scenarios { TestClient, wait }
 import ../share/roles { Role }
 import ../share/standing { Mark }
 import ../share/urgency { Severity }
+import ../share/visit_kind { VisitKind }
 import ./account { signed_in }
 import ./checklist
 import ./faults { Fault }
@@ -58,6 +59,30 @@ pub fn Company.with_three_faults() -> Company {
   firm
 }
 
+// At the depot's first visit the door failed as Critical and the alarm as Major, and the fridge
+// passed.
+pub fn Company.with_two_faults() -> Company {
+  firm = Company()
+  walk = firm.begin_visit(firm.depot, [(firm.door, :failed), (firm.alarm, :failed), (firm.fridge, :passed)])
+  firm.rate(walk, firm.door, :critical)
+  firm.finish_visit(walk)
+  firm
+}
+
+// The same, but Mo claimed a fix for each on 2 March at noon, and it's now 09:00 on the 3rd.
+pub fn Company.with_two_fixes() -> Company {
+  firm = Company.with_two_faults()
+  firm.claim_two_fixes()
+  firm
+}
+
+pub fn Company.claim_two_fixes(self) {
+  wait_until_march(2, "12:00")
+  @fix(@door, "New hinge")
+  @fix(@alarm, "New battery")
+  wait_until_march(3, "09:00")
+}
+
 pub fn Company.fail_all_three(self) {
   walk = @begin_visit(@depot, [(@door, :failed), (@alarm, :failed), (@fridge, :failed)])
   @rate(walk, @door, :critical)
@@ -84,8 +109,8 @@ pub fn Company.set_role(self, user_id: Str, role: Role) {
 }
 
 // Has Ivy start a visit and make these marks, which are given with their items' ids.
-pub fn Company.begin_visit(self, site_id: Str, marks: [(Text, Mark)]) -> WalkId {
-  walk = @ivy.send(Server.inspection.start(site_id))
+pub fn Company.begin_visit(self, site_id: Str, marks: [(Text, Mark)], kind: VisitKind = :full) -> WalkId {
+  walk = @ivy.send(Server.inspection.start(site_id, kind))
   open = @ivy.send(Server.sites.detail(site_id)).faults
   for (item_id, mark) in marks {
     shown_fix_id = open.first_where(fault => fault.item_id == item_id)?.fix?.id
@@ -105,6 +130,11 @@ pub fn Company.finish_visit(self, walk: WalkId) {
 
 pub fn Company.visit(self, site_id: Str, marks: [(Text, Mark)]) {
   @finish_visit(@begin_visit(site_id, marks))
+}
+
+// Has Ivy make a recheck at the depot.
+pub fn Company.recheck(self, marks: [(Text, Mark)]) {
+  @finish_visit(@begin_visit(@depot, marks, kind: :recheck))
 }
 
 // An open fault at the depot.

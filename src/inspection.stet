@@ -4,6 +4,7 @@ import server/backend { Now, Tx, User }
 import server/private_rows { Private }
 import ../share/standing { Mark }
 import ../share/urgency { Severity }
+import ../share/visit_kind { VisitKind }
 import ./access { SiteAccess }
 import ./account
 import ./agenda { Stop }
@@ -88,18 +89,29 @@ fn has_stale_pass(walk: Walk, stop: Stop, now: Moment) -> Bool {
     and now - walk.marked_at(stop.item_id) > pass_lifetime
 }
 
-// If a visit is already under way at the site, this returns that one.
-export mutation start(user: User, edit db: State, edit tx: Tx, site_id: Text) -> WalkId {
+// If a visit is already under way at the site, this returns that one, whatever its kind.
+export mutation start(
+  user: User,
+  edit db: State,
+  edit tx: Tx,
+  site_id: Text,
+  kind: VisitKind = :full,
+) -> WalkId {
   claim if succeeds { has_same_marks(old db, db) }
 
   site = access.site_to_work_at(db, user, site_id, :inspect)
   if site.walk(db) is some(walk) { return WalkId { site_id, id: walk.id } }
-  if agenda.for_site(db, site).is_empty() {
+  stops = agenda.for_site(db, site)
+  if kind is :recheck and not stops.any(stop => stop.has_fix) {
+    fail calls.invalid("No fix is waiting here, so there's nothing to recheck.")
+  }
+
+  if stops.is_empty() {
     fail calls.invalid("There's nothing to check here yet. Ask an admin to write the checklist.")
   }
 
   id = new_id(edit tx)
-  save(edit db, site, Walk { id, inspector_id: user.id, started: tx.now })
+  save(edit db, site, Walk { id, inspector_id: user.id, started: tx.now, kind })
   WalkId { site_id, id }
 }
 
@@ -148,8 +160,8 @@ export mutation set_mark(
 
   var (site, walk) = own_walk(db, user, walk_id)
   stops = agenda.for_site(db, site)
-  stop = stops.first_where(it => it.item_id == item_id)
-    else fail calls.invalid("That item has been taken off this visit.")
+  stop =
+    stops.first_where(it => it.item_id == item_id) else fail calls.invalid(why_unlisted(walk.kind))
   if mark is :passed and access.has_own_fix(db, user, site, item_id) {
     fail calls.forbidden("You claimed this fix, so only another inspector can pass it.")
   }
@@ -159,6 +171,11 @@ export mutation set_mark(
   put_mark(edit walk.findings, stop, mark, fix, urgency.first_rating(open_severity))
   walk.mark_times[item_id] = now
   save(edit db, site, walk)
+}
+
+table why_unlisted(kind: VisitKind) -> Str {
+  :full    => "That item has been taken off this visit."
+  :recheck => "That item isn't on this recheck."
 }
 
 fn put_mark(
@@ -267,7 +284,7 @@ export mutation finish(
   }
 
   spec recorded = findings
-  visit = Visit { inspector_id: user.id, finished: tx.now, findings }
+  visit = Visit { inspector_id: user.id, finished: tx.now, findings, kind: walk.kind }
   db.visits.insert((site.id, number), Private(site.id, Frozen.of(visit)))
   db.walks.remove(site.id)
 

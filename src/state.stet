@@ -12,6 +12,7 @@ import server/store
 import ../share/roles { Role }
 import ../share/standing { Mark }
 import ../share/urgency { Severity }
+import ../share/visit_kind { VisitKind }
 import ./history
 
 // A form shows the message that follows each `where`.
@@ -87,13 +88,19 @@ pub data Walk {
   findings: Map<Text, Finding> = Map(),
   notes: Map<Text, SavedText> = Map(),
   mark_times: Map<Text, Moment> = Map(),
+  kind: VisitKind = :full,
 }
 
 // When the item was last marked. A mark from before those times were saved counts from the start.
 pub fn Walk.marked_at(self, item_id: Str) -> Moment { @mark_times.get(item_id) else @started }
 
 // A visit that's finished. It has a finding for every item that it listed.
-pub data Visit { inspector_id: Text, finished: Moment, findings: Map<Text, Finding> }
+pub data Visit {
+  inspector_id: Text,
+  finished: Moment,
+  findings: Map<Text, Finding>,
+  kind: VisitKind = :full,
+}
 
 // No table says whether a fault is open. history.stet works that out from the visits alone.
 pub type State {

@@ -1,0 +1,148 @@
+// Who can start a recheck, what it lists and what its marks do.
+import tasks
+import server/scenarios { checkpoint }
+import ../share/visit_kind { VisitKind }
+import ./chasing { mails }
+import ./company { Company, wait_until_march }
+import ./fixes
+import ./inspection { add_note }
+import ./main { play }
+import ./people { invited }
+import ./repeats
+import ./reports
+import ./sites
+
+with scenarios
+
+fn listed_titles(firm: Company) -> List<Text> {
+  firm.ivy.send(Server.inspection.sheet(firm.depot)).lines.map(line => copy line.stop.title)
+}
+
+fn reported_titles(firm: Company, number: Int) -> List<Text> {
+  firm.mo.send(Server.reports.report(firm.depot, number)).entries.map(entry => copy entry.title)
+}
+
+fn has_visit_under_way(firm: Company) -> Bool {
+  firm.mo.send(Server.sites.detail(firm.depot)).summary.inspector_on_site is not none
+}
+
+test "a recheck lists the claimed fixes, and a routine item is neither marked nor reported" {
+  play(() => {
+    firm = Company.with_two_fixes()
+    walk =
+      firm.begin_visit(firm.depot, [(firm.door, :passed), (firm.alarm, :passed)], kind: :recheck)
+    expect listed_titles(firm) == ["Fire door", "Alarm"]
+    marking = Server.inspection.set_mark(firm.fridge, walk, each(:passed, :failed, :not_seen), none)
+    expect firm.ivy.send(marking) fails e and e.message == "That item isn't on this recheck."
+    add_note(firm.ivy, walk, firm.fridge, "A note doesn't get it into the report")
+
+    firm.finish_visit(walk)
+    expect firm.mo.send(Server.sites.detail(firm.depot)).faults.is_empty()
+    expect reported_titles(firm, 2) == ["Fire door", "Alarm"]
+  })
+}
+
+test "an open fault with no fix is on a recheck too, below the claimed ones" {
+  play(() => {
+    firm = Company.with_two_faults()
+    firm.fix(firm.alarm, "New battery")
+    walk = firm.begin_visit(firm.depot, [(firm.alarm, :passed)], kind: :recheck)
+    expect listed_titles(firm) == ["Alarm", "Fire door"]
+
+    firm.finish_visit(walk)
+    expect reported_titles(firm, 2) == ["Alarm", "Fire door"]
+    expect firm.fault(firm.door).label is :new and firm.fault(firm.door).failures == 1
+  })
+}
+
+test "a fix that fails its recheck is a failed repair, which keeps its deadline and is mailed" {
+  play(() => {
+    firm = Company.with_two_fixes()
+    (deadline, since) = (firm.fault(firm.door).deadline, checkpoint())
+    firm.recheck([(firm.door, :failed), (firm.alarm, :passed)])
+
+    door = firm.fault(firm.door)
+    expect door.label is :lingering and door.is_failed_repair
+    expect door.severity is :critical and door.flag == :late
+    expect door.deadline == deadline and "{deadline}".starts_with("2027-03-02T09:00")
+    expect mails(since) == ["mo: Fire door"]
+    ranked = firm.mo.send(Server.repeats.by_site())
+    expect ranked[0].repeats.map(repeat => repeat.standing.setbacks()) == [1]
+  })
+}
+
+test "the full visit after a recheck lists everything, and a fault that was rechecked can return" {
+  play(() => {
+    firm = Company.with_two_fixes()
+    firm.recheck([(firm.door, :passed), (firm.alarm, :passed)])
+    wait_until_march(10, "09:00")
+    walk = firm.begin_visit(firm.depot, [(firm.door, :failed)])
+    expect firm.ivy.send(Server.inspection.sheet(firm.depot)).number == 3
+    expect listed_titles(firm) == ["Fire door", "Alarm", "Fridge"]
+    firm.finish_visit(walk)
+    expect firm.fault(firm.door).label is :returned
+  })
+}
+
+test "only an inspector starts a recheck, and only at a site where a fix is waiting" {
+  play(() => {
+    firm = Company.with_two_faults()
+    starting = Server.inspection.start(firm.depot, :recheck)
+    expect firm.ivy.send(starting) fails e and e.message.starts_with("No fix is waiting")
+
+    firm.claim_two_fixes()
+    for other in [copy firm.mo, copy firm.admin] {
+      expect other.send(starting) fails e and e.message == "Only an inspector can do that."
+    }
+
+    expect firm.begin_visit(firm.mill, [], kind: :recheck) fails e
+      and e.message.starts_with("No fix is waiting")
+    firm.change_site(firm.depot, site => { site.is_archived = true })
+    expect firm.ivy.send(starting) fails e and e.message == "This site has been archived."
+    expect not has_visit_under_way(firm)
+  })
+}
+
+test "asking for a recheck opens the full visit that's under way, even with no fix waiting" {
+  play(() => {
+    firm = Company.with_two_faults()
+    if each(true, false) { firm.claim_two_fixes() }
+    walk = firm.begin_visit(firm.depot, [])
+    expect firm.begin_visit(firm.depot, [], kind: :recheck) == walk
+    expect listed_titles(firm) == ["Fire door", "Alarm", "Fridge"]
+  })
+}
+
+test "two inspectors who start different kinds at once both get the one that came first" {
+  play(() => {
+    firm = Company.with_new_hinge()
+    inspectors = [copy firm.ivy, invited("ian", :inspector).0]
+    kinds = [VisitKind.recheck, :full]
+    simulate(only: [], () => {
+      walks =
+        tasks.map_index(2, i => inspectors[i].send(Server.inspection.start(firm.depot, kinds[i])))
+      expect walks[0] == walks[1]
+      sheet = firm.ivy.send(Server.inspection.sheet(firm.depot))
+      expect sheet.lines.size == if sheet.is_mine { 1 } else { 3 }
+    })
+  })
+}
+
+test "of a recheck and a withdrawal of its only fix that race, just one is saved" {
+  play(() => {
+    firm = Company.with_new_hinge()
+    starting = Server.inspection.start(firm.depot, :recheck)
+    withdrawing =
+      Server.fixes.withdraw(firm.depot, firm.door, firm.fault(firm.door).fix?.id else "")
+    simulate(only: [], () => {
+      are_saved = tasks.map_index(2, i => {
+        reply = if i == 0 { firm.ivy.post_call(starting) } else { firm.mo.post_call(withdrawing) }
+        reply.status() == 200
+      })
+
+      expect are_saved[0] != are_saved[1]
+      expect has_visit_under_way(firm) == are_saved[0]
+      expect (firm.fault(firm.door).fix is not none) == are_saved[0]
+    })
+  })
+}
