@@ -1,4 +1,5 @@
-// What a site's visits say about one item. Every function takes the visits with the oldest first.
+// What a site's visits say about one item, and about the next visit. Every function takes the
+// visits with the oldest first.
 import ../share/standing { Look, Mark, Standing }
 import ../share/urgency { Severity }
 import ./state { Finding, Fix, Visit }
@@ -113,6 +114,11 @@ pub proof fn deadline_never_moves_later(visits: [Frozen<Visit>], item_id: Str) {
       and urgency_of(visits, item_id) is some(later) {
     later.deadline <= earlier.deadline
   }
+}
+
+// When the latest full visit was finished. The next one is due from then.
+pub fn last_full_visit(visits: [Frozen<Visit>]) -> Moment? {
+  visits.last_where(visit => visit.kind is :full)?.finished
 }
 
 // ## What the claims say of the saved visits

@@ -3,6 +3,7 @@ import server/backend { Now, User }
 import ./access { SiteAccess }
 import ./account
 import ./faults { Fault }
+import ./history
 import ./state { State }
 
 // How many of a site's open faults have each label. Failed repairs are among the lingering ones,
@@ -24,7 +25,7 @@ pub data SiteSummary {
   address: Text,
   managers: List<Text>,
   is_archived: Bool,
-  last_visit: Moment?,
+  last_visit: Moment?,  // The last full one. A site's first visit is always full.
   days_between_visits: Int,
   inspector_on_site: Text?,
   counts: Counts,
@@ -49,7 +50,7 @@ fn summarize(db: State, site: SiteAccess, open: [Fault]) -> SiteSummary {
     address: site.details.address,
     managers: site.details.manager_ids.map(id => account.name_of(db, id)),
     is_archived: site.details.is_archived,
-    last_visit: site.visits(db).last()?.finished,
+    last_visit: history.last_full_visit(site.visits(db)),
     days_between_visits: site.details.days_between_visits,
     inspector_on_site: site.walk(db).map(walk => account.name_of(db, walk.inspector_id)),
     counts: Counts {

@@ -1,6 +1,6 @@
 import test_tabs { BrowserTab, css, open_blank_tab, open_tab }
 import server/scenarios { wait }
-import ./account { sign_in_by_form }
+import ./account { sign_in_by_form, signed_in }
 import ./company { Company, wait_until, wait_until_march }
 import ./main { play }
 import ./people { invited }
@@ -95,6 +95,50 @@ test "sites are listed as they fall due, and are overdue from the next day"
     expect cards(firm)[0] == "Mill No open faults Visit overdue since Mar 3, 2027"
     _ = firm.begin_visit(firm.mill, [(firm.door, :failed)])
     expect cards(firm)[0] == "Mill No open faults ivy has started a visit"
+  })
+}
+
+test "the next visit is due from the last full one, however many rechecks follow it"
+    with scenarios, test_tabs {
+  play(() => {
+    firm = Company.with_two_fixes()
+    firm.recheck([(firm.door, each(:passed, :failed))])
+    expect cards(firm)[1].ends_with("Next visit by Mar 31, 2027")
+    wait_until_march(20, "09:00")
+    firm.recheck([(firm.alarm, :passed)])
+    expect cards(firm)[1].ends_with("Next visit by Mar 31, 2027")
+
+    wait_until("2027-04-01T00:01:00Z")
+    later = Company { ..firm, ivy: signed_in("ivy") }  // Her session has run out.
+    expect cards(later)[1].ends_with("Visit overdue since Mar 31, 2027")
+  })
+}
+
+test "a full visit after a recheck restarts the count" with scenarios, test_tabs {
+  play(() => {
+    firm = Company.with_two_fixes()
+    firm.recheck([(firm.door, :passed), (firm.alarm, :passed)])
+    wait_until_march(10, "09:00")
+    firm.visit(firm.depot, [(firm.door, :failed)])
+    expect cards(firm)[1] == "Depot 1 returned Next visit by Apr 9, 2027"
+  })
+}
+
+test "a recheck doesn't move a site down the list, or count when its days are changed"
+    with scenarios, test_tabs {
+  play(() => {
+    firm = Company.with_two_faults()
+    wait_until_march(2, "09:00")
+    firm.visit(firm.mill, [(firm.door, :passed), (firm.alarm, :passed), (firm.fridge, :passed)])
+    firm.claim_two_fixes()
+    firm.recheck([(firm.door, :passed), (firm.alarm, :passed)])
+    expect cards(firm) == [
+      "Depot No open faults Next visit by Mar 31, 2027",
+      "Mill No open faults Next visit by Apr 1, 2027",
+    ]
+
+    firm.change_site(firm.depot, site => { site.days_between_visits = 14 })
+    expect cards(firm)[0] == "Depot No open faults Next visit by Mar 15, 2027"
   })
 }
 

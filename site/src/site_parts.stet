@@ -67,7 +67,7 @@ task follow_the_date {
 fn readers_date(at: Moment) -> time.Date { locale.local_date(at) else time.date(at) }
 
 // This counts on the reader's calendar, where a day isn't always 24 hours. It's none until the
-// first visit.
+// first visit, and no recheck moves it.
 pub fn due_date(site: SiteSummary) -> time.Date? {
   readers_date(try site.last_visit).plus_days(site.days_between_visits)
 }
