@@ -104,6 +104,16 @@ pub State is saved_state.Stored {
     has_fresh_passes = faults_close_on_fresh_passes(before, after, tx)
     tx.guard_rule("no fault is closed on a pass that's over seven days old", has_fresh_passes)
 
+    kept_kinds =
+      tx.keeps_rule("a visit's kind never changes", visits_keep_their_kind(before, after))
+    proved require kept_kinds
+
+    kept_rechecks = tx.keeps_rule(
+      "a recheck only starts while a fix is waiting",
+      rechecks_start_with_a_fix(before, after),
+    )
+    proved require kept_rechecks
+
     // The proofs of these rest on the invariants. Only a test can skip a proof.
     if not tx.skips_proof {
       proved require if before.is_valid() { has_marks }
@@ -162,6 +172,28 @@ fn walks_are_their_inspectors(before: State, after: State, tx: saved_state.Tx) -
       (_, some(walk)) => walk.inspector_id == tx.user_id
       (old_walk, none) => new_row is none and old_walk?.inspector_id == tx.user_id
     }
+  })
+}
+
+// A recheck that became a full visit, even as it was finished, would put off the next one.
+fn visits_keep_their_kind(before: State, after: State) -> Bool {
+  after.walks.all_changes(before.walks, (site_id, _, _) => {
+    old_walk = before.walk_at(site_id) else return true
+    walk = after.walk_at(site_id) else return true
+    walk.kind == old_walk.kind
+  })
+    and all_new_visits(
+      before,
+      after,
+      (site_id, visit) => before.walk_at(site_id)?.kind == visit.kind,
+    )
+}
+
+fn rechecks_start_with_a_fix(before: State, after: State) -> Bool {
+  after.walks.all_changes(before.walks, (site_id, old_row, _) => {
+    old_row is not none
+      or after.walk_at(site_id)?.kind != :recheck
+      or before.fixes.count_under(site_id) > 0
   })
 }
 

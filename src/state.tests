@@ -36,20 +36,32 @@ fn door_finding(mark: Mark, fix: Fix? = none) -> Finding {
   Finding { title: "Fire door", area: "Hall", mark, fix }
 }
 
-fn put_visit(edit db: State, number: Int, inspector_id: Str, finding: Finding?) {
-  var visit = Visit { inspector_id, finished: Moment.epoch(), findings: Map() }
+fn put_visit(
+  edit db: State,
+  number: Int,
+  inspector_id: Str,
+  finding: Finding?,
+  kind: VisitKind = :full,
+) {
+  var visit = Visit { inspector_id, finished: Moment.epoch(), findings: Map(), kind }
   if finding is some(found) { visit.findings["door"] = found }
   db.visits.put(("depot", number), Private("depot", Frozen.of(visit)))
 }
 
-fn put_walk(edit db: State, inspector_id: Str, finding: Finding?) {
-  var walk = Walk { id: "1", inspector_id, started: Moment.epoch() }
+fn put_walk(edit db: State, inspector_id: Str, finding: Finding?, kind: VisitKind = :full) {
+  var walk = Walk { id: "1", inspector_id, started: Moment.epoch(), kind }
   if finding is some(found) { walk.findings["door"] = found }
   db.walks.put("depot", Private("depot", walk))
 }
 
-fn finish(edit db: State, number: Int, inspector_id: Str, finding: Finding?) {
-  put_visit(edit db, number, inspector_id, finding)
+fn finish(
+  edit db: State,
+  number: Int,
+  inspector_id: Str,
+  finding: Finding?,
+  kind: VisitKind = :full,
+) {
+  put_visit(edit db, number, inspector_id, finding, kind: kind)
   db.walks.remove("depot")
 }
 
@@ -275,6 +287,35 @@ test "a recorded fix stops waiting" {
   finding = door_finding(each(:passed, :failed), mos_fix())
   expect broken_rule_in(during_visit(finding), "ivy", db => finish(edit db, 2, "ivy", finding))
     == "a recorded fix stops waiting"
+}
+
+test "a visit's kind never changes, while it's under way or as it's finished" {
+  (started_as, saved_as) = (each(VisitKind.all), each(VisitKind.all))
+  refusal = if started_as == saved_as { "" } else { "a visit's kind never changes" }
+  failure = door_finding(:failed)
+  var before = sample_state()
+  put_walk(edit before, "ivy", failure, kind: started_as)
+  expect broken_rule_in(before, "ivy", db => put_walk(edit db, "ivy", none, kind: saved_as))
+    == refusal
+  expect broken_rule_in(before, "ivy", db => finish(edit db, 2, "ivy", failure, kind: saved_as))
+    == refusal
+}
+
+test "a recheck only starts while a fix is waiting at that site" {
+  expect broken_rule("ivy", db => put_walk(edit db, "ivy", none, kind: :recheck)) == ""
+
+  var before = without_fix(sample_state())
+  before.fixes.put(("mill", "door"), Private("mill", mos_fix()))
+  expect broken_rule_in(before, "ivy", db => put_walk(edit db, "ivy", none)) == ""
+  expect broken_rule_in(before, "ivy", db => put_walk(edit db, "ivy", none, kind: :recheck))
+    == "a recheck only starts while a fix is waiting"
+}
+
+test "a recheck lists every open fault too" {
+  var before = sample_state()
+  put_walk(edit before, "ivy", none, kind: :recheck)
+  expect broken_rule_in(before, "ivy", db => finish(edit db, 2, "ivy", none, kind: :recheck))
+    == "a visit lists every open fault"
 }
 
 test "a visit lists every open fault" {
