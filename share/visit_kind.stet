@@ -5,3 +5,8 @@ pub table VisitKind | noun: Str {
   full              | "visit"
   recheck           | "recheck"
 }
+
+// Both kinds are numbered together, so "Recheck 2" would read as a site's second recheck.
+pub fn visit_title(number: Int, kind: VisitKind) -> Text {
+  if kind is :recheck { "Visit {number} (recheck)" } else { "Visit {number}" }
+}

@@ -37,6 +37,7 @@ pub data Sheet {
   walk: WalkId,
   site: Text,
   number: Int,
+  kind: VisitKind,
   inspector: Text,
   started: Moment,
   is_mine: Bool,
@@ -59,6 +60,7 @@ export query sheet(user: User, now: Now, db: State, site_id: Text) -> Sheet {
     walk: WalkId { site_id, id: walk.id },
     site: site.details.name,
     number: site.visits(db).size + 1,
+    kind: walk.kind,
     inspector: account.name_of(db, walk.inspector_id),
     started: walk.started,
     is_mine: walk.inspector_id == user.id,

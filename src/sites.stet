@@ -1,5 +1,6 @@
 // The sites that a user may see, and how each is doing.
 import server/backend { Now, User }
+import ../share/visit_kind { VisitKind }
 import ./access { SiteAccess }
 import ./account
 import ./faults { Fault }
@@ -28,6 +29,7 @@ pub data SiteSummary {
   last_visit: Moment?,  // The last full one. A site's first visit is always full.
   days_between_visits: Int,
   inspector_on_site: Text?,
+  kind_under_way: VisitKind?,
   counts: Counts,
 }
 
@@ -44,6 +46,7 @@ export query detail(user: User, now: Now, db: State, id: Text) -> SiteDetail {
 }
 
 fn summarize(db: State, site: SiteAccess, open: [Fault]) -> SiteSummary {
+  walk = site.walk(db)
   SiteSummary {
     id: site.id,
     name: site.details.name,
@@ -52,7 +55,8 @@ fn summarize(db: State, site: SiteAccess, open: [Fault]) -> SiteSummary {
     is_archived: site.details.is_archived,
     last_visit: history.last_full_visit(site.visits(db)),
     days_between_visits: site.details.days_between_visits,
-    inspector_on_site: site.walk(db).map(walk => account.name_of(db, walk.inspector_id)),
+    inspector_on_site: walk.map(it => account.name_of(db, it.inspector_id)),
+    kind_under_way: walk?.kind,
     counts: Counts {
       new: open.count(fault => fault.label is :new),
       lingering: open.count(fault => fault.label is :lingering),

@@ -6,6 +6,7 @@ import router
 import typing
 import widgets/dialog
 import ../../share/standing { Mark }
+import ../../share/visit_kind { visit_title }
 import ../../src/inspection { Line, Marks, SeenMark, Sheet }
 import ./inspection_line { LineCard }
 import ./layout { BackLink, Shell }
@@ -23,7 +24,7 @@ view InspectionScreen(site_id: Text) at "/sites/{site_id}/inspect" in Shell {
   <div class="stack reading">
     <hgroup>
       <BackLink href="/sites/{site_id}">{@sheet.site}</BackLink>
-      <h1>"Visit {@sheet.number}"</h1>
+      <h1>{visit_title(@sheet.number, @sheet.kind)}</h1>
       <p>"Started {locale.date_time(@sheet.started)}. Nothing counts until it's finished."</p>
     </hgroup>
     if not @sheet.is_mine { <TakeOver sheet={@sheet}/> }
@@ -59,7 +60,7 @@ view TakeOver(sheet: Sheet) {
   }
 
   <div class="card row spread">
-    <p>"{sheet.inspector} is making this visit."</p>
+    <p>"{sheet.inspector} is making this {sheet.kind.noun}."</p>
     <button on.click={take_over()}>"Take over"</button>
   </div>
 }
@@ -104,7 +105,7 @@ view FinishBar(sheet: Sheet) {
     }
 
     (walk, seen) = (copy sheet.walk, copy @marks)
-    if not await dialog.confirm("Finish this visit?", detail: summary(seen), accept: "Finish") {
+    if not await dialog.confirm("Finish this {sheet.kind.noun}?", detail: summary(seen), accept: "Finish") {
       return
     }
 
@@ -125,7 +126,7 @@ view FinishBar(sheet: Sheet) {
     walk = copy sheet.walk
     detail = "Its marks and notes will be deleted."
     if await dialog.confirm(
-      "Discard this visit?",
+      "Discard this {sheet.kind.noun}?",
       detail: detail,
       accept: "Discard it",
       is_destructive: true,
@@ -156,7 +157,7 @@ view FinishBar(sheet: Sheet) {
         </small>
       </div>
       <button class="ghost" on.click={discard()}>"Discard"</button>
-      <button class="primary" on.click={finish()}>"Finish visit"</button>
+      <button class="primary" on.click={finish()}>"Finish {sheet.kind.noun}"</button>
     </div>
   </div>
 }

@@ -75,8 +75,8 @@ pub fn due_date(site: SiteSummary) -> time.Date? {
 pub view VisitStatus(site: SiteSummary) {
   if site.is_archived {
     <span class="status">"Archived"</span>
-  } else if site.inspector_on_site is some(inspector) {
-    <span class="status primary">"{inspector} has started a visit"</span>
+  } else if site.inspector_on_site is some(inspector) and site.kind_under_way is some(kind) {
+    <span class="status primary">"{inspector} has started a {kind.noun}"</span>
   } else if due_date(site) is some(due) {
     if due < @today {
       <span class="status danger">"Visit overdue since {locale.date(due)}"</span>

@@ -3,6 +3,7 @@ import icons { Icon }
 import locale
 import router
 import widgets/tabs
+import ../../share/visit_kind { VisitKind }
 import ../../src/account { Me }
 import ../../src/faults { Fault }
 import ../../src/inspection
@@ -65,22 +66,27 @@ view SiteHeader(site: SiteSummary, me: Me) {
     if me.powers.has(:set_up) {
       <a class="button" href="/sites/{site.id}/settings"><Icon name={icons.settings}/>"Settings"</a>
     }
-    if me.powers.has(:inspect) and not site.is_archived { <InspectButton site={site}/> }
+    if me.powers.has(:inspect) and not site.is_archived { <InspectButtons site={site}/> }
   </header>
 }
 
-view InspectButton(site: SiteSummary) {
-  action inspect() {
+view InspectButtons(site: SiteSummary) {
+  action inspect(kind: VisitKind) {
     skip if running
 
-    if site.inspector_on_site is none { _ = await Server.inspection.start(site.id) }
+    if site.inspector_on_site is none { _ = await Server.inspection.start(site.id, kind) }
     router.push("/sites/{site.id}/inspect")
   }
 
-  <button class="primary" on.click={inspect()}>
-    <Icon name={icons.clipboard_check}/>
-    if site.inspector_on_site is none { "Start a visit" } else { "Open the visit" }
-  </button>
+  <div class="row">
+    <button class="primary" on.click={inspect(:full)}>
+      <Icon name={icons.clipboard_check}/>
+      if site.kind_under_way is some(kind) { "Open the {kind.noun}" } else { "Start a visit" }
+    </button>
+    if site.kind_under_way is none and site.counts.claimed > 0 {
+      <button on.click={inspect(:recheck)}><Icon name={icons.wrench}/>"Start a recheck"</button>
+    }
+  </div>
 }
 
 view OpenFaults(site: SiteSummary, open: List<Fault>, me: Me) {
