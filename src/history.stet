@@ -2,6 +2,7 @@
 // visits with the oldest first.
 import ../share/standing { Look, Mark, Standing }
 import ../share/urgency { Severity }
+import ../share/visit_kind { VisitKind }
 import ./state { Finding, Fix, Visit }
 
 pub fn standing_of(visits: [Frozen<Visit>], item_id: Str) -> Standing {
@@ -24,7 +25,14 @@ fn look_at(visit: Frozen<Visit>, item_id: Str) -> Look {
 }
 
 // What one visit made of the item, and how that left it. `mark` is none if it wasn't listed.
-pub data Step { key visit: Int, at: Moment, mark: Mark?, rating: Severity?, standing: Standing }
+pub data Step {
+  key visit: Int,
+  kind: VisitKind,
+  at: Moment,
+  mark: Mark?,
+  rating: Severity?,
+  standing: Standing,
+}
 
 pub fn steps(visits: [Frozen<Visit>], item_id: Str) -> List<Step> {
   claim result.size == visits.size
@@ -33,6 +41,7 @@ pub fn steps(visits: [Frozen<Visit>], item_id: Str) -> List<Step> {
   standings = standing.replay_each(looks_at(visits, item_id))
   List.filled_by(visits.size, index => Step {
     visit: index + 1,
+    kind: visits[index].kind,
     at: visits[index].finished,
     mark: visits[index].findings.get(item_id)?.mark,
     rating: visits[index].findings.get(item_id)?.rating(),

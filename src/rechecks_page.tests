@@ -48,6 +48,29 @@ test "an inspector rechecks the claimed fixes, and the site's status says so" {
   })
 }
 
+test "a recheck is called one in the list of visits, its report and an item's history" {
+  play(() => {
+    firm = Company.with_two_fixes()
+    firm.recheck([(firm.door, :passed), (firm.alarm, :passed)])
+    firm.visit(firm.depot, [(firm.door, :failed)])
+    tab = firm.mo.open_tab("/sites/{firm.depot}?show=visits")
+    expect tab.texts(css(".row-link")) == ["Visit 3", "Visit 2 (recheck)", "Visit 1"]
+
+    tab.click("Visit 2 (recheck)")
+    expect tab.title() == "Visit 2 (recheck) to Depot"
+    expect tab.texts(css("h1, .entries strong")) == ["Visit 2 (recheck)", "Fire door", "Alarm"]
+
+    tab.visit("/sites/{firm.depot}/items/{firm.door}")
+    expect tab.texts(css(".entries a")) == ["Visit 3", "Visit 2 (recheck)", "Visit 1"]
+    expect tab.name_of(css(".entries .square.passed")) == "Visit 2 (recheck), Mar 3, 2027: Passed"
+
+    tab.visit("/sites/{firm.depot}/items/{firm.fridge}")
+    expect tab.texts(css(".entries a")) == ["Visit 3", "Visit 1"]
+    tab.visit("/sites/{firm.depot}?show=history")
+    expect tab.name_of(css("table .unlisted")) == "Visit 2 (recheck), Mar 3, 2027: Not listed"
+  })
+}
+
 test "a recheck is only offered to an inspector, while a fix is waiting and no visit is under way" {
   play(() => {
     firm = Company.with_two_faults()
@@ -108,7 +131,7 @@ test "a colleague who asks for a visit gets the recheck, which outlasts a takeov
     ian.click("Fire door: Passed")
     finish(ian)
 
-    expect ian.has_text(css("hgroup"), "by ian")
+    expect ian.texts(css("h1")) == ["Visit 2 (recheck)"] and ian.has_text(css("hgroup"), "by ian")
     expect ian.texts(css("main h2, .entries strong"))
       == ["Not seen, so still open", "Alarm", "Closed by this visit", "Fire door"]
     alarm = firm.fault(firm.alarm)

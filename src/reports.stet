@@ -2,6 +2,7 @@
 import calls
 import fields
 import server/backend { User }
+import ../share/visit_kind { VisitKind }
 import ./access
 import ./account
 import ./fixes { ShownFix }
@@ -10,6 +11,7 @@ import ./state { Finding, State, Visit }
 
 pub data VisitSummary {
   number: Int,
+  kind: VisitKind,
   finished: Moment,
   inspector: Text,
   passed: Int,
@@ -73,6 +75,7 @@ pub fn entry_at(db: State, item_id: Str, finding: Finding, steps: [Step], index:
 fn summarize(db: State, number: Int, visit: Frozen<Visit>) -> VisitSummary {
   VisitSummary {
     number,
+    kind: visit.kind,
     finished: visit.finished,
     inspector: account.name_of(db, visit.inspector_id),
     passed: visit.findings.count((_, finding) => finding.mark is :passed),

@@ -3,6 +3,7 @@ import icons { Icon }
 import locale
 import ../../share/standing { Label }
 import ../../share/urgency { Flag, Severity }
+import ../../share/visit_kind { visit_title }
 import ../../src/history { Step }
 
 // All that a visit can make of an item. Each name is also a class in style.css.
@@ -78,7 +79,8 @@ pub view FlagIcon(flag: Flag) {
 pub view Square(step: Step, is_wide: Bool = false) {
   live outcome = outcome_of(step)
   live rating = step.rating.map(it => ", {it.title}") else ""
-  live words = "Visit {step.visit}, {locale.moment_date(step.at)}: {@outcome.title}{@rating}"
+  live visit = visit_title(step.visit, step.kind)
+  live words = "{@visit}, {locale.moment_date(step.at)}: {@outcome.title}{@rating}"
 
   <span class="square tone {@outcome.name}" role="img" aria-label={@words} data-tip={@words}>
     <OutcomeIcon outcome={@outcome}/>

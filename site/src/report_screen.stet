@@ -2,6 +2,7 @@
 import icons { Icon }
 import locale
 import extra/data_table { column }
+import ../../share/visit_kind { visit_title }
 import ../../src/reports { Entry }
 import ./fault_parts { ClaimedFix }
 import ./labels { FaultBadges, SeverityBadge, Square }
@@ -27,13 +28,14 @@ fn section_of(entry: Entry) -> Section {
 view ReportScreen(site_id: Text, number: Int) at "/sites/{site_id}/visits/{number}" in Shell {
   live report = await Server.reports.report(site_id, number)
   live summary = @report.summary
+  live title = visit_title(number, @summary.kind)
 
-  <title>"Visit {number} to {@report.site}"</title>
+  <title>"{@title} to {@report.site}"</title>
   <div class="stack reading">
     <div class="row spread">
       <hgroup>
         <BackLink href="/sites/{site_id}">{@report.site}</BackLink>
-        <h1>"Visit {number}"</h1>
+        <h1>{@title}</h1>
         <p>"{locale.date_time(@summary.finished)}, by {@summary.inspector}"</p>
         <p>"{@summary.passed} passed, {@summary.failed} failed, {@summary.not_seen} not seen"</p>
       </hgroup>
@@ -97,7 +99,7 @@ pub view VisitTable(site_id: Text) {
     view cell(visit, field) {
       match field {
         "number" => <a class="row-link" href="/sites/{site_id}/visits/{visit.number}">
-          "Visit {visit.number}"
+          {visit_title(visit.number, visit.kind)}
         </a>
         "finished" => "{locale.moment_date(visit.finished)}"
         else => "{@table.cell_text(visit, field)}"

@@ -1,5 +1,6 @@
 // All that has happened to one item at one site.
 import locale
+import ../../share/visit_kind { visit_title }
 import ../../src/timelines { SignedEntry }
 import ./fault_parts { ClaimedFix }
 import ./labels { FaultBadges, SeverityBadge, Square, outcome_of, setback_words }
@@ -55,7 +56,7 @@ view TimelineEntry(site_id: Text, signed: SignedEntry) {
           if @step.rating is some(rating) { " " <SeverityBadge severity={rating}/> }
         </span>
         <small class="muted">
-          <a href="/sites/{site_id}/visits/{@step.visit}">"Visit {@step.visit}"</a>
+          <a href="/sites/{site_id}/visits/{@step.visit}">{visit_title(@step.visit, @step.kind)}</a>
           " · {locale.moment_date(@step.at)} · {signed.inspector}"
         </small>
       </div>
