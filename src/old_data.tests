@@ -1,6 +1,9 @@
 // before_severities/ has a store that the release before severities wrote, in a scene that began
 // with `Company()`. The depot's alarm failed at visits that were finished on 1 and 20 February at
 // 09:00 UTC, and the mill has a visit under way in which the door has failed.
+//
+// before_rechecks/ has one that the release before rechecks wrote. Its scene made the calls of
+// `Company.with_two_fixes()`, and then Ivy started visit 2 at the depot.
 import test_tabs { css }
 import server/scenarios { checkpoint }
 import ./account { signed_in }
@@ -50,5 +53,34 @@ test "a failure in a visit that was under way is Major too, until it's rerated" 
     ivy.send(Server.inspection.rate(sheet.lines[0].stop.item_id, sheet.walk, :critical))
     _ = ivy.send(Server.inspection.finish(sheet.walk, seen_marks(ivy, mill)))
     expect ivy.send(Server.sites.detail(mill)).faults[0].severity is :critical
+  })
+}
+
+const first_before_rechecks: [u8] = embed "before_rechecks/state.0"
+const second_before_rechecks: [u8] = embed "before_rechecks/state.1"
+const end_before_rechecks: [u8] = embed "before_rechecks/state.end"
+
+const files_before_rechecks: [(Str, [u8])] = [
+  ("data/state.0", first_before_rechecks),
+  ("data/state.1", second_before_rechecks),
+  ("data/state.end", end_before_rechecks),
+]
+
+test "every visit from before rechecks is a full one, even if it's still under way" {
+  play_on(files_before_rechecks, () => {
+    wait_until_march(5, "09:00")
+    tab = signed_in("ivy").open_tab("/")
+    tab.click(css(".site", showing: "ivy has started a visit"))
+    tab.click("Open the visit")
+    expect tab.texts(css("main :is(h1, h3)")) == ["Visit 2", "Fire door", "Alarm", "Fridge"]
+    tab.click("Fire door: Passed")
+    tab.click("Finish visit")
+    tab.click("Finish")
+    expect tab.texts(css("h1")) == ["Visit 2"]
+
+    tab.click("Depot")
+    expect tab.texts(css("main .status")) == ["Next visit by Apr 4, 2027"]
+    tab.click("Visits")
+    expect tab.texts(css(".row-link")) == ["Visit 2", "Visit 1"]
   })
 }
