@@ -2,6 +2,7 @@
 // server's code, so that a slip there can't change both. model_check.tests compares the two.
 import ../share/standing { Label, Mark }
 import ../share/urgency { Flag, Severity }
+import ../share/visit_kind { VisitKind }
 
 // Items are numbered in walking order, as in company.tests. The last is the kitchen's only one.
 pub const item_count = 3
@@ -9,7 +10,7 @@ const fridge = 2
 
 // Something that's tried at one site. A screen that `is_behind` doesn't show the waiting fix.
 pub type Event =
-  | start(inspector: Text)
+  | start(inspector: Text, kind: VisitKind)
   | set_mark(inspector: Text, item: Int, mark: Mark, is_behind: Bool)
   | rate(inspector: Text, item: Int, rating: Severity)
   | finish(inspector: Text)
@@ -37,7 +38,7 @@ pub data OpenFault {
 pub data SheetLine { item: Int, mark: Mark?, rating: Severity?, is_stale: Bool }
 pub data ReportLine { item: Int, mark: Mark, rating: Severity?, fix: Text?, label: Label? }
 pub data Setbacks { item: Int, returns: Int, failed_repairs: Int }
-pub data Signed<T> { inspector: Text, lines: List<T> }
+pub data Signed<T> { inspector: Text, kind: VisitKind, lines: List<T> }
 
 data ModelItem {
   history: Text = "",  // p is a pass, f a failure, and F a failed repair.
@@ -79,9 +80,11 @@ fn ModelItem.returns(self) -> Int {
 pub type ModelSite {
   items: List<ModelItem>,
   inspector: Text? = none,  // of the visit that's under way
+  kind: VisitKind = :full,  // likewise
   hour: Int = 0,
   skips_kitchen: Bool = false,
   pub readonly is_archived: Bool = false,
+  pub readonly due_from: Int? = none,  // the hour from which the next visit is counted
   pub readonly reports: List<Signed<ReportLine>> = [],
 }
 
@@ -91,7 +94,9 @@ pub fn ModelSite.allows(self, event: Event) -> Bool {
   match event {
     :set_retired(_, _) | :wait(_) | :skip_kitchen(_) | :set_archived(_) => true
     _ if @is_archived => false
-    :start(_) => @inspector is not none or not @listed().is_empty()
+    :start(_, _) if @inspector is not none => true
+    :start(_, :full) => not @listed().is_empty()
+    :start(_, :recheck) => @items.any(it => it.waiting_fix is not none)
     :set_mark(who, item, :passed, _) if @items[item].has_fix_by(who) => false
     :set_mark(who, item, _, _) => @inspector == who and @listed().has(item)
     :rate(who, item, _) => @inspector == who and @items[item].mark == :failed
@@ -108,7 +113,7 @@ pub fn ModelSite.allows(self, event: Event) -> Bool {
 pub fn ModelSite.apply(edit self, event: Event) {
   if not @allows(event) { return }
   match event {
-    :start(who) => if @inspector is none { @inspector = who }
+    :start(who, kind) => if @inspector is none { (@inspector, @kind) = (who, kind) }
     :set_mark(_, item, mark, is_behind) => {
       edit marked = @items[item]
       if mark is not :failed {
@@ -160,12 +165,13 @@ fn ModelSite.finish(edit self, inspector: Str) {
     lines.push(ReportLine { item, mark, rating: found.rating, fix, label: found.label() })
   }
 
-  @reports.push(Signed { inspector, lines })
+  @reports.push(Signed { inspector, kind: @kind, lines })
+  if @kind is :full { @due_from = @hour }
   @end_visit()
 }
 
 fn ModelSite.end_visit(edit self) {
-  @inspector = none
+  (@inspector, @kind) = (none, :full)
   for edit item in @items {
     (item.mark, item.rating, item.is_fix_checked) = (none, none, false)
   }
@@ -185,7 +191,7 @@ fn ModelSite.listed(self) -> List<Int> {
     }
   }
 
-  claimed + open + others
+  if @kind is :recheck { claimed + open } else { claimed + open + others }
 }
 
 pub fn ModelSite.sheet(self) -> Signed<SheetLine>? {
@@ -197,7 +203,7 @@ pub fn ModelSite.sheet(self) -> Signed<SheetLine>? {
     is_stale: @items[item].has_stale_pass(),
   })
 
-  Signed { inspector: try @inspector, lines }
+  Signed { inspector: try @inspector, kind: @kind, lines }
 }
 
 pub fn ModelSite.open_faults(self) -> List<OpenFault> {

@@ -5,6 +5,7 @@ import random
 import server/scenarios { TestClient, wait }
 import ../share/standing { Mark }
 import ../share/urgency { Severity }
+import ../share/visit_kind { VisitKind }
 import ./account { signed_in }
 import ./checklist
 import ./company { Company }
@@ -45,6 +46,7 @@ test "the server agrees with a plain model of visits and fixes" (seed: u64) {
         expect site.sheet() == models[index].sheet()
       }
 
+      if event is :finish(_) { expect real[at].due_from() == models[at].due_from }
       if event is :finish(_) | :set_archived(_) { check_ranking(real, models) }
     }
 
@@ -61,14 +63,15 @@ fn draw_event(edit rng: random.Rng, site: ModelSite, note: Str) -> Event {
   item = [0, 1, 2, 2][rng.below(4)]
   mark = [Mark.failed, :failed, :failed, :passed, :passed, :not_seen][rng.below(6)]
   one_in_three = rng.below(3) == 0
+  kind = VisitKind.all[rng.below(2)]
   if site.is_archived and one_in_three { return :set_archived(false) }
-  if site.sheet() is none and rng.below(2) == 0 { return :start(anyone) }
+  if site.sheet() is none and rng.below(2) == 0 { return :start(anyone, kind) }
   match rng.below(52) {
     0..=14 => :set_mark(who, item, mark, one_in_three)
     15..=20 => :finish(who)
     21..=29 => :claim_fix(if one_in_three { "ian" } else { "mo" }, item, note)
     30..=33 => :withdraw_fix(item)
-    34 => :start(anyone)
+    34 => :start(anyone, kind)
     35 => :take_over(anyone)
     36 => :discard(who)
     37 => :set_retired(item, rng.below(2) == 0)
@@ -110,7 +113,7 @@ fn RealSite.accepts(edit self, event: Event) -> Bool {
 fn RealSite.send(edit self, event: Event) {
   (walk, ids) = (WalkId { site_id: @id, id: @walk_id }, @item_ids())
   match event {
-    :start(who) => @walk_id = @inspector(who).send(Server.inspection.start(@id)).id
+    :start(who, kind) => @walk_id = @inspector(who).send(Server.inspection.start(@id, kind)).id
     :set_mark(who, item, mark, is_behind) => {
       shown_id = if is_behind { @earlier_fix_ids.get(item) } else { @shown_fix_id(item) }
       @inspector(who).send(Server.inspection.set_mark(ids[item], walk, mark, shown_id))
@@ -177,6 +180,13 @@ fn RealSite.shown_fix_id(self, item: Int) -> Text? { @fault(item)?.fix?.id }
 
 // ## What the server says, in the model's terms
 
+// All of the calls take less than an hour.
+fn RealSite.hour_of(self, moment: Moment) -> Int { (moment - @began).ms() / 1h.ms() }
+
+fn RealSite.due_from(self) -> Int? {
+  @firm.mo.send(Server.sites.detail(@id)).summary.last_visit.map(moment => @hour_of(moment))
+}
+
 fn RealSite.open_faults(self) -> List<OpenFault> {
   @faults().map(fault => OpenFault {
     item: @number_of(fault.item_id),
@@ -185,7 +195,7 @@ fn RealSite.open_faults(self) -> List<OpenFault> {
     fix: fault.fix?.note,
     last_fix: fault.last_fix?.note,
     severity: fault.severity,
-    deadline: (fault.deadline - @began).ms() / 1h.ms(),  // All of the calls take less than an hour.
+    deadline: @hour_of(fault.deadline),
     flag: fault.flag,
   })
 }
@@ -203,7 +213,7 @@ fn RealSite.sheet(self) -> Signed<SheetLine>? {
     is_stale: line.has_stale_pass,
   })
 
-  Signed { inspector: sheet.inspector, lines }
+  Signed { inspector: sheet.inspector, kind: sheet.kind, lines }
 }
 
 fn RealSite.reports(self) -> List<Signed<ReportLine>> {
@@ -217,7 +227,7 @@ fn RealSite.reports(self) -> List<Signed<ReportLine>> {
       label: entry.step.standing.label,
     })
 
-    Signed { inspector: summary.inspector, lines }
+    Signed { inspector: summary.inspector, kind: summary.kind, lines }
   })
 }
 

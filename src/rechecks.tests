@@ -1,6 +1,9 @@
 // Who can start a recheck, what it lists and what its marks do.
+import calls { Seen }
 import tasks
+import time
 import server/scenarios { checkpoint }
+import ../share/standing { Mark }
 import ../share/visit_kind { VisitKind }
 import ./chasing { mails }
 import ./company { Company, wait_until_march }
@@ -81,6 +84,43 @@ test "the full visit after a recheck lists everything, and a fault that was rech
     expect listed_titles(firm) == ["Fire door", "Alarm", "Fridge"]
     firm.finish_visit(walk)
     expect firm.fault(firm.door).label is :returned
+  })
+}
+
+// Both sites have the same three faults, and only the door has a fix waiting.
+test "each mark does to its fault on a recheck just what it does on a full visit" {
+  set_time_limit(2m)
+  play(() => {
+    firm = Company()
+    firm.change_site(firm.mill, site => site.manager_ids.push(firm.mo_id))
+    site_ids: List<Text> = [firm.depot, firm.mill]
+    for site_id in site_ids {
+      firm.visit(site_id, [(firm.door, :failed), (firm.alarm, :failed), (firm.fridge, :failed)])
+      firm.mo.send(Server.fixes.record(site_id, firm.door, Seen.of(1), "New hinge"))
+    }
+
+    wait_until_march(3, "09:00")
+    marks: List<(Text, Mark)> = [
+      (firm.door, each(Mark.all)),
+      (firm.alarm, each(Mark.all)),
+      (firm.fridge, :failed),
+    ]
+    for index, kind in VisitKind.all {
+      walk = firm.begin_visit(site_ids[index], marks, kind: kind)
+      firm.rate(walk, firm.fridge, :critical)
+      firm.finish_visit(walk)
+    }
+
+    expect states_of_faults(firm, firm.depot) == states_of_faults(firm, firm.mill)
+  })
+}
+
+// Deadlines are given by their dates, since the two sites' visits are a moment apart.
+fn states_of_faults(firm: Company, site_id: Str) -> List<Text> {
+  firm.mo.send(Server.sites.detail(site_id)).faults.map(fault => {
+    label = "{fault.label.title} {fault.is_failed_repair} {fault.failures}"
+    due = "{fault.severity.title} {time.date(fault.deadline)}"
+    "{fault.title}: {label}, {due}, {fault.fix?.note else ""}, {fault.last_fix?.note else ""}"
   })
 }
 
