@@ -92,6 +92,16 @@ h1, h2, h3 { overflow-wrap: anywhere }
   .totals > *, .totals > :nth-child(n + 5) { --share: 1 }
 }
 .totals dt { display: flex; align-items: center; gap: 0.5rem; white-space: nowrap }
+
+/* On a phone each figure goes beside its name, which leaves room for a site's first fault. */
+@media (max-width: 39.99rem) {
+  .totals.compact { grid-template-columns: repeat(2, minmax(0, 1fr)); gap: 0.375rem 0.75rem; margin-bottom: 0.75rem }
+  .totals.compact > * { display: grid; grid-column: auto; grid-template-columns: minmax(1.25rem, max-content) 1fr; align-content: start; gap: 0 0.375rem; margin: 0; padding-top: 0.375rem }
+  .totals.compact dt { gap: 0.375rem; white-space: normal }
+  .totals.compact dd { margin: 0; font-size: 0.75rem; line-height: 1.3 }
+  .totals.compact dt + dd { grid-area: 1 / 1 / span 2; align-self: start; font-size: 1.25rem; line-height: 1.1 }
+}
+
 .fault { --gap: 0.75rem; border-inline-start: 4px solid var(--ink) }
 :is(.fault, .line, .fix, .last-fix) > :not(dialog) { margin: 0 }
 .fault > :first-child { align-items: start }

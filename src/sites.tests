@@ -79,6 +79,30 @@ test "cards and totals count the Critical, Late and Check due faults that a pers
   })
 }
 
+test "a phone shows a site's seven totals and its first fault without scrolling"
+    with scenarios, test_tabs {
+  set_time_limit(2m)
+  play(() => {
+    firm = Company.with_two_fixes()
+    tab = firm.mo.open_tab("/sites/{firm.depot}")
+    tab.resize(390, 800)
+    door = css(".fault:first-child :is(h3, .urgency > *)")
+    expect tab.texts(door)
+      == ["Fire door", "Critical", "Check due", "Deadline Mar 2, 2027, 9:00 AM"]
+    expect tab.texts(css(".totals dt + dd")) == ["2", "0", "0", "2", "1", "0", "1"]
+
+    // Each total has a name, a figure and a hint. The navigation covers the foot of the screen.
+    boxes = tab.bounding_boxes(css(".totals :is(dt, dd)")) + tab.bounding_boxes(door)
+    foot = tab.bounding_box(css(".shell nav")).y
+    expect boxes.size == 7 * 3 + 4 and foot < 800.0
+    for box in boxes {
+      expect box.y >= 0.0 and box.height > 0.0 and box.y + box.height <= foot
+    }
+
+    expect not tab.overflows_horizontally(css("html"))
+  })
+}
+
 test "sites are listed as they fall due, and are overdue from the next day"
     with scenarios, test_tabs {
   play(() => {

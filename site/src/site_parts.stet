@@ -6,12 +6,13 @@ import ../../share/urgency { Flag }
 import ../../src/sites { Counts, SiteSummary }
 import ./labels { FlagIcon, Outcome, OutcomeIcon }
 
-// The totals over one site's counts, or several.
-pub view Totals(counts: List<Counts>) {
+// The totals over one site's counts, or several. Those that are `is_compact` take less room on a
+// phone.
+pub view Totals(counts: List<Counts>, is_compact: Bool = false) {
   live failed_repairs =
     counts.sum(it => it.failed_repairs).with_noun("failed repair", "failed repairs")
 
-  <dl class="stats totals">
+  <dl class="stats totals" class.compact={is_compact}>
     <Total outcome={:new} count={counts.sum(it => it.new)} hint="Never failed before"/>
     <Total
       outcome={:lingering}

@@ -29,7 +29,7 @@ view SiteScreen(id: Text, edit show: Pane = :faults) at "/sites/{id}" in Shell {
 
   <title>{@site.name}</title>
   <SiteHeader site={@site} me={@me}/>
-  <Totals counts={[@site.counts]}/>
+  <Totals counts={[@site.counts]} is_compact={true}/>
   <tabs.Tabs
     id="site"
     aria-label="This site"
