@@ -63,7 +63,11 @@ pub fn Company.with_three_faults() -> Company {
 // passed.
 pub fn Company.with_two_faults() -> Company {
   firm = Company()
-  walk = firm.begin_visit(firm.depot, [(firm.door, :failed), (firm.alarm, :failed), (firm.fridge, :passed)])
+  walk = firm.begin_visit(firm.depot, [
+    (firm.door, :failed),
+    (firm.alarm, :failed),
+    (firm.fridge, :passed),
+  ])
   firm.rate(walk, firm.door, :critical)
   firm.finish_visit(walk)
   firm
@@ -109,7 +113,12 @@ pub fn Company.set_role(self, user_id: Str, role: Role) {
 }
 
 // Has Ivy start a visit and make these marks, which are given with their items' ids.
-pub fn Company.begin_visit(self, site_id: Str, marks: [(Text, Mark)], kind: VisitKind = :full) -> WalkId {
+pub fn Company.begin_visit(
+  self,
+  site_id: Str,
+  marks: [(Text, Mark)],
+  kind: VisitKind = :full,
+) -> WalkId {
   walk = @ivy.send(Server.inspection.start(site_id, kind))
   open = @ivy.send(Server.sites.detail(site_id)).faults
   for (item_id, mark) in marks {

@@ -105,7 +105,11 @@ view FinishBar(sheet: Sheet) {
     }
 
     (walk, seen) = (copy sheet.walk, copy @marks)
-    if not await dialog.confirm("Finish this {sheet.kind.noun}?", detail: summary(seen), accept: "Finish") {
+    if not await dialog.confirm(
+      "Finish this {sheet.kind.noun}?",
+      detail: summary(seen),
+      accept: "Finish",
+    ) {
       return
     }
 
