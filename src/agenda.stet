@@ -33,6 +33,11 @@ pub fn for_site(db: State, site: SiteAccess) -> List<Stop> {
 
   claim every stop in result { db.items.has(stop.item_id) }
 
+  // A recheck skips the routine checklist.
+  claim if site.walk(db) is some(recheck) and recheck.kind is :recheck {
+    every stop in result { stop.is_open or recheck.findings.has(stop.item_id) }
+  }
+
   // The page sorts the stops into its sections by these.
   claim every stop in result {
     stop.is_open == history.has_open_fault(site.visits(db), stop.item_id)
@@ -92,12 +97,16 @@ fn arrange(stops: [Stop], kind: VisitKind) -> List<Stop> {
     if (stop.is_routine and kind is :full) or stop.is_open or stop.is_marked { result.has(stop) }
   }
 
-  claim every stop in result { stops.has(stop) }
+  claim every stop in result {
+    stops.has(stop) and (kind is :full or stop.is_open or stop.is_marked)
+  }
+
   claim every at in 1..result.size {
     if result[at].has_fix { result[at - 1].has_fix }
   }
 
-  var listed = stops.filter(stop => (stop.is_routine and kind is :full) or stop.is_open or stop.is_marked)
+  var listed =
+    stops.filter(stop => (stop.is_routine and kind is :full) or stop.is_open or stop.is_marked)
   listed.sort_by(stop => if stop.has_fix { 0 } else if stop.is_open { 1 } else { 2 })
   listed
 }

@@ -127,7 +127,40 @@ pub proof fn deadline_never_moves_later(visits: [Frozen<Visit>], item_id: Str) {
 
 // When the latest full visit was finished. The next one is due from then.
 pub fn last_full_visit(visits: [Frozen<Visit>]) -> Moment? {
+  claim (result is none) == every visit in visits { visit.kind is :recheck }
+  claim if result is some(finished) {
+    any at in 0..visits.size {
+      visits[at].kind is :full
+        and visits[at].finished == finished
+        and every later in at + 1..visits.size { visits[later].kind is :recheck }
+    }
+  }
+
   visits.last_where(visit => visit.kind is :full)?.finished
+}
+
+// The rules save a recheck as one, after the site's other visits. So finishing it never changes
+// when the next visit is due.
+pub proof fn recheck_never_moves_the_next_visit(visits: [Frozen<Visit>]) {
+  require visits.size > 0 and visits[visits.size - 1].kind is :recheck
+  claim last_full_visit(visits) == last_full_visit(visits[..visits.size - 1])
+}
+
+// Two histories that made the same findings on an item, at the same times, leave it in the same
+// state, whichever of their visits were rechecks and whatever else those listed.
+pub proof fn kind_has_no_effect_on_a_fault(
+  visits: [Frozen<Visit>],
+  others: [Frozen<Visit>],
+  item_id: Str,
+) {
+  require visits.size == others.size
+  require every at in 0..visits.size {
+    visits[at].finished == others[at].finished
+      and identical(visits[at].findings.get(item_id), others[at].findings.get(item_id))
+  }
+
+  claim standing_of(visits, item_id) == standing_of(others, item_id)
+  claim urgency_of(visits, item_id) == urgency_of(others, item_id)
 }
 
 // ## What the claims say of the saved visits

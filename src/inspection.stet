@@ -100,6 +100,10 @@ export mutation start(
   kind: VisitKind = :full,
 ) -> WalkId {
   claim if succeeds { has_same_marks(old db, db) }
+  claim if succeeds {
+    db.walk_at(site_id)?.id == result.id
+      and db.walk_at(site_id)?.kind == ((old db).walk_at(site_id)?.kind else kind)
+  }
 
   site = access.site_to_work_at(db, user, site_id, :inspect)
   if site.walk(db) is some(walk) { return WalkId { site_id, id: walk.id } }
@@ -112,6 +116,7 @@ export mutation start(
     fail calls.invalid("There's nothing to check here yet. Ask an admin to write the checklist.")
   }
 
+  prove if kind is :recheck { db.fixes.count_under(site.id) > 0 }
   id = new_id(edit tx)
   save(edit db, site, Walk { id, inspector_id: user.id, started: tx.now, kind })
   WalkId { site_id, id }
@@ -151,6 +156,14 @@ export mutation set_mark(
   spec of_fault = history.urgency_of((old db).visits_to(walk_id.site_id), item_id)?.severity
   claim if succeeds and mark is :failed {
     db.walk_at(walk_id.site_id)?.findings.get(item_id)?.severity == (kept else of_fault else :major)
+  }
+
+  // On a recheck, only an open fault can get a first mark.
+  claim if succeeds
+      and (old db).walk_at(walk_id.site_id) is some(recheck)
+      and recheck.kind is :recheck {
+    recheck.findings.has(item_id)
+      or history.has_open_fault((old db).visits_to(walk_id.site_id), item_id)
   }
 
   claim if succeeds and mark is :passed { waiting?.manager_id != user.id }

@@ -46,6 +46,10 @@ export query detail(user: User, now: Now, db: State, id: Text) -> SiteDetail {
 }
 
 fn summarize(db: State, site: SiteAccess, open: [Fault]) -> SiteSummary {
+  // The page works out when the next visit is due from these alone.
+  claim result.last_visit == history.last_full_visit(site.visits(db))
+    and result.days_between_visits == site.details.days_between_visits
+
   walk = site.walk(db)
   SiteSummary {
     id: site.id,
