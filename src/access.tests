@@ -100,9 +100,11 @@ fn set_up_site(name: Str) -> Customer {
   first = fail_item(inspector, site_id, door, "{name} door sticks")
   _ = inspector.send(Server.inspection.finish(first, seen_marks(inspector, site_id)))
 
-  // A fix can only be withdrawn between visits.
+  // A recheck needs a waiting fix, and a fix can only be withdrawn between visits.
   manager.send(Server.fixes.record(site_id, door, Seen.of(1), "{name} door planed"))
   fix = manager.send(Server.sites.detail(site_id)).faults[0].fix else panic("it isn't shown")
+  recheck = inspector.send(Server.inspection.start(site_id, :recheck))
+  inspector.send(Server.inspection.discard(recheck))
   manager.send(Server.fixes.withdraw(site_id, door, fix.id))
 
   _ = fail_item(inspector, site_id, door, "{name} door still sticks")
