@@ -1,6 +1,6 @@
 #!/usr/bin/env python3
-"""Puts three years of monthly visits to 30 sites through the built server, and checks its labels
-and its mail."""
+"""Puts three years of monthly visits to 30 sites through the built server, and checks its labels,
+its mail and a recheck of every item."""
 import contextlib
 import http.client
 import json
@@ -83,6 +83,15 @@ def fail_everything(inspector, site, items):
     finish(inspector, walk)
 
 
+def recheck_everything(inspector, manager, site, items):
+    for item in items:
+        manager.call("fixes/record", site_id=site, item_id=item, last_failed_in=VISITS + 1, note="Mended")
+    walk = inspector.call("inspection/start", site_id=site, kind="recheck")
+    for item in items:
+        inspector.call("inspection/set_mark", item_id=item, walk_id=walk, mark="passed")
+    assert finish(inspector, walk) == VISITS + 2
+
+
 def visit_for_years(inspector, site, items):
     """The first item always fails, the second fails every other time, and the third only at last."""
     for number in range(1, VISITS + 1):
@@ -97,7 +106,7 @@ def main():
     with server() as (port, log):
         admin = Client(port).sign_in("admin@example.com")
         ivy = invite(admin, log, "ivy", "inspector")
-        invite(admin, log, "mo", "manager")
+        mo = invite(admin, log, "mo", "manager")
         managers = [person["id"] for person in admin.call("people/list") if person["name"] == "mo"]
 
         area = admin.call("checklist/add_area", name="Hall")
@@ -126,6 +135,14 @@ def main():
         for number in range(SITES):
             wait_for(log, f"Visit {VISITS + 1} to Site {number} found {ITEMS} failures")
         assert len(re.findall(r'to "mo@example.com": "Visit', log.read_text())) == SITES * (VISITS + 1)
+
+        last_visits = [summary["last_visit"] for summary in admin.call("sites/list")]
+        with ThreadPoolExecutor(6) as pool:
+            list(pool.map(lambda site: recheck_everything(ivy, mo, site, items), sites))
+        assert admin.call("faults/list") == []
+        assert [summary["last_visit"] for summary in admin.call("sites/list")] == last_visits
+        kinds = [visit["kind"] for visit in mo.call("reports/list", site_id=sites[0])]
+        assert kinds == ["full"] * (VISITS + 1) + ["recheck"]
 
 
 if __name__ == "__main__":
