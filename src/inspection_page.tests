@@ -24,7 +24,7 @@ fn finish(tab: BrowserTab) {
 }
 
 pub fn try_to_finish(tab: BrowserTab) {
-  tab.click("Finish visit")
+  tab.click(css(".finish-bar .primary"))
   if tab.is_visible(role(:button, "Finish")) { tab.click("Finish") }
 }
 
