@@ -1,11 +1,14 @@
 // A tap that repeats an item's saved mark can still matter, so it mustn't be lost unnoticed.
+import test_server
 import test_tabs { BrowserTab, css }
 import server/scenarios { wait }
+import ../share/standing { Mark }
 import ./company { Company }
-import ./inspection_page { try_to_finish }
+import ./inspection_page { start_visit, try_to_finish }
 import ./main { play }
-import ./marks_page { set_coverage }
+import ./marks_page { Coverage, set_coverage }
 import ./repeats
+import ./reports
 
 with scenarios, test_tabs
 
@@ -78,6 +81,74 @@ test "a second tap needs no warning if only its replies were lost" {
     tab.reload()
     expect tab.count(css(".line .alert")) == 0 and bar(tab) == ["Saved"]
     try_to_finish(tab)
+    expect_failed_repair(firm)
+  })
+}
+
+// What happens between her two taps. After `six_days`, two more pass before she finishes.
+type Meanwhile = nothing | fix_is_claimed | six_days | eight_days
+
+test "whatever a second tap would change, the bar only says Saved if finishing honors it" {
+  set_time_limit(5m)
+  play(() => {
+    (mark, meanwhile, coverage) = (each(Mark.all), each(Meanwhile.all), each(Coverage.all))
+    firm = Company.with_two_faults()
+    var tab = start_visit(firm)
+    for button in ["Fridge: Passed", "Fire door: {mark.title}"] { tab.click(button) }
+    match meanwhile {
+      :nothing => {}
+      :fix_is_claimed => firm.fix(firm.door, "New hinge")
+      :six_days => tab = reopened(firm, tab, after: 144h)
+      :eight_days => tab = reopened(firm, tab, after: 192h)
+    }
+
+    wait(5s)
+    set_coverage(tab, coverage)
+    tab.click("Fire door: {mark.title}")
+    wait(1m)
+    set_coverage(tab, :good)
+    tab = reopened(firm, tab, after: if meanwhile is :six_days { 48h } else { 1s })
+
+    // She's only asked again if the tap never arrived, and would have changed something.
+    fails_a_repair = mark is :failed and meanwhile is :fix_is_claimed
+    if bar(tab) != ["Saved"] {
+      renews_a_pass = mark is :passed and meanwhile is :six_days | :eight_days
+      expect coverage is :no_signal and (fails_a_repair or renews_a_pass)
+      expect tab.texts(css(".line:has(.alert.danger) h3")) == ["Fire door"]
+      tab.click("Fire door: {mark.title}")
+    }
+
+    try_to_finish(tab)
+    door = firm.mo.send(Server.reports.report(firm.depot, 2)).entries[0].step
+    expect door.mark == mark and door.standing.failed_repairs == if fails_a_repair { 1 } else { 0 }
+  })
+}
+
+fn reopened(firm: Company, tab: BrowserTab, after: Duration) -> BrowserTab {
+  tab.close()
+  wait(after)
+  firm.ivy.open_tab("/sites/{firm.depot}/inspect")
+}
+
+test "a finish that's asked for behind a second tap has its failed repair, or else is refused" {
+  set_time_limit(2m)
+  play(() => {
+    firm = Company.with_two_faults()
+    tab = fail_door_ahead_of_its_fix(firm)
+    tab.set_network(each(:offline, :lost_request(test_server.every_time)))
+    tab.click("Fire door: Failed")
+    wait(25s)
+    try_to_finish(tab)
+
+    // The page gives up on the tap 30 seconds after it.
+    wait(each(2s, 7s, 12s, 20s, 1m))
+    tab.set_network(:ok)
+    wait(1m)
+    if tab.address().ends_with("/inspect") {
+      tab.click("Fire door: Failed")
+      try_to_finish(tab)
+    }
+
     expect_failed_repair(firm)
   })
 }
