@@ -1,7 +1,7 @@
 # Notes
 
 ## Open questions
-- **Should a recheck leave out an open fault that has no claimed fix?** It doesn't, since rule 4 puts every open fault on the next visit. Such a fault comes below the claimed fixes and can be marked. If it isn't, it's reported as not seen and keeps its state.
+None.
 
 ## Who may see and do what
 Nobody joins without an invitation, and a visitor sees only the sign-in form.
@@ -33,6 +33,7 @@ Nobody joins without an invitation, and a visitor sees only the sign-in form.
 18. No mail tells anyone about a site that they may not see when it's sent.
 19. No recheck changes when a site's next visit is due.
 20. A mark on a recheck has just the effect on its fault that it would have on a full visit.
+21. The page never says that a mark or a fix was saved when it wasn't.
 
 ## Other rules that people will notice
 - A fix that fails its check is lingering, and is also flagged as a *failed repair*. A returned fault that fails again is lingering, and its count of returns stays.
@@ -43,6 +44,7 @@ Nobody joins without an invitation, and a visitor sees only the sign-in form.
 - An item with no mark is recorded as not seen. A visit can't be finished until at least one item has passed or failed.
 - An item with no mark drops off a visit if it's taken off the site's checklist and has no open fault. Any note on it goes too.
 - If what's saved isn't the inspector's last tap on an item in this browser, its line says so, and the visit can't be finished there until they mark it again. That outlasts a reload, a closed tab and a sign-out, and never applies to another person or another visit. The same mark from another device clears the warning, and a different one doesn't.
+- That includes a lost tap on the mark that's already saved, if it would have tied a failure to a claimed fix, or renewed a pass that's now too old. A lost tap that would have changed nothing gets no warning. Finishing waits for any tap that's still on its way.
 - A rating that isn't saved is treated in the same way. Any new rating in that browser clears its warning, and so does any mark but Failed.
 - A visit can't be finished from a tab that has one of its photos unsent.
 - A note that can't be saved, as when its visit was finished elsewhere, is quoted at the top of every screen until its writer discards it.
@@ -63,7 +65,7 @@ Nobody joins without an invitation, and a visitor sees only the sign-in form.
 
 ## Rechecks
 - A visit is either *full* or a *recheck*, and its kind never changes. One that was saved without a kind is full, even if it's still under way. Whatever these notes say of a visit goes for both.
-- A recheck lists the claimed fixes and then the other open faults. It skips every other item, which can't be marked and isn't in its report.
+- A recheck lists the claimed fixes and then the other open faults. One that isn't marked is reported as not seen. It skips every other item, which can't be marked and isn't in its report.
 - It can only be started while a fix is waiting at the site, and is only offered then.
 - While either kind is under way, a site's page has one button, which opens it. Asking for either kind from a screen that's out of date opens it too.
 - It's numbered with the site's other visits, as in "Visit 2 (recheck)". That's its name on its own screen, in its report, in the list of visits, in an item's history and on its squares. The site's status says that a recheck has been started. Mail and the ranking just call it a visit.

@@ -24,6 +24,7 @@ pub data Line {
   stop: Stop,
   fault: Fault?,
   mark: Mark?,
+  marked_at: Moment?,
   rating: Severity?,
   note: SavedText,
   photo_ids: List<Text>,
@@ -76,6 +77,7 @@ fn line_for(walk: Walk, stop: Stop, open: [Fault], now: Moment, has_own_fix: Boo
     stop,
     fault: open.first_where(fault => fault.item_id == stop.item_id),
     mark: finding?.mark,
+    marked_at: walk.mark_times.get(stop.item_id),
     rating: finding?.rating(),
     note: walk.notes.get(stop.item_id) else SavedText {},
     photo_ids: finding?.photo_ids() else [],

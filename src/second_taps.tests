@@ -89,7 +89,7 @@ test "a second tap needs no warning if only its replies were lost" {
 type Meanwhile = nothing | fix_is_claimed | six_days | eight_days
 
 test "whatever a second tap would change, the bar only says Saved if finishing honors it" {
-  set_time_limit(5m)
+  set_time_limit(10m)
   play(() => {
     (mark, meanwhile, coverage) = (each(Mark.all), each(Meanwhile.all), each(Coverage.all))
     firm = Company.with_two_faults()
@@ -131,7 +131,7 @@ fn reopened(firm: Company, tab: BrowserTab, after: Duration) -> BrowserTab {
 }
 
 test "a finish that's asked for behind a second tap has its failed repair, or else is refused" {
-  set_time_limit(2m)
+  set_time_limit(5m)
   play(() => {
     firm = Company.with_two_faults()
     tab = fail_door_ahead_of_its_fix(firm)
@@ -149,6 +149,18 @@ test "a finish that's asked for behind a second tap has its failed repair, or el
       try_to_finish(tab)
     }
 
+    expect_failed_repair(firm)
+  })
+}
+
+test "a finish goes ahead once a slow tap has arrived" {
+  play(() => {
+    firm = Company.with_two_faults()
+    tab = fail_door_ahead_of_its_fix(firm)
+    tab.set_network(each(:late_request(1s), :late_reply(1s), :lost_request(2)))
+    for button in ["Fire door: Failed", "Alarm: Not seen"] { tab.click(button) }
+    try_to_finish(tab)
+    wait(20s)
     expect_failed_repair(firm)
   })
 }

@@ -36,7 +36,7 @@ view InspectionScreen(site_id: Text) at "/sites/{site_id}/inspect" in Shell {
       }
       <LineCard walk={@sheet.walk} line={line} is_mine={@sheet.is_mine}/>
     }
-    if @sheet.is_mine { <FinishBar sheet={@sheet}/> }
+    if @sheet.is_mine { <FinishBar sheet={@sheet} on.check={check_marks_are_saved(@sheet)}/> }
   </div>
 }
 
@@ -65,7 +65,28 @@ view TakeOver(sheet: Sheet) {
   </div>
 }
 
-view FinishBar(sheet: Sheet) {
+// These give the titles of the items to mark again, and to rate again.
+fn lost_marks(sheet: Sheet) -> List<Text> {
+  sheet.lines.filter(line => lost_mark(sheet.walk, line) is not none).map(line => copy line.stop.title)
+}
+
+fn lost_ratings(sheet: Sheet) -> List<Text> {
+  sheet.lines.filter(line => lost_rating(sheet.walk, line) is not none).map(line => copy line.stop.title)
+}
+
+fn check_marks_are_saved(sheet: Sheet) {
+  (to_mark, to_rate) = (lost_marks(sheet), lost_ratings(sheet))
+  if not to_mark.is_empty() {
+    fail calls.invalid("Not every mark is saved. Mark these again: {locale.list(to_mark)}.")
+  }
+
+  if not to_rate.is_empty() {
+    fail calls.invalid("Not every rating is saved. Rate these again: {locale.list(to_rate)}.")
+  }
+}
+
+// An action keeps the sheet that it began with, so `on.check` has the screen check the latest one.
+view FinishBar(sheet: Sheet, on.check) {
   live marks: Marks = sheet.lines.map(line => SeenMark {
     item_id: line.stop.item_id,
     mark: current_mark(sheet.walk, line),
@@ -73,33 +94,15 @@ view FinishBar(sheet: Sheet) {
   })
 
   live marked = @marks.count(it => it.mark is not none)
-  live to_mark_again = sheet.lines
-    .filter(line => lost_mark(sheet.walk, line) is not none)
-    .map(line => copy line.stop.title)
-  live to_rate_again = sheet.lines
-    .filter(line => lost_rating(sheet.walk, line) is not none)
-    .map(line => copy line.stop.title)
+  live to_mark_again = lost_marks(sheet)
+  live to_rate_again = lost_ratings(sheet)
   live is_saving = not Server.inspection.set_mark.pending.is_empty()
     or not Server.inspection.rate.pending.is_empty()
-
-  fn check_marks_are_saved() {
-    if not @to_mark_again.is_empty() {
-      fail calls.invalid(
-        "Not every mark is saved. Mark these again: {locale.list(@to_mark_again)}."
-      )
-    }
-
-    if not @to_rate_again.is_empty() {
-      fail calls.invalid(
-        "Not every rating is saved. Rate these again: {locale.list(@to_rate_again)}."
-      )
-    }
-  }
 
   action finish() {
     skip if running
 
-    check_marks_are_saved()
+    await on.check()
     if sheet.lines.any(line => has_unsent_photo(sheet.walk, line.stop.item_id)) {
       fail calls.invalid("A photo hasn't been sent yet. Wait for it, or remove it.")
     }
@@ -117,7 +120,9 @@ view FinishBar(sheet: Sheet) {
       fail calls.invalid("A note hasn't been saved, so the visit wasn't finished.")
     }
 
-    check_marks_are_saved()  // Another tab may have lost one meanwhile.
+    // A tap that's on its way may yet be lost, and another tab may have lost one meanwhile.
+    await until not @is_saving
+    await on.check()
 
     // allow(unchecked-edit): The marks change as they work, and they've just confirmed these.
     number = await Server.inspection.finish(walk, Seen.of(seen))

@@ -6,9 +6,18 @@ import ../../share/urgency { Severity }
 import ../../src/inspection { Line, WalkId }
 import ./line_keys
 
-// Both are by the line's key.
-data Taps { marks: Map<Text, Mark> = Map(), ratings: Map<Text, Severity> = Map() }
+// These are by the line's key.
+data Taps {
+  marks: Map<Text, Mark> = Map(),
+  before: Map<Text, Before> = Map(),
+  ratings: Map<Text, Severity> = Map(),
+}
+
 Taps is Json
+
+// What a line had when its mark was tapped: its claimed fix, and the time of its saved mark.
+data Before { fix_id: Text?, marked_at: Moment? }
+Before is Json
 
 // Each account has its own, in all of a browser's tabs, and they outlast a crash and a sign-out.
 live last_taps = storage.slot("last_taps", Taps {}, area: :unsent, shows_notice: false)
@@ -25,6 +34,7 @@ pub fn send(walk: WalkId, line: Line, mark: Mark) {
 
   @last_taps.change(taps => {
     taps.marks[line_key] = mark
+    taps.before[line_key] = Before { fix_id: line.fault?.fix?.id, marked_at: line.marked_at }
     if mark is not :failed {
       _ = taps.ratings.swap_remove(line_key)
     } else if fresh_rating is some(rating) and not taps.ratings.has(line_key) {
@@ -43,19 +53,28 @@ pub fn send_rating(walk: WalkId, line: Line, rating: Severity) {
 
 // A tap shows at once, and goes back if it can't be saved.
 pub fn current_mark(walk: WalkId, line: Line) -> Mark? {
-  if Server.inspection.set_mark.pending_for(line.stop.item_id) is some(call)
-      and call.walk_id == walk {
-    return call.mark
-  }
+  if pending_mark(walk, line) is some(mark) { mark } else { line.mark }
+}
 
-  line.mark
+fn pending_mark(walk: WalkId, line: Line) -> Mark? {
+  call = try Server.inspection.set_mark.pending_for(line.stop.item_id)
+  if call.walk_id == walk { call.mark } else { none }
 }
 
 // The last tap on this line, if it has gone back. This doesn't go by how the call ended, since
 // after a lost reply, a tap can be taken for a repeat and succeed without being saved.
 pub fn lost_mark(walk: WalkId, line: Line) -> Mark? {
   tapped = try @last_taps.value.marks.get(line_keys.of(walk, line.stop.item_id))
-  if current_mark(walk, line) == tapped { none } else { tapped }
+  if current_mark(walk, line) != tapped or has_lost_second_tap(walk, line) { tapped } else { none }
+}
+
+// Tapping the same mark again ties a failure to a fix that has come in since, and renews a pass. So
+// the mark can look right, and yet be an earlier one that wouldn't do what the tap meant.
+fn has_lost_second_tap(walk: WalkId, line: Line) -> Bool {
+  before = @last_taps.value.before.get(line_keys.of(walk, line.stop.item_id)) else return false
+  if pending_mark(walk, line) is not none { return false }
+  (line.has_unchecked_fix and before.fix_id is not none)
+    or (line.has_stale_pass and line.marked_at == before.marked_at)
 }
 
 pub fn current_rating(walk: WalkId, line: Line) -> Severity? {
@@ -103,6 +122,7 @@ pub fn forget_ended_visits(except: WalkId) {
       prefix = line_keys.prefix(walk)
       @last_taps.change(taps => {
         taps.marks.retain((line_key, _) => not line_key.starts_with(prefix))
+        taps.before.retain((line_key, _) => not line_key.starts_with(prefix))
         taps.ratings.retain((line_key, _) => not line_key.starts_with(prefix))
       })
     }
