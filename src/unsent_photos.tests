@@ -2,12 +2,13 @@
 // once.
 import test_server
 import test_tabs { BrowserTab, css }
-import server/scenarios { wait }
+import server/scenarios { kill, set_disk_fault, start, wait }
+import ./account { sign_in_by_form }
 import ./company { Company }
 import ./inspection_page { start_visit, try_to_finish }
 import ./main { play }
-import ./people { invited }
-import ./photos { one_pixel }
+import ./people { id_of, invited }
+import ./photos { one_pixel, upload }
 import ./reports
 import ./inspection
 
@@ -72,5 +73,84 @@ test "a photo that meets a takeover can be sent once the visit is hers again" {
     for control in ["Take over", "Take it over", try_again] { tab.click(control) }
     try_to_finish(tab)
     expect reported_photos(firm).size == 1
+  })
+}
+
+type Mishap =
+  | no_signal
+  | lost_requests
+  | lost_replies
+  | late_request
+  | server_down
+  | full_disk
+  | takeover
+  | archived_site
+  | other_role
+  | ended_session
+  | six_photos
+
+// The tab starts with no signal, and comes back to the mishap. That's put right after `meanwhile`.
+fn during(mishap: Mishap, firm: Company, tab: BrowserTab, meanwhile: fn()) {
+  sheet = firm.ivy.send(Server.inspection.sheet(firm.depot))
+  ivy_id = id_of(firm.admin, "ivy")
+  var network = test_server.NetworkMode.ok
+  match mishap {
+    :no_signal => network = :offline
+    :lost_requests => network = :lost_request(test_server.every_time)
+    :lost_replies => network = :lost_reply(test_server.every_time)
+    :late_request => network = :late_request(10m)
+    :server_down => kill()
+    :full_disk => set_disk_fault(:full)
+    :takeover => invited("ian", :inspector).0.send(Server.inspection.take_over(sheet.walk))
+    :archived_site => firm.change_site(firm.depot, site => { site.is_archived = true })
+    :other_role => firm.set_role(ivy_id, :admin)
+    :ended_session => firm.admin.send(Server.people.set_disabled(ivy_id, true))
+    :six_photos => for number in 0..6 {
+      firm.ivy.send(Server.photos.add(sheet.walk, firm.door, upload(one_pixel() + [u8(number)])))
+    }
+  }
+
+  tab.set_network(
+    network,
+    only: if mishap is :lost_requests | :lost_replies { "/_calls/" } else { "" },
+  )
+  meanwhile()
+  match mishap {
+    :no_signal | :lost_requests | :lost_replies | :late_request => tab.set_network(:ok)
+    :server_down => start([])
+    :full_disk => set_disk_fault(:ok)
+    :takeover => for control in ["Take over", "Take it over"] { tab.click(control) }
+    :archived_site => firm.change_site(firm.depot, site => { site.is_archived = false })
+    :other_role => firm.set_role(ivy_id, :inspector)
+    :ended_session => {
+      firm.admin.send(Server.people.set_disabled(ivy_id, false))
+      sign_in_by_form(tab, "ivy", "a-password")
+    }
+    :six_photos => for control in ["Photo 1 of Fire door", "Remove photo"] { tab.click(control) }
+  }
+}
+
+test "whatever stops a photo, she can send it once that's over, and it's kept once" {
+  set_time_limit(10m)
+  play(() => {
+    (mishap, is_impatient) = (each(Mishap.all), each(false, true))
+    firm = Company.with_two_faults()
+    tab = with_failed_door(firm)
+    tab.set_network(:offline)
+    add_photo(tab)
+    during(mishap, firm, tab, () => {
+      wait(2m)
+      if is_impatient and tab.is_visible(try_again) {
+        tab.click(try_again)
+        wait(2m)
+      }
+    })
+
+    wait(1m)
+    if tab.is_visible(try_again) { tab.click(try_again) }
+    wait(10m)
+    try_to_finish(tab)
+    pictures = reported_photos(firm).map(id => firm.mo.get("/photos/{firm.depot}/{id}").bytes())
+    expect pictures.count(picture => picture == one_pixel()) == 1
   })
 }
