@@ -34,6 +34,7 @@ Nobody joins without an invitation, and a visitor sees only the sign-in form.
 19. No recheck changes when a site's next visit is due.
 20. A mark on a recheck has just the effect on its fault that it would have on a full visit.
 21. The page never says that a mark or a fix was saved when it wasn't.
+22. While its tab is open and its visit is theirs, an inspector can always send an acceptable photo, and it's kept once.
 
 ## Other rules that people will notice
 - A fix that fails its check is lingering, and is also flagged as a *failed repair*. A returned fault that fails again is lingering, and its count of returns stays.
@@ -46,7 +47,7 @@ Nobody joins without an invitation, and a visitor sees only the sign-in form.
 - If what's saved isn't the inspector's last tap on an item in this browser, its line says so, and the visit can't be finished there until they mark it again. That outlasts a reload, a closed tab and a sign-out, and never applies to another person or another visit. The same mark from another device clears the warning, and a different one doesn't.
 - That includes a lost tap on the mark that's already saved, if it would have tied a failure to a claimed fix, or renewed a pass that's now too old. A lost tap that would have changed nothing gets no warning. Finishing waits for any tap that's still on its way.
 - A rating that isn't saved is treated in the same way. Any new rating in that browser clears its warning, and so does any mark but Failed.
-- A visit can't be finished from a tab that has one of its photos unsent.
+- A visit can't be finished from a tab that has one of its photos unsent. Such a photo has Try again, unless it isn't a picture, is too large, or its visit is over. So a seventh can be sent once another is removed. One that arrived without a reply counts as sent as soon as its line shows it.
 - A note that can't be saved, as when its visit was finished elsewhere, is quoted at the top of every screen until its writer discards it.
 - A visit is dated when it's finished. One that's taken over keeps its marks, and is reported in the new inspector's name.
 - A fault has one claimed fix at a time. It can be claimed during a visit, but can't be withdrawn until that's finished or discarded.

@@ -1,25 +1,28 @@
 // The photos that an inspector adds to a finding.
 import calls
-import codec
 import server/backend { After, Request, Tx, User }
 import server/backend_uploads { SavedFile }
 import server/http
+import ../share/photo_ids
 import ./access
 import ./inspection { WalkId }
 import ./state { database, Finding, Photo, State }
 
 const max_photos = 6
 
+// A photo is kept once, however often it's sent with the same `number`.
 export mutation add(
   _user: User,
   walk_id: WalkId,
   item_id: Text,
   photo: calls.Upload<12_000_000>,
+  number: Int? = none,
 ) -> After<NewPhoto, ()> {
   run in background
 
   // An id from `tx.new_id` has a counter, which would hint at photos of other sites.
-  After(NewPhoto { id: codec.hex(Random.bytes(16)), walk_id, item_id, photo })
+  id = photo_ids.of(walk_id.id, item_id, number else photo_ids.new_number())
+  After(NewPhoto { id, walk_id, item_id, photo })
 }
 
 data NewPhoto { id: Text, walk_id: WalkId, item_id: Text, photo: calls.Upload<12_000_000> }
@@ -28,20 +31,32 @@ NewPhoto is backend_uploads.Change {
   fn save(self, user: User, edit db: State, edit _tx: Tx, file: SavedFile) {
     claim if succeeds { inspection.has_same_marks(old db, db) }
 
+    // The item ends up with this photo, and never gets a second copy.
+    claim if succeeds {
+      copies(db, @walk_id, @item_id, @id) == max(1, copies(old db, @walk_id, @item_id, @id))
+    }
+
     var (site, walk) = inspection.own_walk(db, user, @walk_id)
     edit finding = walk.findings.get(@item_id)
-      else fail calls.CallError { ..calls.invalid("Mark this item first."), code: "unmarked" }
+      else fail calls.invalid("Mark this item first.").with_code("unmarked")
     if not file.is_picture() {
       fail calls.invalid("Choose a JPEG, PNG, WebP or GIF picture.")
     }
 
+    if finding.photos.any(photo => photo.id == @id) { return }
     if finding.photos.size >= max_photos {
       fail calls.invalid("An item can have up to {max_photos} photos at each visit.")
+        .with_code("no_room")
     }
 
     finding.photos.push(Photo { id: @id, file })
     inspection.save(edit db, site, walk)
   }
+}
+
+spec fn copies(db: State, walk_id: WalkId, item_id: Str, id: Str) -> Int {
+  finding = db.walk_at(walk_id.site_id)?.findings.get(item_id) else return 0
+  finding.photos.count(photo => photo.id == id)
 }
 
 export mutation remove(user: User, edit db: State, walk_id: WalkId, photo_id: Text) {

@@ -1,10 +1,12 @@
 import codec
+import tasks
 import test_tabs { BrowserTab, css }
 import server/scenarios { anonymous, kill, start, wait }
 import ./company { Company }
 import ./inspection_page { start_visit, try_to_finish }
 import ./main { play }
 import ./people { invited }
+import ./reports
 
 with scenarios
 
@@ -66,6 +68,44 @@ test "only pictures are kept, up to six, and only from the visit's inspector" {
     expect firm.mo.send(adding) fails e and e.kind is :forbidden
     for _ in 0..6 { firm.ivy.send(adding) }
     expect firm.ivy.send(adding) fails e and e.message.contains("up to 6 photos")
+  })
+}
+
+test "a photo that's sent several times at once is kept once, even if it's the sixth" {
+  play(() => {
+    firm = Company()
+    walk = firm.begin_visit(firm.depot, [(firm.door, :failed)])
+    for number in 0..5 {
+      firm.ivy.send(Server.photos.add(walk, firm.door, upload(), number))
+    }
+
+    simulate(only: [], () => {
+      adding = Server.photos.add(walk, firm.door, upload(), 5)
+      expect tasks.map_index(3, _ => firm.ivy.post_call(adding).status()) == [200, 200, 200]
+      expect firm.ivy.send(Server.inspection.sheet(firm.depot)).lines[0].photo_ids.size == 6
+    })
+  })
+}
+
+test "a photo can't take the place of another by being sent with its number" {
+  play(() => {
+    firm = Company()
+    findings = [(firm.door, u8(0)), (firm.alarm, u8(1))]
+    for visit in [u8(1), 2] {
+      walk = firm.begin_visit(firm.depot, [(firm.door, :failed), (firm.alarm, :failed)])
+      for (item_id, item) in findings {
+        firm.ivy.send(Server.photos.add(walk, item_id, upload(one_pixel() + [visit, item]), 7))
+      }
+
+      firm.finish_visit(walk)
+    }
+
+    for visit in [u8(1), 2] {
+      entries = firm.mo.send(Server.reports.report(firm.depot, visit)).entries
+      ids = entries.flat_map(entry => copy entry.photo_ids)
+      expect ids.map(id => firm.mo.get("/photos/{firm.depot}/{id}").bytes())
+        == [one_pixel() + [visit, 0], one_pixel() + [visit, 1]]
+    }
   })
 }
 

@@ -154,3 +154,56 @@ test "whatever stops a photo, she can send it once that's over, and it's kept on
     expect pictures.count(picture => picture == one_pixel()) == 1
   })
 }
+
+test "a file that isn't a picture, or is too large, can only be removed" {
+  set_time_limit(2m)
+  play(() => {
+    tab = with_failed_door(Company())
+    is_large = each(false, true)
+    add_photo(
+      tab,
+      if is_large { one_pixel() + List.filled(12_000_000, u8(0)) } else { "text".bytes },
+    )
+    wait(5s)
+    expect tab.has_text(css(".uploads"), if is_large { "is too large" } else { "Choose a JPEG" })
+    expect tab.texts(css(".uploads button")) == ["Remove"]
+  })
+}
+
+test "a photo that shows up ahead of its reply is taken as sent, and stops no other" {
+  play(() => {
+    firm = Company.with_two_faults()
+    tab = with_failed_door(firm)
+    tab.set_network(each(:late_reply(8s), :late_request(8s), :lost_reply(test_server.every_time)))
+    add_photo(tab)
+    add_photo(tab, one_pixel() + [1])
+    wait(each(5s, 2m))
+    tab.set_network(:ok)
+    wait(30s)
+    expect tab.count(css(".photos img")) == 2 and tab.count(css(".uploads li, [role=alert]")) == 0
+    try_to_finish(tab)
+    expect reported_photos(firm).size == 2
+  })
+}
+
+test "several unsent photos are each kept once, beside a new one, even a day later" {
+  set_time_limit(5m)
+  play(() => {
+    firm = Company.with_two_faults()
+    tab = with_failed_door(firm)
+    tab.set_network(
+      each(:lost_request(test_server.every_time), :lost_reply(test_server.every_time))
+    )
+    for number in [u8(0), 1] { add_photo(tab, one_pixel() + [number]) }
+    wait(each(2m, 25h))
+    tab.set_network(:ok)
+    add_photo(tab, one_pixel() + [2])
+    for _ in 0..tab.count(try_again) {
+      tab.click(css(".uploads li:first-child button", text: "Try again"))
+    }
+
+    try_to_finish(tab)
+    pictures = reported_photos(firm).map(id => firm.mo.get("/photos/{firm.depot}/{id}").bytes())
+    expect pictures.map(bytes => bytes.last() else never).sorted() == [0, 1, 2]
+  })
+}

@@ -36,7 +36,7 @@ view InspectionScreen(site_id: Text) at "/sites/{site_id}/inspect" in Shell {
       }
       <LineCard walk={@sheet.walk} line={line} is_mine={@sheet.is_mine}/>
     }
-    if @sheet.is_mine { <FinishBar sheet={@sheet} on.check={check_marks_are_saved(@sheet)}/> }
+    if @sheet.is_mine { <FinishBar sheet={@sheet} on.check={check_all_is_saved(@sheet)}/> }
   </div>
 }
 
@@ -74,7 +74,7 @@ fn lost_ratings(sheet: Sheet) -> List<Text> {
   sheet.lines.filter(line => lost_rating(sheet.walk, line) is not none).map(line => copy line.stop.title)
 }
 
-fn check_marks_are_saved(sheet: Sheet) {
+fn check_all_is_saved(sheet: Sheet) {
   (to_mark, to_rate) = (lost_marks(sheet), lost_ratings(sheet))
   if not to_mark.is_empty() {
     fail calls.invalid("Not every mark is saved. Mark these again: {locale.list(to_mark)}.")
@@ -82,6 +82,10 @@ fn check_marks_are_saved(sheet: Sheet) {
 
   if not to_rate.is_empty() {
     fail calls.invalid("Not every rating is saved. Rate these again: {locale.list(to_rate)}.")
+  }
+
+  if sheet.lines.any(line => has_unsent_photo(sheet.walk, line.stop.item_id)) {
+    fail calls.invalid("A photo hasn't been sent yet. Wait for it, or remove it.")
   }
 }
 
@@ -103,10 +107,6 @@ view FinishBar(sheet: Sheet, on.check) {
     skip if running
 
     await on.check()
-    if sheet.lines.any(line => has_unsent_photo(sheet.walk, line.stop.item_id)) {
-      fail calls.invalid("A photo hasn't been sent yet. Wait for it, or remove it.")
-    }
-
     (walk, seen) = (copy sheet.walk, copy @marks)
     if not await dialog.confirm(
       "Finish this {sheet.kind.noun}?",

@@ -4,6 +4,7 @@ import icons { Icon }
 import uploads
 import extra/zoomable { Zoomable }
 import widgets/dialog { Dialog }
+import ../../share/photo_ids
 import ../../src/inspection { WalkId }
 import ../../src/photos
 import ./line_keys
@@ -35,6 +36,16 @@ pub view Gallery(site_id: Text, ids: List<Text>, title: Text, buttons: view(Text
 }
 
 pub view PhotoField(walk: WalkId, item_id: Text, title: Text, ids: List<Text>, is_mine: Bool) {
+  // A photo that's here has arrived, even if its reply never did. A try that's under way is left to
+  // end, since stopping it would bring a notice that the photo wasn't saved.
+  task drop_tries_of_those_that_arrived {
+    restart on ids, @stalled_ids
+
+    for id in ids {
+      if @stalled_ids.has(id) { upload.stop_for(id) }
+    }
+  }
+
   <Gallery site_id={walk.site_id} ids={ids} title={title}>
     view buttons(id) {
       if is_mine {
@@ -58,28 +69,37 @@ pub view PhotoField(walk: WalkId, item_id: Text, title: Text, ids: List<Text>, i
   }
 }
 
+// The photos whose latest try has failed.
+var stalled_ids = Set<Text>()
+
+fn attach(walk: WalkId, item_id: Text, file: File) {
+  number = photo_ids.new_number()
+  upload(photo_ids.of(walk.id, item_id, number), walk, item_id, file, number)
+}
+
 // This is outside the view, so that an upload goes on if its line is redrawn without the field.
-action attach(walk: WalkId, item_id: Text, file: File) {
-  overlap if running
+action upload(id: Text, walk: WalkId, item_id: Text, file: File, number: Int) {
+  skip if running for id
 
   _ = await uploads.send(
     file,
-    () => await send(walk, item_id, file),
+    () => await send(id, walk, item_id, file, number),
     group: line_keys.of(walk, item_id),
   )
 }
 
-// A photo can arrive after its mark was lost. The queue only keeps it for another try if the
-// failure is of a kind that may pass, and a camera may have no other copy.
-fn send(walk: WalkId, item_id: Text, file: File) {
-  await Server.photos.add(walk, item_id, file) catch refusal {
-    fail if refusal.code == "unmarked" {
-      CallError { ..refusal, kind: :unreachable }
-    } else {
-      refusal
-    }
+// The queue only offers another try after a failure that's `:unreachable`. A camera may have no
+// other copy, and the server keeps a photo once, so that's offered whenever it might work.
+fn send(id: Text, walk: WalkId, item_id: Text, file: File, number: Int) {
+  _ = @stalled_ids.swap_remove(id)
+  await Server.photos.add(walk, item_id, file, number) catch refusal {
+    _ = @stalled_ids.add(id)
+    fail if is_final(refusal) { refusal } else { CallError { ..refusal, kind: :unreachable } }
   }
 }
+
+// Whether the file isn't acceptable, or its visit is over. A refusal that can be put right has a code.
+fn is_final(refusal: CallError) -> Bool { refusal.kind is :invalid and refusal.code is none }
 
 // Whether a photo is on its way, or has failed and not been removed.
 pub fn has_unsent_photo(walk: WalkId, item_id: Str) -> Bool {
