@@ -51,6 +51,7 @@ Nobody joins without an invitation, and a visitor sees only the sign-in form.
 - A note that can't be saved, as when its visit was finished elsewhere, is quoted at the top of every screen until its writer discards it.
 - A visit is dated when it's finished. One that's taken over keeps its marks, and is reported in the new inspector's name.
 - A fault has one claimed fix at a time. It can be claimed during a visit, but can't be withdrawn until that's finished or discarded.
+- A fix that's recorded again after a withdrawal is a new one, even in the same words and after a lost reply. The same goes for starting or taking over a visit, inviting someone, changing a role, disabling an account and retiring an item. A form that's still open from a try that was saved says so, and needs one more press.
 - An inspector whose own fix is waiting may fail the item or mark it not seen, but can't pass it. Nor can they finish a visit in which it's passed, and that refusal names the items.
 - A pass on an open fault is good for 168 hours from when it was last marked. After that its line asks for it again, and finishing is refused, naming the items. Any new mark clears that, even Passed, but a takeover, a note or a photo doesn't. No other mark goes stale. A pass that was saved without its time counts from its visit's start.
 - A fix that's claimed after the inspector has failed the item waits for the next visit, unless they mark the item again. If they've passed it, the fix is recorded with that pass.

@@ -91,7 +91,10 @@ pub fn active_sites(db: State, user: User) -> List<SiteAccess> {
 pub fn site_to_work_at(db: State, user: User, id: Str, power: Power) -> SiteAccess {
   permit(user, power)
   found = site(db, user, id)
-  if found.details.is_archived { fail calls.invalid("This site has been archived.").with_code("archived") }
+  if found.details.is_archived {
+    fail calls.invalid("This site has been archived.").with_code("archived")
+  }
+
   found
 }
 

@@ -128,6 +128,6 @@ fn fail_item(inspector: TestClient, site_id: Str, item_id: Str, note: Str) -> Wa
   inspector.send(Server.inspection.set_mark(item_id, walk, :failed, none))
   inspector.send(Server.inspection.rate(item_id, walk, :critical))
   add_note(inspector, walk, item_id, note)
-  inspector.send(Server.photos.add(walk, item_id, upload()))
+  inspector.send(Server.photos.add(walk, item_id, upload(), 1))
   walk
 }

@@ -3,6 +3,7 @@ import calls { Edit }
 import unicode
 import server/backend { Staff, Tx, User }
 import ../share/ordering
+import ../share/presses { Press }
 import ./ids { new_id }
 import ./state { Area, Item, Name, Note, State, Title }
 
@@ -132,7 +133,13 @@ fn check_title_is_free(db: State, area_id: Str, id: Str, title: Str) {
   }
 }
 
-export mutation set_retired(_: Staff, edit db: State, id: Text, is_retired: Bool) {
+export mutation set_retired(
+  _: Staff,
+  edit db: State,
+  id: Text,
+  is_retired: Bool,
+  _press: Press = 0,
+) {
   db.items.put(id, Item { ..saved_item(db, id), is_retired })
 }
 

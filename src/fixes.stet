@@ -3,6 +3,7 @@
 import calls { Seen }
 import server/backend { Tx, User }
 import server/private_rows { Private }
+import ../share/presses { Press }
 import ./access
 import ./account
 import ./history
@@ -30,6 +31,7 @@ export mutation record(
   item_id: Text,
   last_failed_in: Seen<Int>,
   note: FixNote,
+  _press: Press = 0,
 ) {
   site = access.site_to_work_at(db, user, site_id, :record_fixes)
   failures = history.failures_since_pass(site.visits(db), item_id)

@@ -2,6 +2,7 @@
 import calls { SavedText, Seen, TextEdit }
 import server/backend { Now, Tx, User }
 import server/private_rows { Private }
+import ../share/presses { Press }
 import ../share/standing { Mark }
 import ../share/urgency { Severity }
 import ../share/visit_kind { VisitKind }
@@ -100,6 +101,7 @@ export mutation start(
   edit tx: Tx,
   site_id: Text,
   kind: VisitKind = :full,
+  _press: Press = 0,
 ) -> WalkId {
   claim if succeeds { has_same_marks(old db, db) }
   claim if succeeds {
@@ -125,7 +127,7 @@ export mutation start(
 }
 
 // The marks stay, and the report will be in the new inspector's name.
-export mutation take_over(user: User, edit db: State, walk_id: WalkId) {
+export mutation take_over(user: User, edit db: State, walk_id: WalkId, _press: Press = 0) {
   claim if succeeds { has_same_marks(old db, db) }
 
   (site, walk) = open_walk(db, user, walk_id)

@@ -10,6 +10,7 @@ import server/members
 import server/password_reset
 import ./account
 import ./account_mail
+import ../share/presses { Press }
 import ../share/roles
 import ../share/roles { Role }
 import ./site_setup
@@ -58,7 +59,13 @@ export query list(staff: Staff) -> List<Person> {
 // Adds a member, and mails them a link. Until they've used it, inviting them again sends a new one.
 // Checking the mail settings needs a port, which a transaction can't use. So this returns `After`,
 // and Invitation's `save` is the transaction.
-export mutation invite(_: Staff, name: Name, email: Text, role: Role) -> After<Invitation, ()> {
+export mutation invite(
+  _: Staff,
+  name: Name,
+  email: Text,
+  role: Role,
+  _press: Press = 0,
+) -> After<Invitation, ()> {
   account_mail.check_can_send()
   After(Invitation { name, email, role })
 }
@@ -80,7 +87,14 @@ export mutation withdraw(staff: Staff, edit db: State, edit tx: Tx, id: Text) {
   site_setup.remove_manager(edit db, id)
 }
 
-export mutation set_role(staff: Staff, edit db: State, edit tx: Tx, id: Text, role: Role) {
+export mutation set_role(
+  staff: Staff,
+  edit db: State,
+  edit tx: Tx,
+  id: Text,
+  role: Role,
+  _press: Press = 0,
+) {
   give_role(staff, edit db, edit tx, id, role)
 }
 
@@ -104,6 +118,7 @@ export mutation set_disabled(
   edit tx: Tx,
   id: Text,
   is_disabled: Bool,
+  _press: Press = 0,
 ) {
   if is_disabled {
     members.disable(edit tx, id, members.as_staff(staff), database)

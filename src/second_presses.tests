@@ -38,8 +38,42 @@ test "a fix that was recorded with no reply, and withdrawn, can be recorded agai
     later = Clock.now()
     record_done(tab)
     expect tab.has_text(css("body"), "Recorded.")
-    expect firm.fault(firm.door).fix is some(fix) and fix.note == "Done" and fix.claimed >= later
+    expect firm.fault(firm.door).fix is some(fix)
+      and fix.note == "Done"
+      and fix.claimed.ms() >= later.ms()
     expect firm.ivy.open_tab("/sites/{firm.depot}").is_visible("Start a recheck")
+  })
+}
+
+test "a form that never heard of its fix, or of the withdrawal, doesn't say Recorded too soon" {
+  play(() => {
+    firm = Company.with_two_faults()
+    tab = firm.mo.open_tab("/sites/{firm.depot}")
+    lose_replies_to(tab, () => {
+      record_done(tab)
+      undo(:record_fix, firm)
+    })
+
+    tab.click("Record fix")
+    expect tab.has_text(css("dialog"), "this one wasn't sent")
+    expect not tab.screen().contains("Recorded.") and not is_done(:record_fix, firm)
+    tab.click("Record fix")
+    expect tab.screen().contains("Recorded.") and is_done(:record_fix, firm)
+  })
+}
+
+test "a fix whose requests were lost is recorded by one more press" {
+  play(() => {
+    firm = Company.with_two_faults()
+    tab = firm.mo.open_tab("/sites/{firm.depot}")
+    tab.set_network(each(:offline, :lost_request(test_server.every_time)))
+    record_done(tab)
+    wait(1m)
+    tab.set_network(:ok)
+    wait(5s)
+    expect not tab.screen().contains("Recorded.")
+    tab.click("Record fix")
+    expect tab.screen().contains("Recorded.") and is_done(:record_fix, firm)
   })
 }
 

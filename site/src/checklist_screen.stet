@@ -2,6 +2,7 @@
 import icons { Icon }
 import extra/sortable { Sortable }
 import ../../share/ordering
+import ../../share/presses
 import ../../src/account
 import ../../src/checklist { ListedArea, ListedItem }
 import ../../src/standard_checklist
@@ -113,7 +114,7 @@ view AreaEditor(area: ListedArea) {
         <button
           class="ghost small end"
           aria-label="Restore {item.wording.title}"
-          on.click={await Server.checklist.set_retired(item.id, false)}
+          on.click={await Server.checklist.set_retired(item.id, false, _press: presses.new())}
         >
           "Restore"
         </button>
@@ -144,7 +145,7 @@ view ItemEditor(item: ListedItem) {
       class="ghost icon"
       aria-label="Retire {@title}"
       data-tip="Retire"
-      on.click={await Server.checklist.set_retired(item.id, true)}
+      on.click={await Server.checklist.set_retired(item.id, true, _press: presses.new())}
     >
       <Icon name={icons.archive}/>
     </button>

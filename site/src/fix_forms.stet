@@ -3,6 +3,7 @@ import calls
 import icons { Icon }
 import widgets/dialog { AlertDialog }
 import widgets/toasts
+import ../../share/presses
 import ../../src/faults { Fault }
 import ../../src/fixes
 import ./layout { FormButtons }
@@ -48,7 +49,13 @@ pub view FixButtons(site_id: Text, fault: Fault, has_visit_under_way: Bool) {
       <form
         key={fault.item_id}
         on.submit={
-          await Server.fixes.record(site_id, fault.item_id, @decision.seen, form)
+          await Server.fixes.record(
+            site_id,
+            fault.item_id,
+            @decision.seen,
+            form,
+            _press: presses.new(),
+          )
           @is_recording = false
           toasts.show("Recorded. The next visit will start with it.", kind: :success)
         }

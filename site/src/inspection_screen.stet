@@ -5,6 +5,7 @@ import notices { Notices }
 import router
 import typing
 import widgets/dialog
+import ../../share/presses
 import ../../share/standing { Mark }
 import ../../share/visit_kind { visit_title }
 import ../../src/inspection { Line, Marks, SeenMark, Sheet }
@@ -36,7 +37,9 @@ view InspectionScreen(site_id: Text) at "/sites/{site_id}/inspect" in Shell {
       }
       <LineCard walk={@sheet.walk} line={line} is_mine={@sheet.is_mine}/>
     }
-    if @sheet.is_mine { <FinishBar sheet={@sheet} on.check={check_all_is_saved(@sheet)}/> }
+    if @sheet.is_mine {
+      <FinishBar sheet={@sheet} on.check={check_all_is_saved(@sheet)}/>
+    }
   </div>
 }
 
@@ -55,7 +58,7 @@ view TakeOver(sheet: Sheet) {
       detail: detail,
       accept: "Take it over",
     ) {
-      await Server.inspection.take_over(sheet.walk)
+      await Server.inspection.take_over(sheet.walk, _press: presses.new())
     }
   }
 
@@ -67,11 +70,15 @@ view TakeOver(sheet: Sheet) {
 
 // These give the titles of the items to mark again, and to rate again.
 fn lost_marks(sheet: Sheet) -> List<Text> {
-  sheet.lines.filter(line => lost_mark(sheet.walk, line) is not none).map(line => copy line.stop.title)
+  sheet.lines
+    .filter(line => lost_mark(sheet.walk, line) is not none)
+    .map(line => copy line.stop.title)
 }
 
 fn lost_ratings(sheet: Sheet) -> List<Text> {
-  sheet.lines.filter(line => lost_rating(sheet.walk, line) is not none).map(line => copy line.stop.title)
+  sheet.lines
+    .filter(line => lost_rating(sheet.walk, line) is not none)
+    .map(line => copy line.stop.title)
 }
 
 fn check_all_is_saved(sheet: Sheet) {

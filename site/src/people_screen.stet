@@ -5,6 +5,7 @@ import extra/data_table { DataTable, FilterOption, column }
 import widgets/dialog { AlertDialog }
 import widgets/menus { Menu, MenuItem }
 import widgets/toasts
+import ../../share/presses
 import ../../share/roles { Role }
 import ../../src/people { Person }
 import ./layout { Field, FormButtons, Shell }
@@ -80,7 +81,7 @@ view PersonMenu(person: Person) {
       detail: detail,
       accept: "Change role",
     ) {
-      await Server.people.set_role(person.id, role)
+      await Server.people.set_role(person.id, role, _press: presses.new())
     }
   }
 
@@ -89,7 +90,11 @@ view PersonMenu(person: Person) {
     for role in Role.all.filter(it => it != person.role) key role {
       <MenuItem on.click={change_role(role)}>"Make {role.title.lower_ascii()}"</MenuItem>
     }
-    <MenuItem on.click={await Server.people.set_disabled(person.id, not person.is_disabled)}>
+    <MenuItem
+      on.click={
+        await Server.people.set_disabled(person.id, not person.is_disabled, _press: presses.new())
+      }
+    >
       if person.is_disabled { "Enable" } else { "Disable" }
     </MenuItem>
     if person.is_invited {
@@ -102,7 +107,7 @@ view InviteDialog(on.close) {
   <AlertDialog aria-label="Invitation" on.close={on.close()}>
     <form
       on.submit={
-        await Server.people.invite(form)
+        await Server.people.invite(form, _press: presses.new())
         toasts.show("An invitation is on its way.", kind: :success)
         on.close()
       }

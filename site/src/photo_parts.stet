@@ -98,7 +98,8 @@ fn send(id: Text, walk: WalkId, item_id: Text, file: File, number: Int) {
   }
 }
 
-// Whether the file isn't acceptable, or its visit is over. A refusal that can be put right has a code.
+// Whether the file isn't acceptable, or its visit is over. A refusal that can be put right has a
+// code.
 fn is_final(refusal: CallError) -> Bool { refusal.kind is :invalid and refusal.code is none }
 
 // Whether a photo is on its way, or has failed and not been removed.

@@ -3,6 +3,7 @@ import icons { Icon }
 import locale
 import router
 import widgets/tabs
+import ../../share/presses
 import ../../share/visit_kind { VisitKind }
 import ../../src/account { Me }
 import ../../src/faults { Fault }
@@ -74,12 +75,16 @@ view InspectButtons(site: SiteSummary) {
   action inspect(kind: VisitKind) {
     skip if running
 
-    if site.inspector_on_site is none { _ = await Server.inspection.start(site.id, kind) }
+    if site.inspector_on_site is none {
+      _ = await Server.inspection.start(site.id, kind, _press: presses.new())
+    }
+
     router.push("/sites/{site.id}/inspect")
   }
 
   <div class="row">
-    <button class="primary" on.click={inspect(:full)}>
+    // The key stops a new start from being held back for an earlier one that got no answer.
+    <button class="primary" key={site.kind_under_way is none} on.click={inspect(:full)}>
       <Icon name={icons.clipboard_check}/>
       if site.kind_under_way is some(kind) { "Open the {kind.noun}" } else { "Start a visit" }
     </button>
