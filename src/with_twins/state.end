@@ -1,0 +1,2 @@
+
+170573407 26486 44 2 5708
