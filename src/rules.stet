@@ -29,6 +29,8 @@ pub State is saved_state.Stored {
     kept_rows = tx.keeps_rule("nothing that a visit refers to is deleted", deletes_nothing)
     proved require kept_rows
 
+    tx.guard_rule("nothing is given a name that's taken", new_names_are_free(before, after))
+
     leaves_visits = walks.all_changes(before.walks, (_, _, _) => false)
       and visits.all_changes(before.visits, (_, _, _) => false)
     kept_inspectors = tx.keeps_rule(
@@ -146,6 +148,34 @@ fn State.is_manager(self, tx: saved_state.Tx, site_id: Str) -> Bool {
   tx.role == Role.manager.rank
     and @sites.get(site_id) is some(site)
     and site.manager_ids.has(tx.user_id)
+}
+
+// Twins that an earlier release saved may keep their names, so this isn't an invariant.
+fn new_names_are_free(before: State, after: State) -> Bool {
+  for_sites = after.sites.all_changes(before.sites, (_, old_site, new_site) => {
+    site = new_site else return true
+    old_site?.name == site.name
+      or has_no_twin(site.name, after.sites.all().map(it => it.value().name))
+  })
+
+  for_areas = after.areas.all_changes(before.areas, (_, old_area, new_area) => {
+    area = new_area else return true
+    old_area?.name == area.name
+      or has_no_twin(area.name, after.areas.all().map(it => it.value().name))
+  })
+
+  for_sites and for_areas and after.items.all_changes(before.items, (_, old_item, new_item) => {
+    item = new_item else return true
+    if old_item?.title == item.title and old_item?.area_id == item.area_id { return true }
+    neighbors = after.items.all_with_key(it => it.area, item.area_id)
+    has_no_twin(item.title, neighbors.map(it => it.value().title))
+  })
+}
+
+// `names` includes this one.
+fn has_no_twin(name: Str, names: [Text]) -> Bool {
+  key = naming.key(name)
+  names.count(other => naming.key(other) == key) == 1
 }
 
 fn sites_go_with_the_role(after: State, tx: saved_state.Tx) -> Bool {

@@ -14,6 +14,7 @@ import ../share/standing { Mark }
 import ../share/urgency { Severity }
 import ../share/visit_kind { VisitKind }
 import ./history
+import ./naming
 
 // A form shows the message that follows each `where`.
 pub type Name = Text

@@ -121,6 +121,33 @@ test "only an admin changes a site, and nobody deletes one" {
     == "nothing that a visit refers to is deleted"
 }
 
+test "nothing is given a name that's taken, though twins that are saved may keep theirs" {
+  is_taken = "nothing is given a name that's taken"
+  twin = Item { ..door, title: "fire  door" }
+  expect broken_rule("ada", db => db.items.put("twin", twin)) == is_taken
+  expect broken_rule("ada", db => db.sites.put("twin", Site { ..depot, name: "depot" })) == is_taken
+  expect broken_rule("ada", db => db.areas.put("twin", Area { name: "hall", position: 1 }))
+    == is_taken
+
+  var before = sample_state()
+  before.areas.insert("yard", Area { name: "Yard", position: 1 })
+  in_yard = Item { ..twin, area_id: "yard" }
+  expect broken_rule_in(before, "ada", db => db.items.put("twin", in_yard)) == ""
+  before.items.put("twin", in_yard)
+  expect broken_rule_in(before, "ada", db => db.items.put("twin", twin)) == is_taken
+
+  before.items.put("twin", twin)
+  expect broken_rule_in(before, "ada", db => db.items.put("twin", Item {
+    ..twin,
+    is_retired: true,
+  })) == ""
+
+  expect broken_rule_in(before, "ada", db => db.items.put("twin", Item {
+    ..twin,
+    title: "Fire   door",
+  })) == is_taken
+}
+
 test "a manager who is given another role loses their sites" {
   (role, keeps_site) = (each(Role.manager, :inspector, :admin), each(true, false))
   var before = sample_state(), tx = tx_of("ada")
@@ -146,7 +173,7 @@ test "only an admin changes the checklist, and nobody deletes from it" {
 }
 
 test "every item is in an area" {
-  expect broken_rule("ada", db => db.items.put("alarm", door)) == ""
+  expect broken_rule("ada", db => db.items.put("alarm", Item { ..door, title: "Alarm" })) == ""
   expect broken_rule("ada", db => db.items.put(each("door", "gate"), Item {
     ..door,
     area_id: "yard",
