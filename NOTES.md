@@ -58,7 +58,7 @@ Nobody joins without an invitation, and a visitor sees only the sign-in form.
 - An open fault shows the latest note and the latest photos from the failures since its last pass.
 - A finding takes up to six photos of 12 MB each. Only inspectors see them before the visit is finished. They keep their location, as evidence.
 - One checklist serves every site, and a site can skip the areas that it lacks. A reworded item keeps its history, and a report has the wording from when the item was last marked.
-- No two sites, no two areas, and no two items in one area share a name.
+- No site, area or item can be added with, or renamed to, the name of another site, another area, or another item in its area. Names that differ only in case, or in the number or kind of spaces around their words, are one name. Twins that an earlier release saved keep their names and their own histories, and can be changed in every other way.
 - A visit is due the site's number of days after its last full one, and is overdue from the next day, in the reader's time zone.
 - Sites that tie, in the ranking or by their due dates, come in the order of their names.
 - The rows of squares show the last 12 visits, though labels and counts go by all of them.

@@ -1,10 +1,10 @@
 // The company's one checklist: its areas in walking order, and the items in each.
 import calls { Edit }
-import unicode
 import server/backend { Staff, Tx, User }
 import ../share/ordering
 import ../share/presses { Press }
 import ./ids { new_id }
+import ./naming
 import ./state { Area, Item, Name, Note, State, Title }
 
 pub data Wording { title: Title, guidance: Note = "" }
@@ -75,14 +75,15 @@ export mutation add_area(_: Staff, edit db: State, edit tx: Tx, name: Name) -> T
 export mutation rename_area(_: Staff, edit db: State, id: Text, change: Edit<Name>) -> Name {
   area = saved_area(db, id)
   name = change.over(area.name)
-  check_name_is_free(db, id, name)
+  if name != area.name { check_name_is_free(db, id, name) }
   db.areas.put(id, Area { ..area, name })
   name
 }
 
 fn check_name_is_free(db: State, id: Str, name: Str) {
+  key = naming.key(name)
   for other in db.areas.all() {
-    if other.key() != id and unicode.name_key(other.value().name) == unicode.name_key(name) {
+    if other.key() != id and naming.key(other.value().name) == key {
       fail calls.invalid("Another area has that name.")
     }
   }
@@ -113,23 +114,21 @@ export mutation add_item(
 export mutation reword_item(_: Staff, edit db: State, id: Text, change: Edit<Wording>) -> Wording {
   item = saved_item(db, id)
   wording = change.over(wording_of(item))
-  check_title_is_free(db, item.area_id, id, wording.title)
+  if wording.title != item.title { check_title_is_free(db, item.area_id, id, wording.title) }
   db.items.put(id, Item { ..item, title: wording.title, guidance: wording.guidance })
   wording
 }
 
 // A twin would start with no history, so a fault that had come back would be called new.
 fn check_title_is_free(db: State, area_id: Str, id: Str, title: Str) {
-  for other in items_in(db, area_id) {
-    if other.id == id or unicode.name_key(other.wording.title) != unicode.name_key(title) {
-      continue
-    }
-
-    if other.is_retired {
-      fail calls.invalid("That item was retired. Restore it to keep its history.")
-    }
-
+  key = naming.key(title)
+  twins = items_in(db, area_id).filter(it => it.id != id and naming.key(it.wording.title) == key)
+  if twins.any(twin => not twin.is_retired) {
     fail calls.invalid("This area already has that item.")
+  }
+
+  if not twins.is_empty() {
+    fail calls.invalid("That item was retired. Restore it to keep its history.")
   }
 }
 

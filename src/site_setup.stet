@@ -1,9 +1,9 @@
 // How admins add sites, change them and say who manages them.
 import calls { Edit }
-import unicode
 import server/backend { Staff, Tx }
 import ../share/roles { Role }
 import ./ids { new_id }
+import ./naming
 import ./state { Address, Days, Name, Site, State }
 
 pub data SiteForm {
@@ -55,12 +55,7 @@ fn form_of(db: State, id: Str) -> SiteForm {
 fn save(edit db: State, tx: Tx, id: Str, details: SiteForm) {
   SiteForm { name, address, days_between_visits, manager_ids, skipped_area_ids, is_archived } =
     details
-  for other in db.sites.all() {
-    if other.key() != id and unicode.name_key(other.value().name) == unicode.name_key(name) {
-      fail calls.invalid("Another site has that name.", field: "name")
-    }
-  }
-
+  if db.sites.get(id)?.name != name { check_name_is_free(db, id, name) }
   if manager_ids.any(manager_id => not is_manager(tx, manager_id)) {
     fail calls.invalid("Only a site manager can be put in charge of a site.")
   }
@@ -73,6 +68,15 @@ fn save(edit db: State, tx: Tx, id: Str, details: SiteForm) {
     skipped_area_ids,
     is_archived,
   })
+}
+
+fn check_name_is_free(db: State, id: Str, name: Str) {
+  key = naming.key(name)
+  for other in db.sites.all() {
+    if other.key() != id and naming.key(other.value().name) == key {
+      fail calls.invalid("Another site has that name.", field: "name")
+    }
+  }
 }
 
 // Takes someone off all their sites, for when they stop being a manager.
