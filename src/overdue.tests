@@ -63,3 +63,45 @@ test "an overdue site says so beside who has started what, and a phone shows it 
     expect_status(firm, [if kind is :recheck { overdue } else { "Next visit by May 1, 2027" }])
   })
 }
+
+test "a site says that it's overdue just if it is and isn't archived, whatever is under way" {
+  set_time_limit(5m)
+  play(() => {
+    firm = Company.with_new_hinge()
+    days = each(2, 3, 4)
+    kind = each(none, some(VisitKind.full), some(:recheck))
+    is_archived = each(false, true)
+    if kind is some(started) { _ = firm.begin_visit(firm.depot, [], kind: started) }
+    firm.change_site(firm.depot, site => {
+      site.days_between_visits = days
+      site.is_archived = is_archived
+    })
+
+    wait_until_march(4, "09:00")
+    tab = firm.mo.open_tab("/sites/{firm.depot}")
+    said = tab.texts(css("main .status"))
+    is_overdue = days == 2 and not is_archived
+    expect said.has("Visit overdue since Mar 3, 2027") == is_overdue
+    expect said.has("ivy has started a {kind?.noun else ""}")
+      == (kind is not none and not is_archived)
+    expect said.has("Archived") == is_archived
+    expect said.size == if is_overdue and kind is not none { 2 } else { 1 }
+
+    tab.visit("/")
+    expect is_archived or tab.texts(css(".site .status")) == said
+  })
+}
+
+test "no inspector's name pushes any of a status off a phone's screen" {
+  set_time_limit(5m)
+  play(() => {
+    firm = Company.with_new_hinge()
+    name = state.Name.of(each("W".repeat(100), "Wilhelmina ".repeat(9))) else never
+    _ = invite_inspector(firm, name).send(Server.inspection.start(firm.depot, :recheck))
+    firm.change_site(firm.depot, site => { site.days_between_visits = 1 })
+    wait_until_march(each(2, 3), "09:00")
+    on_both_screens(firm, tab => {
+      for width in [320, 390, 768] { expect_readable_at(width, tab) }
+    })
+  })
+}
