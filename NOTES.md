@@ -35,6 +35,7 @@ Nobody joins without an invitation, and a visitor sees only the sign-in form.
 20. A mark on a recheck has just the effect on its fault that it would have on a full visit.
 21. The page never says that a mark or a fix was saved when it wasn't.
 22. While its tab is open and its visit is theirs, an inspector can always send an acceptable photo, and it's kept once.
+23. An overdue site that isn't archived always says so.
 
 ## Other rules that people will notice
 - A fix that fails its check is lingering, and is also flagged as a *failed repair*. A returned fault that fails again is lingering, and its count of returns stays.
@@ -59,7 +60,7 @@ Nobody joins without an invitation, and a visitor sees only the sign-in form.
 - A finding takes up to six photos of 12 MB each. Only inspectors see them before the visit is finished. They keep their location, as evidence.
 - One checklist serves every site, and a site can skip the areas that it lacks. A reworded item keeps its history, and a report has the wording from when the item was last marked.
 - No site, area or item can be added with, or renamed to, the name of another site, another area, or another item in its area. Names that differ only in case, or in the number or kind of spaces around their words, are one name. Twins that an earlier release saved keep their names and their own histories, and can be changed in every other way.
-- A visit is due the site's number of days after its last full one, and is overdue from the next day, in the reader's time zone.
+- A visit is due the site's number of days after its last full one, and is overdue from the next day, in the reader's time zone. While a visit is under way, the site's status says who has started it, and only gives the due date if that has passed.
 - Sites that tie, in the ranking or by their due dates, come in the order of their names.
 - The rows of squares show the last 12 visits, though labels and counts go by all of them.
 - An archived site keeps its history and is left out of the totals. It takes no fixes or marks, and a visit that's under way there waits until it's restored.

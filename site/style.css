@@ -112,7 +112,9 @@ h1, h2, h3 { overflow-wrap: anywhere }
 /* The list of sites. */
 .site { display: flex; flex-direction: column; color: inherit; text-decoration: none }
 .site:hover { border-color: var(--primary-text) }
-.site > .status { margin-top: auto }
+.site > .statuses { margin-top: auto }
+.statuses { display: grid; gap: 0.25rem; min-width: 0 }
+.statuses > .status { white-space: normal; overflow-wrap: anywhere }
 .first-steps { display: grid; gap: 0.5rem; text-align: start }
 
 /* A visit that's under way. The buttons are sized for a thumb. */

@@ -118,7 +118,8 @@ test "sites are listed as they fall due, and are overdue from the next day"
     wait(24h)
     expect cards(firm)[0] == "Mill No open faults Visit overdue since Mar 3, 2027"
     _ = firm.begin_visit(firm.mill, [(firm.door, :failed)])
-    expect cards(firm)[0] == "Mill No open faults ivy has started a visit"
+    expect cards(firm)[0]
+      == "Mill No open faults Visit overdue since Mar 3, 2027 ivy has started a visit"
   })
 }
 

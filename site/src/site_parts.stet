@@ -74,17 +74,22 @@ pub fn due_date(site: SiteSummary) -> time.Date? {
 }
 
 pub view VisitStatus(site: SiteSummary) {
-  if site.is_archived {
-    <span class="status">"Archived"</span>
-  } else if site.inspector_on_site is some(inspector) and site.kind_under_way is some(kind) {
-    <span class="status primary">"{inspector} has started a {kind.noun}"</span>
-  } else if due_date(site) is some(due) {
-    if due < @today {
-      <span class="status danger">"Visit overdue since {locale.date(due)}"</span>
+  <div class="statuses">
+    if site.is_archived {
+      <span class="status">"Archived"</span>
     } else {
-      <span class="status success">"Next visit by {locale.date(due)}"</span>
+      if due_date(site) is some(due) and due < @today {
+        <span class="status danger">"Visit overdue since {locale.date(due)}"</span>
+      } else if site.kind_under_way is none {
+        if due_date(site) is some(due) {
+          <span class="status success">"Next visit by {locale.date(due)}"</span>
+        } else {
+          <span class="status warning">"Never inspected"</span>
+        }
+      }
+      if site.inspector_on_site is some(inspector) and site.kind_under_way is some(kind) {
+        <span class="status primary">"{inspector} has started a {kind.noun}"</span>
+      }
     }
-  } else {
-    <span class="status warning">"Never inspected"</span>
-  }
+  </div>
 }
