@@ -164,3 +164,15 @@ test "a finish goes ahead once a slow tap has arrived" {
     expect_failed_repair(firm)
   })
 }
+
+test "a lost tap that the last release stored in a browser is still asked for" {
+  play(() => {
+    firm = Company.with_two_faults()
+    walk = firm.begin_visit(firm.depot, [(firm.door, :passed)])
+    tab = firm.ivy.open_tab("/sites/{firm.depot}/inspect")
+    line_key = "{firm.depot}/{walk.id}/{firm.door}"
+    tab.store(:unsent, "last_taps", "\{\"marks\":\{\"{line_key}\":\"failed\"},\"ratings\":\{}}")
+    tab.reload()
+    expect bar(tab) == ["1 mark isn't saved"]
+  })
+}
