@@ -1,5 +1,7 @@
 # Reviews
 
+These are as they were written. Since then, bugs 1 to 3 of the first review have been fixed, with its gap about an overdue site, and so have bugs 1 and 3 of the second, with the status in its bug 5. The owner has settled that a recheck lists every open fault. The rest are open.
+
 ## 8 January 2027, after rechecks were added
 
 I ran scenes from src/company.tests with lost taps and replies, takeovers, an ended session, archiving and 1,000 hours of waiting. I ran the built server with Chromium and a mail relay, for phone screens, printing, 12 MB photos, odd names, a refused mailbox among good ones, a stranger, racing rechecks and withdrawals, a kill, 30 sites of 150 visits, and a checklist of 1,500 items. I found no fault in the server's labels, deadlines or access. Most of the bugs are in the page.
