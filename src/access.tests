@@ -1,18 +1,16 @@
 import calls { Seen }
 import server/access_test { Customer }
-import server/scenarios { TestClient, anonymous }
-import server/two_worlds
-import ./account { signed_in }
-import ./inspection { WalkId, add_note, seen_marks }
-import ./main { play }
-import ./people { invited }
-import ./photos { upload }
-import ./site_setup { SiteForm }
+import server/scenarios { TestClient }
 import ./checklist
-import ./company { Company }
 import ./fixes
+import ./inspection { WalkId }
+import ./main { play }
+import ./people
+import ./photos
+import ./site_setup { SiteForm }
 import ./sites
-import ./standard_checklist
+import ./helpers/accounts { invited, signed_in }
+import ./helpers/inspecting { add_note, seen_marks, upload }
 
 // This finds each export by itself, and fails if a manager can see or change what belongs to
 // another's site, or if anyone can use what isn't for their role.
@@ -21,50 +19,6 @@ test "each route keeps sites and roles apart" with scenarios {
   access_test.run(play_with_checklist, set_up_site, [
     :shared("/_calls/reset/*"), :shared("/_calls/checklist/list"),
   ])
-}
-
-// This plays a scene twice, changing only a secret, and fails if any route then sends an outsider
-// something different.
-test "only an admin can tell what someone's email address is" with scenarios {
-  set_time_limit(5m)
-  two_worlds.run(play, worlds => {
-    (admin, (bo, _)) = (signed_in("admin"), invited("bo"))
-    _ = worlds.secretly_either(
-      owner: admin,
-      outsiders: [bo, anonymous()],
-      () => admin.post_call(Server.people.invite("Ann", "ann@example.com", :manager)),
-      () => admin.post_call(Server.people.invite("Ann", "amy@example.com", :manager)),
-    )
-    try_awkward_calls(bo, WalkId { site_id: "1", id: "1" }, "1")
-  })
-}
-
-test "a manager can't tell what has been found at another site" with scenarios {
-  set_time_limit(10m)
-  two_worlds.run(play, worlds => {
-    firm = Company()
-    firm.visit(firm.depot, [(firm.door, :failed)])
-    walk = firm.begin_visit(firm.mill, [])
-    _ = worlds.secretly_either(
-      owner: firm.ivy,
-      outsiders: [firm.mo, anonymous()],
-      () => firm.ivy.post_call(Server.inspection.set_mark(firm.door, walk, :passed, none)),
-      () => firm.ivy.post_call(Server.inspection.set_mark(firm.door, walk, :failed, none)),
-    )
-    try_awkward_calls(firm.mo, walk, firm.door)
-    firm.finish_visit(walk)
-    _ = firm.mo.post_call(Server.fixes.record(firm.mill, firm.door, Seen.of(1), "Oiled it"))
-    _ = firm.mo.post_call(Server.fixes.withdraw(firm.mill, firm.door, "1"))
-    expect add_note(firm.mo, walk, firm.door, "Fine") fails e and e.kind is :forbidden
-  })
-}
-
-// These are the calls that two_worlds can't make up for itself.
-pub fn try_awkward_calls(manager: TestClient, walk: WalkId, item_id: Str) {
-  for outsider in [copy manager, anonymous()] {
-    _ = outsider.post_call(Server.standard_checklist.load())
-    _ = outsider.post_call(Server.photos.add(walk, item_id, upload()))
-  }
 }
 
 fn play_with_checklist(scene: fn()) {

@@ -1,25 +1,14 @@
 // The mail that follows a visit.
-import server/scenarios {
-  Checkpoint, checkpoint, kill, listen_at, set_peer, start, wait, write_bytes,
-}
-import ./company { Company, wait_until_march }
-import ./deadlines { make_the_fridge_critical }
-import ./inspection { seen_marks }
+import server/scenarios { checkpoint, kill, listen_at, set_peer, start, wait, write_bytes }
+import ./inspection
 import ./main { play }
-import ./people { id_of, invited }
+import ./people
+import ./helpers/accounts { id_of, invited }
+import ./helpers/company { Company, wait_until_march }
+import ./helpers/inspecting { seen_marks }
+import ./helpers/mailbox { Upset, bring_about, mails }
 
 with scenarios
-
-// Each mail since then, as in "mo: Fire door, Alarm". They're sorted, as they may go in any order.
-pub fn mails(since: Checkpoint) -> List<Text> {
-  wait(10s)
-  all = since.outgoing_calls("MAIL").map(sent => {
-    titles = sent.body.lines().filter_map(line => line.cut_text(": ").1.map(title => Text(title)))
-    "{sent.text.strip_prefix("MAIL ")?.cut('@').0 else ""}: {titles.join(", ")}"
-  })
-
-  all.sorted()
-}
 
 const all_three = "mo: Fire door, Alarm, Fridge"
 
@@ -57,7 +46,7 @@ test "it lists just that visit's failures, by their faults' deadlines and then i
     firm = Company.with_three_faults()
     wait_until_march(2, "08:00")
     since = checkpoint()
-    make_the_fridge_critical(firm)
+    firm.make_the_fridge_critical()
     expect mails(since) == ["mo: Fridge, Alarm"]
     expect since.outgoing_calls("MAIL")[0].body.contains("Major, deadline 2027-03-08 09:00 UTC")
 
@@ -95,18 +84,6 @@ test "a site's name can't stop its mail" {
     firm.visit(firm.depot, [(firm.door, :failed)])
     expect mails(since) == ["mo: Fire door"]
   })
-}
-
-pub type Upset = nothing | taken_off | disabled | made_an_inspector | archived
-
-pub fn bring_about(upset: Upset, firm: Company) {
-  match upset {
-    :nothing => {}
-    :taken_off => firm.change_site(firm.depot, site => site.manager_ids.clear())
-    :disabled => firm.admin.send(Server.people.set_disabled(firm.mo_id, true))
-    :made_an_inspector => firm.set_role(firm.mo_id, :inspector)
-    :archived => firm.change_site(firm.depot, site => { site.is_archived = true })
-  }
 }
 
 test "a mail outlasts an outage and a restart, and goes by who may have it when it's sent" {

@@ -1,9 +1,9 @@
 import test_tabs { css }
 import server/scenarios
-import ./account { signed_in }
-import ./company { Company }
 import ./main { play }
 import ./standard_checklist
+import ./helpers/accounts { signed_in }
+import ./helpers/company { Company }
 
 with scenarios
 

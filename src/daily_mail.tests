@@ -1,10 +1,11 @@
 // The mail at 07:00 UTC. The door is Late from 09:00 on 2 March, and the alarm from the 8th.
 import server/scenarios { checkpoint, kill, power_loss, set_peer, start, wait }
-import ./chasing { Upset, bring_about, mails }
-import ./company { Company, wait_until_march }
-import ./main { play }
-import ./people { invited }
 import ../share/roles
+import ./main { play }
+import ./people
+import ./helpers/accounts { invited }
+import ./helpers/company { Company, wait_until_march }
+import ./helpers/mailbox { Upset, bring_about, mails }
 
 with scenarios
 

@@ -1,11 +1,10 @@
 // Each scene starts from `Company.with_three_faults`, at 09:00 UTC on 1 March.
 import test_tabs { BrowserTab, css }
 import server/scenarios { wait }
-import ./account { signed_in }
-import ./company { Company, wait_until_march }
-import ./faults { badges }
 import ./main { play }
-import ./sites { mos_tab_in }
+import ./helpers/accounts { signed_in }
+import ./helpers/company { Company, wait_until_march }
+import ./helpers/screens { badges, mos_tab_in }
 
 with scenarios, test_tabs
 
@@ -74,23 +73,11 @@ test "neither a fix, its withdrawal nor a milder failure moves a deadline or lif
   })
 }
 
-// The door isn't seen, the alarm fails as Major, and the fridge as Critical.
-pub fn make_the_fridge_critical(firm: Company) {
-  walk = firm.begin_visit(firm.depot, [
-    (firm.door, :not_seen),
-    (firm.alarm, :failed),
-    (firm.fridge, :failed),
-  ])
-
-  firm.rate(walk, firm.fridge, :critical)
-  firm.finish_visit(walk)
-}
-
 test "a worse rating brings a deadline forward, which reorders the site's page but not a visit" {
   play(() => {
     firm = Company.with_three_faults()
     wait_until_march(5, "09:00")
-    make_the_fridge_critical(firm)
+    firm.make_the_fridge_critical()
     door = "Fire door: Critical Late Deadline Mar 2, 2027, 9:00 AM"
     worse_fridge = "Fridge: Critical Deadline Mar 6, 2027, 9:00 AM"
     expect urgencies(depot_tab(firm)) == [door, worse_fridge, alarm]
@@ -105,7 +92,7 @@ test "a worse rating doesn't put a deadline back" {
   play(() => {
     firm = Company.with_three_faults()
     wait_until_march(30, "21:00")
-    make_the_fridge_critical(Company { ..firm, ivy: signed_in("ivy") })
+    Company { ..firm, ivy: signed_in("ivy") }.make_the_fridge_critical()
     expect urgencies(depot_tab(firm))[2] == "Fridge: Critical Deadline Mar 31, 2027, 9:00 AM"
   })
 }

@@ -2,11 +2,12 @@
 import test_tabs { BrowserTab, css }
 import server/scenarios
 import ../share/standing { Mark }
-import ./company { Company }
-import ./inspection { WalkId, add_note }
+import ./inspection { WalkId }
 import ./main { play }
-import ./photos { one_pixel, upload }
+import ./photos
 import ./reports
+import ./helpers/company { Company }
+import ./helpers/inspecting { add_note, one_pixel, upload }
 
 with scenarios
 

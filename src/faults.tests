@@ -1,18 +1,12 @@
 import test_tabs { BrowserTab, css }
 import server/scenarios { move_clock, wait }
-import ./company { Company, wait_until_march }
-import ./deadlines { make_the_fridge_critical }
-import ./inspection { add_note }
 import ./main { play }
 import ./site_setup { SiteForm }
-import ./sites { mos_tab_in }
+import ./helpers/company { Company, wait_until_march }
+import ./helpers/inspecting { add_note }
+import ./helpers/screens { badges, mos_tab_in }
 
 with scenarios
-
-pub fn badges(tab: BrowserTab) -> List<Text> {
-  wait(1s)  // The page follows other people's changes.
-  tab.texts(css(".badges"))
-}
 
 test "a manager watches a fault appear, linger, close and return" with test_tabs {
   play(() => {
@@ -192,7 +186,7 @@ test "the table puts the earliest deadline first, whichever fault is older" with
   play(() => {
     firm = Company.with_three_faults()
     wait_until_march(5, "09:00")
-    make_the_fridge_critical(firm)
+    firm.make_the_fridge_critical()
     firm.visit(firm.mill, [(firm.fridge, :failed), (firm.alarm, :failed), (firm.door, :failed)])
     expect firm.ivy.open_tab("/faults").texts(css("tbody a")) == [
       "Fire door", "Depot", "Fridge", "Depot", "Alarm", "Depot",

@@ -1,13 +1,13 @@
 import tasks
 import test_tabs { BrowserTab, css }
 import server/scenarios { wait }
-import ./company { Company }
-import ./faults { badges }
-import ./main { play }
-import ./people { invited }
-import ./inspection
-import ./sites
 import ../share/standing
+import ./inspection
+import ./main { play }
+import ./sites
+import ./helpers/accounts { invited }
+import ./helpers/company { Company }
+import ./helpers/screens { badges }
 
 with scenarios
 

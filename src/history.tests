@@ -2,13 +2,14 @@
 import calls { Seen }
 import tasks
 import server/scenarios
-import ./company { Company }
 import ./fixes
-import ./inspection { seen_marks }
+import ./inspection
 import ./main { play }
 import ./reports
 import ./sites
 import ./timelines
+import ./helpers/company { Company }
+import ./helpers/inspecting { seen_marks }
 
 with scenarios
 

@@ -1,25 +1,11 @@
 import tasks
-import server/scenarios { TestClient }
-import ./company { Company }
+import server/scenarios
 import ./main { play }
-import ./people { invited }
-import ./checklist
+import ./helpers/accounts { invited }
+import ./helpers/company { Company }
+import ./helpers/inspecting { seen_marks }
 
 with scenarios
-
-pub fn seen_marks(inspector: TestClient, site_id: Str) -> Seen<Marks> {
-  lines = inspector.send(Server.inspection.sheet(site_id)).lines
-  Seen.of(lines.map(line => SeenMark {
-    item_id: line.stop.item_id,
-    mark: line.mark,
-    rating: line.rating,
-  }))
-}
-
-pub fn add_note(inspector: TestClient, walk: WalkId, item_id: Str, text: Str) {
-  typed = TextEdit { text, id: calls.TextEditId { run_id: "test", number: 1 }, revision: 0 }
-  inspector.send(Server.inspection.write_note(item_id, walk, typed))
-}
 
 test "a pass that was saved without its time is good for 168 hours from its visit's start" {
   stop = Stop {

@@ -1,31 +1,20 @@
 // A visit, as an inspector makes it on the page.
 import calls { Edit }
 import test_server
-import test_tabs { BrowserTab, css, role }
+import test_tabs { BrowserTab, css }
 import server/scenarios { becomes_true, kill, start, wait }
-import ./account { sign_in_by_form }
 import ./checklist { Wording }
-import ./company { Company }
 import ./main { play }
-import ./people { invited }
 import ./sites
+import ./helpers/accounts { invited, sign_in_by_form }
+import ./helpers/company { Company }
+import ./helpers/screens { start_visit, try_to_finish }
 
 with scenarios, test_tabs
-
-pub fn start_visit(firm: Company) -> BrowserTab {
-  tab = firm.ivy.open_tab("/sites/{firm.depot}")
-  tab.click("Start a visit")
-  tab
-}
 
 fn finish(tab: BrowserTab) {
   tab.click("Finish visit")
   tab.click("Finish")
-}
-
-pub fn try_to_finish(tab: BrowserTab) {
-  tab.click(css(".finish-bar .primary"))
-  if tab.is_visible(role(:button, "Finish")) { tab.click("Finish") }
 }
 
 fn is_pressed(tab: BrowserTab, button: Str) -> Bool {

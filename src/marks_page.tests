@@ -1,20 +1,18 @@
 // Whatever the signal and the tab do, a visit ends with the marks that the inspector last tapped.
-import test_server
 import test_tabs { BrowserTab, css, role }
 import server/scenarios { wait }
 import ../share/standing { Mark }
-import ./account { sign_in_by_form }
-import ./company { Company }
-import ./inspection_page { start_visit, try_to_finish }
 import ./main { play }
-import ./people { invited }
 import ./reports
 import ./sites
+import ./helpers/accounts { invited }
+import ./helpers/company { Company }
+import ./helpers/screens { has_warning, start_visit, try_to_finish }
+import ./helpers/signal {
+  Coverage, Sequel, reload_after_the_outage, set_coverage, switch_to, tab_after,
+}
 
 with scenarios, test_tabs
-
-pub type Coverage = good | no_signal | loses_replies
-pub type Sequel = nothing | reloads | opens_a_new_tab | opens_a_second_tab | signs_out_and_in
 
 // If she `lingers`, the page has given up on this tap before its sequel, or her next tap.
 data Tap {
@@ -84,44 +82,6 @@ fn check_visit_after(taps: [Tap]) {
   })
 }
 
-// Returns the tab that she carries on in.
-pub fn tab_after(sequel: Sequel, firm: Company, tab: BrowserTab) -> BrowserTab {
-  address = tab.address()
-  match sequel {
-    :nothing => return tab
-    :reloads => tab.reload()
-    :opens_a_new_tab | :opens_a_second_tab => {
-      if sequel is :opens_a_new_tab { tab.close() }
-      new_tab = firm.ivy.open_tab(address)
-      new_tab.set_network(:ok)
-      return new_tab
-    }
-    :signs_out_and_in => switch_to("ivy", tab)
-  }
-
-  tab.set_network(:ok)
-  tab
-}
-
-// Signs out, and has this person sign in and open the same screen.
-fn switch_to(name: Str, tab: BrowserTab) {
-  address = tab.address()
-  tab.click("Account menu")
-  tab.click("Sign out")
-  wait(1m)
-  tab.set_network(:ok)
-  sign_in_by_form(tab, name, "a-password")
-  tab.visit(address)
-}
-
-pub fn set_coverage(tab: BrowserTab, coverage: Coverage) {
-  match coverage {
-    :good => tab.set_network(:ok)
-    :no_signal => tab.set_network(:offline)
-    :loses_replies => tab.set_network(:lost_reply(test_server.every_time), optional: true)
-  }
-}
-
 // Ivy passes the door, loses her signal, and taps Failed.
 fn take_back_a_pass(firm: Company) -> BrowserTab {
   tab = start_visit(firm)
@@ -129,12 +89,6 @@ fn take_back_a_pass(firm: Company) -> BrowserTab {
   tab.set_network(:offline)
   tab.click("Fire door: Failed")
   tab
-}
-
-pub fn reload_after_the_outage(tab: BrowserTab) {
-  wait(2m)
-  tab.set_network(:ok)
-  tab.reload()
 }
 
 fn expect_held_up_by_the_door(firm: Company, tab: BrowserTab) {
@@ -166,11 +120,6 @@ test "a pass that was taken back doesn't close its fault after a reload, or in a
     standing = firm.fault(firm.door).trail[1].standing
     expect standing.label == :lingering and standing.failed_repairs == 1
   })
-}
-
-pub fn has_warning(tab: BrowserTab) -> Bool {
-  expect tab.is_visible("Finish visit")
-  tab.count(css(".line .alert")) > 0 or tab.screen().contains("isn't saved")
 }
 
 test "a warning isn't shown to the next person in that browser, or in the next visit" {

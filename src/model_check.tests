@@ -6,18 +6,18 @@ import server/scenarios { TestClient, wait }
 import ../share/standing { Mark }
 import ../share/urgency { Severity }
 import ../share/visit_kind { VisitKind }
-import ./account { signed_in }
 import ./checklist
-import ./company { Company }
 import ./faults { Fault }
 import ./fixes
-import ./inspection { WalkId, seen_marks }
+import ./inspection { WalkId }
 import ./main { play }
 import ./model { Event, ModelSite, OpenFault, ReportLine, Setbacks, SheetLine, Signed }
-import ./people { invited }
 import ./repeats
 import ./reports
 import ./sites
+import ./helpers/accounts { invited, signed_in }
+import ./helpers/company { Company }
+import ./helpers/inspecting { seen_marks }
 
 with scenarios
 

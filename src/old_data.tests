@@ -6,12 +6,13 @@
 // `Company.with_two_fixes()`, and then Ivy started visit 2 at the depot.
 import test_tabs { css }
 import server/scenarios { checkpoint }
-import ./account { signed_in }
-import ./chasing { mails }
-import ./company { wait_until_march }
-import ./inspection { seen_marks }
+import ./inspection
 import ./main { play_on }
 import ./sites
+import ./helpers/accounts { signed_in }
+import ./helpers/company { wait_until_march }
+import ./helpers/inspecting { seen_marks }
+import ./helpers/mailbox { mails }
 
 with scenarios, test_tabs
 

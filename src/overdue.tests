@@ -2,13 +2,13 @@
 import test_tabs { BrowserTab, css }
 import server/scenarios { TestClient, anonymous, checkpoint }
 import ../share/visit_kind { VisitKind }
-import ./account { mailed_code, signed_in }
-import ./company { Company, wait_until, wait_until_march }
 import ./inspection
 import ./main { play }
 import ./people
 import ./reset
 import ./state
+import ./helpers/accounts { mailed_code, signed_in }
+import ./helpers/company { Company, wait_until, wait_until_march }
 
 with scenarios, test_tabs
 

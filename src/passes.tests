@@ -2,14 +2,15 @@
 import test_tabs { BrowserTab, css }
 import server/scenarios { kill, start, wait }
 import ../share/standing { Mark }
-import ./company { Company }
-import ./inspection { WalkId, add_note, seen_marks }
-import ./inspection_page { try_to_finish }
+import ./inspection { WalkId }
 import ./main { play }
-import ./people { invited }
-import ./photos { upload }
+import ./photos
 import ./reports
 import ./sites
+import ./helpers/accounts { invited }
+import ./helpers/company { Company }
+import ./helpers/inspecting { add_note, seen_marks, upload }
+import ./helpers/screens { try_to_finish }
 
 with scenarios, test_tabs
 

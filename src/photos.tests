@@ -1,22 +1,14 @@
-import codec
 import tasks
 import test_tabs { BrowserTab, css }
 import server/scenarios { anonymous, kill, start, wait }
-import ./company { Company }
-import ./inspection_page { start_visit, try_to_finish }
 import ./main { play }
-import ./people { invited }
 import ./reports
+import ./helpers/accounts { invited }
+import ./helpers/company { Company }
+import ./helpers/inspecting { one_pixel, upload }
+import ./helpers/screens { start_visit, try_to_finish }
 
 with scenarios
-
-pub fn one_pixel() -> List<u8> {
-  codec.from_base64("R0lGODlhAQABAIAAAAAAAP///yH5BAEAAAAALAAAAAABAAEAAAIBRAA7") else never
-}
-
-pub fn upload(bytes: List<u8> = one_pixel()) -> calls.Upload<12_000_000> {
-  calls.Upload { client_file_name: "door.gif", client_content_type: "image/gif", bytes }
-}
 
 test "an inspector adds two photos and removes one, and the manager sees the other" with test_tabs {
   play(() => {

@@ -3,12 +3,13 @@ import tasks
 import server/scenarios { kill, start }
 import ../share/standing { Mark }
 import ../share/urgency { Severity }
-import ./company { Company }
-import ./inspection { WalkId, add_note, seen_marks }
+import ./inspection { WalkId }
 import ./main { play }
-import ./people { invited }
-import ./photos { upload }
+import ./photos
 import ./reports
+import ./helpers/accounts { invited }
+import ./helpers/company { Company }
+import ./helpers/inspecting { add_note, seen_marks, upload }
 
 with scenarios
 

@@ -2,13 +2,11 @@
 import test_tabs { BrowserTab, css }
 import server/scenarios { wait }
 import ../share/urgency { Severity }
-import ./company { Company }
-import ./inspection_page { start_visit, try_to_finish }
 import ./main { play }
-import ./marks_page {
-  Coverage, Sequel, has_warning, reload_after_the_outage, set_coverage, tab_after,
-}
-import ./people { invited }
+import ./helpers/accounts { invited }
+import ./helpers/company { Company }
+import ./helpers/screens { has_warning, start_visit, try_to_finish }
+import ./helpers/signal { Coverage, Sequel, reload_after_the_outage, set_coverage, tab_after }
 
 with scenarios, test_tabs
 

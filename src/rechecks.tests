@@ -5,15 +5,16 @@ import time
 import server/scenarios { checkpoint }
 import ../share/standing { Mark }
 import ../share/visit_kind { VisitKind }
-import ./chasing { mails }
-import ./company { Company, wait_until_march }
 import ./fixes
-import ./inspection { add_note }
+import ./inspection
 import ./main { play }
-import ./people { invited }
 import ./repeats
 import ./reports
 import ./sites
+import ./helpers/accounts { invited }
+import ./helpers/company { Company, wait_until_march }
+import ./helpers/inspecting { add_note }
+import ./helpers/mailbox { mails }
 
 with scenarios
 

@@ -2,10 +2,10 @@
 import test_tabs { BrowserTab, css }
 import server/scenarios { kill, start, wait }
 import ../share/visit_kind { VisitKind }
-import ./company { Company }
 import ./fixes
 import ./main { play }
-import ./people { invited }
+import ./helpers/accounts { invited }
+import ./helpers/company { Company }
 
 with scenarios, test_tabs
 

@@ -2,8 +2,8 @@ import calls { Edit }
 import test_tabs { css }
 import server/scenarios
 import ./checklist { Wording }
-import ./company { Company }
 import ./main { play }
+import ./helpers/company { Company }
 
 with scenarios, test_tabs
 

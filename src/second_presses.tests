@@ -2,13 +2,14 @@
 import test_server
 import test_tabs { BrowserTab, css }
 import server/scenarios { wait }
-import ./company { Company }
 import ./checklist
 import ./fixes
 import ./inspection
 import ./main { play }
-import ./people { id_of, invited }
+import ./people
 import ./sites
+import ./helpers/accounts { id_of, invited }
+import ./helpers/company { Company }
 
 with scenarios, test_tabs
 

@@ -3,12 +3,12 @@ import test_server
 import test_tabs { BrowserTab, css }
 import server/scenarios { wait }
 import ../share/standing { Mark }
-import ./company { Company }
-import ./inspection_page { start_visit, try_to_finish }
 import ./main { play }
-import ./marks_page { Coverage, set_coverage }
 import ./repeats
 import ./reports
+import ./helpers/company { Company }
+import ./helpers/screens { start_visit, try_to_finish }
+import ./helpers/signal { Coverage, set_coverage }
 
 with scenarios, test_tabs
 

@@ -1,19 +1,55 @@
-// A manager learns nothing about a site that isn't theirs. Each test plays a scene twice, changing
-// only a secret at Max's mill, and fails if any route then sends Mo something different.
+// Nobody learns what isn't theirs to see. Each test plays a scene twice, changing only a secret,
+// and fails if any route then sends an outsider something different.
 import calls { Seen }
 import server/scenarios { Reply, TestClient, anonymous }
 import server/two_worlds
-import ./access { try_awkward_calls }
-import ./company { Company }
 import ./fixes
-import ./inspection { WalkId, add_note }
+import ./inspection { WalkId }
 import ./main { play }
-import ./people { invited }
-import ./photos { upload }
+import ./people
+import ./photos
 import ./sites
+import ./standard_checklist
 import ./timelines
+import ./helpers/accounts { invited, signed_in }
+import ./helpers/company { Company }
+import ./helpers/inspecting { add_note, upload }
 
 with scenarios
+
+test "only an admin can tell what someone's email address is" {
+  set_time_limit(5m)
+  two_worlds.run(play, worlds => {
+    (admin, (bo, _)) = (signed_in("admin"), invited("bo"))
+    _ = worlds.secretly_either(
+      owner: admin,
+      outsiders: [bo, anonymous()],
+      () => admin.post_call(Server.people.invite("Ann", "ann@example.com", :manager)),
+      () => admin.post_call(Server.people.invite("Ann", "amy@example.com", :manager)),
+    )
+    try_awkward_calls(bo, WalkId { site_id: "1", id: "1" }, "1")
+  })
+}
+
+test "a manager can't tell what has been found at another site" {
+  set_time_limit(10m)
+  two_worlds.run(play, worlds => {
+    firm = Company()
+    firm.visit(firm.depot, [(firm.door, :failed)])
+    walk = firm.begin_visit(firm.mill, [])
+    _ = worlds.secretly_either(
+      owner: firm.ivy,
+      outsiders: [firm.mo, anonymous()],
+      () => firm.ivy.post_call(Server.inspection.set_mark(firm.door, walk, :passed, none)),
+      () => firm.ivy.post_call(Server.inspection.set_mark(firm.door, walk, :failed, none)),
+    )
+    try_awkward_calls(firm.mo, walk, firm.door)
+    firm.finish_visit(walk)
+    _ = firm.mo.post_call(Server.fixes.record(firm.mill, firm.door, Seen.of(1), "Oiled it"))
+    _ = firm.mo.post_call(Server.fixes.withdraw(firm.mill, firm.door, "1"))
+    expect add_note(firm.mo, walk, firm.door, "Fine") fails e and e.kind is :forbidden
+  })
+}
 
 test "a manager can't tell that a fix was claimed at another site, or that it failed" {
   set_time_limit(10m)
@@ -93,4 +129,12 @@ fn pry(firm: Company, walk: WalkId, secret_id: Str = "1") {
   firm.ivy.send(Server.photos.add(own_visit, firm.alarm, upload()))
   firm.finish_visit(own_visit)
   firm.fix(firm.alarm, "New battery")
+}
+
+// These are the calls that two_worlds can't make up for itself.
+fn try_awkward_calls(manager: TestClient, walk: WalkId, item_id: Str) {
+  for outsider in [copy manager, anonymous()] {
+    _ = outsider.post_call(Server.standard_checklist.load())
+    _ = outsider.post_call(Server.photos.add(walk, item_id, upload()))
+  }
 }

@@ -2,10 +2,11 @@ import test_tabs { css }
 import server/members
 import server/saved_state
 import server/scenarios { TestClient }
-import ./company { Company }
 import ./main { play }
-import ./people { id_of, invited }
+import ./people
 import ./sites
+import ./helpers/accounts { id_of, invited }
+import ./helpers/company { Company }
 
 with scenarios
 

@@ -1,9 +1,9 @@
-import test_tabs { BrowserTab, css, open_blank_tab, open_tab }
+import test_tabs { css, open_tab }
 import server/scenarios { wait }
-import ./account { sign_in_by_form, signed_in }
-import ./company { Company, wait_until, wait_until_march }
 import ./main { play }
-import ./people { invited }
+import ./helpers/accounts { invited, sign_in_by_form, signed_in }
+import ./helpers/company { Company, wait_until, wait_until_march }
+import ./helpers/screens { mos_tab_in }
 
 test "a manager signs in to no sites, and a sign-out clears every tab" with scenarios, test_tabs {
   play(() => {
@@ -210,14 +210,6 @@ test "a site is overdue from the reader's own midnight, in any zone and after a 
     wait(4m)
     expect tab.texts(css(".site .status")) == ["Visit overdue since Apr 11, 2027"]
   })
-}
-
-pub fn mos_tab_in(zone: Str) -> BrowserTab {
-  tab = open_blank_tab()
-  tab.set_time_zone(zone)
-  tab.visit("/")
-  sign_in_by_form(tab, "mo", "a-password")
-  tab
 }
 
 fn cards(firm: Company) -> List<Text> {

@@ -1,7 +1,7 @@
 import test_tabs { css }
 import server/scenarios { wait }
-import ./company { Company }
 import ./main { play }
+import ./helpers/company { Company }
 
 with scenarios, test_tabs
 

@@ -4,15 +4,15 @@
 // `Company.with_two_faults()`. It then added a twin of the fire door, two Old Mills and two plant
 // rooms, where each second one has two spaces. Visit 2 to the depot failed both doors.
 import calls { Edit }
-import test_tabs { css }
+import test_tabs
 import server/scenarios { wait }
-import ./account { signed_in }
 import ./checklist { Wording }
-import ./company { Company }
 import ./main { play, play_on }
 import ./site_setup { SiteForm }
 import ./sites
 import ./state
+import ./helpers/accounts { signed_in }
+import ./helpers/company { Company }
 
 with scenarios, test_tabs
 

@@ -3,14 +3,15 @@
 import test_server
 import test_tabs { BrowserTab, css }
 import server/scenarios { kill, set_disk_fault, start, wait }
-import ./account { sign_in_by_form }
-import ./company { Company }
-import ./inspection_page { start_visit, try_to_finish }
-import ./main { play }
-import ./people { id_of, invited }
-import ./photos { one_pixel, upload }
-import ./reports
 import ./inspection
+import ./main { play }
+import ./people
+import ./photos
+import ./reports
+import ./helpers/accounts { id_of, invited, sign_in_by_form }
+import ./helpers/company { Company }
+import ./helpers/inspecting { one_pixel, upload }
+import ./helpers/screens { start_visit, try_to_finish }
 
 with scenarios, test_tabs
 

@@ -2,18 +2,19 @@
 import calls { Edit, Seen }
 import time
 import server/scenarios { TestClient, wait }
-import ../share/roles { Role }
-import ../share/standing { Mark }
-import ../share/urgency { Severity }
-import ../share/visit_kind { VisitKind }
-import ./account { signed_in }
-import ./checklist
-import ./faults { Fault }
-import ./fixes
-import ./inspection { WalkId, seen_marks }
-import ./people { invited }
-import ./site_setup { SiteForm }
-import ./sites
+import ../../share/roles { Role }
+import ../../share/standing { Mark }
+import ../../share/urgency { Severity }
+import ../../share/visit_kind { VisitKind }
+import ../checklist
+import ../faults { Fault }
+import ../fixes
+import ../inspection { WalkId }
+import ../people
+import ../site_setup { SiteForm }
+import ../sites
+import ./accounts { invited, signed_in }
+import ./inspecting { seen_marks }
 
 // Ivy is an inspector. Mo manages the depot, and nobody manages the mill. The checklist has a
 // fire door and an alarm in the hall, and a fridge in the kitchen. Each of those is given by id.
@@ -91,6 +92,14 @@ pub fn Company.fail_all_three(self) {
   walk = @begin_visit(@depot, [(@door, :failed), (@alarm, :failed), (@fridge, :failed)])
   @rate(walk, @door, :critical)
   @rate(walk, @fridge, :minor)
+  @finish_visit(walk)
+}
+
+// Has Ivy make a visit to the depot. The door isn't seen, the alarm fails as Major, and the
+// fridge as Critical.
+pub fn Company.make_the_fridge_critical(self) {
+  walk = @begin_visit(@depot, [(@door, :not_seen), (@alarm, :failed), (@fridge, :failed)])
+  @rate(walk, @fridge, :critical)
   @finish_visit(walk)
 }
 
