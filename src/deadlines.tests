@@ -15,10 +15,10 @@ fn urgencies(tab: BrowserTab) -> List<Text> {
   List.filled_by(titles.size, at => "{titles[at]}: {lines[at]}")
 }
 
-fn depot_tab(firm: Company) -> BrowserTab { signed_in("mo").open_tab("/sites/{firm.depot}") }
+fn mos_depot_tab(firm: Company) -> BrowserTab { signed_in("mo").open_tab("/sites/{firm.depot}") }
 
-const alarm = "Alarm: Major Deadline Mar 8, 2027, 9:00 AM"
-const fridge = "Fridge: Minor Deadline Mar 31, 2027, 9:00 AM"
+const major_alarm = "Alarm: Major Deadline Mar 8, 2027, 9:00 AM"
+const minor_fridge = "Fridge: Minor Deadline Mar 31, 2027, 9:00 AM"
 
 test "each severity has its deadline, and a fault turns Late on a screen that's left open" {
   play(() => {
@@ -26,10 +26,11 @@ test "each severity has its deadline, and a fault turns Late on a screen that's 
     _ = firm.begin_visit(firm.depot, [])
     wait_until_march(2, "08:59")
     tab = firm.ivy.open_tab("/sites/{firm.depot}{each("", "/inspect")}")
-    expect urgencies(tab) == ["Fire door: Critical Deadline Mar 2, 2027, 9:00 AM", alarm, fridge]
+    expect urgencies(tab)
+      == ["Fire door: Critical Deadline Mar 2, 2027, 9:00 AM", major_alarm, minor_fridge]
     wait_until_march(2, "09:01")
     expect urgencies(tab)
-      == ["Fire door: Critical Late Deadline Mar 2, 2027, 9:00 AM", alarm, fridge]
+      == ["Fire door: Critical Late Deadline Mar 2, 2027, 9:00 AM", major_alarm, minor_fridge]
   })
 }
 
@@ -50,9 +51,9 @@ test "neither a fix, its withdrawal nor a milder failure moves a deadline or lif
     firm = Company.with_three_faults()
     wait_until_march(3, "09:00")
     firm.fix(firm.door, "Oiled it")
-    tab = depot_tab(firm)
+    tab = mos_depot_tab(firm)
     expect urgencies(tab)
-      == [alarm, fridge, "Fire door: Critical Check due Deadline Mar 2, 2027, 9:00 AM"]
+      == [major_alarm, minor_fridge, "Fire door: Critical Check due Deadline Mar 2, 2027, 9:00 AM"]
     expect badges(tab)[2] == "New"
 
     for control in ["Withdraw the fix for Fire door", "Withdraw"] { tab.click(control) }
@@ -65,9 +66,9 @@ test "neither a fix, its withdrawal nor a milder failure moves a deadline or lif
     firm.rate(walk, firm.door, :minor)
     expect firm.fault(firm.door).severity is :critical and firm.fault(firm.door).flag == :check_due
     firm.finish_visit(walk)
-    later = depot_tab(firm)
+    later = mos_depot_tab(firm)
     expect urgencies(later)
-      == ["Fire door: Minor Late Deadline Mar 2, 2027, 9:00 AM", alarm, fridge]
+      == ["Fire door: Minor Late Deadline Mar 2, 2027, 9:00 AM", major_alarm, minor_fridge]
     expect badges(later)[0] == "Lingering Failed repair"
     expect later.texts(css(".last-fix")) == ["Last fix, by mo on Mar 3, 2027 New hinge"]
   })
@@ -80,11 +81,11 @@ test "a worse rating brings a deadline forward, which reorders the site's page b
     firm.make_the_fridge_critical()
     door = "Fire door: Critical Late Deadline Mar 2, 2027, 9:00 AM"
     worse_fridge = "Fridge: Critical Deadline Mar 6, 2027, 9:00 AM"
-    expect urgencies(depot_tab(firm)) == [door, worse_fridge, alarm]
+    expect urgencies(mos_depot_tab(firm)) == [door, worse_fridge, major_alarm]
 
     _ = firm.begin_visit(firm.depot, [])
     expect urgencies(firm.ivy.open_tab("/sites/{firm.depot}/inspect"))
-      == [door, alarm, worse_fridge]
+      == [door, major_alarm, worse_fridge]
   })
 }
 
@@ -93,7 +94,7 @@ test "a worse rating doesn't put a deadline back" {
     firm = Company.with_three_faults()
     wait_until_march(30, "21:00")
     Company { ..firm, ivy: signed_in("ivy") }.make_the_fridge_critical()
-    expect urgencies(depot_tab(firm))[2] == "Fridge: Critical Deadline Mar 31, 2027, 9:00 AM"
+    expect urgencies(mos_depot_tab(firm))[2] == "Fridge: Critical Deadline Mar 31, 2027, 9:00 AM"
   })
 }
 
@@ -105,7 +106,7 @@ test "a returned fault starts afresh" {
     firm.visit(firm.depot, [(firm.door, :passed)])
     wait_until_march(10, "09:00")
     firm.visit(firm.depot, [(firm.door, :failed)])
-    tab = depot_tab(firm)
+    tab = mos_depot_tab(firm)
     expect urgencies(tab)[1] == "Fire door: Major Deadline Mar 17, 2027, 9:00 AM"
     expect badges(tab)[1] == "Returned"
     expect tab.texts(css(".last-fix")) == ["Last fix, by mo on Mar 1, 2027 New hinge"]

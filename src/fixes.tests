@@ -13,17 +13,11 @@ with scenarios
 
 const is_under_way = "A fix can't be withdrawn while a visit is under way."
 
-fn with_failed_door() -> Company {
-  firm = Company()
-  firm.visit(firm.depot, [(firm.door, :failed)])
-  firm
-}
-
 fn waiting_fix(firm: Company) -> ShownFix? { firm.fault(firm.door).fix }
 
 test "a claimed fix leaves the fault open until an inspector passes it" with test_tabs {
   play(() => {
-    firm = with_failed_door()
+    firm = Company.with_failed_door()
     tab = firm.mo.open_tab("/sites/{firm.depot}")
     tab.click("Record a fix for Fire door")
     tab.type("What was done?", " ")
@@ -46,7 +40,7 @@ test "a claimed fix leaves the fault open until an inspector passes it" with tes
 
 test "a fix that fails its check is a failed repair, just once" with test_tabs {
   play(() => {
-    firm = with_failed_door()
+    firm = Company.with_failed_door()
     tab = firm.mo.open_tab("/sites/{firm.depot}")
     firm.fix(firm.door, "Oiled it")
     firm.visit(firm.depot, [(firm.door, :failed)])
@@ -65,7 +59,7 @@ fn last_fixes(tab: BrowserTab) -> List<Text> {
 test "only a returned fault or a failed repair shows the last fix that was recorded"
     with test_tabs {
   play(() => {
-    firm = with_failed_door()
+    firm = Company.with_failed_door()
     tab = firm.mo.open_tab("/sites/{firm.depot}")
     for mark in [standing.Mark.passed, :failed] { firm.visit(firm.depot, [(firm.door, mark)]) }
     expect badges(tab) == ["Returned"] and last_fixes(tab).is_empty()
@@ -86,7 +80,7 @@ test "only a returned fault or a failed repair shows the last fix that was recor
 
 test "a fix that the inspector wasn't shown isn't blamed, and waits for the next visit" {
   play(() => {
-    firm = with_failed_door()
+    firm = Company.with_failed_door()
     walk = firm.begin_visit(firm.depot, [(firm.door, :failed)])
     firm.fix(firm.door, "Oiled it")
     if each(false, true) {
@@ -103,7 +97,7 @@ test "a fix that the inspector wasn't shown isn't blamed, and waits for the next
 
 test "a fix that's claimed after a pass is marked doesn't outlive the fault" {
   play(() => {
-    firm = with_failed_door()
+    firm = Company.with_failed_door()
     walk = firm.begin_visit(firm.depot, [(firm.door, :passed)])
     firm.fix(firm.door, "Oiled it")
     firm.finish_visit(walk)
@@ -114,7 +108,7 @@ test "a fix that's claimed after a pass is marked doesn't outlive the fault" {
 
 test "a manager withdraws a fix, but not once the inspector has checked it" with test_tabs {
   play(() => {
-    firm = with_failed_door()
+    firm = Company.with_failed_door()
     firm.fix(firm.door, "Wrong door")
     first = waiting_fix(firm) else never
     tab = firm.mo.open_tab("/sites/{firm.depot}")
@@ -151,7 +145,7 @@ test "a fix isn't withdrawn during a visit, even from a screen that's older" wit
 
 test "a fix that's still waiting can be withdrawn once the visit has ended" with test_tabs {
   play(() => {
-    (firm, is_claimed_first) = (with_failed_door(), each(true, false))
+    (firm, is_claimed_first) = (Company.with_failed_door(), each(true, false))
     _ = firm.begin_visit(firm.mill, [])  // A visit to another site makes no difference.
     if is_claimed_first { firm.fix(firm.door, "New hinge") }
     walk = firm.begin_visit(firm.depot, [(firm.alarm, :passed)])
@@ -177,7 +171,7 @@ test "a fix that's still waiting can be withdrawn once the visit has ended" with
 
 test "a fix isn't taken from a screen that has missed a visit" {
   play(() => {
-    firm = with_failed_door()
+    firm = Company.with_failed_door()
     late = Server.fixes.record(firm.depot, firm.door, Seen.of(1), "Oiled it")
     firm.visit(firm.depot, [(firm.door, :failed)])
     expect firm.mo.send(late) fails e and e.message.contains("just failed again")
@@ -188,7 +182,7 @@ test "a fix isn't taken from a screen that has missed a visit" {
 
 test "only the site's manager is offered a fix to record, or can record one" with test_tabs {
   play(() => {
-    firm = with_failed_door()
+    firm = Company.with_failed_door()
     recording = Server.fixes.record(firm.depot, firm.door, Seen.of(1), "Oiled it")
     expect invited("max").0.send(recording) fails e and e.kind is :not_found
     for other in [copy firm.ivy, copy firm.admin] {
@@ -203,7 +197,7 @@ test "only the site's manager is offered a fix to record, or can record one" wit
 
 test "of two managers who record a fix at once, just one succeeds" {
   play(() => {
-    (firm, (max, max_id)) = (with_failed_door(), invited("max"))
+    (firm, (max, max_id)) = (Company.with_failed_door(), invited("max"))
     firm.change_site(firm.depot, site => site.manager_ids.push(max_id))
     managers = [copy firm.mo, max]
     recording = Server.fixes.record(firm.depot, firm.door, Seen.of(1), "Oiled it")
@@ -217,7 +211,7 @@ test "of two managers who record a fix at once, just one succeeds" {
 
 test "a fix's id doesn't count one that another site had at the same instant" {
   play(() => {
-    (firm, (max, max_id)) = (with_failed_door(), invited("max"))
+    (firm, (max, max_id)) = (Company.with_failed_door(), invited("max"))
     firm.change_site(firm.mill, site => site.manager_ids.push(max_id))
     firm.visit(firm.mill, [(firm.door, :failed)])
     (managers, site_ids) = ([copy firm.mo, max], [copy firm.depot, copy firm.mill])
@@ -235,7 +229,7 @@ test "a fix's id doesn't count one that another site had at the same instant" {
 
 test "a fix that's withdrawn just as a visit starts is either gone or a failed repair" {
   play(() => {
-    firm = with_failed_door()
+    firm = Company.with_failed_door()
     firm.fix(firm.door, "Oiled it")
     fix = waiting_fix(firm) else never
     simulate(only: [], () => {
@@ -255,7 +249,7 @@ test "a fix that's withdrawn just as a visit starts is either gone or a failed r
 
 test "a fix is recorded, whatever the network does" with test_tabs {
   play(() => {
-    firm = with_failed_door()
+    firm = Company.with_failed_door()
     tab = firm.mo.open_tab("/sites/{firm.depot}")
     tab.click("Record a fix for Fire door")
     tab.type("What was done?", "New hinge")

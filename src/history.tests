@@ -13,7 +13,7 @@ import ./helpers/inspecting { seen_marks }
 
 with scenarios
 
-type Event = visit(Mark) | claim_fix
+type DoorEvent = visit(Mark) | claim_fix
 
 // Reads the label off the passes and failures so far, which are written as in "fpf".
 fn expected_label(seen: Str) -> standing.Label? {
@@ -23,7 +23,7 @@ fn expected_label(seen: Str) -> standing.Label? {
 }
 
 test "any sequence of visits and claims gives the labels that the brief asks for" (
-  events: [Event; 10],
+  events: [DoorEvent; 10],
 ) {
   set_time_limit(5m)
   play(() => {

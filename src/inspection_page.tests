@@ -8,14 +8,9 @@ import ./main { play }
 import ./sites
 import ./helpers/accounts { invited, sign_in_by_form }
 import ./helpers/company { Company }
-import ./helpers/screens { start_visit, try_to_finish }
+import ./helpers/screens { finish, start_visit, take_over, try_to_finish }
 
 with scenarios, test_tabs
-
-fn finish(tab: BrowserTab) {
-  tab.click("Finish visit")
-  tab.click("Finish")
-}
 
 fn is_pressed(tab: BrowserTab, button: Str) -> Bool {
   tab.attribute(button, "aria-pressed") == "true"
@@ -235,8 +230,7 @@ test "a colleague takes a visit over and discards it" {
     ian = invited("ian", :inspector).0.open_tab("/sites/{firm.depot}")
     ian.click("Open the visit")
     expect ian.is_disabled("Alarm: Passed")
-    ian.click("Take over")
-    ian.click("Take it over")
+    take_over(ian)
     expect becomes_true(5s, () => ivy.is_visible("ian is making this visit."))
 
     ian.click("Discard")

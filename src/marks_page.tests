@@ -7,7 +7,7 @@ import ./reports
 import ./sites
 import ./helpers/accounts { invited }
 import ./helpers/company { Company }
-import ./helpers/screens { has_warning, start_visit, try_to_finish }
+import ./helpers/screens { flagged_lines, has_warning, start_visit, take_over, try_to_finish }
 import ./helpers/signal {
   Coverage, Sequel, reload_after_the_outage, set_coverage, switch_to, tab_after,
 }
@@ -70,7 +70,7 @@ fn check_visit_after(taps: [Tap]) {
 
     // For each tap that it never heard back about, the page may hold back one later press.
     for _ in 0..=taps.count(tap => tap.coverage is not :good) {
-      for title in tab.texts(css(".line:has(.alert) h3")) {
+      for title in flagged_lines(tab) {
         tab.click("{title}: {(wanted.get(title) else panic("she never marked it")).title}")
       }
     }
@@ -94,7 +94,7 @@ fn take_back_a_pass(firm: Company) -> BrowserTab {
 fn expect_held_up_by_the_door(firm: Company, tab: BrowserTab) {
   try_to_finish(tab)
   expect firm.mo.send(Server.sites.detail(firm.depot)).faults.size == 1
-  expect tab.texts(css(".line:has(.alert) h3")) == ["Fire door"]
+  expect flagged_lines(tab) == ["Fire door"]
   expect tab.texts(css(".line .alert"))
     == ["You chose “Failed”, but that isn't what's saved. Mark this item again."]
   expect tab.is_visible("1 mark isn't saved")
@@ -130,7 +130,7 @@ test "a warning isn't shown to the next person in that browser, or in the next v
     expect has_warning(tab)
 
     switch_to("ian", tab)
-    for control in ["Take over", "Take it over"] { tab.click(control) }
+    take_over(tab)
     expect not has_warning(tab)
     for control in ["Discard", "Discard it"] { tab.click(control) }
 

@@ -4,7 +4,8 @@ import ../share/standing { Label, Mark }
 import ../share/urgency { Flag, Severity }
 import ../share/visit_kind { VisitKind }
 
-// Items are numbered in walking order, as in helpers/company.tests. The last is the kitchen's only one.
+// Items are numbered in walking order, as in helpers/company.tests. The last is the kitchen's only
+// one.
 pub const item_count = 3
 const fridge = 2
 

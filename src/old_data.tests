@@ -1,34 +1,19 @@
-// before_severities/ has a store that the release before severities wrote, in a scene that began
-// with `Company()`. The depot's alarm failed at visits that were finished on 1 and 20 February at
-// 09:00 UTC, and the mill has a visit under way in which the door has failed.
-//
-// before_rechecks/ has one that the release before rechecks wrote. Its scene made the calls of
-// `Company.with_two_fixes()`, and then Ivy started visit 2 at the depot.
+// What earlier releases saved still opens.
 import test_tabs { css }
 import server/scenarios { checkpoint }
 import ./inspection
-import ./main { play_on }
 import ./sites
 import ./helpers/accounts { signed_in }
 import ./helpers/company { wait_until_march }
 import ./helpers/inspecting { seen_marks }
 import ./helpers/mailbox { mails }
+import ./helpers/old_stores { before_rechecks, before_severities, play_on_old }
+import ./helpers/screens { finish }
 
 with scenarios, test_tabs
 
-const first_file: [u8] = embed "before_severities/state.0"
-const second_file: [u8] = embed "before_severities/state.1"
-const end_file: [u8] = embed "before_severities/state.end"
-
-fn play_on_old_data(scene: fn()) {
-  play_on(
-    [("data/state.0", first_file), ("data/state.1", second_file), ("data/state.end", end_file)],
-    scene,
-  )
-}
-
 test "older failures count as Major, and are chased, though their visits send no mail" {
-  play_on_old_data(() => {
+  play_on_old(before_severities, () => {
     since = checkpoint()
     tab = signed_in("mo").open_tab("/")
     tab.click(css(".site"))
@@ -46,7 +31,7 @@ test "older failures count as Major, and are chased, though their visits send no
 }
 
 test "a failure in a visit that was under way is Major too, until it's rerated" {
-  play_on_old_data(() => {
+  play_on_old(before_severities, () => {
     ivy = signed_in("ivy")
     mill = copy ivy.send(Server.sites.list())[1].id
     sheet = ivy.send(Server.inspection.sheet(mill))
@@ -57,26 +42,15 @@ test "a failure in a visit that was under way is Major too, until it's rerated" 
   })
 }
 
-const first_before_rechecks: [u8] = embed "before_rechecks/state.0"
-const second_before_rechecks: [u8] = embed "before_rechecks/state.1"
-const end_before_rechecks: [u8] = embed "before_rechecks/state.end"
-
-const files_before_rechecks: [(Str, [u8])] = [
-  ("data/state.0", first_before_rechecks),
-  ("data/state.1", second_before_rechecks),
-  ("data/state.end", end_before_rechecks),
-]
-
 test "every visit from before rechecks is a full one, even if it's still under way" {
-  play_on(files_before_rechecks, () => {
+  play_on_old(before_rechecks, () => {
     wait_until_march(5, "09:00")
     tab = signed_in("ivy").open_tab("/")
     tab.click(css(".site", showing: "ivy has started a visit"))
     tab.click("Open the visit")
     expect tab.texts(css("main :is(h1, h3)")) == ["Visit 2", "Fire door", "Alarm", "Fridge"]
     tab.click("Fire door: Passed")
-    tab.click("Finish visit")
-    tab.click("Finish")
+    finish(tab)
     expect tab.texts(css("h1")) == ["Visit 2"]
 
     tab.click("Depot")

@@ -1,5 +1,5 @@
 // The passes that mustn't close a fault.
-import test_tabs { BrowserTab, css }
+import test_tabs { css }
 import server/scenarios { kill, start, wait }
 import ../share/standing { Mark }
 import ./inspection { WalkId }
@@ -10,7 +10,7 @@ import ./sites
 import ./helpers/accounts { invited }
 import ./helpers/company { Company }
 import ./helpers/inspecting { add_note, seen_marks, upload }
-import ./helpers/screens { try_to_finish }
+import ./helpers/screens { flagged_lines, take_over, try_to_finish }
 
 with scenarios, test_tabs
 
@@ -18,12 +18,6 @@ const is_own_fix = "You claimed this fix, so only another inspector can pass it.
 
 const door_is_stale =
   "A pass on an open fault is good for seven days. Mark these again: Fire door (Hall)."
-
-fn take_over(tab: BrowserTab) {
-  for control in ["Take over", "Take it over"] { tab.click(control) }
-}
-
-fn flagged_lines(tab: BrowserTab) -> List<Text> { tab.texts(css(".line:has(.alert) h3")) }
 
 test "a manager who is made an inspector can't pass their own fix, and a colleague can" {
   play(() => {

@@ -6,7 +6,7 @@ import ./reports
 import ./helpers/accounts { invited }
 import ./helpers/company { Company }
 import ./helpers/inspecting { one_pixel, upload }
-import ./helpers/screens { start_visit, try_to_finish }
+import ./helpers/screens { add_photo, finish, start_visit, try_to_finish }
 
 with scenarios
 
@@ -15,11 +15,7 @@ test "an inspector adds two photos and removes one, and the manager sees the oth
     firm = Company()
     walk = firm.begin_visit(firm.depot, [(firm.door, :not_seen)])
     tab = firm.ivy.open_tab("/sites/{firm.depot}/inspect")
-    for name in ["a.gif", "b.gif"] {
-      tab.add_file(name, "image/gif", one_pixel())
-      tab.type(css("input[type=file]"), name)
-    }
-
+    for name in ["a.gif", "b.gif"] { add_photo(tab, name: name) }
     tab.click("Fire door: Failed")
     expect tab.count(css(".photos img")) == 2
     tab.click("Photo 1 of Fire door")
@@ -106,15 +102,13 @@ test "a visit isn't finished ahead of a photo that's still being sent" with test
     firm = Company()
     _ = firm.begin_visit(firm.depot, [(firm.door, :failed)])
     tab = firm.ivy.open_tab("/sites/{firm.depot}/inspect")
-    tab.add_file("a.gif", "image/gif", one_pixel())
     tab.set_network(:lost_request(2))
-    tab.type(css("input[type=file]"), "a.gif")
+    add_photo(tab)
     tab.click("Finish visit")
     expect tab.has_text(css("body"), "A photo hasn't been sent yet.")
 
     wait(30s)
-    tab.click("Finish visit")
-    tab.click("Finish")
+    finish(tab)
     expect firm.fault(firm.door).photo_ids.size == 1
   })
 }
@@ -123,7 +117,8 @@ test "a photo that was refused at one site doesn't stop a visit to another" with
   play(() => {
     firm = Company()
     tab = start_visit(firm)
-    fail_door_with_photo(tab, "not a picture".bytes)
+    tab.click("Fire door: Failed")
+    add_photo(tab, "not a picture".bytes)
 
     tab.click("Sites")
     tab.click(css("a.site", showing: "Mill"))
@@ -133,7 +128,7 @@ test "a photo that was refused at one site doesn't stop a visit to another" with
   })
 }
 
-type Sequel = nothing | passes_it | starts_over | goes_to_the_mill
+type NextStep = nothing | passes_it | starts_over | goes_to_the_mill
 
 test "an unsent photo holds up its own visit alone, and can always be removed there"
     with test_tabs {
@@ -144,11 +139,12 @@ test "an unsent photo holds up its own visit alone, and can always be removed th
     if each(true, false) {
       fail_door_with_no_signal(tab)
     } else {
-      fail_door_with_photo(tab, "not a picture".bytes)
+      tab.click("Fire door: Failed")
+      add_photo(tab, "not a picture".bytes)
     }
 
-    sequel = each(Sequel.all)
-    match sequel {
+    next_step = each(NextStep.all)
+    match next_step {
       :nothing => {}
       :passes_it => tab.click("Fire door: Passed")
       :starts_over => for control in ["Discard", "Discard it", "Start a visit"] {
@@ -161,7 +157,7 @@ test "an unsent photo holds up its own visit alone, and can always be removed th
       }
     }
 
-    if sequel is :nothing | :passes_it {
+    if next_step is :nothing | :passes_it {
       tab.click("Finish visit")
       expect tab.count(css("dialog")) == 0
       tab.click("Remove")
@@ -194,16 +190,11 @@ test "a photo that was taken with no signal is kept once it's tried again" with 
   })
 }
 
-fn fail_door_with_photo(tab: BrowserTab, bytes: [u8]) {
-  tab.click("Fire door: Failed")
-  tab.add_file("a.gif", "image/gif", bytes)
-  tab.type(css("input[type=file]"), "a.gif")
-}
-
 // The signal is back only after the page has given up on both the mark and the photo.
 fn fail_door_with_no_signal(tab: BrowserTab) {
   tab.set_network(:offline)
-  fail_door_with_photo(tab, one_pixel())
+  tab.click("Fire door: Failed")
+  add_photo(tab)
   wait(2m)
   tab.set_network(:ok)
   wait(30s)

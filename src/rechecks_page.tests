@@ -6,19 +6,14 @@ import ./fixes
 import ./main { play }
 import ./helpers/accounts { invited }
 import ./helpers/company { Company }
+import ./helpers/screens { finish, take_over }
 
 with scenarios, test_tabs
 
 const buttons = css("main header button")
 const status = css("main .status")
 
-fn depot_tab(firm: Company) -> BrowserTab { firm.ivy.open_tab("/sites/{firm.depot}") }
-
-fn finish(tab: BrowserTab) {
-  tab.click("Finish recheck")
-  expect tab.has_text(css("dialog"), "Finish this recheck?")
-  tab.click("Finish")
-}
+fn ivys_depot_tab(firm: Company) -> BrowserTab { firm.ivy.open_tab("/sites/{firm.depot}") }
 
 // The tab hears of no changes until its network is set to `:ok`.
 fn fall_behind(tab: BrowserTab) {
@@ -29,7 +24,7 @@ fn fall_behind(tab: BrowserTab) {
 test "an inspector rechecks the claimed fixes, and the site's status says so" {
   play(() => {
     firm = Company.with_two_fixes()
-    tab = depot_tab(firm)
+    tab = ivys_depot_tab(firm)
     tab.click("Start a recheck")
     expect tab.texts(css("main :is(h1, h2, h3)"))
       == ["Visit 2 (recheck)", "Claimed fixes to check first", "Fire door", "Alarm"]
@@ -40,7 +35,7 @@ test "an inspector rechecks the claimed fixes, and the site's status says so" {
     tab.click("Fire door: Passed")
     tab.click("Alarm: Passed")
     expect tab.is_visible("2 of 2 marked")
-    finish(tab)
+    finish(tab, :recheck)
     expect tab.is_visible("2 passed, 0 failed, 0 not seen")
     tab.click("Depot")
     expect tab.is_visible("No faults are open here.")
@@ -74,7 +69,7 @@ test "a recheck is called one in the list of visits, its report and an item's hi
 test "a recheck is only offered to an inspector, while a fix is waiting and no visit is under way" {
   play(() => {
     firm = Company.with_two_faults()
-    tab = depot_tab(firm)
+    tab = ivys_depot_tab(firm)
     expect tab.texts(buttons) == ["Start a visit"]
     firm.fix(firm.door, "New hinge")
     wait(3s)
@@ -93,7 +88,7 @@ test "a recheck is only offered to an inspector, while a fix is waiting and no v
 test "a recheck is refused from a screen that still shows fixes that were withdrawn" {
   play(() => {
     firm = Company.with_two_fixes()
-    tab = depot_tab(firm)
+    tab = ivys_depot_tab(firm)
     fall_behind(tab)
     for item_id in [firm.door, firm.alarm] {
       firm.mo.send(Server.fixes.withdraw(firm.depot, item_id, firm.fault(item_id).fix?.id else ""))
@@ -122,14 +117,13 @@ test "a colleague who asks for a visit gets the recheck, which outlasts a takeov
     ian.set_network(:ok)
     wait(20s)
     expect ian.is_visible("ivy is making this recheck.")
-    ian.click("Take over")
-    ian.click("Take it over")
+    take_over(ian)
     kill()
     start([])
     ian.reload()
     expect ian.texts(css("main :is(h1, h3)")) == ["Visit 2 (recheck)", "Fire door", "Alarm"]
     ian.click("Fire door: Passed")
-    finish(ian)
+    finish(ian, :recheck)
 
     expect ian.texts(css("h1")) == ["Visit 2 (recheck)"] and ian.has_text(css("hgroup"), "by ian")
     expect ian.texts(css("main h2, .entries strong"))

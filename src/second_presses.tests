@@ -10,6 +10,7 @@ import ./people
 import ./sites
 import ./helpers/accounts { id_of, invited }
 import ./helpers/company { Company }
+import ./helpers/screens { start_visit, take_over }
 
 with scenarios, test_tabs
 
@@ -98,7 +99,7 @@ fn perform(deed: Deed, tab: BrowserTab) {
   match deed {
     :record_fix => record_done(tab)
     :start_visit => tab.click("Start a visit")
-    :take_over => for control in ["Take over", "Take it over"] { tab.click(control) }
+    :take_over => take_over(tab)
     :invite => {
       tab.click("Invite someone")
       tab.type("Their name", "pat")

@@ -7,7 +7,7 @@ import ./main { play }
 import ./repeats
 import ./reports
 import ./helpers/company { Company }
-import ./helpers/screens { start_visit, try_to_finish }
+import ./helpers/screens { bar, start_visit, try_to_finish }
 import ./helpers/signal { Coverage, set_coverage }
 
 with scenarios, test_tabs
@@ -24,8 +24,6 @@ fn fail_door_ahead_of_its_fix(firm: Company) -> BrowserTab {
   expect tab.has_text(css(".line .alert"), "This fix came in after your mark.")
   tab
 }
-
-fn bar(tab: BrowserTab) -> List<Text> { tab.texts(css(".finish-bar small")) }
 
 fn setbacks(firm: Company) -> Int {
   ranked = firm.mo.send(Server.repeats.by_site())

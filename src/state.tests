@@ -54,7 +54,7 @@ fn put_walk(edit db: State, inspector_id: Str, finding: Finding?, kind: VisitKin
   db.walks.put("depot", Private("depot", walk))
 }
 
-fn finish(
+fn end_walk(
   edit db: State,
   number: Int,
   inspector_id: Str,
@@ -92,7 +92,7 @@ fn broken_rule_in(before: State, user_id: Str, make_edit: fn(edit State)) -> Tex
 // waiting fix is removed if that records one.
 fn broken_by_finishing(marked: Finding?, saved: Finding?) -> Text {
   broken_rule_in(during_visit(marked), "ivy", db => {
-    finish(edit db, 2, "ivy", saved)
+    end_walk(edit db, 2, "ivy", saved)
     if saved?.fix is not none { remove_fix(edit db) }
   })
 }
@@ -183,9 +183,10 @@ test "every item is in an area" {
 test "only an inspector makes a visit, in their own name and after the others" {
   pass = door_finding(:passed)
   before = without_fix(during_visit(pass))
-  expect broken_rule_in(before, "ivy", db => finish(edit db, 2, "ivy", pass)) == ""
-  expect broken_rule_in(before, "ivy", db => finish(edit db, 2, "ian", pass)).contains("is signed")
-  expect broken_rule_in(before, "ivy", db => finish(edit db, each(0, 3), "ivy", pass))
+  expect broken_rule_in(before, "ivy", db => end_walk(edit db, 2, "ivy", pass)) == ""
+  expect broken_rule_in(before, "ivy", db => end_walk(edit db, 2, "ian", pass))
+    .contains("is signed")
+  expect broken_rule_in(before, "ivy", db => end_walk(edit db, each(0, 3), "ivy", pass))
     .contains("comes last")
 
   other = each("mo", "ada")
@@ -221,7 +222,7 @@ test "only its own inspector works on a visit, though a colleague can take it ov
 
   expect broken_rule_in(before, "ian", db => put_walk(edit db, each("ivy", "ian"), pass)) == refusal
   expect broken_rule_in(before, "ian", db => db.walks.remove("depot")) == refusal
-  expect broken_rule_in(before, "ian", db => finish(edit db, 2, "ian", failure)) == refusal
+  expect broken_rule_in(before, "ian", db => end_walk(edit db, 2, "ian", failure)) == refusal
   expect broken_rule("ian", db => put_walk(edit db, "ivy", none)) == refusal
 }
 
@@ -252,13 +253,13 @@ test "a finished visit has its items' notes and photos" {
   before.walks.put("depot", Private("depot", walk))
 
   whole = Finding { ..marked, note: "Sticks" }
-  expect broken_rule_in(before, "ivy", db => finish(edit db, 2, "ivy", whole)) == ""
+  expect broken_rule_in(before, "ivy", db => end_walk(edit db, 2, "ivy", whole)) == ""
   for saved in [
     Finding { ..whole, note: "" },
     Finding { ..whole, photos: photos[..1] },
     Finding { ..whole, photos: photos.reversed() },
   ] {
-    expect broken_rule_in(before, "ivy", db => finish(edit db, 2, "ivy", saved))
+    expect broken_rule_in(before, "ivy", db => end_walk(edit db, 2, "ivy", saved))
       == "a finished visit has its items' notes and photos"
   }
 }
@@ -284,7 +285,7 @@ test "nobody passes their own fix, though they may fail it" {
   var before = during_visit(finding)
   put_fix(edit before, "door", fix)
   broken = broken_rule_in(before, "ivy", db => {
-    finish(edit db, 2, "ivy", finding)
+    end_walk(edit db, 2, "ivy", finding)
     remove_fix(edit db)
   })
 
@@ -306,13 +307,13 @@ test "no fault is closed on a pass that's over seven days old" {
   before.walks.put("depot", Private("depot", walk))
   if not is_open { put_visit(edit before, 1, "ivy", door_finding(:passed)) }
   is_refused = age > 168h and mark is :passed and is_open
-  expect broken_rule_in(before, "ivy", db => finish(edit db, 2, "ivy", door_finding(mark)))
+  expect broken_rule_in(before, "ivy", db => end_walk(edit db, 2, "ivy", door_finding(mark)))
     == if is_refused { "no fault is closed on a pass that's over seven days old" } else { "" }
 }
 
 test "a recorded fix stops waiting" {
   finding = door_finding(each(:passed, :failed), mos_fix())
-  expect broken_rule_in(during_visit(finding), "ivy", db => finish(edit db, 2, "ivy", finding))
+  expect broken_rule_in(during_visit(finding), "ivy", db => end_walk(edit db, 2, "ivy", finding))
     == "a recorded fix stops waiting"
 }
 
@@ -324,7 +325,7 @@ test "a visit's kind never changes, while it's under way or as it's finished" {
   put_walk(edit before, "ivy", failure, kind: started_as)
   expect broken_rule_in(before, "ivy", db => put_walk(edit db, "ivy", none, kind: saved_as))
     == refusal
-  expect broken_rule_in(before, "ivy", db => finish(edit db, 2, "ivy", failure, kind: saved_as))
+  expect broken_rule_in(before, "ivy", db => end_walk(edit db, 2, "ivy", failure, kind: saved_as))
     == refusal
 }
 
@@ -341,7 +342,7 @@ test "a recheck only starts while a fix is waiting at that site" {
 test "a recheck lists every open fault too" {
   var before = sample_state()
   put_walk(edit before, "ivy", none, kind: :recheck)
-  expect broken_rule_in(before, "ivy", db => finish(edit db, 2, "ivy", none, kind: :recheck))
+  expect broken_rule_in(before, "ivy", db => end_walk(edit db, 2, "ivy", none, kind: :recheck))
     == "a visit lists every open fault"
 }
 
@@ -399,7 +400,7 @@ test "a claimed fix is never lost" {
 
   unsettled = door_finding(each(:failed, :not_seen))
   expect "a claimed fix is never lost" == broken_rule_in(during_visit(unsettled), "ivy", db => {
-    finish(edit db, 2, "ivy", unsettled)
+    end_walk(edit db, 2, "ivy", unsettled)
     remove_fix(edit db)
   })
 }

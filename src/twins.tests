@@ -1,18 +1,15 @@
 // Names that differ only in the spaces between their words are one name.
-//
-// with_twins/ has a store that an earlier release wrote, in a scene that began with
-// `Company.with_two_faults()`. It then added a twin of the fire door, two Old Mills and two plant
-// rooms, where each second one has two spaces. Visit 2 to the depot failed both doors.
 import calls { Edit }
 import test_tabs
-import server/scenarios { wait }
+import server/scenarios
 import ./checklist { Wording }
-import ./main { play, play_on }
+import ./main { play }
 import ./site_setup { SiteForm }
 import ./sites
 import ./state
 import ./helpers/accounts { signed_in }
 import ./helpers/company { Company }
+import ./helpers/old_stores { play_on_old, with_twins }
 
 with scenarios, test_tabs
 
@@ -59,26 +56,8 @@ test "a site or an area can't get a twin either" {
   })
 }
 
-const first_file: [u8] = embed "with_twins/state.0"
-const second_file: [u8] = embed "with_twins/state.1"
-const end_file: [u8] = embed "with_twins/state.end"
-
-const files_with_twins: [(Str, [u8])] = [
-  ("data/state.0", first_file),
-  ("data/state.1", second_file),
-  ("data/state.end", end_file),
-]
-
-fn play_on_twins(scene: fn()) {
-  play_on(files_with_twins, () => {
-    // A scene's calls have the same keys as the saved scene's, until those are forgotten.
-    wait(48h)
-    scene()
-  })
-}
-
 test "twin items that are already saved keep their own histories, and can still be changed" {
-  play_on_twins(() => {
+  play_on_old(with_twins, after: 48h, () => {
     admin = signed_in("admin")
     items = copy admin.send(Server.checklist.list())[0].items
     twin = copy items[each(0, 2)]
@@ -97,7 +76,7 @@ test "twin items that are already saved keep their own histories, and can still 
 }
 
 test "twin sites that are already saved can still be given managers" {
-  play_on_twins(() => {
+  play_on_old(with_twins, after: 48h, () => {
     admin = signed_in("admin")
     twin = copy admin.send(Server.sites.list())[each(2, 3)]
     tab = admin.open_tab("/sites/{twin.id}/settings")
@@ -108,7 +87,7 @@ test "twin sites that are already saved can still be given managers" {
 }
 
 test "a third form of a name is refused beside twins, even for one of them" {
-  play_on_twins(() => {
+  play_on_old(with_twins, after: 48h, () => {
     admin = signed_in("admin")
     areas = admin.send(Server.checklist.list())
     (door, twin) = (copy areas[0].items[0], copy areas[0].items[2])

@@ -11,21 +11,16 @@ import ./reports
 import ./helpers/accounts { id_of, invited, sign_in_by_form }
 import ./helpers/company { Company }
 import ./helpers/inspecting { one_pixel, upload }
-import ./helpers/screens { start_visit, try_to_finish }
+import ./helpers/screens { add_photo, start_visit, take_over, try_to_finish }
 
 with scenarios, test_tabs
 
 const try_again = css(".uploads button", text: "Try again")
 
-fn with_failed_door(firm: Company) -> BrowserTab {
+fn start_and_fail_door(firm: Company) -> BrowserTab {
   tab = start_visit(firm)
   tab.click("Fire door: Failed")
   tab
-}
-
-fn add_photo(tab: BrowserTab, bytes: [u8] = one_pixel()) {
-  tab.add_file("a.gif", "image/gif", bytes)
-  tab.type(css("input[type=file]"), "a.gif")
 }
 
 fn reported_photos(firm: Company) -> List<Text> {
@@ -35,7 +30,7 @@ fn reported_photos(firm: Company) -> List<Text> {
 test "a photo whose requests were lost for two minutes can be sent again" {
   play(() => {
     firm = Company.with_two_faults()
-    tab = with_failed_door(firm)
+    tab = start_and_fail_door(firm)
     tab.set_network(:lost_request(test_server.every_time))
     add_photo(tab)
     wait(2m)
@@ -49,7 +44,7 @@ test "a photo whose requests were lost for two minutes can be sent again" {
 test "a photo whose replies were lost for two minutes doesn't hold up its visit" {
   play(() => {
     firm = Company.with_two_faults()
-    tab = with_failed_door(firm)
+    tab = start_and_fail_door(firm)
     tab.set_network(:lost_reply(test_server.every_time))
     add_photo(tab)
     wait(2m)
@@ -62,7 +57,7 @@ test "a photo whose replies were lost for two minutes doesn't hold up its visit"
 test "a photo that meets a takeover can be sent once the visit is hers again" {
   play(() => {
     (firm, (ian, _)) = (Company.with_two_faults(), invited("ian", :inspector))
-    tab = with_failed_door(firm)
+    tab = start_and_fail_door(firm)
     tab.set_network(:offline)
     add_photo(tab)
     wait(5s)
@@ -71,7 +66,8 @@ test "a photo that meets a takeover can be sent once the visit is hers again" {
     wait(1m)
     expect ian.send(Server.inspection.sheet(firm.depot)).lines[0].photo_ids.is_empty()
 
-    for control in ["Take over", "Take it over", try_again] { tab.click(control) }
+    take_over(tab)
+    tab.click(try_again)
     try_to_finish(tab)
     expect reported_photos(firm).size == 1
   })
@@ -120,7 +116,7 @@ fn during(mishap: Mishap, firm: Company, tab: BrowserTab, meanwhile: fn()) {
     :no_signal | :lost_requests | :lost_replies | :late_request => tab.set_network(:ok)
     :server_down => start([])
     :full_disk => set_disk_fault(:ok)
-    :takeover => for control in ["Take over", "Take it over"] { tab.click(control) }
+    :takeover => take_over(tab)
     :archived_site => firm.change_site(firm.depot, site => { site.is_archived = false })
     :other_role => firm.set_role(ivy_id, :inspector)
     :ended_session => {
@@ -136,7 +132,7 @@ test "whatever stops a photo, she can send it once that's over, and it's kept on
   play(() => {
     (mishap, is_impatient) = (each(Mishap.all), each(false, true))
     firm = Company.with_two_faults()
-    tab = with_failed_door(firm)
+    tab = start_and_fail_door(firm)
     tab.set_network(:offline)
     add_photo(tab)
     during(mishap, firm, tab, () => {
@@ -159,7 +155,7 @@ test "whatever stops a photo, she can send it once that's over, and it's kept on
 test "a file that isn't a picture, or is too large, can only be removed" {
   set_time_limit(2m)
   play(() => {
-    tab = with_failed_door(Company())
+    tab = start_and_fail_door(Company())
     is_large = each(false, true)
     add_photo(
       tab,
@@ -174,7 +170,7 @@ test "a file that isn't a picture, or is too large, can only be removed" {
 test "a photo that shows up ahead of its reply is taken as sent, and stops no other" {
   play(() => {
     firm = Company.with_two_faults()
-    tab = with_failed_door(firm)
+    tab = start_and_fail_door(firm)
     tab.set_network(each(:late_reply(8s), :late_request(8s), :lost_reply(test_server.every_time)))
     add_photo(tab)
     add_photo(tab, one_pixel() + [1])
@@ -191,7 +187,7 @@ test "several unsent photos are each kept once, beside a new one, even a day lat
   set_time_limit(5m)
   play(() => {
     firm = Company.with_two_faults()
-    tab = with_failed_door(firm)
+    tab = start_and_fail_door(firm)
     tab.set_network(
       each(:lost_request(test_server.every_time), :lost_reply(test_server.every_time))
     )

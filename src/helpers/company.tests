@@ -44,6 +44,13 @@ pub fn Company.new() -> Company {
   Company { admin, ivy, mo, mo_id, depot, mill, hall, kitchen, door, alarm, fridge }
 }
 
+// At the depot's first visit the door failed, and nothing else was seen.
+pub fn Company.with_failed_door() -> Company {
+  firm = Company()
+  firm.visit(firm.depot, [(firm.door, :failed)])
+  firm
+}
+
 // At the depot's first visit the door failed and the others passed. Mo has since claimed a fix.
 pub fn Company.with_new_hinge() -> Company {
   firm = Company()
