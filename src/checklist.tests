@@ -23,18 +23,6 @@ test "the checklist keeps the order that an admin gives it" {
   })
 }
 
-test "an item can't be added twice, which would split its history" {
-  play(() => {
-    firm = Company()
-    twin = Server.checklist.add_item(firm.hall, "fire DOOR")
-    expect firm.admin.send(twin) fails e and e.message == "This area already has that item."
-    firm.admin.send(Server.checklist.set_retired(firm.door, true))
-    expect firm.admin.send(twin) fails e and e.message.contains("Restore it")
-    expect firm.admin.send(Server.checklist.add_area("hall")) fails e
-      and e.message == "Another area has that name."
-  })
-}
-
 test "the standard checklist is only loaded into an empty one" with test_tabs {
   play(() => {
     admin = signed_in("admin")

@@ -1,11 +1,13 @@
+// The list of sites, and the totals. site_status.tests has when each is due.
 import test_tabs { css, open_tab }
 import server/scenarios { wait }
 import ./main { play }
-import ./helpers/accounts { invited, sign_in_by_form, signed_in }
-import ./helpers/company { Company, wait_until, wait_until_march }
-import ./helpers/screens { mos_tab_in }
+import ./helpers/accounts { invited, sign_in_by_form }
+import ./helpers/company { Company, wait_until_march }
 
-test "a manager signs in to no sites, and a sign-out clears every tab" with scenarios, test_tabs {
+with scenarios, test_tabs
+
+test "a manager signs in to no sites, and a sign-out clears every tab" {
   play(() => {
     (_, tab) = (invited("mo"), open_tab("/"))
     sign_in_by_form(tab, "mo", "a-password")
@@ -17,8 +19,7 @@ test "a manager signs in to no sites, and a sign-out clears every tab" with scen
   })
 }
 
-test "the totals add up the sites that the person may see, unless they're archived"
-    with scenarios, test_tabs {
+test "the totals add up the sites that the person may see, unless they're archived" {
   play(() => {
     firm = Company()
     firm.visit(firm.depot, [(firm.door, :failed), (firm.alarm, :failed), (firm.fridge, :failed)])
@@ -50,8 +51,7 @@ test "the totals add up the sites that the person may see, unless they're archiv
   })
 }
 
-test "cards and totals count the Critical, Late and Check due faults that a person may see"
-    with scenarios, test_tabs {
+test "cards and totals count the Critical, Late and Check due faults that a person may see" {
   play(() => {
     firm = Company.with_three_faults()
     meg = firm.invite_meg()
@@ -79,8 +79,7 @@ test "cards and totals count the Critical, Late and Check due faults that a pers
   })
 }
 
-test "a phone shows a site's seven totals and its first fault without scrolling"
-    with scenarios, test_tabs {
+test "a phone shows a site's seven totals and its first fault without scrolling" {
   set_time_limit(2m)
   play(() => {
     firm = Company.with_two_fixes()
@@ -101,120 +100,4 @@ test "a phone shows a site's seven totals and its first fault without scrolling"
 
     expect not tab.overflows_horizontally(css("html"))
   })
-}
-
-test "sites are listed as they fall due, and are overdue from the next day"
-    with scenarios, test_tabs {
-  play(() => {
-    firm = Company()
-    firm.change_site(firm.mill, site => { site.days_between_visits = 2 })
-    firm.visit(firm.depot, [(firm.door, :passed)])
-    expect cards(firm)
-      == ["Mill Never inspected", "Depot No open faults Next visit by Mar 31, 2027"]
-
-    firm.visit(firm.mill, [(firm.door, :passed)])
-    wait(50h)
-    expect cards(firm)[0] == "Mill No open faults Next visit by Mar 3, 2027"
-    wait(24h)
-    expect cards(firm)[0] == "Mill No open faults Visit overdue since Mar 3, 2027"
-    _ = firm.begin_visit(firm.mill, [(firm.door, :failed)])
-    expect cards(firm)[0]
-      == "Mill No open faults Visit overdue since Mar 3, 2027 ivy has started a visit"
-  })
-}
-
-test "the next visit is due from the last full one, however many rechecks follow it"
-    with scenarios, test_tabs {
-  play(() => {
-    firm = Company.with_two_fixes()
-    firm.recheck([(firm.door, each(:passed, :failed))])
-    expect cards(firm)[1].ends_with("Next visit by Mar 31, 2027")
-    wait_until_march(20, "09:00")
-    firm.recheck([(firm.alarm, :passed)])
-    expect cards(firm)[1].ends_with("Next visit by Mar 31, 2027")
-
-    wait_until("2027-04-01T00:01:00Z")
-    later = Company { ..firm, ivy: signed_in("ivy") }  // Her session has run out.
-    expect cards(later)[1].ends_with("Visit overdue since Mar 31, 2027")
-  })
-}
-
-test "a full visit after a recheck restarts the count" with scenarios, test_tabs {
-  play(() => {
-    firm = Company.with_two_fixes()
-    firm.recheck([(firm.door, :passed), (firm.alarm, :passed)])
-    wait_until_march(10, "09:00")
-    firm.visit(firm.depot, [(firm.door, :failed)])
-    expect cards(firm)[1] == "Depot 1 returned Next visit by Apr 9, 2027"
-  })
-}
-
-test "a recheck doesn't move a site down the list, or count when its days are changed"
-    with scenarios, test_tabs {
-  play(() => {
-    firm = Company.with_two_faults()
-    wait_until_march(2, "09:00")
-    firm.visit(firm.mill, [(firm.door, :passed), (firm.alarm, :passed), (firm.fridge, :passed)])
-    firm.claim_two_fixes()
-    firm.recheck([(firm.door, :passed), (firm.alarm, :passed)])
-    expect cards(firm) == [
-      "Depot No open faults Next visit by Mar 31, 2027",
-      "Mill No open faults Next visit by Apr 1, 2027",
-    ]
-
-    firm.change_site(firm.depot, site => { site.days_between_visits = 14 })
-    expect cards(firm)[0] == "Depot No open faults Next visit by Mar 15, 2027"
-  })
-}
-
-test "a change of the clocks doesn't move a visit's due date" with scenarios, test_tabs {
-  play(() => {
-    firm = Company()
-    wait(14h + 30m)  // It's now 23:30 on March 1, and London's clocks go forward on the 28th.
-    firm.visit(firm.depot, [(firm.door, :passed)])
-    expect mos_tab_in("Europe/London").texts(css(".site .status")) == ["Next visit by Mar 31, 2027"]
-  })
-}
-
-test "a site turns overdue on a screen that's left open overnight" with scenarios, test_tabs {
-  play(() => {
-    firm = Company()
-    firm.change_site(firm.depot, site => { site.days_between_visits = 1 })
-    firm.visit(firm.depot, [(firm.door, :passed)])
-    wait(38h + 58m)
-    tab = firm.mo.open_tab("/")
-    expect tab.texts(css(".site .status")) == ["Next visit by Mar 2, 2027"]
-    wait(4m)
-    expect tab.texts(css(".site .status")) == ["Visit overdue since Mar 2, 2027"]
-  })
-}
-
-test "a site is overdue from the reader's own midnight, in any zone and after a visit at any hour"
-    with scenarios, test_tabs {
-  set_time_limit(2m)
-  play(() => {
-    firm = Company()
-    firm.change_site(firm.depot, site => { site.days_between_visits = 40 })
-    (zone, offset_in_march, offset_in_april) = each(
-      ("Europe/London", "+00:00", "+01:00"),
-      ("America/New_York", "-05:00", "-04:00"),
-      ("Australia/Sydney", "+11:00", "+10:00"),
-      ("Asia/Kolkata", "+05:30", "+05:30"),
-    )
-
-    wait_until("2027-03-02T{each("00:30", "23:30")}:00{offset_in_march}")
-    firm.visit(firm.depot, [(firm.door, :passed)])
-    wait_until("2027-04-11T23:58:00{offset_in_april}")
-    tab = mos_tab_in(zone)
-    expect tab.texts(css(".site .status")) == ["Next visit by Apr 11, 2027"]
-    wait(4m)
-    expect tab.texts(css(".site .status")) == ["Visit overdue since Apr 11, 2027"]
-  })
-}
-
-fn cards(firm: Company) -> List<Text> {
-  tab = firm.ivy.open_tab("/")
-  texts = tab.texts(css(".site"))
-  tab.close()
-  texts
 }

@@ -11,7 +11,7 @@ import ./reports
 import ./helpers/accounts { id_of, invited, sign_in_by_form }
 import ./helpers/company { Company }
 import ./helpers/inspecting { one_pixel, upload }
-import ./helpers/screens { add_photo, start_visit, take_over, try_to_finish }
+import ./helpers/screens { add_photo, finish, start_visit, take_over, try_to_finish }
 
 with scenarios, test_tabs
 
@@ -203,4 +203,105 @@ test "several unsent photos are each kept once, beside a new one, even a day lat
     pictures = reported_photos(firm).map(id => firm.mo.get("/photos/{firm.depot}/{id}").bytes())
     expect pictures.map(bytes => bytes.last() else never).sorted() == [0, 1, 2]
   })
+}
+
+test "a visit isn't finished ahead of a photo that's still being sent" {
+  play(() => {
+    firm = Company()
+    _ = firm.begin_visit(firm.depot, [(firm.door, :failed)])
+    tab = firm.ivy.open_tab("/sites/{firm.depot}/inspect")
+    tab.set_network(:lost_request(2))
+    add_photo(tab)
+    tab.click("Finish visit")
+    expect tab.has_text(css("body"), "A photo hasn't been sent yet.")
+
+    wait(30s)
+    finish(tab)
+    expect firm.fault(firm.door).photo_ids.size == 1
+  })
+}
+
+test "a photo that was refused at one site doesn't stop a visit to another" {
+  play(() => {
+    firm = Company()
+    tab = start_visit(firm)
+    tab.click("Fire door: Failed")
+    add_photo(tab, "not a picture".bytes)
+
+    tab.click("Sites")
+    tab.click(css("a.site", showing: "Mill"))
+    for control in ["Start a visit", "Fire door: Passed"] { tab.click(control) }
+    try_to_finish(tab)
+    expect tab.address() == "/sites/{firm.mill}/visits/1"
+  })
+}
+
+type NextStep = nothing | passes_it | starts_over | goes_to_the_mill
+
+test "an unsent photo holds up its own visit alone, and can always be removed there" {
+  set_time_limit(2m)
+  play(() => {
+    firm = Company()
+    tab = start_visit(firm)
+    if each(true, false) {
+      fail_door_with_no_signal(tab)
+    } else {
+      tab.click("Fire door: Failed")
+      add_photo(tab, "not a picture".bytes)
+    }
+
+    next_step = each(NextStep.all)
+    match next_step {
+      :nothing => {}
+      :passes_it => tab.click("Fire door: Passed")
+      :starts_over => for control in ["Discard", "Discard it", "Start a visit"] {
+        tab.click(control)
+      }
+      :goes_to_the_mill => {
+        tab.click("Sites")
+        tab.click(css("a.site", showing: "Mill"))
+        tab.click("Start a visit")
+      }
+    }
+
+    if next_step is :nothing | :passes_it {
+      tab.click("Finish visit")
+      expect tab.count(css("dialog")) == 0
+      tab.click("Remove")
+    }
+
+    tab.click("Fire door: Failed")
+    expect tab.count(css(".uploads li")) == 0
+    try_to_finish(tab)
+    expect tab.address().ends_with("/visits/1")
+  })
+}
+
+test "a photo that was taken with no signal is kept once it's tried again" {
+  set_time_limit(2m)
+  play(() => {
+    firm = Company()
+    tab = start_visit(firm)
+    fail_door_with_no_signal(tab)
+    if each(true, false) {
+      // She does this ahead of her mark, which was lost too.
+      tab.click(try_again)
+      expect tab.has_text(css(".uploads"), "Mark this item first.")
+    }
+
+    tab.click("Fire door: Failed")
+    tab.click(try_again)
+    try_to_finish(tab)
+    expect firm.fault(firm.door).photo_ids.size == 1
+  })
+}
+
+// The signal is back only after the page has given up on both the mark and the photo.
+fn fail_door_with_no_signal(tab: BrowserTab) {
+  tab.set_network(:offline)
+  tab.click("Fire door: Failed")
+  add_photo(tab)
+  wait(2m)
+  tab.set_network(:ok)
+  wait(30s)
 }

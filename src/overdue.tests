@@ -1,107 +1,0 @@
-// A visit that's left open mustn't hide that its site is overdue.
-import test_tabs { BrowserTab, css }
-import server/scenarios { TestClient, anonymous, checkpoint }
-import ../share/visit_kind { VisitKind }
-import ./inspection
-import ./main { play }
-import ./people
-import ./reset
-import ./state
-import ./helpers/accounts { mailed_code, signed_in }
-import ./helpers/company { Company, wait_until, wait_until_march }
-
-with scenarios, test_tabs
-
-const alexandra = "Alexandra Papadopoulos-Smith"
-const overdue = "Visit overdue since Mar 31, 2027"
-
-// Their address is alex@example.com, whatever their name.
-fn invite_inspector(firm: Company, name: state.Name) -> TestClient {
-  since = checkpoint()
-  firm.admin.send(Server.people.invite(name, "alex@example.com", :inspector))
-  anonymous().send(Server.reset.set_password(mailed_code("alex", since), "a-password"))
-  signed_in("alex")
-}
-
-// Has Mo, who signs in afresh, look at the list of sites and at the depot's page.
-fn on_both_screens(firm: Company, look: fn(BrowserTab)) {
-  tab = signed_in("mo").open_tab("/")
-  look(tab)
-  tab.visit("/sites/{firm.depot}")
-  look(tab)
-  tab.close()
-}
-
-fn expect_status(firm: Company, parts: List<Text>) {
-  on_both_screens(firm, tab => { expect tab.texts(css("main .status")) == parts })
-}
-
-fn expect_readable_at(width: Int, tab: BrowserTab) {
-  tab.resize(width, 800)
-  expect not tab.overflows_horizontally(css("html, .site, main > header, main .status"))
-  for box in tab.bounding_boxes(css("main .status")) {
-    expect box.x >= 0.0 and box.x + box.width <= F64(width)
-  }
-}
-
-test "an overdue site says so beside who has started what, and a phone shows it all" {
-  set_time_limit(5m)
-  play(() => {
-    (firm, kind) = (Company.with_two_faults(), each(VisitKind.all))
-    firm.fix(firm.door, "New hinge")
-    wait_until_march(3, "09:00")
-    _ = invite_inspector(firm, alexandra).send(Server.inspection.start(firm.depot, kind))
-    started: Text = "{alexandra} has started a {kind.noun}"
-    wait_until_march(31, "23:50")
-    expect_status(firm, [started])
-
-    wait_until("2027-04-01T09:00:00Z")
-    expect_status(firm, [overdue, started])
-    on_both_screens(firm, tab => expect_readable_at(390, tab))
-
-    Company { ..firm, ivy: signed_in("alex") }.visit(firm.depot, [(firm.door, :passed)])
-    expect_status(firm, [if kind is :recheck { overdue } else { "Next visit by May 1, 2027" }])
-  })
-}
-
-test "a site says that it's overdue just if it is and isn't archived, whatever is under way" {
-  set_time_limit(5m)
-  play(() => {
-    firm = Company.with_new_hinge()
-    days = each(2, 3, 4)
-    kind = each(none, some(VisitKind.full), some(:recheck))
-    is_archived = each(false, true)
-    if kind is some(started) { _ = firm.begin_visit(firm.depot, [], kind: started) }
-    firm.change_site(firm.depot, site => {
-      site.days_between_visits = days
-      site.is_archived = is_archived
-    })
-
-    wait_until_march(4, "09:00")
-    tab = firm.mo.open_tab("/sites/{firm.depot}")
-    said = tab.texts(css("main .status"))
-    is_overdue = days == 2 and not is_archived
-    expect said.has("Visit overdue since Mar 3, 2027") == is_overdue
-    expect said.has("ivy has started a {kind?.noun else ""}")
-      == (kind is not none and not is_archived)
-    expect said.has("Archived") == is_archived
-    expect said.size == if is_overdue and kind is not none { 2 } else { 1 }
-
-    tab.visit("/")
-    expect is_archived or tab.texts(css(".site .status")) == said
-  })
-}
-
-test "no inspector's name pushes any of a status off a phone's screen" {
-  set_time_limit(5m)
-  play(() => {
-    firm = Company.with_new_hinge()
-    name = state.Name.of(each("W".repeat(100), "Wilhelmina ".repeat(9))) else never
-    _ = invite_inspector(firm, name).send(Server.inspection.start(firm.depot, :recheck))
-    firm.change_site(firm.depot, site => { site.days_between_visits = 1 })
-    wait_until_march(each(2, 3), "09:00")
-    on_both_screens(firm, tab => {
-      for width in [320, 390, 768] { expect_readable_at(width, tab) }
-    })
-  })
-}
