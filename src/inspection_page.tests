@@ -5,10 +5,9 @@ import test_tabs { BrowserTab, css }
 import server/scenarios { becomes_true, kill, start, wait }
 import ./checklist { Wording }
 import ./main { play }
-import ./sites
 import ./helpers/accounts { invited, sign_in_by_form }
 import ./helpers/company { Company }
-import ./helpers/screens { finish, start_visit, take_over, try_to_finish }
+import ./helpers/screens { finish, start_visit, take_over }
 
 with scenarios, test_tabs
 
@@ -109,32 +108,6 @@ test "with no signal, a note waits to be sent, and a mark that can't be saved go
     tab.click("Fridge: Passed")
     finish(tab)
     expect firm.fault(firm.alarm).note == "Silent"
-  })
-}
-
-test "a fault isn't closed by a pass that the inspector took back while she had no signal" {
-  play(() => {
-    firm = Company()
-    firm.visit(firm.depot, [(firm.door, :failed)])
-    tab = start_visit(firm)
-    tab.click("Fire door: Passed")
-    tab.set_network(:offline)
-    tab.click("Fire door: Failed")
-    wait(1m)
-    tab.set_network(:ok)
-    wait(1m)
-
-    try_to_finish(tab)
-    expect firm.mo.send(Server.sites.detail(firm.depot)).faults.size == 1
-    expect tab.is_visible("1 mark isn't saved")
-    expect tab.texts(css(".line .alert"))
-      == ["You chose “Failed”, but that isn't what's saved. Mark this item again."]
-    expect tab.has_text(css("body"), "Mark these again: Fire door.")
-
-    // She may change her mind once more.
-    tab.click("Fire door: {each("Passed", "Failed")}")
-    finish(tab)
-    expect tab.address() == "/sites/{firm.depot}/visits/2"
   })
 }
 

@@ -1,5 +1,6 @@
 // How a failure gets its rating, and keeps it.
 import tasks
+import test_tabs
 import server/scenarios { kill, start }
 import ../share/standing { Mark }
 import ../share/urgency { Severity }
@@ -10,6 +11,7 @@ import ./reports
 import ./helpers/accounts { invited }
 import ./helpers/company { Company }
 import ./helpers/inspecting { add_note, seen_marks, upload }
+import ./helpers/screens { has_warning, ratings, start_visit }
 
 with scenarios
 
@@ -130,5 +132,33 @@ test "of a rerating and a finish that race, just one is saved" {
         expect door_rating(firm) == :minor
       }
     })
+  })
+}
+
+test "a failed line offers the three ratings, with or without a signal" with test_tabs {
+  play(() => {
+    tab = start_visit(Company.with_three_faults())
+    tab.set_network(each(:ok, :offline))
+    expect ratings(tab).is_empty()
+    for (button, shown) in [
+      ("Failed", "Minor"),
+      ("Critical", "Critical"),
+      ("Failed", "Critical"),
+      ("Not seen", ""),
+      ("Failed", "Minor"),
+      ("Major", "Major"),
+    ] {
+      tab.click("Fridge: {button}")
+      expect ratings(tab).join("") == shown and not has_warning(tab)
+    }
+  })
+}
+
+test "a colleague sees a rating, and can't change it" with test_tabs {
+  play(() => {
+    firm = Company()
+    firm.rate(firm.begin_visit(firm.depot, [(firm.door, :failed)]), firm.door, :minor)
+    tab = invited("ian", :inspector).0.open_tab("/sites/{firm.depot}/inspect")
+    expect ratings(tab) == ["Minor"] and tab.is_disabled("Fire door: Critical")
   })
 }

@@ -61,3 +61,6 @@ pub fn has_warning(tab: BrowserTab) -> Bool {
   expect tab.is_visible("Finish visit")
   tab.count(css(".line .alert")) > 0 or tab.screen().contains("isn't saved")
 }
+
+// The rating that each failed line shows.
+pub fn ratings(tab: BrowserTab) -> List<Text> { tab.texts(css(".ratings [aria-pressed=true]")) }

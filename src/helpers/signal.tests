@@ -4,6 +4,7 @@ import test_tabs { BrowserTab }
 import server/scenarios { wait }
 import ./accounts { sign_in_by_form }
 import ./company { Company }
+import ./screens { start_visit }
 
 pub type Coverage = good | no_signal | loses_replies
 pub type Sequel = nothing | reloads | opens_a_new_tab | opens_a_second_tab | signs_out_and_in
@@ -50,4 +51,13 @@ pub fn reload_after_the_outage(tab: BrowserTab) {
   wait(2m)
   tab.set_network(:ok)
   tab.reload()
+}
+
+// Ivy passes the door, loses her signal, and taps Failed.
+pub fn take_back_a_pass(firm: Company) -> BrowserTab {
+  tab = start_visit(firm)
+  tab.click("Fire door: Passed")
+  tab.set_network(:offline)
+  tab.click("Fire door: Failed")
+  tab
 }

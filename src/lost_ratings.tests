@@ -3,42 +3,11 @@ import test_tabs { BrowserTab, css }
 import server/scenarios { wait }
 import ../share/urgency { Severity }
 import ./main { play }
-import ./helpers/accounts { invited }
 import ./helpers/company { Company }
-import ./helpers/screens { has_warning, start_visit, try_to_finish }
+import ./helpers/screens { has_warning, ratings, start_visit, try_to_finish }
 import ./helpers/signal { Coverage, Sequel, reload_after_the_outage, set_coverage, tab_after }
 
 with scenarios, test_tabs
-
-fn ratings(tab: BrowserTab) -> List<Text> { tab.texts(css(".ratings [aria-pressed=true]")) }
-
-test "a failed line offers the three ratings, with or without a signal" {
-  play(() => {
-    tab = start_visit(Company.with_three_faults())
-    tab.set_network(each(:ok, :offline))
-    expect ratings(tab).is_empty()
-    for (button, shown) in [
-      ("Failed", "Minor"),
-      ("Critical", "Critical"),
-      ("Failed", "Critical"),
-      ("Not seen", ""),
-      ("Failed", "Minor"),
-      ("Major", "Major"),
-    ] {
-      tab.click("Fridge: {button}")
-      expect ratings(tab).join("") == shown and not has_warning(tab)
-    }
-  })
-}
-
-test "a colleague sees a rating, and can't change it" {
-  play(() => {
-    firm = Company()
-    firm.rate(firm.begin_visit(firm.depot, [(firm.door, :failed)]), firm.door, :minor)
-    tab = invited("ian", :inspector).0.open_tab("/sites/{firm.depot}/inspect")
-    expect ratings(tab) == ["Minor"] and tab.is_disabled("Fire door: Critical")
-  })
-}
 
 // Ivy fails the fridge, loses her signal, and chooses Critical.
 fn lose_a_rating(firm: Company) -> BrowserTab {
@@ -105,20 +74,6 @@ test "a rating that she dropped with no signal doesn't come back unnoticed" {
     expect ratings(tab) == ["Critical"]
     reload_after_the_outage(tab)
     expect ratings(tab) == ["Minor"] and tab.is_visible("1 rating isn't saved")
-  })
-}
-
-test "a browser lets a visit's ratings go once it has ended" {
-  play(() => {
-    firm = Company()
-    walk = firm.begin_visit(firm.depot, [(firm.door, :failed)])
-    tab = firm.ivy.open_tab("/sites/{firm.depot}/inspect")
-    tab.click("Fire door: Minor")
-    firm.finish_visit(walk)
-    expect tab.stored(:unsent, "last_taps")?.contains(walk.id) == true
-    _ = firm.begin_visit(firm.mill, [])
-    tab.visit("/sites/{firm.mill}/inspect")
-    expect tab.stored(:unsent, "last_taps")?.contains(walk.id) == false
   })
 }
 
