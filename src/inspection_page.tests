@@ -5,7 +5,8 @@ import test_tabs { BrowserTab, css }
 import server/scenarios { becomes_true, kill, start, wait }
 import ./checklist { Wording }
 import ./main { play }
-import ./helpers/accounts { invited, sign_in_by_form }
+import ./site_setup { SiteForm }
+import ./helpers/accounts { invited, sign_in_by_form, signed_in }
 import ./helpers/company { Company }
 import ./helpers/screens { finish, start_visit, take_over }
 
@@ -274,5 +275,15 @@ test "a notice doesn't move the inspector from her place in a long visit" {
     wait(1m)
     expect tab.has_text(css(".finish-bar"), "The server can't be reached")
     expect tab.bounding_box("Fire door: Passed").y == place
+  })
+}
+
+test "a visit can't be started while there's nothing to check" {
+  play(() => {
+    wharf = signed_in("admin").send(Server.site_setup.add(SiteForm { name: "Wharf" }))
+    tab = invited("ivy", :inspector).0.open_tab("/sites/{wharf}")
+    tab.click("Start a visit")
+    expect tab.is_visible("There's nothing to check here yet. Ask an admin to write the checklist.")
+    expect tab.texts(css("main .status")) == ["Never inspected"] and tab.is_enabled("Start a visit")
   })
 }

@@ -9,12 +9,8 @@ import ./reports
 import ./sites
 import ./helpers/accounts { invited }
 import ./helpers/company { Company }
-import ./helpers/screens {
-  bar, finish, flagged_lines, has_warning, start_visit, take_over, try_to_finish,
-}
-import ./helpers/signal {
-  Coverage, Sequel, reload_after_the_outage, set_coverage, switch_to, tab_after, take_back_a_pass,
-}
+import ./helpers/screens { bar, finish, flagged_lines, has_warning, start_visit, take_over, try_to_finish }
+import ./helpers/signal { Coverage, Sequel, reload_after_the_outage, set_coverage, switch_to, tab_after, take_back_a_pass }
 
 with scenarios, test_tabs
 
@@ -216,6 +212,30 @@ test "in a browser that can't store anything, a warning lasts as long as the pag
     tab.click("Fire door: Failed")
     try_to_finish(tab)
     expect firm.fault(firm.door).is_failed_repair
+  })
+}
+
+test "lost marks are asked for ahead of a lost rating, and each is counted and named" {
+  play(() => {
+    tab = start_visit(Company.with_two_faults())
+    tab.click("Alarm: Failed")
+    tab.set_network(:offline)
+    for button in ["Fire door: Passed", "Fridge: Not seen", "Alarm: Minor"] { tab.click(button) }
+    reload_after_the_outage(tab)
+    expect flagged_lines(tab) == ["Fire door", "Alarm", "Fridge"]
+    expect bar(tab) == ["2 marks aren't saved"]
+    try_to_finish(tab)
+    expect tab.is_visible("Not every mark is saved. Mark these again: Fire door and Fridge.")
+
+    for button in ["Fire door: Passed", "Fridge: Not seen"] { tab.click(button) }
+    expect bar(tab) == ["1 rating isn't saved"]
+    try_to_finish(tab)
+    expect tab.is_visible("Not every rating is saved. Rate these again: Alarm.")
+
+    tab.click("Alarm: Minor")
+    expect bar(tab) == ["Saved"]
+    tab.click("Finish visit")
+    expect tab.has_text(css("dialog"), "1 passed, 1 failed, 1 not seen.")
   })
 }
 

@@ -1,5 +1,5 @@
 import calls { Edit }
-import test_tabs
+import test_tabs { css }
 import server/scenarios
 import ./checklist { Wording }
 import ./main { play }
@@ -108,6 +108,32 @@ test "a site or an area can't get a twin either" {
       and e.message == site_is_taken
     expect admin.send(Server.checklist.add_area("Plant  room")) fails e
       and e.message == area_is_taken
+  })
+}
+
+test "a name is never its own twin, or the twin of another kind of thing's" {
+  play(() => {
+    firm = Company.with_two_faults()
+    firm.change_site(firm.depot, site => { site.name = "DEPOT" })
+    _ = firm.admin.send(Server.checklist.rename_area(firm.hall, Edit.of("Hall", "HALL")))
+    spaced = rewording(Wording { title: "Fire door" }, "Fire  Door")
+    _ = firm.admin.send(Server.checklist.reword_item(firm.door, spaced))
+    _ = firm.admin.send(Server.checklist.add_area("Mill"))
+
+    door = firm.fault(firm.door)
+    expect door.title == "Fire  Door" and door.area == "HALL" and door.label is :new
+    expect firm.mo.send(Server.sites.list())[0].name == "DEPOT"
+  })
+}
+
+test "an archived site keeps its name, and the form says so beside that field" {
+  play(() => {
+    firm = Company()
+    firm.change_site(firm.mill, site => { site.is_archived = true })
+    tab = firm.admin.open_tab("/sites/new")
+    tab.type("Name", "mill")
+    tab.click("Add site")
+    expect tab.texts(css("div:has(> label > [aria-invalid=true])")) == ["Name {site_is_taken}"]
   })
 }
 

@@ -10,7 +10,7 @@ import ./sites
 import ./helpers/accounts { invited }
 import ./helpers/company { Company }
 import ./helpers/inspecting { add_note, seen_marks, upload }
-import ./helpers/screens { flagged_lines, take_over, try_to_finish }
+import ./helpers/screens { finish, flagged_lines, take_over, try_to_finish }
 
 with scenarios, test_tabs
 
@@ -175,5 +175,32 @@ test "a pass counts from when it's marked, and not from the start of its visit" 
     wait(100h)
     firm.finish_visit(walk)
     expect firm.mo.send(Server.sites.detail(firm.depot)).faults.is_empty()
+  })
+}
+
+test "a pass on their own fix is refused first, and then a stale one" {
+  play(() => {
+    firm = Company.with_two_faults()
+    firm.fix(firm.door, "New hinge")
+    _ = firm.begin_visit(firm.depot, [(firm.door, :passed), (firm.alarm, :passed)])
+    firm.set_role(firm.mo_id, :inspector)
+    wait(169h)
+    tab = firm.mo.open_tab("/sites/{firm.depot}/inspect")
+    take_over(tab)
+    finish(tab)
+    expect tab.is_visible(
+      "You can't finish with a pass on your own fix. Change these marks, or have another inspector take over: Fire door (Hall)."
+    )
+
+    tab.click("Fire door: Not seen")
+    finish(tab)
+    expect tab.is_visible(
+      "A pass on an open fault is good for seven days. Mark these again: Alarm (Hall)."
+    )
+
+    tab.click("Alarm: Passed")
+    finish(tab)
+    expect tab.texts(css("main h2, .entries strong"))[..4]
+      == ["Not seen, so still open", "Fire door", "Closed by this visit", "Alarm"]
   })
 }

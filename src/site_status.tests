@@ -222,3 +222,14 @@ test "no inspector's name pushes any of a status off a phone's screen" {
     })
   })
 }
+
+test "a site that has never been inspected only says so while no visit is under way" {
+  play(() => {
+    firm = Company.with_two_faults()
+    expect cards(firm)[0] == "Mill Never inspected"
+    walk = firm.begin_visit(firm.mill, [])
+    expect cards(firm)[0] == "Mill ivy has started a visit"
+    firm.ivy.send(Server.inspection.discard(walk))
+    expect cards(firm)[0] == "Mill Never inspected"
+  })
+}

@@ -2,6 +2,7 @@
 import test_tabs { css, open_tab }
 import server/scenarios { wait }
 import ./main { play }
+import ./site_setup { SiteForm }
 import ./helpers/accounts { invited, sign_in_by_form }
 import ./helpers/company { Company, wait_until_march }
 
@@ -101,3 +102,36 @@ test "a phone shows a site's seven totals and its first fault without scrolling"
     expect not tab.overflows_horizontally(css("html"))
   })
 }
+
+test "a card's badges come in one order, and only a site that has been visited has any" {
+  play(() => {
+    firm = Company.with_two_faults()
+    wharf = firm.admin.send(Server.site_setup.add(SiteForm { name: "Wharf" }))
+    firm.visit(firm.mill, [(firm.door, :passed)])
+    firm.fix(firm.door, "Oiled it")
+    firm.visit(firm.depot, [(firm.door, :failed)])
+    firm.fix(firm.door, "New hinge")
+    wait_until_march(9, "09:00")
+
+    tab = firm.admin.open_tab("/")
+    expect tab.texts(badges_of(firm.depot))
+      == ["1 critical", "1 late", "1 check due", "1 lingering", "1 new", "1 fix to check"]
+    expect tab.texts(badges_of(firm.mill)) == ["No open faults"]
+    expect tab.is_visible("Wharf") and tab.count(badges_of(wharf)) == 0
+    expect tab.texts(css(".totals > div")) == [
+      "New 1 Never failed before",
+      "Lingering 1 With 1 failed repair",
+      "Returned 0 Back after a pass",
+      "Fixes claimed 1 Open until passed",
+      "Critical 1 At the latest failure",
+      "Late 1 With no fix waiting",
+      "Check due 1 With a fix waiting",
+    ]
+
+    tab.click("Repeats")
+    expect tab.texts(css(".repeats :is(h2, .score)")) == ["Depot", "1 setback in 2 visits"]
+    expect tab.is_visible("Nothing has come back at Mill.") and not tab.screen().contains("Wharf")
+  })
+}
+
+fn badges_of(site_id: Str) -> Text { css(".site[href$='{site_id}'] .badge") }

@@ -305,3 +305,22 @@ fn fail_door_with_no_signal(tab: BrowserTab) {
   tab.set_network(:ok)
   wait(30s)
 }
+
+test "an unsent photo is still there after she has been to other screens" {
+  play(() => {
+    firm = Company.with_two_faults()
+    tab = start_and_fail_door(firm)
+    tab.set_network(:offline)
+    add_photo(tab)
+    wait(2m)
+    tab.set_network(:ok)
+    for control in ["Sites", css("a.site", showing: "Depot"), "Open the visit"] {
+      tab.click(control)
+    }
+
+    expect tab.texts(css(".uploads button")) == ["Try again", "Remove"]
+    tab.click(try_again)
+    finish(tab)
+    expect reported_photos(firm).size == 1
+  })
+}
