@@ -9,8 +9,12 @@ import ./reports
 import ./sites
 import ./helpers/accounts { invited }
 import ./helpers/company { Company }
-import ./helpers/screens { bar, finish, flagged_lines, has_warning, start_visit, take_over, try_to_finish }
-import ./helpers/signal { Coverage, Sequel, reload_after_the_outage, set_coverage, switch_to, tab_after, take_back_a_pass }
+import ./helpers/screens {
+  bar, finish, flagged_lines, has_warning, start_visit, take_over, try_to_finish,
+}
+import ./helpers/signal {
+  Coverage, Sequel, reload_after_the_outage, set_coverage, switch_to, tab_after, take_back_a_pass,
+}
 
 with scenarios, test_tabs
 

@@ -7,7 +7,7 @@ import ../../src/inspection { Line, WalkId }
 import ./fault_parts { FaultStory }
 import ./labels { FaultBadges }
 import ./line_keys
-import ./marking { current_mark, current_rating, lost_mark, lost_rating }
+import ./marking { LostTap, current_mark, current_rating, lost_tap }
 import ./notes
 import ./photo_parts { PhotoField, has_unsent_photo }
 
@@ -39,15 +39,8 @@ pub view LineCard(walk: WalkId, line: Line, is_mine: Bool) {
     if current_rating(walk, line) is some(rating) {
       <RatingButtons walk={walk} line={line} chosen={rating} is_mine={is_mine}/>
     }
-    if is_mine and lost_mark(walk, line) is some(lost) {
-      <p class="alert danger">
-        "You chose “{lost.title}”, but that isn't what's saved. Mark this item again."
-      </p>
-    } else if is_mine and lost_rating(walk, line) is some(lost) {
-      <p class="alert danger">
-        "You chose “{lost.title}”, but that rating isn't saved. "
-        if @mark == :failed { "Rate this item again." } else { "Mark this item again." }
-      </p>
+    if is_mine and lost_tap(walk, line) is some(lost) {
+      <p class="alert danger">{warning(lost, @mark)}</p>
     }
     if is_mine and line.has_own_fix {
       <p class="alert warning">
@@ -91,6 +84,14 @@ pub view LineCard(walk: WalkId, line: Line, is_mine: Bool) {
       />
     }
   </article>
+}
+
+fn warning(lost: LostTap, mark: Mark?) -> Text {
+  problem = if lost.kind is :mark { "that isn't what's saved" } else { "that rating isn't saved" }
+
+  // Only a failure has buttons to rate it with.
+  remedy = if mark == :failed { lost.kind } else { :mark }
+  "You chose “{lost.choice}”, but {problem}. {remedy.verb} this item again."
 }
 
 table prompt(mark: Mark) -> Str {

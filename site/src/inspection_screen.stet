@@ -10,16 +10,19 @@ import ../../share/standing { Mark }
 import ../../share/visit_kind { visit_title }
 import ../../src/inspection { Line, Marks, SeenMark, Sheet }
 import ./inspection_line { LineCard }
+import ./last_taps
 import ./layout { BackLink, Shell }
 import ./line_keys
-import ./marking { current_mark, current_rating, lost_mark, lost_rating }
+import ./marking { TapKind, current_mark, current_rating, lost_tap }
 import ./notes
 import ./photo_parts { has_unsent_photo }
 
 view InspectionScreen(site_id: Text) at "/sites/{site_id}/inspect" in Shell {
   live sheet = await Server.inspection.sheet(site_id)
 
-  task tidy_up { await marking.forget_ended_visits(except: copy @sheet.walk) }
+  task tidy_up {
+    await last_taps.forget_ended_visits(except: copy @sheet.walk)
+  }
 
   <title>"Inspecting {@sheet.site}"</title>
   <div class="stack reading">
@@ -68,27 +71,23 @@ view TakeOver(sheet: Sheet) {
   </div>
 }
 
-// These give the titles of the items to mark again, and to rate again.
-fn lost_marks(sheet: Sheet) -> List<Text> {
-  sheet.lines
-    .filter(line => lost_mark(sheet.walk, line) is not none)
-    .map(line => copy line.stop.title)
-}
+// The titles of the items to mark again, or if there are none, of those to rate again.
+data ToTapAgain { kind: TapKind, titles: List<Text> }
 
-fn lost_ratings(sheet: Sheet) -> List<Text> {
-  sheet.lines
-    .filter(line => lost_rating(sheet.walk, line) is not none)
-    .map(line => copy line.stop.title)
+fn to_tap_again(sheet: Sheet) -> ToTapAgain? {
+  lost = sheet.lines.filter_map(line => {
+    lost_tap(sheet.walk, line).map(tap => (tap.kind, copy line.stop.title))
+  })
+
+  kind = try TapKind.all.first_where(it => lost.any(tap => tap.0 == it))
+  ToTapAgain { kind, titles: lost.filter(tap => tap.0 == kind).map(tap => copy tap.1) }
 }
 
 fn check_all_is_saved(sheet: Sheet) {
-  (to_mark, to_rate) = (lost_marks(sheet), lost_ratings(sheet))
-  if not to_mark.is_empty() {
-    fail calls.invalid("Not every mark is saved. Mark these again: {locale.list(to_mark)}.")
-  }
-
-  if not to_rate.is_empty() {
-    fail calls.invalid("Not every rating is saved. Rate these again: {locale.list(to_rate)}.")
+  if to_tap_again(sheet) is some(ToTapAgain { kind, titles }) {
+    fail calls.invalid(
+      "Not every {kind.name} is saved. {kind.verb} these again: {locale.list(titles)}."
+    )
   }
 
   if sheet.lines.any(line => has_unsent_photo(sheet.walk, line.stop.item_id)) {
@@ -105,8 +104,7 @@ view FinishBar(sheet: Sheet, on.check) {
   })
 
   live marked = @marks.count(it => it.mark is not none)
-  live to_mark_again = lost_marks(sheet)
-  live to_rate_again = lost_ratings(sheet)
+  live unsaved = to_tap_again(sheet)
   live is_saving = not Server.inspection.set_mark.pending.is_empty()
     or not Server.inspection.rate.pending.is_empty()
 
@@ -163,10 +161,8 @@ view FinishBar(sheet: Sheet, on.check) {
         <small>
           if @is_saving {
             "Saving…"
-          } else if not @to_mark_again.is_empty() {
-            "{@to_mark_again.size.with_noun("mark isn't", "marks aren't")} saved"
-          } else if not @to_rate_again.is_empty() {
-            "{@to_rate_again.size.with_noun("rating isn't", "ratings aren't")} saved"
+          } else if @unsaved is some(ToTapAgain { kind, titles }) {
+            "{titles.size.with_noun("{kind.name} isn't", "{kind.name}s aren't")} saved"
           } else if not notes.has_strays {
             <typing.Status texts={notes.saver}/>
           }

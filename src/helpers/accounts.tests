@@ -1,6 +1,8 @@
 // Inviting people and signing them in. Everyone's password is "a-password".
 import test_tabs { BrowserTab }
-import server/scenarios { Checkpoint, TestClient, anonymous, as_user, becomes_true, checkpoint, last_as_reply }
+import server/scenarios {
+  Checkpoint, TestClient, anonymous, as_user, becomes_true, checkpoint, last_as_reply,
+}
 import ../../share/roles { Role }
 import ../account
 import ../people
