@@ -26,7 +26,7 @@ spec fn State.has_sound_walk(self, site_id: Str) -> Bool {
   }
 }
 
-fn State.check_walks(self) -> Bool {
+fn State.are_walks_sound(self) -> Bool {
   claim if result { @has_sound_walks() }
 
   site_ids = @walks.all().keys()

@@ -138,7 +138,7 @@ pub State is saved_state.Stored {
     // A start has an empty `before`. Once that has passed, the proof covers each change.
     checks.guard_rule(
       "each visit under way is sound",
-      before.walks.size() > 0 or after.check_walks(),
+      before.walks.size() > 0 or after.are_walks_sound(),
     )
     proved require if before.is_valid() and checks.have_passed() { after.has_sound_walks() }
   }
@@ -299,11 +299,11 @@ pub fn State.has_no_own_pass(
 fn faults_close_on_fresh_passes(before: State, after: State, tx: saved_state.Tx) -> Bool {
   all_new_visits(before, after, (site_id, visit) => {
     walk = before.walk_at(site_id) else return false
-    before.check_pass_ages(site_id, walk, tx.now, visit.findings)
+    before.are_passes_fresh(site_id, walk, tx.now, visit.findings)
   })
 }
 
-fn State.check_pass_ages(
+fn State.are_passes_fresh(
   self,
   site_id: Str,
   walk: Walk,
@@ -355,10 +355,14 @@ fn all_new_visits(before: State, after: State, rule: fn(Str, Frozen<Visit>) -> B
 }
 
 fn visits_carry_faults(before: State, after: State) -> Bool {
-  all_new_visits(before, after, (site_id, visit) => before.check_faults(site_id, visit.findings))
+  all_new_visits(
+    before,
+    after,
+    (site_id, visit) => before.are_faults_listed(site_id, visit.findings),
+  )
 }
 
-fn State.check_faults(self, site_id: Str, findings: Map<Text, Finding>) -> Bool {
+fn State.are_faults_listed(self, site_id: Str, findings: Map<Text, Finding>) -> Bool {
   claim if @has_faults_listed_in(site_id, findings) { result }
 
   visits = @visits_to(site_id)
@@ -421,27 +425,4 @@ fn checked_fixes_wait(before: State, after: State) -> Bool {
     walk = after.walk_at(site_id) else return true
     old_fix is none or walk.findings.get(item_id)?.fix is none
   })
-}
-
-// ## Looking inside a site's rows
-// Other modules' claims can name these, but one in main.stet stops their code from calling them.
-
-pub fn State.visits_to(self, site_id: Str) -> List<Frozen<Visit>> {
-  @visits_for(private_rows.read_as(site_id))
-}
-
-pub fn State.visit_at(self, site_id: Str, number: Int) -> Frozen<Visit>? {
-  opened(@visits.get((site_id, number)), site_id)
-}
-
-pub fn State.walk_at(self, site_id: Str) -> Walk? { opened(@walks.get(site_id), site_id) }
-
-pub fn State.fix_for(self, site_id: Str, item_id: Str) -> Fix? {
-  opened(@fixes.get((site_id, item_id)), site_id)
-}
-
-// Returns none for a row that was saved under the wrong site, so such a row breaks its rule.
-fn opened<T: Copy + Owned>(stored: Private<T>?, site_id: Str) -> T? {
-  row = try stored
-  row.read(private_rows.read_as(site_id))
 }

@@ -203,7 +203,7 @@ test "each visit under way has marks for items, and checked fixes that are waiti
 
   // Only a start could find rows like the second, since the rules stop any change from saving them.
   checked = during_visit(door_finding(:failed, mos_fix()))
-  expect checked.check_walks() and not without_fix(checked).check_walks()
+  expect checked.are_walks_sound() and not without_fix(checked).are_walks_sound()
 }
 
 test "a finished visit never changes" {
