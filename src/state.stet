@@ -2,7 +2,7 @@
 // the reply is sent. rules.stet has the rules that every change has to follow.
 part invariants
 part private_reads
-part rules
+part rules, rules/fixes, rules/setup, rules/visits
 
 import calls { SavedText }
 import server/backend_uploads { SavedFile }
