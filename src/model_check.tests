@@ -184,7 +184,7 @@ fn RealSite.shown_fix_id(self, item: Int) -> Text? { @fault(item)?.fix?.id }
 fn RealSite.hour_of(self, moment: Moment) -> Int { (moment - @began).ms() / 1h.ms() }
 
 fn RealSite.due_from(self) -> Int? {
-  @firm.mo.send(Server.sites.detail(@id)).summary.last_visit.map(moment => @hour_of(moment))
+  @firm.mo.send(Server.sites.detail(@id)).summary.last_full_visit.map(moment => @hour_of(moment))
 }
 
 fn RealSite.open_faults(self) -> List<OpenFault> {

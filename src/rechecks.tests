@@ -27,7 +27,7 @@ fn reported_titles(firm: Company, number: Int) -> List<Text> {
 }
 
 fn has_visit_under_way(firm: Company) -> Bool {
-  firm.mo.send(Server.sites.detail(firm.depot)).summary.inspector_on_site is not none
+  firm.mo.send(Server.sites.detail(firm.depot)).summary.under_way is not none
 }
 
 test "a recheck lists the claimed fixes, and a routine item is neither marked nor reported" {

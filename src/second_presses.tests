@@ -119,8 +119,8 @@ fn is_done(deed: Deed, firm: Company) -> Bool {
   everyone = firm.admin.send(Server.people.list())
   match deed {
     :record_fix => depot.counts.claimed == 1
-    :start_visit => depot.inspector_on_site == "ivy"
-    :take_over => depot.inspector_on_site == "ian"
+    :start_visit => depot.under_way?.inspector == "ivy"
+    :take_over => depot.under_way?.inspector == "ian"
     :invite => everyone.any(it => it.name == "pat")
     :change_role => everyone.any(it => it.name == "mo" and it.role is :inspector)
     :disable => everyone.any(it => it.is_disabled)

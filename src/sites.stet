@@ -20,16 +20,17 @@ pub data Counts {
   check_due: Int,
 }
 
+pub data VisitUnderWay { inspector: Text, kind: VisitKind }
+
 pub data SiteSummary {
   key id: Text,
   name: Text,
   address: Text,
   managers: List<Text>,
   is_archived: Bool,
-  last_visit: Moment?,  // The last full one. A site's first visit is always full.
+  last_full_visit: Moment?,  // none until its first visit, which is always full
   days_between_visits: Int,
-  inspector_on_site: Text?,
-  kind_under_way: VisitKind?,
+  under_way: VisitUnderWay?,
   counts: Counts,
 }
 
@@ -47,20 +48,21 @@ export query detail(user: User, now: Now, db: State, id: Text) -> SiteDetail {
 
 fn summarize(db: State, site: SiteAccess, open: [Fault]) -> SiteSummary {
   // The page works out when the next visit is due from these alone.
-  claim result.last_visit == history.last_full_visit(site.visits(db))
+  claim result.last_full_visit == history.last_full_visit(site.visits(db))
     and result.days_between_visits == site.details.days_between_visits
 
-  walk = site.walk(db)
   SiteSummary {
     id: site.id,
     name: site.details.name,
     address: site.details.address,
     managers: site.details.manager_ids.map(id => account.name_of(db, id)),
     is_archived: site.details.is_archived,
-    last_visit: history.last_full_visit(site.visits(db)),
+    last_full_visit: history.last_full_visit(site.visits(db)),
     days_between_visits: site.details.days_between_visits,
-    inspector_on_site: walk.map(it => account.name_of(db, it.inspector_id)),
-    kind_under_way: walk?.kind,
+    under_way: site.walk(db).map(walk => VisitUnderWay {
+      inspector: account.name_of(db, walk.inspector_id),
+      kind: walk.kind,
+    }),
     counts: Counts {
       new: open.count(fault => fault.label is :new),
       lingering: open.count(fault => fault.label is :lingering),

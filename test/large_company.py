@@ -136,11 +136,11 @@ def main():
             wait_for(log, f"Visit {VISITS + 1} to Site {number} found {ITEMS} failures")
         assert len(re.findall(r'to "mo@example.com": "Visit', log.read_text())) == SITES * (VISITS + 1)
 
-        last_visits = [summary["last_visit"] for summary in admin.call("sites/list")]
+        counted_from = [summary["last_full_visit"] for summary in admin.call("sites/list")]
         with ThreadPoolExecutor(6) as pool:
             list(pool.map(lambda site: recheck_everything(ivy, mo, site, items), sites))
         assert admin.call("faults/list") == []
-        assert [summary["last_visit"] for summary in admin.call("sites/list")] == last_visits
+        assert [summary["last_full_visit"] for summary in admin.call("sites/list")] == counted_from
         kinds = [visit["kind"] for visit in mo.call("reports/list", site_id=sites[0])]
         assert kinds == ["full"] * (VISITS + 1) + ["recheck"]
 

@@ -70,26 +70,22 @@ fn readers_date(at: Moment) -> time.Date { locale.local_date(at) else time.date(
 // This counts on the reader's calendar, where a day isn't always 24 hours. It's none until the
 // first visit, and no recheck moves it.
 pub fn due_date(site: SiteSummary) -> time.Date? {
-  readers_date(try site.last_visit).plus_days(site.days_between_visits)
+  readers_date(try site.last_full_visit).plus_days(site.days_between_visits)
 }
 
 pub view VisitStatus(site: SiteSummary) {
   <div class="statuses">
-    if site.is_archived {
-      <span class="status">"Archived"</span>
-    } else {
-      if due_date(site) is some(due) and due < @today {
+    match due_date(site) {
+      _ if site.is_archived => <span class="status">"Archived"</span>
+      some(due) if due < @today => {
         <span class="status danger">"Visit overdue since {locale.date(due)}"</span>
-      } else if site.kind_under_way is none {
-        if due_date(site) is some(due) {
-          <span class="status success">"Next visit by {locale.date(due)}"</span>
-        } else {
-          <span class="status warning">"Never inspected"</span>
-        }
       }
-      if site.inspector_on_site is some(inspector) and site.kind_under_way is some(kind) {
-        <span class="status primary">"{inspector} has started a {kind.noun}"</span>
-      }
+      _ if site.under_way is not none => {}  // The line below is then all that it says.
+      some(due) => <span class="status success">"Next visit by {locale.date(due)}"</span>
+      none => <span class="status warning">"Never inspected"</span>
+    }
+    if not site.is_archived and site.under_way is some(visit) {
+      <span class="status primary">"{visit.inspector} has started a {visit.kind.noun}"</span>
     }
   </div>
 }

@@ -75,7 +75,7 @@ view InspectButtons(site: SiteSummary) {
   action inspect(kind: VisitKind) {
     skip if running
 
-    if site.inspector_on_site is none {
+    if site.under_way is none {
       _ = await Server.inspection.start(site.id, kind, _press: presses.new())
     }
 
@@ -84,11 +84,11 @@ view InspectButtons(site: SiteSummary) {
 
   <div class="row">
     // The key stops a new start from being held back for an earlier one that got no answer.
-    <button class="primary" key={site.kind_under_way is none} on.click={inspect(:full)}>
+    <button class="primary" key={site.under_way is none} on.click={inspect(:full)}>
       <Icon name={icons.clipboard_check}/>
-      if site.kind_under_way is some(kind) { "Open the {kind.noun}" } else { "Start a visit" }
+      if site.under_way is some(visit) { "Open the {visit.kind.noun}" } else { "Start a visit" }
     </button>
-    if site.kind_under_way is none and site.counts.claimed > 0 {
+    if site.under_way is none and site.counts.claimed > 0 {
       <button on.click={inspect(:recheck)}><Icon name={icons.wrench}/>"Start a recheck"</button>
     }
   </div>
@@ -97,7 +97,7 @@ view InspectButtons(site: SiteSummary) {
 view OpenFaults(site: SiteSummary, open: List<Fault>, me: Me) {
   live may_fix = me.powers.has(:record_fixes) and not site.is_archived
 
-  if site.last_visit is none {
+  if site.last_full_visit is none {
     <p class="empty">"Any faults will be listed here after the first visit."</p>
   } else if open.is_empty() {
     <p class="empty">"No faults are open here."</p>
@@ -129,11 +129,7 @@ view FaultCard(site: SiteSummary, fault: Fault, may_fix: Bool) {
     <FaultStory site_id={site.id} fault={fault}/>
     if fault.last_fix is some(fix) { <LastFix fix={fix}/> }
     if may_fix {
-      <FixButtons
-        site_id={site.id}
-        fault={fault}
-        has_visit_under_way={site.inspector_on_site is not none}
-      />
+      <FixButtons site_id={site.id} fault={fault} has_visit_under_way={site.under_way is not none}/>
     }
   </article>
 }

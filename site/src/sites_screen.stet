@@ -61,7 +61,7 @@ view NoSites(me: Me) {
 view SiteCard(site: SiteSummary) {
   <a class="card stack site" href="/sites/{site.id}">
     <div class="titled"><h2>{site.name}</h2><small>{site.address}</small></div>
-    if site.last_visit is not none { <CountBadges counts={site.counts}/> }
+    if site.last_full_visit is not none { <CountBadges counts={site.counts}/> }
     <VisitStatus site={site}/>
   </a>
 }
