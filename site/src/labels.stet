@@ -55,13 +55,16 @@ pub view FaultBadges(label: Label, is_failed_repair: Bool) {
 
 pub view SeverityBadge(severity: Severity) {
   <span class="badge severity {severity.name}">
-    match severity {
-      :critical => <Icon name={icons.chevrons_up}/>
-      :major => <Icon name={icons.chevron_up}/>
-      :minor => <Icon name={icons.chevron_down}/>
-    }
-    {severity.title}
+    <SeverityIcon severity={severity}/>{severity.title}
   </span>
+}
+
+pub view SeverityIcon(severity: Severity) {
+  match severity {
+    :critical => <Icon name={icons.chevrons_up}/>
+    :major => <Icon name={icons.chevron_up}/>
+    :minor => <Icon name={icons.chevron_down}/>
+  }
 }
 
 pub view FlagBadge(flag: Flag) {

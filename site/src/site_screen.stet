@@ -15,7 +15,8 @@ import ./history_grid { HistoryGrid }
 import ./labels { FaultBadges }
 import ./layout { Shell }
 import ./report_screen { VisitTable }
-import ./site_parts { Totals, VisitStatus }
+import ./site_status { VisitStatus }
+import ./tallies { Totals }
 
 table Pane | title: Str {
   faults   | "Open faults"

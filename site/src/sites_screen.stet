@@ -1,12 +1,11 @@
 // The first screen has a card for each site that the user may see.
 import icons { Icon }
 import time
-import ../../share/urgency { Flag }
 import ../../src/account { Me }
-import ../../src/sites { Counts, SiteSummary }
-import ./labels { FlagIcon, Outcome, OutcomeIcon }
+import ../../src/sites { SiteSummary }
 import ./layout { Shell }
-import ./site_parts { Totals, VisitStatus, due_date }
+import ./site_status { VisitStatus, due_date }
+import ./tallies { CountBadges, Totals }
 
 view SitesScreen() at "/" in Shell {
   live me = await Server.account.me()
@@ -64,43 +63,4 @@ view SiteCard(site: SiteSummary) {
     if site.last_full_visit is not none { <CountBadges counts={site.counts}/> }
     <VisitStatus site={site}/>
   </a>
-}
-
-view CountBadges(counts: Counts) {
-  <div class="badges">
-    if counts.new + counts.lingering + counts.returned == 0 {
-      <span class="badge tone passed"><OutcomeIcon outcome={:passed}/>"No open faults"</span>
-    }
-    if counts.critical > 0 {
-      <span class="badge severity critical">
-        <Icon name={icons.chevrons_up}/>"{counts.critical} critical"
-      </span>
-    }
-    <FlagCountBadge flag={:late} count={counts.late}/>
-    <FlagCountBadge flag={:check_due} count={counts.check_due}/>
-    <CountBadge outcome={:returned} count={counts.returned}/>
-    <CountBadge outcome={:lingering} count={counts.lingering}/>
-    <CountBadge outcome={:new} count={counts.new}/>
-    if counts.claimed > 0 {
-      <span class="badge">
-        <Icon name={icons.wrench}/>"{counts.claimed.with_noun("fix", "fixes")} to check"
-      </span>
-    }
-  </div>
-}
-
-view CountBadge(outcome: Outcome, count: Int) {
-  if count > 0 {
-    <span class="badge tone {outcome.name}">
-      <OutcomeIcon outcome={outcome}/>"{count} {outcome.name}"
-    </span>
-  }
-}
-
-view FlagCountBadge(flag: Flag, count: Int) {
-  if count > 0 {
-    <span class="badge tone {flag.name}">
-      <FlagIcon flag={flag}/>"{count} {flag.title.lower_ascii()}"
-    </span>
-  }
 }
