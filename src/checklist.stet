@@ -67,7 +67,7 @@ export query list(_user: User, db: State) -> List<ListedArea> { in_order(db) }
 
 export mutation add_area(_: Staff, edit db: State, edit tx: Tx, name: Name) -> Text {
   id = new_id(edit tx)
-  check_name_is_free(db, id, name)
+  naming.check_area_name(db, id, name)
   db.areas.insert(id, Area { name, position: db.areas.size() })
   id
 }
@@ -75,18 +75,9 @@ export mutation add_area(_: Staff, edit db: State, edit tx: Tx, name: Name) -> T
 export mutation rename_area(_: Staff, edit db: State, id: Text, change: Edit<Name>) -> Name {
   area = saved_area(db, id)
   name = change.over(area.name)
-  if name != area.name { check_name_is_free(db, id, name) }
+  naming.check_area_name(db, id, name)
   db.areas.put(id, Area { ..area, name })
   name
-}
-
-fn check_name_is_free(db: State, id: Str, name: Str) {
-  key = naming.key(name)
-  for other in db.areas.all() {
-    if other.key() != id and naming.key(other.value().name) == key {
-      fail calls.invalid("Another area has that name.")
-    }
-  }
 }
 
 export mutation move_area(_: Staff, edit db: State, id: Text, before: Text?) {
@@ -106,7 +97,7 @@ export mutation add_item(
 ) -> Text {
   _ = saved_area(db, area_id)
   id = new_id(edit tx)
-  check_title_is_free(db, area_id, id, title)
+  naming.check_item_title(db, area_id, id, title)
   db.items.insert(id, Item { area_id, title, position: db.items.count_by(it => it.area, area_id) })
   id
 }
@@ -114,22 +105,9 @@ export mutation add_item(
 export mutation reword_item(_: Staff, edit db: State, id: Text, change: Edit<Wording>) -> Wording {
   item = saved_item(db, id)
   wording = change.over(wording_of(item))
-  if wording.title != item.title { check_title_is_free(db, item.area_id, id, wording.title) }
+  naming.check_item_title(db, item.area_id, id, wording.title)
   db.items.put(id, Item { ..item, title: wording.title, guidance: wording.guidance })
   wording
-}
-
-// A twin would start with no history, so a fault that had come back would be called new.
-fn check_title_is_free(db: State, area_id: Str, id: Str, title: Str) {
-  key = naming.key(title)
-  twins = items_in(db, area_id).filter(it => it.id != id and naming.key(it.wording.title) == key)
-  if twins.any(twin => not twin.is_retired) {
-    fail calls.invalid("This area already has that item.")
-  }
-
-  if not twins.is_empty() {
-    fail calls.invalid("That item was retired. Restore it to keep its history.")
-  }
 }
 
 export mutation set_retired(

@@ -55,7 +55,7 @@ fn form_of(db: State, id: Str) -> SiteForm {
 fn save(edit db: State, tx: Tx, id: Str, details: SiteForm) {
   SiteForm { name, address, days_between_visits, manager_ids, skipped_area_ids, is_archived } =
     details
-  if db.sites.get(id)?.name != name { check_name_is_free(db, id, name) }
+  naming.check_site_name(db, id, name)
   if manager_ids.any(manager_id => not is_manager(tx, manager_id)) {
     fail calls.invalid("Only a site manager can be put in charge of a site.")
   }
@@ -68,15 +68,6 @@ fn save(edit db: State, tx: Tx, id: Str, details: SiteForm) {
     skipped_area_ids,
     is_archived,
   })
-}
-
-fn check_name_is_free(db: State, id: Str, name: Str) {
-  key = naming.key(name)
-  for other in db.sites.all() {
-    if other.key() != id and naming.key(other.value().name) == key {
-      fail calls.invalid("Another site has that name.", field: "name")
-    }
-  }
 }
 
 // Takes someone off all their sites, for when they stop being a manager.
