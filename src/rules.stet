@@ -20,6 +20,9 @@ pub State is saved_state.Stored {
     unproved_setup_rules(before, after, edit tx)
     proved_visit_rules(before, after, edit tx)
     proved_fix_rules(before, after, edit tx)
+
+    // A function only hands its helpers' proofs on to the mutations if it has such a line itself.
+    proved require true
   }
 
   fn invariants(before: State, after: State, edit checks: saved_state.Checks) {
