@@ -40,7 +40,8 @@ A *visit* is a full visit or a recheck, here and below.
 - An archived site keeps its history and is left out of the totals, though its deadlines run on. It takes no fixes or marks, and a visit that's under way there waits until it's restored.
 
 ### Making a visit
-- A site has one visit under way at a time, and asking for another of either kind opens that one. Its marks count for nothing until it's finished, and it's dated then.
+- A site has one visit under way at a time. Its page then has one button, which opens that visit, and so does asking for another of either kind from a screen that's out of date.
+- A visit's marks count for nothing until it's finished, and it's dated then.
 - A visit that a colleague takes over keeps its marks, and is reported in the new inspector's name.
 - An item with no mark is recorded as not seen. If it's taken off the site's checklist and has no open fault, it drops off the visit, with any note on it.
 - A visit can't be finished until at least one item has passed or failed.
